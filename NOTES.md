@@ -1,0 +1,32 @@
+# Notes
+
+## Open questions
+The brief leaves these open. Each says what the app does today.
+
+- **Does a child miss a gathering that they couldn't join, because a sibling they're kept apart from was there?** Yes. That child is the likeliest to be left out for good, so it counts, and the app says how many of their absences were of that kind.
+- **Can a visit be logged at which a kept-apart pair met?** Yes, since the log has to say what happened. Whoever logs it must confirm it, and it's flagged until the caseworker has reviewed it.
+- **What if a kept-apart pair is listed in one home?** It's saved, since keeping children apart must never wait for a move. The group shows a warning until one of them moves.
+- **How much of a group may a caregiver see?** All of it: every code name and home, the other caregivers' names, who is kept apart, the visits with their notes, and when and where a gathering is planned. The app has no field for why a pair is kept apart.
+
+## Rules that must always hold
+**Who may see and do what**
+- Nobody gets an account without an invitation. Caseworkers invite caregivers, and admins invite anyone.
+- A caregiver sees only the sibling groups of children who live in their home now. There they log visits and plan gatherings.
+- A caseworker sees the groups that are theirs. An admin sees every group, and may do all that its caseworker may.
+- Only a group's caseworker changes its children, its homes, how often they meet and who is kept apart, or hands it over or deletes it.
+- Nobody can tell anything about a group that they may not see.
+- Nobody logs a visit in someone else's name. Only whoever logged it, or the caseworker, corrects or removes it.
+
+**Clocks**
+- Every pair of siblings has a clock of its own.
+- A visit resets the clock only for pairs who both attended.
+- Siblings who share a home are never overdue, and nor is a pair who must be kept apart.
+
+**Visits**
+- A visit has at least two of the group's children, and is never dated in the future.
+- The same visit is never counted twice: no two in a group have the same day and the same children.
+
+**Gatherings**
+- A proposed gathering is built around the most overdue pair.
+- A proposed gathering never includes a pair who must be kept apart, and leaves a child out for no other reason.
+- No planned gathering stands with a pair who must be kept apart, even if it was planned first.
