@@ -1,0 +1,50 @@
+// The forms for a group as a whole.
+import editing { Draft }
+import locale
+import ../../src/groups { Details }
+import ./forms { FormButtons, FormDialog }
+import ./layout { Field }
+
+pub view NewGroupDialog(on.close) {
+  var draft = Draft<Details>.blank().preset((edit new) => {
+    new.interval.set(14)
+    new.zone.set(locale.zone_name() else "UTC")
+  })
+
+  <FormDialog title="Add a sibling group" on.close={on.close()}>
+    <form
+      edits={edit @draft}
+      key={1}
+      on.submit={
+        _ = await Server.groups.add(form)
+        on.close()
+      }
+    >
+      <DetailsFields details={edit @draft}/>
+      <FormButtons submit="Add group" on.cancel={on.close()}/>
+    </form>
+  </FormDialog>
+}
+
+view DetailsFields(edit details: Draft<Details>) {
+  <Field
+    label="Group code name"
+    hint="Don't use the family's real name."
+    value={edit @details.name}
+    required
+    autofocus
+  />
+  <Field
+    label="Days between visits"
+    hint="How often each pair should meet: 7 is weekly, and 30 is monthly."
+    type="number"
+    value={edit @details.interval}
+    required
+  />
+  <Field
+    label="Time zone"
+    hint="Where the children live, such as America/Chicago."
+    value={edit @details.zone}
+    required
+  />
+}

@@ -1,0 +1,36 @@
+import test_tabs { css }
+import server/scenarios
+import ./account { signed_in }
+import ./caseload
+import ./main { play }
+import ./people { invited }
+
+with scenarios
+
+test "a caseworker adds a group, which only they and the admins see" with test_tabs {
+  play(() => {
+    ((cass, _), (dee, _)) = (invited("cass", :caseworker), invited("dee", :caseworker))
+    tab = cass.open_tab("/")
+    expect tab.is_visible("No sibling groups yet")
+    tab.click("New group")
+    tab.type("Group code name", "Woodland")
+    tab.type("Time zone", "Chicago")
+    tab.click("Add group")
+    expect tab.has_text(css("form"), "Enter a time zone's name, such as America/Chicago.")
+    tab.type("Time zone", "America/Chicago")
+    tab.click("Add group")
+
+    expect tab.is_visible("Woodland")
+    expect signed_in("admin").send(Server.caseload.list()).size == 1
+    expect dee.send(Server.caseload.list()).is_empty()
+  })
+}
+
+test "a caregiver can't add a group" with test_tabs {
+  play(() => {
+    (ann, _) = invited("ann")
+    expect not ann.open_tab("/").is_visible("New group")
+    adding = Server.groups.add(Details { name: "Mine", interval: 7, zone: "UTC" })
+    expect ann.send(adding) fails e and e.message == "Only a caseworker can add a sibling group."
+  })
+}
