@@ -27,11 +27,26 @@ pub fn find_group(db: State, user: User, id: Str) -> Group? {
   claim if result is some(found) {
     user.role >= Role.admin.rank()
       or (user.role >= Role.caseworker.rank() and found.caseworker_id == user.id)
+      or found.is_in_care_of(user.id)
   }
 
   stored = try db.groups.get(id)
   group = try stored.read(private_rows.read_as(id))
-  if manages(user, group) { group } else { none }
+  if manages(user, group) or group.is_in_care_of(user.id) { group } else { none }
+}
+
+// A stranger gets the same answer as if there were no such group.
+pub fn group(db: State, user: User, id: Str) -> Group {
+  find_group(db, user, id) else fail calls.not_found("That isn't one of your sibling groups.")
+}
+
+pub fn group_to_manage(db: State, user: User, id: Str) -> Group {
+  found = group(db, user, id)
+  if not manages(user, found) {
+    fail calls.forbidden("Only the group's caseworker can do that.")
+  }
+
+  found
 }
 
 // The groups that the user may see, by id.

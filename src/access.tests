@@ -1,9 +1,14 @@
 import server/access_test { Customer }
-import server/scenarios { anonymous }
+import server/scenarios { TestClient, anonymous }
 import server/two_worlds
 import ./account { joined, signed_in }
+import ./group { CodeName }
+import ./groups { Details }
+import ./homes { HomeDetails }
 import ./main { play }
 import ./people { invited }
+import ./woodland { day }
+import ./children
 
 // This fails if a user can see or change what's another's, or use what's only for staff. It finds
 // each export by itself.
@@ -40,15 +45,31 @@ const only_for_admins = """
 // This is called for each of two users, on one server. If the test can't make an export work, it
 // prints a line to add here, and a release waits for that.
 fn set_up_users(name: Str) -> Customer {
-  (user, signed_out, admin) = (joined(name), joined("old-{name}"), signed_in("admin"))
+  ((caregiver, caregiver_id), signed_out) = (invited(name), joined("old-{name}"))
   expect signed_out.post("/_calls/sign_out", "").status() == 204
-  ((clerk, _), (leaver, leaver_id)) =
-    (invited("clerk-{name}", :caseworker), invited("left-{name}", :caseworker))
+  (admin, (clerk, _)) = (signed_in("admin"), invited("clerk-{name}", :caseworker))
+  (leaver, leaver_id) = invited("left-{name}")
+  set_up_group(clerk, name, [caregiver_id, leaver_id])
   Customer {
-    people: [user],
-    staff: [copy admin, copy clerk],  // They may see every user's data.
+    people: [caregiver],
+    staff: [copy admin, copy clerk],  // They may see every user's account.
     staff_only: ["/_calls/people/*"],
     refused: [(signed_out, "/_calls/account/my_name"), (clerk, only_for_admins)],
     leavers: [(leaver, admin.new_call(Server.people.set_disabled(leaver_id, true)))],
   }
+}
+
+// The test looks for the customer's name in what others are sent, so each code name has it.
+fn set_up_group(caseworker: TestClient, name: Str, caregiver_ids: List<Text>) {
+  details = Details { name: code_name(name, "group"), interval: 14, zone: "UTC" }
+  id = caseworker.send(Server.groups.add(details))
+  for place in ["one", "two"] {
+    home = HomeDetails { name: code_name(name, "home {place}"), caregiver_ids }
+    home_id = caseworker.send(Server.homes.add(id, home))
+    _ = caseworker.send(Server.children.add(id, code_name(name, place), home_id, day("01-01")))
+  }
+}
+
+fn code_name(customer: Str, thing: Str) -> CodeName {
+  CodeName.of("{customer} {thing}") else panic("that's short enough")
 }

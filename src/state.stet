@@ -20,12 +20,14 @@ pub type State {
 
 pub State is store.Tables
 
+// This finds the groups that name someone. access.stet decides which of those they may see.
 pub data GroupIndexes { person: store.Index<Text> }
 
 pub GroupIndexes is store.Indexes<Text, Private<Group>> {
   fn add_keys(edit self, _id: Text, stored: Private<Group>) {
     group = stored.read_for_index(@person)
     @person.add(group.caseworker_id)
+    for id in group.homes.flat_map(home => home.caregiver_ids) { @person.add(id) }
   }
 }
 

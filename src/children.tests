@@ -1,0 +1,65 @@
+import server/scenarios
+import ./caseload
+import ./main { play }
+import ./woodland { Woodland, day }
+
+with scenarios
+
+test "a caregiver sees the group only while one of its children lives with them" {
+  play(() => {
+    family = Woodland()
+    family.move("Fox", "Cedar", "02-01")
+    expect family.ann.send(Server.caseload.list()).size == 1
+
+    family.move("Wren", each(some("Cedar"), none), "02-01")
+    expect family.ann.send(Server.caseload.list()).is_empty()
+    expect family.ann.send(Server.children.list(family.id)) fails e and e.kind is :not_found
+
+    family.move("Wren", "Maple", "02-02")
+    expect family.ann.send(Server.children.list(family.id)).size == 4
+  })
+}
+
+test "a caregiver can't add, correct or move a child" {
+  play(() => {
+    family = Woodland()
+    Woodland { id, ann, .. } = family
+    (hare, maple, today) = (family.child("Hare"), family.id_of("Maple"), day("03-01"))
+    change = Edit.of(hare.details, ChildDetails { ..hare.details, home_id: maple })
+    expect ann.send(Server.children.add(id, "Mole", maple, today)) fails e and e.kind is :forbidden
+    expect ann.send(Server.children.correct(id, hare.id, change)) fails e and e.kind is :forbidden
+    expect ann.send(Server.children.move(id, Seen.of(hare), maple, today)) fails e
+      and e.kind is :forbidden
+  })
+}
+
+test "a move is refused if it's in the future, out of order, to the same home or out of date" {
+  play(() => {
+    family = Woodland()
+    seen = Seen.of(family.child("Fox"))
+    family.move("Fox", "Birch", "02-10")
+    expect family.move("Fox", "Cedar", "03-02") fails e and e.message.contains("hasn't come yet")
+    expect family.move("Fox", "Cedar", "02-09") fails e and e.message.contains("previous stay")
+    expect family.move("Fox", "Birch", "02-11") fails e and e.message.contains("is already")
+    expect family.cass.send(Server.children.move(family.id, seen, none, day("03-01"))) fails e
+      and e.code == "changed_elsewhere"
+  })
+}
+
+test "a child needs a name of their own and one of the group's homes, and there's room for 20" {
+  play(() => {
+    family = Woodland()
+    Woodland { id, cass, .. } = family
+    (maple, today) = (family.id_of("Maple"), day("03-01"))
+    expect cass.send(Server.children.add(id, "fox", maple, today)) fails e
+      and e.message.contains("already used")
+    expect cass.send(Server.children.add(id, "Mole", "elsewhere", today)) fails e
+      and e.message == "That home has been removed."
+    for number in 5..=20 {
+      _ = cass.send(Server.children.add(id, "Mole {number}", maple, today))
+    }
+
+    expect cass.send(Server.children.add(id, "Vole", maple, today)) fails e
+      and e.message == "A group can have up to 20 children."
+  })
+}

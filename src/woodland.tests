@@ -1,0 +1,59 @@
+// The family that the scenes share. A scene starts on Monday, March 1, 2027.
+import calls { Seen }
+import time
+import server/scenarios { TestClient }
+import ./children { ListedChild }
+import ./group { CodeName, Day }
+import ./groups { Details }
+import ./homes { HomeDetails }
+import ./people { invited }
+
+// Cass is the caseworker. Fox and Wren live at Maple with Ann, Otter at Birch with Bo, and Hare at
+// Cedar, whose caregiver has no account. They came on January 1, and should meet every 14 days.
+pub data Woodland {
+  id: Text,
+  cass: TestClient,
+  ann: TestClient,
+  bo: TestClient,
+  ids: Map<Text, Text>,  // of the people, homes and children, by name
+}
+
+pub fn Woodland.new() -> Woodland {
+  ((cass, cass_id), (ann, ann_id), (bo, bo_id)) =
+    (invited("Cass", :caseworker), invited("Ann"), invited("Bo"))
+  id = cass.send(Server.groups.add(Details { name: "Woodland", interval: 14, zone: "UTC" }))
+  var ids = Map<Text, Text>()
+  (ids["Cass"], ids["Ann"], ids["Bo"]) = (cass_id, ann_id, bo_id)
+  var family = Woodland { id, cass, ann, bo, ids }
+  family.add_home("Maple", ["Ann"], ["Fox", "Wren"])
+  family.add_home("Birch", ["Bo"], ["Otter"])
+  family.add_home("Cedar", [], ["Hare"])
+  family
+}
+
+fn Woodland.add_home(edit self, name: CodeName, caregivers: [Str], children: [CodeName]) {
+  home = @cass.send(Server.homes.add(@id, HomeDetails { name, caregiver_ids: @ids_of(caregivers) }))
+  @ids[name] = home
+  for child in children {
+    @ids[child] = @cass.send(Server.children.add(@id, child, home, day("01-01")))
+  }
+}
+
+// Reads a day in 2027, such as "02-14".
+pub fn day(month_and_day: Str) -> Day {
+  time.Date.parse("2027-{month_and_day}") else panic("not a date")
+}
+
+pub fn Woodland.id_of(self, name: Str) -> Text { @ids.get(name) else panic("no such name") }
+
+pub fn Woodland.ids_of(self, names: [Str]) -> List<Text> { names.map(name => @id_of(name)) }
+
+pub fn Woodland.child(self, name: Str) -> ListedChild {
+  everyone = @cass.send(Server.children.list(@id))
+  everyone.first_where(child => child.id == @id_of(name)) else panic("no such child")
+}
+
+pub fn Woodland.move(self, name: Str, home: Str?, since: Str) {
+  home_id = home.map(it => @id_of(it))
+  @cass.send(Server.children.move(@id, Seen.of(@child(name)), home_id, day(since)))
+}
