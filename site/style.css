@@ -18,3 +18,9 @@
 .sign-in-again > .row { order: -1 }
 .sign-in-again::backdrop { background: var(--background) }
 fieldset[name=code] { display: contents }
+
+.cards { display: grid; gap: 1rem; grid-template-columns: repeat(auto-fill, minmax(min(100%, 20rem), 1fr)); padding: 0; list-style: none }
+.home { align-content: start; --gap: 0.5rem }
+.home > header { flex-wrap: nowrap; --gap: 0.25rem }
+.home hgroup { flex: 1 }
+.picker { --gap: 0.375rem }

@@ -17,6 +17,8 @@ test "each route keeps users apart" with scenarios {
   access_test.run(play, set_up_users, [
     :shared("/_calls/account/join"),
     :shared("/_calls/reset/*"),
+    :shared("/_calls/people/*"),  // All caseworkers work from one list of accounts.
+    :shared_input("/_calls/homes/*", "caregiver_ids"),  // A caregiver may have several caseworkers.
   ])
 }
 
@@ -42,7 +44,12 @@ const only_for_admins = """
   /_calls/people/set_disabled
   """
 
-// This is called for each of two users, on one server. If the test can't make an export work, it
+const not_for_caregivers = """
+  /_calls/people/* /_calls/groups/* /_calls/homes/* /_calls/children/*
+  except /_calls/groups/heading /_calls/homes/list /_calls/children/list
+  """
+
+// This is called for two caseloads, on one server. If the test can't make an export work, it
 // prints a line to add here, and a release waits for that.
 fn set_up_users(name: Str) -> Customer {
   ((caregiver, caregiver_id), signed_out) = (invited(name), joined("old-{name}"))
@@ -51,10 +58,13 @@ fn set_up_users(name: Str) -> Customer {
   (leaver, leaver_id) = invited("left-{name}")
   set_up_group(clerk, name, [caregiver_id, leaver_id])
   Customer {
-    people: [caregiver],
-    staff: [copy admin, copy clerk],  // They may see every user's account.
-    staff_only: ["/_calls/people/*"],
-    refused: [(signed_out, "/_calls/account/my_name"), (clerk, only_for_admins)],
+    people: [copy clerk, copy caregiver],
+    staff: [copy admin],  // They may see every group.
+    refused: [
+      (signed_out, "/_calls/account/my_name"),
+      (clerk, only_for_admins),
+      (caregiver, not_for_caregivers),
+    ],
     leavers: [(leaver, admin.new_call(Server.people.set_disabled(leaver_id, true)))],
   }
 }

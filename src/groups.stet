@@ -1,12 +1,38 @@
 // Adding a sibling group, and changing what applies to all of it.
-import calls
+import calls { Edit, Seen }
+import time
 import tzdata
-import server/backend { Tx, User }
+import server/backend { Now, Tx, User }
 import ./access
+import ./account
 import ./group { CodeName, Group, Interval }
 import ./state { State }
 
 pub data Details { name: CodeName, interval: Interval, zone: Text }
+
+// What's at the top of each of a group's screens.
+pub data Heading {
+  key id: Text,
+  details: Details,
+  caseworker: Text,
+  today: time.Date,
+  may_manage: Bool,
+}
+
+export query heading(user: User, db: State, now: Now, id: Text) -> Heading {
+  group = access.group(db, user, id)
+  Heading {
+    id,
+    details: details_of(group),
+    caseworker: account.name_of(db, group.caseworker_id),
+    today: group.date_at(now),
+    may_manage: access.manages(user, group),
+  }
+}
+
+fn details_of(group: Group) -> Details {
+  Details { name: group.name, interval: group.interval, zone: group.zone }
+}
 
 export mutation add(user: User, edit db: State, edit tx: Tx, details: Details) -> Text {
   access.check_may_add_group(user)
@@ -15,6 +41,14 @@ export mutation add(user: User, edit db: State, edit tx: Tx, details: Details) -
   id = tx.new_id()
   db.add_group(id, Group { name, caseworker_id: user.id, interval, zone })
   id
+}
+
+export mutation change(user: User, edit db: State, id: Text, details: Edit<Details>) -> Details {
+  group = access.group_to_manage(db, user, id)
+  Details { name, interval, zone } = details.over(details_of(group))
+  check_zone(zone)
+  db.put_group(id, Group { ..group, name, interval, zone })
+  Details { name, interval, zone }
 }
 
 fn check_zone(zone: Str) {

@@ -4,6 +4,7 @@ import ./account { signed_in }
 import ./caseload
 import ./main { play }
 import ./people { invited }
+import ./woodland { Woodland }
 
 with scenarios
 
@@ -32,5 +33,21 @@ test "a caregiver can't add a group" with test_tabs {
     expect not ann.open_tab("/").is_visible("New group")
     adding = Server.groups.add(Details { name: "Mine", interval: 7, zone: "UTC" })
     expect ann.send(adding) fails e and e.message == "Only a caseworker can add a sibling group."
+  })
+}
+
+test "the caseworker changes a group's settings, and a caregiver can't" with test_tabs {
+  play(() => {
+    Woodland { id, cass, ann, .. } = Woodland()
+    tab = cass.open_tab("/groups/{id}/family")
+    tab.click("Group settings")
+    tab.type("Days between visits", "30")
+    tab.click("Save")
+    expect tab.is_visible("Visits every 30 days · Caseworker: Cass")
+
+    seen = ann.send(Server.groups.heading(id)).details
+    changing = Server.groups.change(id, Edit.of(seen, Details { ..seen, interval: 365 }))
+    expect ann.send(changing) fails e and e.message == "Only the group's caseworker can do that."
+    expect ann.open_tab("/groups/{id}/family").count(css("section button")) == 0
   })
 }

@@ -1,3 +1,4 @@
+import test_tabs { css }
 import server/scenarios
 import ./caseload
 import ./main { play }
@@ -54,5 +55,25 @@ test "a home can be removed only if no child has lived there" {
     cass.send(Server.homes.remove(id, Seen.of(oak)))
     expect cass.send(Server.homes.list(id)).map(home => home.id)
       == family.ids_of(["Maple", "Birch", "Cedar"])
+  })
+}
+
+test "the caseworker adds a home with its caregiver, renames it and removes it" with test_tabs {
+  play(() => {
+    family = Woodland()
+    tab = family.cass.open_tab("/groups/{family.id}/family")
+    tab.click("Add a home")
+    tab.type("Home code name", "Oak")
+    tab.type("Caregivers", "bo@")
+    tab.click(css("[role=option]"))
+    tab.click("Save")
+    expect tab.texts(css(".home hgroup p")) == ["Ann", "Bo", "No caregiver listed", "Bo"]
+
+    tab.click("Edit Oak")
+    tab.type("Home code name", "Elm")
+    tab.click("Save")
+    expect tab.texts(css(".home hgroup p")) == ["Ann", "Bo", "No caregiver listed", "Bo"]
+    tab.click("Remove Elm")
+    expect tab.texts(css(".home h3")) == ["Maple", "Birch", "Cedar"]
   })
 }

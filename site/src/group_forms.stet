@@ -1,7 +1,8 @@
 // The forms for a group as a whole.
 import editing { Draft }
 import locale
-import ../../src/groups { Details }
+import router
+import ../../src/groups { Details, Heading }
 import ./forms { FormButtons, FormDialog }
 import ./layout { Field }
 
@@ -16,12 +17,30 @@ pub view NewGroupDialog(on.close) {
       edits={edit @draft}
       key={1}
       on.submit={
-        _ = await Server.groups.add(form)
-        on.close()
+        id = await Server.groups.add(form)
+        router.push("/groups/{id}/family")
       }
     >
       <DetailsFields details={edit @draft}/>
       <FormButtons submit="Add group" on.cancel={on.close()}/>
+    </form>
+  </FormDialog>
+}
+
+pub view GroupEditor(group: Heading, on.close) {
+  var draft = Draft.of(group.details)
+
+  <FormDialog title="Group settings" on.close={on.close()}>
+    <form
+      edits={edit @draft}
+      key={group.id}
+      on.submit={
+        await Server.groups.change(group.id, form)
+        on.close()
+      }
+    >
+      <DetailsFields details={edit @draft}/>
+      <FormButtons submit="Save" on.cancel={on.close()}/>
     </form>
   </FormDialog>
 }
