@@ -24,3 +24,6 @@ fieldset[name=code] { display: contents }
 .home > header { flex-wrap: nowrap; --gap: 0.25rem }
 .home hgroup { flex: 1 }
 .picker { --gap: 0.375rem }
+.home .list > li { gap: 0.25rem 0.5rem }
+.add-child { border: 1px dashed var(--input); color: var(--muted-foreground) }
+.departed { background: var(--muted) }

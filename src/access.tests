@@ -1,3 +1,4 @@
+import calls { Edit, Seen }
 import server/access_test { Customer }
 import server/scenarios { TestClient, anonymous }
 import server/two_worlds
@@ -73,11 +74,22 @@ fn set_up_users(name: Str) -> Customer {
 fn set_up_group(caseworker: TestClient, name: Str, caregiver_ids: List<Text>) {
   details = Details { name: code_name(name, "group"), interval: 14, zone: "UTC" }
   id = caseworker.send(Server.groups.add(details))
-  for place in ["one", "two"] {
+  for place in ["one", "two", "three"] {
     home = HomeDetails { name: code_name(name, "home {place}"), caregiver_ids }
     home_id = caseworker.send(Server.homes.add(id, home))
-    _ = caseworker.send(Server.children.add(id, code_name(name, place), home_id, day("01-01")))
+    _ = caseworker.send(Server.children.add(id, home_id, code_name(name, place), day("01-01")))
   }
+
+  show_how_to_edit(caseworker, id)
+}
+
+// The test can't make up these requests, whose arguments have to agree with each other.
+fn show_how_to_edit(caseworker: TestClient, id: Str) {
+  home = copy caseworker.send(Server.homes.list(id))[0]
+  _ = caseworker.send(Server.homes.change(id, home.id, Edit.of(home.details, home.details)))
+  child = copy caseworker.send(Server.children.list(id))[2]
+  _ = caseworker.send(Server.children.correct(id, child.id, Edit.of(child.details, child.details)))
+  caseworker.send(Server.children.move(id, Seen.of(child), home.id, day("01-02")))
 }
 
 fn code_name(customer: Str, thing: Str) -> CodeName {

@@ -29,8 +29,8 @@ export mutation add(
   edit db: State,
   edit tx: Tx,
   group_id: Text,
-  name: CodeName,
   home_id: Text,
+  name: CodeName,
   since: Day,
 ) -> Text {
   var group = access.group_to_manage(db, user, group_id)

@@ -1,3 +1,4 @@
+import test_tabs { css }
 import server/scenarios
 import ./caseload
 import ./main { play }
@@ -26,7 +27,7 @@ test "a caregiver can't add, correct or move a child" {
     Woodland { id, ann, .. } = family
     (hare, maple, today) = (family.child("Hare"), family.id_of("Maple"), day("03-01"))
     change = Edit.of(hare.details, ChildDetails { ..hare.details, home_id: maple })
-    expect ann.send(Server.children.add(id, "Mole", maple, today)) fails e and e.kind is :forbidden
+    expect ann.send(Server.children.add(id, maple, "Mole", today)) fails e and e.kind is :forbidden
     expect ann.send(Server.children.correct(id, hare.id, change)) fails e and e.kind is :forbidden
     expect ann.send(Server.children.move(id, Seen.of(hare), maple, today)) fails e
       and e.kind is :forbidden
@@ -51,15 +52,44 @@ test "a child needs a name of their own and one of the group's homes, and there'
     family = Woodland()
     Woodland { id, cass, .. } = family
     (maple, today) = (family.id_of("Maple"), day("03-01"))
-    expect cass.send(Server.children.add(id, "fox", maple, today)) fails e
+    expect cass.send(Server.children.add(id, maple, "fox", today)) fails e
       and e.message.contains("already used")
-    expect cass.send(Server.children.add(id, "Mole", "elsewhere", today)) fails e
+    expect cass.send(Server.children.add(id, "elsewhere", "Mole", today)) fails e
       and e.message == "That home has been removed."
     for number in 5..=20 {
-      _ = cass.send(Server.children.add(id, "Mole {number}", maple, today))
+      _ = cass.send(Server.children.add(id, maple, "Mole {number}", today))
     }
 
-    expect cass.send(Server.children.add(id, "Vole", maple, today)) fails e
+    expect cass.send(Server.children.add(id, maple, "Vole", today)) fails e
       and e.message == "A group can have up to 20 children."
+  })
+}
+
+test "the caseworker adds a child, corrects them, moves them and records that they left"
+    with test_tabs {
+  play(() => {
+    family = Woodland()
+    tab = family.cass.open_tab("/groups/{family.id}/family")
+    listing = css(".home h3, .home b")
+    tab.click("Add a child to Birch")
+    tab.type("Code name", "Mool")
+    tab.type("Living there since", "2027-02-01")
+    tab.click("Save")
+    tab.click("Edit Mool")
+    tab.type("Code name", "Mole")
+    tab.click("Save")
+    expect tab.texts(listing).join(" ") == "Maple Fox Wren Birch Otter Mole Cedar Hare"
+    expect tab.is_visible("Since Feb 1, 2027")
+
+    tab.click("Move Mole")
+    tab.type("Moved to", "Cedar")
+    tab.click("Record move")
+    expect tab.texts(listing).join(" ") == "Maple Fox Wren Birch Otter Cedar Hare Mole"
+    expect tab.is_visible("Since Mar 1, 2027")
+
+    tab.click("Move Mole")
+    tab.type("Moved to", "No home: left the group")
+    tab.click("Record move")
+    expect tab.texts(listing).join(" ").ends_with("Cedar Hare Left the group Mole")
   })
 }

@@ -35,7 +35,7 @@ fn Woodland.add_home(edit self, name: CodeName, caregivers: [Str], children: [Co
   home = @cass.send(Server.homes.add(@id, HomeDetails { name, caregiver_ids: @ids_of(caregivers) }))
   @ids[name] = home
   for child in children {
-    @ids[child] = @cass.send(Server.children.add(@id, child, home, day("01-01")))
+    @ids[child] = @cass.send(Server.children.add(@id, home, child, day("01-01")))
   }
 }
 

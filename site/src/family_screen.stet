@@ -2,16 +2,18 @@
 // can change it.
 import calls
 import icons { Icon }
-import locale
 import ../../src/groups { Heading }
 import ../../src/homes { ListedHome }
 import ./group_forms { GroupEditor }
 import ./group_layout { GroupLayout }
+import ./home_cards { HomeCards }
 import ./home_forms { HomeEditor, NewHomeDialog }
+import ../../src/children
 
 view FamilyScreen(id: Text) at "/groups/{id}/family" in GroupLayout {
   live group = await Server.groups.heading(id)
   live all_homes = await Server.homes.list(id)
+  live everyone = await Server.children.list(id)
   var is_adding_home = false
 
   <section>
@@ -29,55 +31,12 @@ view FamilyScreen(id: Text) at "/groups/{id}/family" in GroupLayout {
     if @all_homes.is_empty() {
       <p class="empty">"Start by adding a home, and then the children who live there."</p>
     }
-    <ul class="cards">
-      for home in @all_homes { <HomeCard group={@group} home={home}/> }
-    </ul>
+    <HomeCards group={@group} all_homes={@all_homes} everyone={@everyone}/>
   </section>
   if @group.may_manage { <ManageSection group={@group}/> }
   if @is_adding_home {
     <NewHomeDialog group_id={id} on.close={@is_adding_home = false}/>
   }
-}
-
-view HomeCard(group: Heading, home: ListedHome) {
-  live decision = calls.deciding_on(home)
-  var is_editing = false
-
-  <li class="card stack home">
-    <header class="row">
-      <hgroup>
-        <h3>{home.details.name}</h3>
-        <p>
-          if home.caregivers.is_empty() {
-            "No caregiver listed"
-          } else {
-            {locale.list(home.caregivers)}
-          }
-        </p>
-      </hgroup>
-      if group.may_manage {
-        <button
-          class="ghost small"
-          aria-label="Edit {home.details.name}"
-          on.click={@is_editing = true}
-        >
-          "Edit"
-        </button>
-      }
-      if group.may_manage and home.is_unused {
-        <button
-          class="ghost small"
-          aria-label="Remove {home.details.name}"
-          on.click={await Server.homes.remove(group.id, @decision.seen)}
-        >
-          "Remove"
-        </button>
-      }
-    </header>
-    if @is_editing {
-      <HomeEditor group_id={group.id} home={home} on.close={@is_editing = false}/>
-    }
-  </li>
 }
 
 view ManageSection(group: Heading) {
