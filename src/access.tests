@@ -7,6 +7,7 @@ import ./group { CodeName }
 import ./groups { Details }
 import ./homes { HomeDetails }
 import ./main { play }
+import ./pairs { ListedPair }
 import ./people { invited }
 import ./woodland { day }
 import ./children
@@ -46,8 +47,8 @@ const only_for_admins = """
   """
 
 const not_for_caregivers = """
-  /_calls/people/* /_calls/groups/* /_calls/homes/* /_calls/children/*
-  except /_calls/groups/heading /_calls/homes/list /_calls/children/list
+  /_calls/people/* /_calls/groups/* /_calls/homes/* /_calls/children/* /_calls/pairs/*
+  except /_calls/groups/heading /_calls/homes/list /_calls/children/list /_calls/pairs/list
   """
 
 // This is called for two caseloads, on one server. If the test can't make an export work, it
@@ -80,6 +81,7 @@ fn set_up_group(caseworker: TestClient, name: Str, caregiver_ids: List<Text>) {
     _ = caseworker.send(Server.children.add(id, home_id, code_name(name, place), day("01-01")))
   }
 
+  _ = caseworker.send(Server.homes.add(id, HomeDetails { name: code_name(name, "spare") }))
   show_how_to_edit(caseworker, id)
 }
 
@@ -90,6 +92,8 @@ fn show_how_to_edit(caseworker: TestClient, id: Str) {
   child = copy caseworker.send(Server.children.list(id))[2]
   _ = caseworker.send(Server.children.correct(id, child.id, Edit.of(child.details, child.details)))
   caseworker.send(Server.children.move(id, Seen.of(child), home.id, day("01-02")))
+  ListedPair { pair, terms, .. } = copy caseworker.send(Server.pairs.list(id))[0]
+  _ = caseworker.send(Server.pairs.change(id, pair, Edit.of(terms, terms)))
 }
 
 fn code_name(customer: Str, thing: Str) -> CodeName {

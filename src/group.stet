@@ -20,6 +20,12 @@ pub data Stay { home_id: Text?, since: Day }
 // A child is never deleted, so that old visits keep their names. `earlier` is oldest first.
 pub data Child { id: Text, name: CodeName, stay: Stay, earlier: List<Stay> = [] }
 
+// Two children, in either order.
+pub data Pair { first_id: Text, second_id: Text }
+
+// A pair who should meet more or less often than the rest.
+pub data Pace { pair: Pair, interval: Interval }
+
 pub data Group {
   name: CodeName,
   caseworker_id: Text,
@@ -27,6 +33,8 @@ pub data Group {
   zone: Text,  // The time zone where the children live, which says when their day ends.
   homes: List<Home> = [],
   children: List<Child> = [],
+  kept_apart: List<Pair> = [],
+  paces: List<Pace> = [],
 }
 
 pub fn Group.date_at(self, now: Moment) -> time.Date {
@@ -47,4 +55,47 @@ pub fn Group.is_in_care_of(self, user_id: Str) -> Bool {
   @homes.any(home => home.caregiver_ids.has(user_id) and @is_lived_in(home))
 }
 
+// ## Children
+
 pub fn Child.stays(self) -> List<Stay> { @earlier + [@stay] }
+
+pub fn Child.has_left(self) -> Bool { @stay.home_id is none }
+
+pub fn Child.lives_with(self, other: Child) -> Bool {
+  not @has_left() and @stay.home_id == other.stay.home_id
+}
+
+pub fn Group.child(self, id: Str) -> Child? { @children.first_where(child => child.id == id) }
+
+pub fn Group.current_children(self) -> List<Child> {
+  @children.filter(child => not child.has_left())
+}
+
+// ## Pairs
+
+pub fn Pair.is_of(self, a: Str, b: Str) -> Bool {
+  (@first_id == a and @second_id == b) or (@first_id == b and @second_id == a)
+}
+
+// Each pair of the children who haven't left, once.
+pub fn Group.pairs(self) -> List<(Child, Child)> {
+  children = @current_children()
+  var pairs = List<(Child, Child)>()
+  for at, first in children {
+    for second in children[at + 1..] { pairs.push((first, second)) }
+  }
+
+  pairs
+}
+
+pub fn Group.keeps_apart(self, a: Str, b: Str) -> Bool {
+  claim result
+    == (@kept_apart.has(Pair { first_id: a, second_id: b })
+      or @kept_apart.has(Pair { first_id: b, second_id: a }))
+
+  @kept_apart.any(pair => pair.is_of(a, b))
+}
+
+pub fn Group.own_interval(self, a: Str, b: Str) -> Interval? {
+  @paces.first_where(pace => pace.pair.is_of(a, b))?.interval
+}

@@ -48,6 +48,9 @@ test "the caseworker changes a group's settings, and a caregiver can't" with tes
     seen = ann.send(Server.groups.heading(id)).details
     changing = Server.groups.change(id, Edit.of(seen, Details { ..seen, interval: 365 }))
     expect ann.send(changing) fails e and e.message == "Only the group's caseworker can do that."
-    expect ann.open_tab("/groups/{id}/family").count(css("section button")) == 0
+
+    // Her only buttons are those that sort the table.
+    expect ann.open_tab("/groups/{id}/family").texts(css("section button"))
+      == ["Pair", "Arrangement"]
   })
 }

@@ -7,6 +7,7 @@ import ./caseload
 import ./children
 import ./groups
 import ./homes
+import ./pairs
 import ./people
 import ./reset
 import ./state { database }
@@ -25,6 +26,7 @@ pub fn add(edit router: backend.Router) {
   children.add_routes(edit router)
   groups.add_routes(edit router)
   homes.add_routes(edit router)
+  pairs.add_routes(edit router)
   people.add_routes(edit router)
   reset.add_routes(edit router)
   backend.add_sign_out(edit router, database)

@@ -1,11 +1,12 @@
 // The family that the scenes share. A scene starts on Monday, March 1, 2027.
-import calls { Seen }
+import calls { Edit, Seen }
 import time
 import server/scenarios { TestClient }
 import ./children { ListedChild }
-import ./group { CodeName, Day }
+import ./group { CodeName, Day, Pair }
 import ./groups { Details }
 import ./homes { HomeDetails }
+import ./pairs { Terms }
 import ./people { invited }
 
 // Cass is the caseworker. Fox and Wren live at Maple with Ann, Otter at Birch with Bo, and Hare at
@@ -57,3 +58,13 @@ pub fn Woodland.move(self, name: Str, home: Str?, since: Str) {
   home_id = home.map(it => @id_of(it))
   @cass.send(Server.children.move(@id, Seen.of(@child(name)), home_id, day(since)))
 }
+
+pub fn Woodland.pair(self, a: Str, b: Str) -> Pair {
+  Pair { first_id: @id_of(a), second_id: @id_of(b) }
+}
+
+pub fn Woodland.set_terms(self, a: Str, b: Str, terms: Terms) {
+  _ = @cass.send(Server.pairs.change(@id, @pair(a, b), Edit.of(Terms { is_apart: false }, terms)))
+}
+
+pub fn Woodland.keep_apart(self, a: Str, b: Str) { @set_terms(a, b, Terms { is_apart: true }) }

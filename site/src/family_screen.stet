@@ -9,11 +9,14 @@ import ./group_layout { GroupLayout }
 import ./home_cards { HomeCards }
 import ./home_forms { HomeEditor, NewHomeDialog }
 import ../../src/children
+import ./pair_terms { PairsSection }
+import ../../src/pairs
 
 view FamilyScreen(id: Text) at "/groups/{id}/family" in GroupLayout {
   live group = await Server.groups.heading(id)
   live all_homes = await Server.homes.list(id)
   live everyone = await Server.children.list(id)
+  live all_pairs = await Server.pairs.list(id)
   var is_adding_home = false
 
   <section>
@@ -33,6 +36,7 @@ view FamilyScreen(id: Text) at "/groups/{id}/family" in GroupLayout {
     }
     <HomeCards group={@group} all_homes={@all_homes} everyone={@everyone}/>
   </section>
+  if not @all_pairs.is_empty() { <PairsSection group={@group} all_pairs={@all_pairs}/> }
   if @group.may_manage { <ManageSection group={@group}/> }
   if @is_adding_home {
     <NewHomeDialog group_id={id} on.close={@is_adding_home = false}/>

@@ -2,9 +2,11 @@
 import ../../src/groups
 import ./layout { Shell }
 import ./wording
+import ../../src/pairs
 
 pub view GroupLayout(id: Text, children: view()) at "/groups/{id}" in Shell {
   live group = await Server.groups.heading(id)
+  live all_pairs = await Server.pairs.list(id)
 
   task live { await Server.follow_changes() }
 
@@ -15,5 +17,8 @@ pub view GroupLayout(id: Text, children: view()) at "/groups/{id}" in Shell {
       <p>"Visits {wording.how_often(@group.details.interval)} · Caseworker: {@group.caseworker}"</p>
     </hgroup>
   </header>
+  for pair in @all_pairs if pair.terms.is_apart and pair.share_a_home key pair.names {
+    <p class="alert danger">"{pair.names} must be kept apart, but are listed in the same home."</p>
+  }
   children()
 }

@@ -1,0 +1,47 @@
+// What the caseworker has decided for each pair: whether they're kept apart, and how often they
+// meet.
+import calls { Edit }
+import server/backend { User }
+import ./access
+import ./group { Group, Interval, Pace, Pair }
+import ./state { State }
+
+// With no interval of their own, a pair has the group's.
+pub data Terms { is_apart: Bool, interval: Interval? = none }
+pub data ListedPair { pair: Pair, names: Text, share_a_home: Bool, terms: Terms }
+
+export query list(user: User, db: State, group_id: Text) -> List<ListedPair> {
+  group = access.group(db, user, group_id)
+  group.pairs().map(((first, second)) => ListedPair {
+    pair: Pair { first_id: first.id, second_id: second.id },
+    names: "{first.name} and {second.name}",
+    share_a_home: first.lives_with(second),
+    terms: terms_of(group, first.id, second.id),
+  })
+}
+
+fn terms_of(group: Group, a: Str, b: Str) -> Terms {
+  Terms { is_apart: group.keeps_apart(a, b), interval: group.own_interval(a, b) }
+}
+
+export mutation change(
+  user: User,
+  edit db: State,
+  group_id: Text,
+  pair: Pair,
+  terms: Edit<Terms>,
+) -> Terms {
+  var group = access.group_to_manage(db, user, group_id)
+  (a, b) = (pair.first_id, pair.second_id)
+  if a == b or group.child(a) is none or group.child(b) is none {
+    fail calls.invalid("Those aren't two of this group's children.")
+  }
+
+  wanted = terms.over(terms_of(group, a, b))
+  group.kept_apart.retain(other => not other.is_of(a, b))
+  if wanted.is_apart { group.kept_apart.push(pair) }
+  group.paces.retain(pace => not pace.pair.is_of(a, b))
+  if wanted.interval is some(interval) { group.paces.push(Pace { pair, interval }) }
+  db.put_group(group_id, group)
+  wanted
+}
