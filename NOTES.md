@@ -15,7 +15,7 @@ The brief leaves these open. Each says what the app does today.
 - A caseworker sees the groups that are theirs. An admin sees every group, and may do all that its caseworker may.
 - Only a group's caseworker changes its children, its homes, how often they meet and who is kept apart, or hands it over or deletes it.
 - Nobody can tell anything about a group that they may not see.
-- Nobody logs a visit in someone else's name. Only whoever logged it, or the caseworker, corrects or removes it.
+- Nobody logs a visit in someone else's name. Only whoever logged it, or the caseworker, corrects or removes it, and only the caseworker once it has been flagged.
 
 **Clocks**
 - Every pair of siblings has a clock of its own.

@@ -2,10 +2,11 @@
 // test the user themselves.
 import calls
 import server/backend { User }
-import server/private_rows
+import server/private_rows { Reader }
 import ./group { Group }
 import ./roles { Role }
 import ./state { State }
+import ./visit { Visit }
 
 fn is_admin(user: User) -> Bool { user.role >= Role.admin.rank() }
 
@@ -63,4 +64,43 @@ pub fn groups(db: State, user: User) -> Map<Text, Group> {
   }
 
   visible
+}
+
+// ## Visits
+
+// A group's visits are for exactly those who may see the group.
+pub fn visit_reader(db: State, user: User, group_id: Str) -> Reader {
+  claim succeeds == (find_group(db, user, group_id) is not none)
+  claim if succeeds { result.owner == group_id }
+
+  _ = group(db, user, group_id)
+  private_rows.read_as(group_id)
+}
+
+// A group's visits by id, in the order that they were logged.
+pub fn visits(db: State, user: User, group_id: Str) -> Map<Text, Visit> {
+  reader = visit_reader(db, user, group_id)
+  var found = Map<Text, Visit>()
+  for row in db.visits.all().under(group_id) {
+    stored = row.value()
+    found[row.key().1] = stored.read(reader) else panic("a visit belongs to the group in its key")
+  }
+
+  found
+}
+
+// A flagged visit is left to the caseworker, so that it can't vanish before they've seen it.
+pub fn may_change_visit(user: User, group: Group, visit: Visit) -> Bool {
+  manages(user, group) or (visit.logged_by == user.id and visit.contacts.is_empty())
+}
+
+pub fn visit_to_change(db: State, user: User, group_id: Str, id: Str) -> Visit {
+  reader = visit_reader(db, user, group_id)
+  stored = db.visits.get((group_id, id)) else fail calls.not_found("That visit has been removed.")
+  visit = stored.read(reader) else panic("a visit belongs to the group in its key")
+  if not may_change_visit(user, group(db, user, group_id), visit) {
+    fail calls.forbidden("You can't change that visit. Ask the group's caseworker to.")
+  }
+
+  visit
 }

@@ -3,13 +3,14 @@ import server/access_test { Customer }
 import server/scenarios { TestClient, anonymous }
 import server/two_worlds
 import ./account { joined, signed_in }
+import ./examples { day }
 import ./group { CodeName }
 import ./groups { Details }
 import ./homes { HomeDetails }
 import ./main { play }
 import ./pairs { ListedPair }
 import ./people { invited }
-import ./woodland { day }
+import ./visits { VisitDetails }
 import ./children
 
 // This fails if a user can see or change what's another's, or use what's only for staff. It finds
@@ -94,6 +95,10 @@ fn show_how_to_edit(caseworker: TestClient, id: Str) {
   caseworker.send(Server.children.move(id, Seen.of(child), home.id, day("01-02")))
   ListedPair { pair, terms, .. } = copy caseworker.send(Server.pairs.list(id))[0]
   _ = caseworker.send(Server.pairs.change(id, pair, Edit.of(terms, terms)))
+  details = VisitDetails { date: day("02-01"), child_ids: [pair.first_id, pair.second_id] }
+  caseworker.send(Server.visits.log(id, details))
+  visit = copy caseworker.send(Server.visits.list(id))[0]
+  _ = caseworker.send(Server.visits.correct(id, visit.id, Edit.of(details, details)))
 }
 
 fn code_name(customer: Str, thing: Str) -> CodeName {

@@ -1,8 +1,9 @@
 import test_tabs { css }
 import server/scenarios
 import ./caseload
+import ./examples { day }
 import ./main { play }
-import ./woodland { Woodland, day }
+import ./woodland { Woodland }
 
 with scenarios
 

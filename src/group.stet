@@ -71,11 +71,18 @@ pub fn Group.current_children(self) -> List<Child> {
   @children.filter(child => not child.has_left())
 }
 
+// These are in the group's order, whatever the order of the ids.
+pub fn Group.names_of(self, ids: [Text]) -> List<Text> {
+  @children.filter(child => ids.has(child.id)).map(child => Text(child.name))
+}
+
 // ## Pairs
 
 pub fn Pair.is_of(self, a: Str, b: Str) -> Bool {
   (@first_id == a and @second_id == b) or (@first_id == b and @second_id == a)
 }
+
+pub fn Pair.is_among(self, ids: [Text]) -> Bool { ids.has(@first_id) and ids.has(@second_id) }
 
 // Each pair of the children who haven't left, once.
 pub fn Group.pairs(self) -> List<(Child, Child)> {

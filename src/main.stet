@@ -17,8 +17,12 @@ import ./people
 import ./routes
 import ./state { database }
 
-// Only these can look inside a saved group. This doesn't cover a copy of what they return.
-claim never uses private_rows.read_as except [access.find_group, state.State.rules]
+// Only these can look inside a saved group or visit. This doesn't cover a copy of what they return.
+claim never uses private_rows.read_as except [
+  access.find_group,
+  access.visit_reader,
+  state.State.rules,
+]
 
 fn main() {
   system.private_file_modes()  // so that this machine's other users can't read what it saves

@@ -1,21 +1,28 @@
 // What the server saves, and the rules that it follows. Rows are held in memory, and each change is
 // synced to a log on disk before the reply is sent.
+part rules
+
 import server/members
 import server/private_rows { Private }
-import server/saved_state
+import server/saved_state { Tx }
 import server/store
 import ./group { Group }
 import ./roles { Role }
+import ./visit { Visit }
 
 // A form shows the message that follows each `where`.
 pub type UserName = Text
   where not it.is_blank() and it.char_count() <= 100, "Enter a name of up to 100 characters."
+
+// A group's id and then the visit's, so that one group's visits are next to each other.
+pub type VisitKey = (Text, Text)
 
 // A private row's owner is its group's id. Only access.stet and the rules can look inside one.
 pub type State {
   // By user id. Show these to others, and not email addresses.
   pub names: store.Table<Text, UserName> = store.Table(),
   pub groups: store.Table<Text, Private<Group>, store.InMemory, GroupIndexes> = store.Table(),
+  pub visits: store.Table<VisitKey, Private<Visit>, store.InMemory, VisitIndexes> = store.Table(),
 }
 
 pub State is store.Tables
@@ -31,12 +38,29 @@ pub GroupIndexes is store.Indexes<Text, Private<Group>> {
   }
 }
 
+pub data VisitIndexes { occasion: store.Index<Text> }
+
+pub VisitIndexes is store.Indexes<VisitKey, Private<Visit>> {
+  fn add_keys(edit self, key: VisitKey, stored: Private<Visit>) {
+    occasion = stored.read_for_index(@occasion).occasion(key.0)
+    @occasion.add_unique(occasion)
+  }
+}
+
 pub fn State.add_group(edit self, id: Str, take group: Group) {
   @groups.insert(id, Private(id, group))
 }
 
 pub fn State.put_group(edit self, id: Str, take group: Group) {
   @groups.put(id, Private(id, group))
+}
+
+pub fn State.add_visit(edit self, group_id: Str, id: Str, take visit: Visit) {
+  @visits.insert((group_id, id), Private(group_id, visit))
+}
+
+pub fn State.put_visit(edit self, group_id: Str, id: Str, take visit: Visit) {
+  @visits.put((group_id, id), Private(group_id, visit))
 }
 
 pub const database = saved_state.Database<State>.new()
@@ -56,8 +80,8 @@ pub State is saved_state.Stored {
   staff_role = Role.caseworker.rank()  // The lowest rank for an export that takes `Staff`.
 
   // This runs after every change. If a rule is broken, nothing is saved.
-  fn rules(before: State, after: State, edit tx: saved_state.Tx) {
-    State { names, groups } = after
+  fn rules(before: State, after: State, edit tx: Tx) {
+    State { names, groups, visits } = after
 
     only_own_name = names.all_changes(before.names, (member_id, _, _) => member_id == tx.user_id)
     tx.guard_rule(
@@ -65,25 +89,34 @@ pub State is saved_state.Stored {
       only_own_name or tx.role >= Role.caseworker.rank(),
     )
 
-    by_caseworker = groups.all_changes(before.groups, (_, old_row, new_row) => {
-      match (old_row, new_row) {
-        (some(row), _) | (none, some(row)) => is_managed_by(inside(row), tx)
-        (none, none) => true
-      }
-    })
+    by_caseworker = tx.keeps_rule(
+      "only its caseworker can change a group",
+      are_groups_changed_by_caseworker(before, after, tx),
+    )
+    proved require by_caseworker
 
-    kept_by_caseworker = tx.keeps_rule("only its caseworker can change a group", by_caseworker)
-    proved require kept_by_caseworker
+    by_their_people = tx.keeps_rule(
+      "only a group's people log its visits, and a caregiver changes only their own unflagged ones",
+      are_visits_changed_by_their_people(before, after, tx),
+    )
+    proved require by_their_people
+
+    in_own_name = tx.keeps_rule(
+      "nobody logs a visit in someone else's name",
+      are_visits_in_own_name(before, after, tx),
+    )
+    proved require in_own_name
+
+    in_the_past = tx.keeps_rule(
+      "a visit is never dated in the future",
+      are_visits_in_the_past(before, after, tx.now),
+    )
+    proved require in_the_past
+
+    between_siblings = tx.keeps_rule(
+      "a visit has at least two of the group's children, and no others",
+      are_visits_between_siblings(before, after),
+    )
+    proved require between_siblings
   }
-}
-
-// This is for the rules alone, which the claim in main.stet makes sure of.
-fn inside<T: Copy + Owned>(row: Private<T>) -> T {
-  row.read(private_rows.read_as(row.owner)) else never
-}
-
-// The rules don't share this with access.stet, so that a slip in either is caught by the other.
-fn is_managed_by(group: Group, tx: saved_state.Tx) -> Bool {
-  tx.role >= Role.admin.rank()
-    or (tx.role >= Role.caseworker.rank() and group.caseworker_id == tx.user_id)
 }

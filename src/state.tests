@@ -1,16 +1,17 @@
 // These tests break each rule on purpose. The mutations never do, so nothing else would notice if a
 // rule were weakened or removed.
 
-// Cass is this group's caseworker.
-fn woodland() -> Group {
-  Group { name: "Woodland", caseworker_id: "cass", interval: 14, zone: "UTC" }
-}
+import ./examples { day, pair, visit, woodland }
 
-// Returns whether the rules let someone make this edit.
+// Returns whether the rules let someone make this edit on March 1. Ann has logged two visits.
 fn is_allowed(user_id: Str, role: Role, make_edit: fn(edit State)) -> Bool {
   var before = State {}
   before.add_group("g", woodland())
-  var after = copy before, tx = saved_state.fake_tx(user_id, Moment.epoch(), role.rank())
+  before.add_visit("g", "v", visit("02-01", ["Fox", "Otter"]))
+  flagged = Visit { ..visit("02-02", ["Fox", "Hare"]), contacts: [pair("Fox", "Hare")] }
+  before.add_visit("g", "flagged", flagged)
+  var after = copy before
+  var tx = saved_state.fake_tx(user_id, day("03-01").start_of_day(), role.rank())
   make_edit(edit after)
   saved_state.run_rules(before, after, edit tx)
   tx.broken_rule is none
@@ -31,4 +32,31 @@ test "only its caseworker or an admin can add, change or remove a group" {
 
   taken_over = Group { ..woodland(), caseworker_id: "dee" }
   expect not is_allowed("dee", :caseworker, db => db.put_group("g", taken_over))
+}
+
+test "a visit is logged by one of the group's people, in their own name" {
+  by_bo = Visit { ..visit("03-01", ["Fox", "Otter"]), logged_by: "bo" }
+  expect is_allowed("bo", :caregiver, db => db.put_visit("g", "new", by_bo))
+  expect not is_allowed("bo", :caregiver, db => db.put_visit("no such group", "new", by_bo))
+  expect not is_allowed("cass", :caseworker, db => db.put_visit("g", each("new", "v"), by_bo))
+
+  by_dee = Visit { ..by_bo, logged_by: "dee" }
+  expect not is_allowed("dee", :caseworker, db => db.put_visit("g", "new", by_dee))
+}
+
+test "a caregiver removes only their own visit, and not once it's flagged" {
+  expect is_allowed("ann", :caregiver, db => db.visits.remove(("g", "v")))
+  expect not is_allowed("bo", :caregiver, db => db.visits.remove(("g", "v")))
+  expect not is_allowed("ann", :caregiver, db => db.visits.remove(("g", "flagged")))
+  expect is_allowed("cass", :caseworker, db => db.visits.remove(("g", "flagged")))
+}
+
+test "a visit is in the past, and between two or more of the group's children" {
+  wrong = each(
+    visit("03-02", ["Fox", "Otter"]),
+    visit("03-01", []),
+    visit("03-01", ["Fox", "Fox"]),
+    visit("03-01", ["Fox", "Otter", "Stranger"]),
+  )
+  expect not is_allowed("ann", :caregiver, db => db.put_visit("g", each("new", "v"), wrong))
 }

@@ -1,13 +1,14 @@
 // The family that the scenes share. A scene starts on Monday, March 1, 2027.
 import calls { Edit, Seen }
-import time
 import server/scenarios { TestClient }
 import ./children { ListedChild }
-import ./group { CodeName, Day, Pair }
+import ./examples { day }
+import ./group { CodeName, Pair }
 import ./groups { Details }
 import ./homes { HomeDetails }
 import ./pairs { Terms }
 import ./people { invited }
+import ./visits { VisitDetails }
 
 // Cass is the caseworker. Fox and Wren live at Maple with Ann, Otter at Birch with Bo, and Hare at
 // Cedar, whose caregiver has no account. They came on January 1, and should meet every 14 days.
@@ -40,11 +41,6 @@ fn Woodland.add_home(edit self, name: CodeName, caregivers: [Str], children: [Co
   }
 }
 
-// Reads a day in 2027, such as "02-14".
-pub fn day(month_and_day: Str) -> Day {
-  time.Date.parse("2027-{month_and_day}") else panic("not a date")
-}
-
 pub fn Woodland.id_of(self, name: Str) -> Text { @ids.get(name) else panic("no such name") }
 
 pub fn Woodland.ids_of(self, names: [Str]) -> List<Text> { names.map(name => @id_of(name)) }
@@ -68,3 +64,12 @@ pub fn Woodland.set_terms(self, a: Str, b: Str, terms: Terms) {
 }
 
 pub fn Woodland.keep_apart(self, a: Str, b: Str) { @set_terms(a, b, Terms { is_apart: true }) }
+
+pub fn Woodland.visit(self, date: Str, names: [Str]) -> VisitDetails {
+  VisitDetails { date: day(date), child_ids: @ids_of(names) }
+}
+
+// Has Ann log a visit.
+pub fn Woodland.log(self, date: Str, names: [Str]) {
+  @ann.send(Server.visits.log(@id, @visit(date, names)))
+}

@@ -1,0 +1,53 @@
+// What each of the rules in state.stet tests. They don't use access.stet, so that a slip in either
+// is caught by the other.
+part of state
+
+fn are_groups_changed_by_caseworker(before: State, after: State, tx: Tx) -> Bool {
+  after.groups.all_changes(before.groups, (_, old_row, new_row) => {
+    match (old_row, new_row) {
+      (some(row), _) | (none, some(row)) => is_managed_by(inside(row), tx)
+      (none, none) => true
+    }
+  })
+}
+
+fn are_visits_changed_by_their_people(before: State, after: State, tx: Tx) -> Bool {
+  after.visits.all_changes(before.visits, (key, old_row, _) => {
+    group = inside(before.groups.get(key.0) else return false)
+    if is_managed_by(group, tx) { return true }
+    if not group.is_in_care_of(tx.user_id) { return false }
+    visit = inside(old_row else return true)
+    visit.logged_by == tx.user_id and visit.contacts.is_empty()
+  })
+}
+
+fn are_visits_in_own_name(before: State, after: State, tx: Tx) -> Bool {
+  after.visits.all_new_values(before.visits, row => inside(row).logged_by, id => id == tx.user_id)
+}
+
+fn are_visits_in_the_past(before: State, after: State, now: Moment) -> Bool {
+  after.visits.all_changes(before.visits, (key, old_row, new_row) => {
+    date = inside(new_row else return true).date
+    if old_row is some(row) and inside(row).date == date { return true }
+    date <= inside(before.groups.get(key.0) else return false).date_at(now)
+  })
+}
+
+fn are_visits_between_siblings(before: State, after: State) -> Bool {
+  after.visits.all_changes(before.visits, (key, old_row, new_row) => {
+    ids = inside(new_row else return true).child_ids
+    if old_row is some(row) and inside(row).child_ids == ids { return true }
+    group = inside(before.groups.get(key.0) else return false)
+    ids.any(id => id != ids[0]) and ids.all(id => group.child(id) is not none)
+  })
+}
+
+// This is for the rules alone, which the claim in main.stet makes sure of.
+fn inside<T: Copy + Owned>(row: Private<T>) -> T {
+  row.read(private_rows.read_as(row.owner)) else never
+}
+
+fn is_managed_by(group: Group, tx: Tx) -> Bool {
+  tx.role >= Role.admin.rank()
+    or (tx.role >= Role.caseworker.rank() and group.caseworker_id == tx.user_id)
+}

@@ -1,0 +1,123 @@
+// The visit log.
+import calls { Edit, Seen }
+import server/backend { Tx, User }
+import ./access
+import ./account
+import ./checks
+import ./group { Day, Group, Pair }
+import ./state { State }
+import ./visit { Note, Visit }
+
+pub data VisitDetails { date: Day, child_ids: List<Text>, note: Note = "" }
+
+pub data ListedVisit {
+  key id: Text,
+  details: VisitDetails,
+  children: List<Text>,
+  logged_by: Text,
+  contacts: List<Text>,
+  needs_review: Bool,
+  may_change: Bool,
+}
+
+// The newest visits come first.
+export query list(user: User, db: State, group_id: Text) -> List<ListedVisit> {
+  group = access.group(db, user, group_id)
+  visits = access.visits(db, user, group_id).map((id, visit) => listed(db, user, group, id, visit))
+  visits.sorted_by(visit => visit.details.date).reversed()
+}
+
+fn listed(db: State, user: User, group: Group, id: Str, visit: Visit) -> ListedVisit {
+  ListedVisit {
+    id,
+    details: details_of(visit),
+    children: group.names_of(visit.child_ids),
+    logged_by: account.name_of(db, visit.logged_by),
+    contacts: visit.contacts.map(
+      pair => group.names_of([pair.first_id, pair.second_id]).join(" and ")
+    ),
+    needs_review: visit.needs_review(),
+    may_change: access.may_change_visit(user, group, visit),
+  }
+}
+
+fn details_of(visit: Visit) -> VisitDetails {
+  VisitDetails { date: visit.date, child_ids: visit.child_ids, note: visit.note }
+}
+
+export mutation log(
+  user: User,
+  edit db: State,
+  edit tx: Tx,
+  group_id: Text,
+  details: VisitDetails,
+  confirms_contact: Bool = false,
+) {
+  group = access.group(db, user, group_id)
+  VisitDetails { date, child_ids, note } = details
+  checks.has_come(date, group.date_at(tx.now))
+  checks.are_siblings(group, child_ids)
+  contacts = confirmed_contacts(group, child_ids, confirms_contact)
+  visit = Visit { date, child_ids, note, logged_by: user.id, contacts }
+  check_not_logged(db, group_id, visit)
+  db.add_visit(group_id, tx.new_id(), visit)
+}
+
+export mutation correct(
+  user: User,
+  edit db: State,
+  edit tx: Tx,
+  group_id: Text,
+  id: Text,
+  details: Edit<VisitDetails>,
+  confirms_contact: Bool = false,
+) -> VisitDetails {
+  group = access.group(db, user, group_id)
+  saved = access.visit_to_change(db, user, group_id, id)
+  VisitDetails { date, child_ids, note } = details.over(details_of(saved))
+  checks.has_come(date, group.date_at(tx.now))
+  checks.are_siblings(group, child_ids)
+  var visit = Visit { ..saved, date, child_ids, note }
+
+  // A new note alone doesn't flag a visit from before a pair was kept apart.
+  if visit.occasion(group_id) != saved.occasion(group_id) {
+    check_not_logged(db, group_id, visit)
+    visit.contacts = confirmed_contacts(group, child_ids, confirms_contact)
+    visit.is_reviewed = false
+  }
+
+  db.put_visit(group_id, id, visit)
+  details_of(visit)
+}
+
+export mutation remove(user: User, edit db: State, group_id: Text, seen: Seen<ListedVisit>) {
+  id = seen.value.id
+  visit = access.visit_to_change(db, user, group_id, id)
+  seen.check_unchanged(listed(db, user, access.group(db, user, group_id), id, visit))
+  db.visits.remove((group_id, id))
+}
+
+export mutation mark_reviewed(user: User, edit db: State, group_id: Text, seen: Seen<ListedVisit>) {
+  id = seen.value.id
+  group = access.group_to_manage(db, user, group_id)
+  visit = access.visit_to_change(db, user, group_id, id)
+  seen.check_unchanged(listed(db, user, group, id, visit))
+  db.put_visit(group_id, id, Visit { ..visit, is_reviewed: true })
+}
+
+// The log has to say what happened, so a kept-apart pair can be ticked, though not by accident.
+fn confirmed_contacts(group: Group, child_ids: [Text], is_confirmed: Bool) -> List<Pair> {
+  contacts = group.kept_apart.filter(pair => pair.is_among(child_ids))
+  if not contacts.is_empty() and not is_confirmed {
+    fail calls.invalid("Two of those children must be kept apart. If they did meet, confirm that.")
+  }
+
+  contacts
+}
+
+// Each home's caregiver may well log the same afternoon, which would count an absence twice.
+fn check_not_logged(db: State, group_id: Str, visit: Visit) {
+  if db.visits.find(it => it.occasion, visit.occasion(group_id)) is not none {
+    fail calls.invalid("That visit is already in the log, with the same day and the same children.")
+  }
+}

@@ -1,0 +1,100 @@
+import tasks
+import server/scenarios { kill, start, wait }
+import ./groups { Details }
+import ./main { play }
+import ./woodland { Woodland }
+
+with scenarios
+
+fn logged(family: Woodland) -> List<ListedVisit> { family.cass.send(Server.visits.list(family.id)) }
+
+test "a visit needs two of the group's children, and a day that has come" {
+  play(() => {
+    family = Woodland()
+    expect family.log("03-01", ["Fox"]) fails e and e.message == "Tick at least two children."
+    expect family.log("03-01", ["Fox", "Otter", "Fox"]) fails e and e.message.contains("twice")
+    expect family.log("03-01", ["Fox", "Maple"]) fails e
+      and e.message.contains("isn't in this group")
+    expect family.log("03-02", ["Fox", "Otter"]) fails e and e.message.contains("hasn't come yet")
+    expect logged(family).is_empty()
+  })
+}
+
+test "a day begins where the children live" {
+  play(() => {
+    family = Woodland()
+    seen = family.cass.send(Server.groups.heading(family.id)).details
+    to_hawaii = Edit.of(seen, Details { ..seen, zone: "Pacific/Honolulu" })
+    _ = family.cass.send(Server.groups.change(family.id, to_hawaii))
+    expect family.log("03-01", ["Fox", "Otter"]) fails e and e.message.contains("hasn't come yet")
+    wait(1h)
+    family.log("03-01", ["Fox", "Otter"])
+  })
+}
+
+test "of three people who log the same visit at once, just one succeeds" {
+  play(() => {
+    family = Woodland()
+    people = [copy family.ann, copy family.bo, copy family.cass]
+    orders = [["Fox", "Otter"], ["Otter", "Fox"], ["Fox", "Otter"]]
+    simulate(only: [], () => {
+      replies = tasks.map_index(
+        3,
+        i => people[i].post_call(Server.visits.log(family.id, family.visit("02-20", orders[i]))),
+      )
+      expect replies.count(reply => reply.contains("already in the log")) == 2
+    })
+
+    expect logged(family).size == 1
+  })
+}
+
+test "a visit is saved once, whatever fails on the way, and outlasts a restart" {
+  play(() => {
+    family = Woodland()
+    same_call = family.ann.with_header("idempotency-key", "first-visit")
+    logging = Server.visits.log(family.id, family.visit("02-20", ["Fox", "Otter"]))
+    _ = simulate(() => same_call.post_call(logging))
+    same_call.send(logging)
+    kill()
+    start([])
+    expect logged(family).map(visit => visit.children.join(" ")) == ["Fox Otter"]
+  })
+}
+
+test "a caregiver can't change another's visit, and nobody removes one that has changed unseen" {
+  play(() => {
+    family = Woodland()
+    family.log("02-20", ["Fox", "Otter"])
+    seen = copy logged(family)[0]
+    change = Edit.of(seen.details, family.visit("02-21", ["Fox", "Otter"]))
+    correcting = Server.visits.correct(family.id, seen.id, change)
+    removing = Server.visits.remove(family.id, Seen.of(seen))
+    expect family.bo.send(correcting) fails e and e.kind is :forbidden
+    expect family.bo.send(removing) fails e and e.kind is :forbidden
+
+    _ = family.cass.send(correcting)
+    expect logged(family)[0].logged_by == "Ann"
+    expect family.ann.send(removing) fails e and e.code == "changed_elsewhere"
+  })
+}
+
+test "a correction can't slip in a kept-apart pair, and their visit is then the caseworker's" {
+  play(() => {
+    family = Woodland()
+    Woodland { id, ann, .. } = family
+    family.keep_apart("Fox", "Hare")
+    family.log("02-20", ["Fox", "Otter"])
+    seen = copy logged(family)[0]
+    change = Edit.of(seen.details, family.visit("02-20", ["Fox", "Otter", "Hare"]))
+    expect ann.send(Server.visits.correct(id, seen.id, change)) fails e
+      and e.message.contains("kept apart")
+    _ = ann.send(Server.visits.correct(id, seen.id, change, confirms_contact: true))
+
+    flagged = copy ann.send(Server.visits.list(id))[0]
+    expect flagged.contacts == ["Fox and Hare"] and flagged.needs_review and not flagged.may_change
+    expect ann.send(Server.visits.remove(id, Seen.of(flagged))) fails e and e.kind is :forbidden
+    expect ann.send(Server.visits.mark_reviewed(id, Seen.of(flagged))) fails e
+      and e.kind is :forbidden
+  })
+}
