@@ -27,3 +27,4 @@ fieldset[name=code] { display: contents }
 .home .list > li { gap: 0.25rem 0.5rem }
 .add-child { border: 1px dashed var(--input); color: var(--muted-foreground) }
 .departed { background: var(--muted) }
+.group-panel { --gap: 2rem }

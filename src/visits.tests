@@ -1,5 +1,6 @@
 import tasks
-import server/scenarios { kill, start, wait }
+import test_tabs { css }
+import server/scenarios { becomes_true, kill, start, wait }
 import ./groups { Details }
 import ./main { play }
 import ./woodland { Woodland }
@@ -96,5 +97,69 @@ test "a correction can't slip in a kept-apart pair, and their visit is then the 
     expect ann.send(Server.visits.remove(id, Seen.of(flagged))) fails e and e.kind is :forbidden
     expect ann.send(Server.visits.mark_reviewed(id, Seen.of(flagged))) fails e
       and e.kind is :forbidden
+  })
+}
+
+// ## Through the page
+
+test "a caregiver logs a visit, corrects it and removes it, while another watches" with test_tabs {
+  play(() => {
+    family = Woodland()
+    family.log("02-25", ["Wren", "Hare"])
+    (bo, ann) = (
+      family.bo.open_tab("/groups/{family.id}/visits"),
+      family.ann.open_tab("/groups/{family.id}/visits"),
+    )
+    bo.click("Log a visit")
+    expect bo.value("Day of the visit") == "2027-03-01"
+    bo.type("Day of the visit", "2027-02-20")
+    for name in ["Otter", "Fox"] { bo.click(name) }
+    bo.type("Note", "Swimming")
+    bo.set_network(:lost_reply(1))
+    bo.click("Save visit")
+    wait(45s)
+    expect ann.texts(css(".visits b")) == ["Wren and Hare", "Fox and Otter"]
+    expect ann.is_visible("Swimming") and ann.is_visible("Feb 20, 2027 · Logged by Bo")
+    expect not ann.is_visible("Correct Feb 20, 2027")
+
+    bo.click("Correct Feb 20, 2027")
+    bo.click("Wren")
+    bo.click("Save visit")
+    expect bo.texts(css(".visits b")) == ["Wren and Hare", "Fox, Wren, and Otter"]
+
+    bo.click("Remove Feb 20, 2027")
+    bo.click("Remove visit")
+    expect becomes_true(15s, () => ann.texts(css(".visits b")) == ["Wren and Hare"])
+  })
+}
+
+test "a kept-apart pair's visit has to be confirmed, and the caseworker reviews it" with test_tabs {
+  play(() => {
+    family = Woodland()
+    family.keep_apart("Fox", "Hare")
+    ann = family.ann.open_tab("/groups/{family.id}/visits")
+    ann.click("Log a visit")
+    for name in ["Fox", "Hare"] { ann.click(name) }
+    expect ann.is_visible("Fox and Hare must be kept apart.")
+    ann.click("Save visit")
+    expect logged(family).is_empty()
+    ann.click("They did meet")
+    ann.click("Save visit")
+    expect ann.is_visible("Fox and Hare met, though kept apart")
+    expect ann.count(css(".visits button")) == 0
+
+    cass = family.cass.open_tab("/groups/{family.id}/visits")
+    cass.click("Mark reviewed")
+    expect cass.is_visible("Fox and Hare met, though kept apart (reviewed)")
+  })
+}
+
+test "a long log goes on to a second page" with test_tabs {
+  play(() => {
+    family = Woodland()
+    for number in 1..=22 { family.log("02-{number.zero_pad(2)}", ["Fox", "Otter"]) }
+    tab = family.ann.open_tab("/groups/{family.id}/visits?page=2")
+    expect tab.texts(css(".visits small"))
+      == ["Feb 2, 2027 · Logged by Ann", "Feb 1, 2027 · Logged by Ann"]
   })
 }

@@ -1,12 +1,24 @@
 // Goes around each of a group's screens.
+import icons { Icon }
+import router
+import widgets/tabs
 import ../../src/groups
+import ../../src/visits { VisitDetails }
 import ./layout { Shell }
+import ./visit_forms { LogVisitDialog }
 import ./wording
 import ../../src/pairs
+
+table Tab | label: Str {
+  visits  | "Visits"
+  family  | "Family"
+}
 
 pub view GroupLayout(id: Text, children: view()) at "/groups/{id}" in Shell {
   live group = await Server.groups.heading(id)
   live all_pairs = await Server.pairs.list(id)
+  live tab = Tab.from_name(router.segments().get(2) else "") else Tab.family
+  var is_logging = false
 
   task live { await Server.follow_changes() }
 
@@ -16,9 +28,30 @@ pub view GroupLayout(id: Text, children: view()) at "/groups/{id}" in Shell {
       <h1>{@group.details.name}</h1>
       <p>"Visits {wording.how_often(@group.details.interval)} · Caseworker: {@group.caseworker}"</p>
     </hgroup>
+    if not @all_pairs.is_empty() {
+      <button class="primary" on.click={@is_logging = true}>
+        <Icon name={icons.notebook_pen}/>"Log a visit"
+      </button>
+    }
   </header>
   for pair in @all_pairs if pair.terms.is_apart and pair.share_a_home key pair.names {
     <p class="alert danger">"{pair.names} must be kept apart, but are listed in the same home."</p>
   }
-  children()
+  <tabs.Tabs
+    id="group"
+    aria-label="This group"
+    items={Tab.all}
+    selected={@tab}
+    on.select={router.push("/groups/{id}/{value.name}")}
+  >
+    view label(item) { {item.label} }
+  </tabs.Tabs>
+  <tabs.Panel id="group" class="stack group-panel">children()</tabs.Panel>
+  if @is_logging {
+    <LogVisitDialog
+      group_id={id}
+      start={VisitDetails { date: @group.today, child_ids: [] }}
+      on.close={@is_logging = false}
+    />
+  }
 }
