@@ -36,3 +36,7 @@ pub fn pair(first_id: Str, second_id: Str) -> Pair { Pair { first_id, second_id 
 pub fn visit(date: Str, child_ids: List<Text>) -> Visit {
   Visit { date: day(date), child_ids, logged_by: "ann" }
 }
+
+pub fn moved(before: Child, home_id: Text?, date: Str) -> Child {
+  Child { ..before, stay: Stay { home_id, since: day(date) }, earlier: before.stays() }
+}

@@ -59,6 +59,13 @@ pub fn Group.is_in_care_of(self, user_id: Str) -> Bool {
 
 pub fn Child.stays(self) -> List<Stay> { @earlier + [@stay] }
 
+pub fn Child.listed_since(self) -> time.Date { (@earlier.first() else @stay).since }
+
+// Where they lived on the night before this day.
+pub fn Child.home_before(self, day: time.Date) -> Text? {
+  (try @stays().last_where(stay => stay.since < day)).home_id
+}
+
 pub fn Child.has_left(self) -> Bool { @stay.home_id is none }
 
 pub fn Child.lives_with(self, other: Child) -> Bool {

@@ -1,0 +1,102 @@
+// Each pair's clock. Nothing about one is saved. It's worked out from the visits and the moves, so
+// correcting either of those corrects the clock.
+import time { Date }
+import ./group { Child, Group, Interval }
+import ./visit { Visit }
+
+// What a clock counts from. It's `listing` for a pair who aren't known to have been together.
+pub type Start = visit | move | listing
+
+pub data Countdown { since: Date, start: Start, interval: Interval }
+pub type Reading = kept_apart | same_home | running(Countdown)
+pub data PairClock { first: Child, second: Child, reading: Reading }
+
+pub fn all(group: Group, visits: [Visit]) -> List<PairClock> {
+  claim result.map(clock => (clock.first, clock.second)) == group.pairs()
+  claim every clock in result {
+    clock.reading == reading(group, visits, clock.first, clock.second)
+  }
+
+  group.pairs().map(((first, second)) => PairClock {
+    first,
+    second,
+    reading: reading(group, visits, first, second),
+  })
+}
+
+pub fn reading(group: Group, visits: [Visit], a: Child, b: Child) -> Reading {
+  spec share_a_home = a.stay.home_id is not none and a.stay.home_id == b.stay.home_id
+  spec is_excused = share_a_home or group.keeps_apart(a.id, b.id)
+
+  // Siblings who share a home or are kept apart are never overdue, and every other clock runs.
+  claim if is_excused {
+    every today: Date { not result.is_overdue(today) }
+  }
+
+  claim is_excused or result is :running(_)
+
+  // A pair is never shown as having met on a day when one of them wasn't there.
+  claim if result is :running(countdown) and countdown.start is :visit {
+    any visit in visits {
+      visit.date == countdown.since and visit.child_ids.has(a.id) and visit.child_ids.has(b.id)
+    }
+  }
+
+  // Every visit that they both attended has reset their clock.
+  claim if result is :running(countdown) {
+    every visit in visits {
+      if visit.child_ids.has(a.id) and visit.child_ids.has(b.id) {
+        visit.date.day_number() <= countdown.since.day_number()
+      }
+    }
+  }
+
+  if group.keeps_apart(a.id, b.id) { return :kept_apart }
+  if a.lives_with(b) { return :same_home }
+  (since, start) = starting_point(visits, a, b)
+  :running(Countdown { since, start, interval: group.own_interval(a.id, b.id) else group.interval })
+}
+
+// A visit makes no difference to a pair's clock unless both of them attended.
+pub proof fn others_visits_change_nothing(
+  group: Group,
+  before: [Visit],
+  after: [Visit],
+  visit: Visit,
+  a: Child,
+  b: Child,
+) {
+  require after == before + [visit]
+  require not visit.child_ids.has(a.id) or not visit.child_ids.has(b.id)
+  claim reading(group, after, a, b) == reading(group, before, a, b)
+}
+
+fn starting_point(visits: [Visit], a: Child, b: Child) -> (Date, Start) {
+  match (last_visit(visits, a.id, b.id), parting(a, b)) {
+    (some(visited), some(parted)) if parted.day_number() > visited.day_number() => (parted, :move)
+    (some(visited), _) => (visited, :visit)
+    (none, some(parted)) => (parted, :move)
+    (none, none) => (max(a.listed_since(), b.listed_since()), :listing)
+  }
+}
+
+fn last_visit(visits: [Visit], a: Str, b: Str) -> Date? {
+  visits.filter(visit => visit.had_both(a, b)).max_by(visit => visit.date.day_number())?.date
+}
+
+// For two children who live apart now, this is the day of the move that separated them, if any did.
+fn parting(a: Child, b: Child) -> Date? {
+  (a.stays() + b.stays())
+    .map(stay => stay.since)
+    .filter(day => a.home_before(day) is some(home_id) and b.home_before(day) == home_id)
+    .max()
+}
+
+pub fn Countdown.due_day_number(self) -> Int { @since.day_number() + @interval }
+
+// This is 0 on the day that they're due, and negative once they're overdue.
+pub fn Countdown.days_left(self, today: Date) -> Int { @due_day_number() - today.day_number() }
+
+pub fn Reading.is_overdue(self, today: Date) -> Bool {
+  self is :running(countdown) and countdown.days_left(today) < 0
+}
