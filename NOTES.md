@@ -37,3 +37,4 @@ The brief leaves these open. Each says what the app does today.
 - A child is never deleted. One who leaves the group has no clocks and gives no caregiver access, but stays in old visits, and is still kept apart if they return.
 - A home can be removed only if no child has lived there. A group has up to 20 children, counting those who left.
 - A visit is flagged by who is kept apart when it's logged, or when its day or children are corrected.
+- Every logged visit counts as a gathering, however long ago it was. A child has missed one if they were in the group that day and didn't come. All who tie for the most are named, unless that's everyone.

@@ -66,6 +66,10 @@ pub fn Child.home_before(self, day: time.Date) -> Text? {
   (try @stays().last_where(stay => stay.since < day)).home_id
 }
 
+pub fn Child.was_in_group(self, day: time.Date) -> Bool {
+  @stays().last_where(stay => stay.since <= day) is some(stay) and stay.home_id is not none
+}
+
 pub fn Child.has_left(self) -> Bool { @stay.home_id is none }
 
 pub fn Child.lives_with(self, other: Child) -> Bool {
