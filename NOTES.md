@@ -38,3 +38,6 @@ The brief leaves these open. Each says what the app does today.
 - A home can be removed only if no child has lived there. A group has up to 20 children, counting those who left.
 - A visit is flagged by who is kept apart when it's logged, or when its day or children are corrected.
 - Every logged visit counts as a gathering, however long ago it was. A child has missed one if they were in the group that day and didn't come. All who tie for the most are named, unless that's everyone.
+- The most overdue pair is the one that has been due for the most days, and a tie goes to the pair who have missed more. If nobody is overdue, the proposal is built around the pair who are due next.
+- If two siblings could each join a proposal but are kept apart from each other, the one who has missed more gets the place.
+- A proposal suggests the last Saturday on which its pair would be on time, or else their due day, or the coming Saturday if they're overdue.

@@ -100,3 +100,8 @@ pub fn Countdown.days_left(self, today: Date) -> Int { @due_day_number() - today
 pub fn Reading.is_overdue(self, today: Date) -> Bool {
   self is :running(countdown) and countdown.days_left(today) < 0
 }
+
+// Sorts the most overdue pair first, and the clocks that aren't running last.
+pub fn PairClock.due_order(self) -> Int {
+  if @reading is :running(countdown) { countdown.due_day_number() } else { Int.max_value() }
+}
