@@ -33,7 +33,7 @@ The brief leaves these open. Each says what the app does today.
 
 ## Other rules that a user would notice
 - A clock counts from the pair's last visit, or from the move that separated them if that's later. With neither, it counts from the later of the days that the two were first listed as living somewhere.
-- A pair is due when its days have run out, and overdue from the next day. Days end in the group's time zone.
+- A pair is "due soon" for three days, due when its days have run out, and overdue from the next day. Days end in the group's time zone.
 - A child is never deleted. One who leaves the group has no clocks and gives no caregiver access, but stays in old visits, and is still kept apart if they return.
 - A home can be removed only if no child has lived there. A group has up to 20 children, counting those who left.
 - A visit is flagged by who is kept apart when it's logged, or when its day or children are corrected.

@@ -28,3 +28,9 @@ fieldset[name=code] { display: contents }
 .add-child { border: 1px dashed var(--input); color: var(--muted-foreground) }
 .departed { background: var(--muted) }
 .group-panel { --gap: 2rem }
+
+.is-overdue { --clock: light-dark(#c2372b, #f2877c) }
+.is-due_soon { --clock: light-dark(#c07f0a, #e9b949) }
+.is-on_track { --clock: light-dark(#2f855a, #68c796) }
+.is-same_home { --clock: var(--primary-text) }
+.is-kept_apart { --clock: var(--muted-foreground) }

@@ -7,6 +7,7 @@ import ./caseload
 import ./children
 import ./groups
 import ./homes
+import ./overview
 import ./pairs
 import ./people
 import ./reset
@@ -27,6 +28,7 @@ pub fn add(edit router: backend.Router) {
   children.add_routes(edit router)
   groups.add_routes(edit router)
   homes.add_routes(edit router)
+  overview.add_routes(edit router)
   pairs.add_routes(edit router)
   people.add_routes(edit router)
   reset.add_routes(edit router)

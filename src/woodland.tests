@@ -73,3 +73,15 @@ pub fn Woodland.visit(self, date: Str, names: [Str]) -> VisitDetails {
 pub fn Woodland.log(self, date: Str, names: [Str]) {
   @ann.send(Server.visits.log(@id, @visit(date, names)))
 }
+
+// Fox and Hare are kept apart, Wren and Otter should meet weekly, and Hare has come only once.
+pub fn with_history() -> Woodland {
+  family = Woodland()
+  family.keep_apart("Fox", "Hare")
+  family.set_terms("Wren", "Otter", Terms { is_apart: false, interval: 7 })
+  family.log("02-24", ["Fox", "Wren", "Otter"])
+  family.log("01-20", ["Otter", "Hare"])
+  family.log("02-10", ["Wren", "Otter"])
+  family.log("02-27", ["Fox", "Otter"])
+  family
+}

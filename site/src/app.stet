@@ -6,6 +6,7 @@ import ./layout { Layout }
 import ./account_screen
 import ./caseload_screen
 import ./family_screen
+import ./overview_screen
 import ./people_screen
 import ./reset_screens
 import ./sign_in { SignInForm }

@@ -22,7 +22,7 @@ view CaseloadScreen() at "/" in Shell {
   if @groups.is_empty() { <NoGroups is_staff={@is_staff}/> }
   <ul class="list">
     for group in @groups {
-      <li><h2><a href="/groups/{group.id}/family">{group.name}</a></h2></li>
+      <li><h2><a href="/groups/{group.id}">{group.name}</a></h2></li>
     }
   </ul>
   if @is_adding { <NewGroupDialog on.close={@is_adding = false}/> }

@@ -9,15 +9,20 @@ import ./visit_forms { LogVisitDialog }
 import ./wording
 import ../../src/pairs
 
-table Tab | label: Str {
-  visits  | "Visits"
-  family  | "Family"
+table Tab  | label: Str {
+  overview | "Overview"
+  visits   | "Visits"
+  family   | "Family"
+}
+
+fn address(id: Str, tab: Tab) -> Href {
+  if tab is :overview { "/groups/{id}" } else { "/groups/{id}/{tab.name}" }
 }
 
 pub view GroupLayout(id: Text, children: view()) at "/groups/{id}" in Shell {
   live group = await Server.groups.heading(id)
   live all_pairs = await Server.pairs.list(id)
-  live tab = Tab.from_name(router.segments().get(2) else "") else Tab.family
+  live tab = Tab.from_name(router.segments().get(2) else "") else Tab.overview
   var is_logging = false
 
   task live { await Server.follow_changes() }
@@ -42,7 +47,7 @@ pub view GroupLayout(id: Text, children: view()) at "/groups/{id}" in Shell {
     aria-label="This group"
     items={Tab.all}
     selected={@tab}
-    on.select={router.push("/groups/{id}/{value.name}")}
+    on.select={router.push(address(id, value))}
   >
     view label(item) { {item.label} }
   </tabs.Tabs>

@@ -1,4 +1,5 @@
 // Phrases that several screens use.
+import ../../src/overview { ShownClock, Status }
 
 pub fn days(count: Int) -> Text { count.with_noun("day", "days") }
 
@@ -10,3 +11,21 @@ pub fn how_often(interval: Int) -> Text {
 
 expect [1, 7, 10, 14].map(how_often)
   == ["every day", "every week", "every 10 days", "every 2 weeks"]
+
+pub table status_label(status: Status) -> Str {
+  :overdue    => "Overdue"
+  :due_soon   => "Due soon"
+  :on_track   => "On track"
+  :same_home  => "Share a home"
+  :kept_apart => "Kept apart"
+}
+
+pub fn standing(clock: ShownClock) -> Text {
+  timing = clock.timing else return status_label(clock.status)
+  match timing.days_left {
+    0 => "Due today"
+    1 => "Due tomorrow"
+    left if left < 0 => "{days(-left)} overdue"
+    left => "Due in {days(left)}"
+  }
+}

@@ -1,0 +1,29 @@
+// A group's first screen, which says how it stands today and what to do next.
+import icons { Icon }
+import ../../src/overview
+import ./clock_table { ClockTable }
+import ./group_layout { GroupLayout }
+import ./ties { Ties, TiesKey }
+
+view OverviewScreen(id: Text) at "/groups/{id}" in GroupLayout {
+  live standing = await Server.overview.of_group(id)
+
+  if @standing.clocks.is_empty() {
+    <div class="empty">
+      <Icon name={icons.clock}/>
+      <p>"The clocks start once two children are listed."</p>
+      <a class="button" href="/groups/{id}/family">"Go to homes and children"</a>
+    </div>
+  } else {
+    <div class="columns summary">
+      <div class="card stack"><Ties overview={@standing}/><TiesKey/></div>
+    </div>
+    <section>
+      <hgroup>
+        <h2>"Every pair's clock"</h2>
+        <p>"A visit resets a clock only if both of them were there."</p>
+      </hgroup>
+      <ClockTable clocks={@standing.clocks}/>
+    </section>
+  }
+}

@@ -1,0 +1,25 @@
+.ties { display: block; width: 100%; max-height: 26rem; margin: auto }
+text { text-anchor: middle; dominant-baseline: central }
+
+/* Each kind of line has its own weight or dashes, so that color isn't the only sign. */
+.tie { stroke: var(--clock); stroke-width: 2; stroke-linecap: round }
+.tie.is-overdue { stroke-width: 4; stroke-dasharray: 7 9 }
+.tie.is-due_soon { stroke-width: 4 }
+.tie.is-same_home { stroke-width: 8; opacity: 0.35 }
+.tie.is-kept_apart { stroke-dasharray: 0.1 6 }
+
+.tie-label rect { fill: color-mix(in oklab, var(--clock) 10%, var(--card)); stroke: var(--clock) }
+.tie-label text { fill: var(--foreground); font-size: 12.5px; font-weight: 600 }
+
+.face circle { fill: var(--primary); stroke: var(--card); stroke-width: 4 }
+.initial { fill: var(--primary-foreground); font: 700 20px var(--font-heading) }
+.name, .place { paint-order: stroke; stroke: var(--card); stroke-width: 4 }
+.name { fill: var(--foreground); font-size: 16px; font-weight: 600 }
+.place { fill: var(--muted-foreground); font-size: 13px }
+
+.crowded .face { scale: 0.65 }
+.crowded .place { display: none }
+.crowded .tie { stroke-width: 1.25 }
+
+.key { display: flex; flex-wrap: wrap; justify-content: center; gap: 0.25rem 0.75rem; padding: 0; list-style: none; color: var(--muted-foreground); font-size: 0.8rem }
+.key li { display: flex; align-items: center; gap: 0.25rem; margin: 0 }

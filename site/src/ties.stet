@@ -1,0 +1,113 @@
+// A drawing of the children in a ring, with a line for each pair that shows how its clock stands.
+import math
+import ../../src/overview { Overview, ShownClock, Sibling, Status }
+import ./wording
+
+// With more children than this, the lines are too close together for labels.
+const most_children_with_labels = 5
+
+data Point { x: F64, y: F64 }
+
+// An odd number of children has one at the top. An even number is turned so that it lies flat.
+fn place(at: Int, count: Int) -> Point {
+  steps = F64(at) - (if count % 2 == 0 { 0.5 } else { 0.0 })
+  angle = 2.0 * math.pi * steps / F64(count)
+  Point { x: (165.0 * angle.sin()).round(), y: (-125.0 * angle.cos()).round() }
+}
+
+fn place_of(children: [Sibling], id: Str) -> Point? {
+  place(try children.find_where(child => child.id == id), children.size)
+}
+
+pub view Ties(overview: Overview) {
+  live count = overview.children.size
+  live overdue = overview.clocks.count(clock => clock.status is :overdue)
+
+  <svg
+    class="ties"
+    class.crowded={@count > 8}
+    viewBox="-240 -190 480 380"
+    role="img"
+    aria-label="A line for each pair. Overdue: {@overdue} of {overview.clocks.size}."
+  >
+    for clock in overview.clocks.reversed() key clock.pair {
+      <Tie children={overview.children} clock={clock}/>
+    }
+    if @count <= most_children_with_labels {
+      for clock in overview.clocks key clock.pair {
+        <TieLabel children={overview.children} clock={clock}/>
+      }
+    }
+    for at, child in overview.children { <Face child={child} point={place(at, @count)}/> }
+  </svg>
+}
+
+view Tie(children: [Sibling], clock: ShownClock) {
+  from = place_of(children, clock.pair.first_id) else return
+  to = place_of(children, clock.pair.second_id) else return
+
+  <line class="tie is-{clock.status.name}" x1={from.x} y1={from.y} x2={to.x} y2={to.y}/>
+}
+
+view TieLabel(children: [Sibling], clock: ShownClock) {
+  from = place_of(children, clock.pair.first_id) else return
+  to = place_of(children, clock.pair.second_id) else return
+  timing = clock.timing else return
+
+  // Lines that pass through the center cross there, so their labels are moved along.
+  along = if children.size == 4 and from.x == -to.x and from.y == -to.y { 0.3 } else { 0.5 }
+  (x, y) = (from.x + (to.x - from.x) * along, from.y + (to.y - from.y) * along)
+
+  <g class="tie-label is-{clock.status.name}">
+    <rect x={x - 33.0} y={y - 11.0} width="66" height="22" rx="11"/>
+    <text x={x} y={y}>
+      if timing.days_left < 0 {
+        "{-timing.days_left}d late"
+      } else if timing.days_left == 0 {
+        "today"
+      } else {
+        "in {timing.days_left}d"
+      }
+    </text>
+  </g>
+}
+
+// The name goes on the side that's away from the lines.
+view Face(child: Sibling, point: Point) {
+  name_y = if point.y < 0.0 { -53 } else { 39 }
+
+  <g transform="translate({point.x} {point.y})">
+    <g class="face">
+      <circle r="23"/>
+      <text class="initial">{first_letters(child.name, 1)}</text>
+      <text class="name" y={name_y}>{shortened(child.name)}</text>
+      <text class="place" y={name_y + 17}>{shortened(child.home)}</text>
+    </g>
+  </g>
+}
+
+fn first_letters(text: Str, count: Int) -> Text {
+  var start = ""
+  for letter in text.trim().chars {
+    if start.char_count() < count { start.push_char(letter) }
+  }
+
+  start
+}
+
+fn shortened(name: Str) -> Text {
+  if name.char_count() > 16 { "{first_letters(name, 15)}…" } else { name }
+}
+
+pub view TiesKey() {
+  <ul class="key">
+    for status in Status.all {
+      <li>
+        <svg viewBox="0 0 28 10" width="28" aria-hidden="true">
+          <line class="tie is-{status.name}" x1="4" y1="5" x2="24" y2="5"/>
+        </svg>
+        {wording.status_label(status)}
+      </li>
+    }
+  </ul>
+}

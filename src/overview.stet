@@ -1,0 +1,68 @@
+// How a group stands today, as its screens show it.
+import time { Date }
+import server/backend { Now, User }
+import ./access
+import ./clocks { Countdown, PairClock, Reading, Start }
+import ./group { Child, Group, Pair }
+import ./state { State }
+import ./visit { Visit }
+
+const days_of_notice = 3
+
+pub type Status = overdue | due_soon | on_track | same_home | kept_apart
+
+pub data Timing { since: Date, start: Start, interval: Int, due: Date, days_left: Int }
+
+// `timing` is none if the clock isn't running.
+pub data ShownClock { pair: Pair, names: Text, status: Status, timing: Timing? }
+
+pub data Sibling { key id: Text, name: Text, home: Text }
+
+// The most overdue clock comes first.
+pub data Overview { children: List<Sibling>, clocks: List<ShownClock> }
+
+export query of_group(user: User, db: State, now: Now, id: Text) -> Overview {
+  group = access.group(db, user, id)
+  Overview(group, access.visits(db, user, id).values(), group.date_at(now))
+}
+
+pub fn Overview.new(group: Group, visits: [Visit], today: Date) -> Overview {
+  by_due_day = clocks.all(group, visits).sorted_by(clock => clock.due_order())
+  Overview {
+    children: group.current_children().map(child => sibling(group, child)),
+    clocks: by_due_day.map(clock => shown_clock(clock, today)),
+  }
+}
+
+fn sibling(group: Group, child: Child) -> Sibling {
+  home = group.homes.first_where(it => it.id == child.stay.home_id)
+    else panic("a home that a child lives in can't be removed")
+  Sibling { id: child.id, name: child.name, home: home.name }
+}
+
+pub fn shown_clock(clock: PairClock, today: Date) -> ShownClock {
+  ShownClock {
+    pair: Pair { first_id: clock.first.id, second_id: clock.second.id },
+    names: "{clock.first.name} and {clock.second.name}",
+    status: status_of(clock.reading, today),
+    timing: if clock.reading is :running(countdown) { timing_of(countdown, today) } else { none },
+  }
+}
+
+fn status_of(reading: Reading, today: Date) -> Status {
+  claim (result is :overdue) == reading.is_overdue(today)
+
+  match reading {
+    :kept_apart => :kept_apart
+    :same_home => :same_home
+    :running(_) if reading.is_overdue(today) => :overdue
+    :running(countdown) if countdown.days_left(today) <= days_of_notice => :due_soon
+    :running(_) => :on_track
+  }
+}
+
+fn timing_of(countdown: Countdown, today: Date) -> Timing {
+  Countdown { since, start, interval } = countdown
+  due = since.plus_days(interval) else panic("that's at most a year from today")
+  Timing { since, start, interval, due, days_left: countdown.days_left(today) }
+}

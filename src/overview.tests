@@ -1,0 +1,72 @@
+import test_tabs { BrowserTab, css }
+import server/scenarios { becomes_true, wait }
+import ./main { play }
+import ./woodland { with_history }
+
+with scenarios
+
+fn clock_rows(tab: BrowserTab) -> List<Text> {
+  tab.texts(css(".clocks td")).chunks(5).map(row => row.filter(cell => cell != "").join(" | "))
+}
+
+test "every pair's clock is listed, with the most overdue first" with test_tabs {
+  play(() => {
+    family = with_history()
+    tab = family.bo.open_tab("/groups/{family.id}")
+    expect clock_rows(tab) == [
+      "Wren and Hare | 45 days overdue | Jan 15, 2027 | No visit logged since Jan 1, 2027 | every 2 weeks",
+      "Otter and Hare | 26 days overdue | Feb 3, 2027 | Jan 20, 2027 | every 2 weeks",
+      "Wren and Otter | Due in 2 days | Mar 3, 2027 | Feb 24, 2027 | every week",
+      "Fox and Otter | Due in 12 days | Mar 13, 2027 | Feb 27, 2027 | every 2 weeks",
+      "Fox and Wren | Share a home",
+      "Fox and Hare | Kept apart",
+    ]
+    expect tab.attribute(css(".is-due_soon .used"), "stroke-dasharray") == "72 100"
+  })
+}
+
+test "the drawing joins each pair by its own kind of line" with test_tabs {
+  play(() => {
+    family = with_history()
+    tab = family.bo.open_tab("/groups/{family.id}")
+    expect tab.texts(css(".tie-label")) == ["45d late", "26d late", "in 2d", "in 12d"]
+    joined = ["same_home", "kept_apart", "due_soon", "on_track"].map(status => {
+      "{child_at_end(tab, status, 1)} {child_at_end(tab, status, 2)}"
+    })
+
+    expect joined == ["Fox Wren", "Fox Hare", "Wren Otter", "Fox Otter"]
+  })
+}
+
+fn child_at_end(tab: BrowserTab, status: Str, end: Int) -> Text {
+  line = css(".ties line.is-{status}")
+  (x, y) = (tab.attribute(line, "x{end}") else "", tab.attribute(line, "y{end}") else "")
+  tab.texts(css("[transform='translate({x} {y})'] .name")).join("")
+}
+
+test "logging a visit resets only the clocks of those who both came" with test_tabs {
+  play(() => {
+    family = with_history()
+    tab = family.bo.open_tab("/groups/{family.id}")
+    tab.click("Log a visit")
+    for name in ["Otter", "Hare"] { tab.click(name) }
+    tab.click("Save visit")
+    expect clock_rows(tab)[0].starts_with("Wren and Hare | 45 days overdue")
+    expect clock_rows(tab)[1].starts_with("Wren and Otter | Due in 2 days")
+    expect clock_rows(tab)[3].starts_with("Otter and Hare | Due in 14 days")
+  })
+}
+
+test "an open screen follows a move, and the turn of the day" with test_tabs {
+  play(() => {
+    family = with_history()
+    wait(14h + 58m)
+    tab = family.bo.open_tab("/groups/{family.id}")
+    family.move("Wren", "Cedar", "02-26")
+    expect becomes_true(15s, () => clock_rows(tab).has("Wren and Hare | Share a home"))
+    expect clock_rows(tab)[2]
+      == "Fox and Wren | Due in 11 days | Mar 12, 2027 | Shared a home until Feb 26, 2027 | every 2 weeks"
+    wait(3m)
+    expect clock_rows(tab)[2].starts_with("Fox and Wren | Due in 10 days")
+  })
+}
