@@ -4,6 +4,7 @@
 @palette { color: #5b4b9e; gray: warm }
 
 :root {
+  --left-out: light-dark(#a8326e, #f09ac4);
   --radius: 0.7rem;
   --font-heading: "Iowan Old Style", Charter, "Bitstream Charter", Georgia, serif;
 }
@@ -34,3 +35,8 @@ fieldset[name=code] { display: contents }
 .is-on_track { --clock: light-dark(#2f855a, #68c796) }
 .is-same_home { --clock: var(--primary-text) }
 .is-kept_apart { --clock: var(--muted-foreground) }
+
+.summary { --column-width: 22rem; --gap: 1rem; align-items: stretch }
+.summary .card { --gap: 0.5rem }
+.summary h2 { font: 700 1.35rem/1.25 var(--font-heading); overflow-wrap: anywhere }
+.eyebrow { display: flex; align-items: center; gap: 0.4rem; color: var(--primary-text); font-size: 0.85rem; font-weight: 600 }

@@ -2,12 +2,14 @@
 import time { Date }
 import server/backend { Now, User }
 import ./access
+import ./attendance { Mark }
 import ./clocks { Countdown, PairClock, Reading, Start }
 import ./group { Child, Group, Pair }
 import ./state { State }
 import ./visit { Visit }
 
 const days_of_notice = 3
+const recent_count = 10
 
 pub type Status = overdue | due_soon | on_track | same_home | kept_apart
 
@@ -16,7 +18,18 @@ pub data Timing { since: Date, start: Start, interval: Int, due: Date, days_left
 // `timing` is none if the clock isn't running.
 pub data ShownClock { pair: Pair, names: Text, status: Status, timing: Timing? }
 
-pub data Sibling { key id: Text, name: Text, home: Text }
+// `gatherings` counts those from while they were in the group, and `kept_away` is part of `missed`.
+pub data Sibling {
+  key id: Text,
+  name: Text,
+  home: Text,
+  gatherings: Int,
+  missed: Int,
+  kept_away: Int,
+  last_came: Date?,
+  recent: List<(Date, Mark)>,
+  is_most_left_out: Bool,
+}
 
 // The most overdue clock comes first.
 pub data Overview { children: List<Sibling>, clocks: List<ShownClock> }
@@ -28,16 +41,31 @@ export query of_group(user: User, db: State, now: Now, id: Text) -> Overview {
 
 pub fn Overview.new(group: Group, visits: [Visit], today: Date) -> Overview {
   by_due_day = clocks.all(group, visits).sorted_by(clock => clock.due_order())
+  oldest_first = visits.sorted_by(visit => visit.date)
+  left_out = attendance.most_left_out(group, visits)
   Overview {
-    children: group.current_children().map(child => sibling(group, child)),
+    children: group.current_children()
+      .map(child => sibling(group, oldest_first, child, left_out.has(child))),
     clocks: by_due_day.map(clock => shown_clock(clock, today)),
   }
 }
 
-fn sibling(group: Group, child: Child) -> Sibling {
+fn sibling(group: Group, oldest_first: [Visit], child: Child, is_most_left_out: Bool) -> Sibling {
   home = group.homes.first_where(it => it.id == child.stay.home_id)
     else panic("a home that a child lives in can't be removed")
-  Sibling { id: child.id, name: child.name, home: home.name }
+  marks: List<(Date, Mark)> =
+    oldest_first.map(visit => (visit.date, attendance.mark(group, child, visit)))
+  Sibling {
+    id: child.id,
+    name: child.name,
+    home: home.name,
+    gatherings: marks.count(((_, mark)) => mark is not :not_in_group),
+    missed: attendance.missed(group, oldest_first, child),
+    kept_away: marks.count(((_, mark)) => mark is :kept_away),
+    last_came: marks.last_where(((_, mark)) => mark is :came)?.0,
+    recent: marks[max(0, marks.size - recent_count)..],
+    is_most_left_out,
+  }
 }
 
 pub fn shown_clock(clock: PairClock, today: Date) -> ShownClock {

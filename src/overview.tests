@@ -1,7 +1,9 @@
 import test_tabs { BrowserTab, css }
 import server/scenarios { becomes_true, wait }
+import ./examples { day }
 import ./main { play }
-import ./woodland { with_history }
+import ./woodland { Woodland, with_history }
+import ./children
 
 with scenarios
 
@@ -68,5 +70,43 @@ test "an open screen follows a move, and the turn of the day" with test_tabs {
       == "Fox and Wren | Due in 11 days | Mar 12, 2027 | Shared a home until Feb 26, 2027 | every 2 weeks"
     wait(3m)
     expect clock_rows(tab)[2].starts_with("Fox and Wren | Due in 10 days")
+  })
+}
+
+test "the child who has missed the most is pointed out, with everyone's record" with test_tabs {
+  play(() => {
+    family = with_history()
+    _ = family.cass.send(
+      Server.children.add(family.id, family.id_of("Birch"), "Mole", day("02-25"))
+    )
+    tab = family.ann.open_tab("/groups/{family.id}")
+    expect tab.texts(css(".spotlight h2, .spotlight h2 ~ p")) == [
+      "Hare has missed the most",
+      "Hare missed 3 of 4 gatherings, and last came on Jan 20, 2027. A sibling they're kept apart from was at 2 of those missed.",
+    ]
+    expect tab.texts(css(".left-out .name")) == ["Hare"]
+    expect tab.texts(css(".record b")) == ["Hare", "Fox", "Wren", "Mole", "Otter"]
+    expect tab.texts(css(".record small"))
+      == ["Missed 3 of 4", "Missed 2 of 4", "Missed 2 of 4", "Missed 1 of 1", "Missed 0 of 4"]
+    expect tab.texts(css(".record:first-child .mark")) == [
+      "Jan 20: Came",
+      "Feb 10: Missed",
+      "Feb 24: Missed, kept apart from someone there",
+      "Feb 27: Missed, kept apart from someone there",
+    ]
+  })
+}
+
+test "nobody is singled out with no visits or with full ones, and a tie names both" with test_tabs {
+  play(() => {
+    family = Woodland()
+    tab = family.ann.open_tab("/groups/{family.id}")
+    expect tab.texts(css(".spotlight h2")) == ["No gatherings to count yet"]
+    family.log("02-01", ["Fox", "Wren", "Otter", "Hare"])
+    tab.reload()
+    expect tab.texts(css(".spotlight h2")) == ["Nobody has missed more than the others"]
+    family.log("02-02", ["Fox", "Otter"])
+    tab.reload()
+    expect tab.texts(css(".spotlight h2")) == ["Wren and Hare have missed the most"]
   })
 }

@@ -1,6 +1,7 @@
 // A group's first screen, which says how it stands today and what to do next.
 import icons { Icon }
 import ../../src/overview
+import ./attendance_views { AttendanceSection, LeftOutCard }
 import ./clock_table { ClockTable }
 import ./group_layout { GroupLayout }
 import ./ties { Ties, TiesKey }
@@ -17,6 +18,9 @@ view OverviewScreen(id: Text) at "/groups/{id}" in GroupLayout {
   } else {
     <div class="columns summary">
       <div class="card stack"><Ties overview={@standing}/><TiesKey/></div>
+      <div class="stack">
+        <LeftOutCard children={@standing.children}/>
+      </div>
     </div>
     <section>
       <hgroup>
@@ -25,5 +29,8 @@ view OverviewScreen(id: Text) at "/groups/{id}" in GroupLayout {
       </hgroup>
       <ClockTable clocks={@standing.clocks}/>
     </section>
+    if @standing.children.any(child => child.gatherings > 0) {
+      <AttendanceSection children={@standing.children}/>
+    }
   }
 }

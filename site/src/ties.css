@@ -12,6 +12,8 @@ text { text-anchor: middle; dominant-baseline: central }
 .tie-label text { fill: var(--foreground); font-size: 12.5px; font-weight: 600 }
 
 .face circle { fill: var(--primary); stroke: var(--card); stroke-width: 4 }
+.left-out circle { fill: var(--left-out) }
+.left-out .initial { fill: var(--card) }
 .initial { fill: var(--primary-foreground); font: 700 20px var(--font-heading) }
 .name, .place { paint-order: stroke; stroke: var(--card); stroke-width: 4 }
 .name { fill: var(--foreground); font-size: 16px; font-weight: 600 }

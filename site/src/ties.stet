@@ -77,7 +77,7 @@ view Face(child: Sibling, point: Point) {
   name_y = if point.y < 0.0 { -53 } else { 39 }
 
   <g transform="translate({point.x} {point.y})">
-    <g class="face">
+    <g class="face" class.left-out={child.is_most_left_out}>
       <circle r="23"/>
       <text class="initial">{first_letters(child.name, 1)}</text>
       <text class="name" y={name_y}>{shortened(child.name)}</text>
