@@ -5,6 +5,7 @@ import ./account
 import ./account_mail
 import ./caseload
 import ./children
+import ./gatherings
 import ./groups
 import ./homes
 import ./overview
@@ -26,6 +27,7 @@ pub fn add(edit router: backend.Router) {
   account.add_routes(edit router)
   caseload.add_routes(edit router)
   children.add_routes(edit router)
+  gatherings.add_routes(edit router)
   groups.add_routes(edit router)
   homes.add_routes(edit router)
   overview.add_routes(edit router)

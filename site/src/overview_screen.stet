@@ -4,10 +4,13 @@ import ../../src/overview
 import ./attendance_views { AttendanceSection, LeftOutCard }
 import ./clock_table { ClockTable }
 import ./group_layout { GroupLayout }
+import ./proposal_card { ProposalCard }
 import ./ties { Ties, TiesKey }
+import ../../src/gatherings
 
 view OverviewScreen(id: Text) at "/groups/{id}" in GroupLayout {
   live standing = await Server.overview.of_group(id)
+  live proposal = await Server.gatherings.proposed(id)
 
   if @standing.clocks.is_empty() {
     <div class="empty">
@@ -20,6 +23,7 @@ view OverviewScreen(id: Text) at "/groups/{id}" in GroupLayout {
       <div class="card stack"><Ties overview={@standing}/><TiesKey/></div>
       <div class="stack">
         <LeftOutCard children={@standing.children}/>
+        <ProposalCard proposal={@proposal}/>
       </div>
     </div>
     <section>

@@ -1,7 +1,13 @@
 // Phrases that several screens use.
+import locale
+import time
 import ../../src/overview { ShownClock, Status }
 
 pub fn days(count: Int) -> Text { count.with_noun("day", "days") }
+
+pub fn weekday_and_date(day: time.Date) -> Text {
+  "{locale.date(day, :weekday)}, {locale.date(day, :month_and_day)}"
+}
 
 pub fn how_often(interval: Int) -> Text {
   if interval == 1 { return "every day" }

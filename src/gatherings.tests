@@ -1,0 +1,42 @@
+import test_tabs { css }
+import server/scenarios
+import ./examples { day }
+import ./main { play }
+import ./woodland { Woodland, with_history }
+import ./children
+
+with scenarios
+
+test "the proposal says whom it's for, who would come, and who can't" with test_tabs {
+  play(() => {
+    family = with_history()
+
+    // Mole is overdue with Fox, Wren and Hare, but wouldn't meet Fox.
+    _ = family.cass.send(
+      Server.children.add(family.id, family.id_of("Birch"), "Mole", day("02-01"))
+    )
+    tab = family.bo.open_tab("/groups/{family.id}")
+    expect tab.texts(css(".guests b")) == ["Wren", "Otter", "Hare", "Mole"]
+    expect tab.texts(css(".proposal h2, .proposal h2 ~ p")) == [
+      "Bring Wren and Hare together",
+      "They're the most overdue. Meeting on Saturday, Mar 6 would catch up 4 of the 5 overdue pairs.",
+      "Without Fox, who is kept apart from Hare.",
+    ]
+  })
+}
+
+test "it's for the next pair due if none is overdue, and there's none for one household"
+    with test_tabs {
+  play(() => {
+    family = Woodland()
+    family.log("02-20", ["Fox", "Wren", "Otter", "Hare"])
+    family.log("02-27", ["Fox", "Otter", "Hare"])
+    tab = family.ann.open_tab("/groups/{family.id}")
+    expect tab.is_visible("Bring Wren and Otter together")
+    expect tab.has_text(css(".proposal"), "Nobody is overdue")
+
+    for name in ["Otter", "Hare"] { family.move(name, "Maple", "03-01") }
+    tab.reload()
+    expect tab.is_visible("None is needed")
+  })
+}
