@@ -16,6 +16,7 @@ The brief leaves these open. Each says what the app does today.
 - Only a group's caseworker changes its children, its homes, how often they meet and who is kept apart, or hands it over or deletes it.
 - Nobody can tell anything about a group that they may not see.
 - Nobody logs a visit in someone else's name. Only whoever logged it, or the caseworker, corrects or removes it, and only the caseworker once it has been flagged.
+- Only whoever planned a gathering, or the caseworker, calls it off.
 
 **Clocks**
 - Every pair of siblings has a clock of its own.
@@ -41,3 +42,5 @@ The brief leaves these open. Each says what the app does today.
 - The most overdue pair is the one that has been due for the most days, and a tie goes to the pair who have missed more. If nobody is overdue, the proposal is built around the pair who are due next.
 - If two siblings could each join a proposal but are kept apart from each other, the one who has missed more gets the place.
 - A proposal suggests the last Saturday on which its pair would be on time, or else their due day, or the coming Saturday if they're overdue.
+- A plan is for a day within the next year, resets no clock and doesn't change the proposal. A group has up to 60 at once, and no two that stand have the same day and children.
+- A plan goes once a visit on its day is logged with two of its children, or else 30 days later. One that's called off is shown as off until its day has passed. Nobody is mailed about a plan.

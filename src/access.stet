@@ -4,6 +4,7 @@ import calls
 import server/backend { User }
 import server/private_rows { Reader }
 import ./group { Group }
+import ./plan { Plan }
 import ./roles { Role }
 import ./state { State }
 import ./visit { Visit }
@@ -66,10 +67,8 @@ pub fn groups(db: State, user: User) -> Map<Text, Group> {
   visible
 }
 
-// ## Visits
-
-// A group's visits are for exactly those who may see the group.
-pub fn visit_reader(db: State, user: User, group_id: Str) -> Reader {
+// A group's visits and plans are for exactly those who may see the group.
+pub fn reader_for(db: State, user: User, group_id: Str) -> Reader {
   claim succeeds == (find_group(db, user, group_id) is not none)
   claim if succeeds { result.owner == group_id }
 
@@ -77,9 +76,11 @@ pub fn visit_reader(db: State, user: User, group_id: Str) -> Reader {
   private_rows.read_as(group_id)
 }
 
+// ## Visits
+
 // A group's visits by id, in the order that they were logged.
 pub fn visits(db: State, user: User, group_id: Str) -> Map<Text, Visit> {
-  reader = visit_reader(db, user, group_id)
+  reader = reader_for(db, user, group_id)
   var found = Map<Text, Visit>()
   for row in db.visits.all().under(group_id) {
     stored = row.value()
@@ -95,7 +96,7 @@ pub fn may_change_visit(user: User, group: Group, visit: Visit) -> Bool {
 }
 
 pub fn visit_to_change(db: State, user: User, group_id: Str, id: Str) -> Visit {
-  reader = visit_reader(db, user, group_id)
+  reader = reader_for(db, user, group_id)
   stored = db.visits.get((group_id, id)) else fail calls.not_found("That visit has been removed.")
   visit = stored.read(reader) else panic("a visit belongs to the group in its key")
   if not may_change_visit(user, group(db, user, group_id), visit) {
@@ -103,4 +104,16 @@ pub fn visit_to_change(db: State, user: User, group_id: Str, id: Str) -> Visit {
   }
 
   visit
+}
+
+// ## Plans
+
+pub fn plans(db: State, user: User, group_id: Str) -> List<Plan> {
+  reader = reader_for(db, user, group_id)
+  stored = db.plans.get(group_id) else return []
+  stored.read(reader) else panic("plans belong to the group in their key")
+}
+
+pub fn may_call_off(user: User, group: Group, plan: Plan) -> Bool {
+  manages(user, group) or plan.planned_by == user.id
 }

@@ -8,8 +8,9 @@ import ./group { CodeName }
 import ./groups { Details }
 import ./homes { HomeDetails }
 import ./main { play }
-import ./pairs { ListedPair }
+import ./pairs { ListedPair, Terms }
 import ./people { invited }
+import ./plans { PlanDetails }
 import ./visits { VisitDetails }
 import ./children
 
@@ -94,11 +95,15 @@ fn show_how_to_edit(caseworker: TestClient, id: Str) {
   _ = caseworker.send(Server.children.correct(id, child.id, Edit.of(child.details, child.details)))
   caseworker.send(Server.children.move(id, Seen.of(child), home.id, day("01-02")))
   ListedPair { pair, terms, .. } = copy caseworker.send(Server.pairs.list(id))[0]
-  _ = caseworker.send(Server.pairs.change(id, pair, Edit.of(terms, terms)))
+  _ = caseworker.send(Server.pairs.change(id, pair, Edit.of(terms, Terms { ..terms, interval: 7 })))
   details = VisitDetails { date: day("02-01"), child_ids: [pair.first_id, pair.second_id] }
   caseworker.send(Server.visits.log(id, details))
   visit = copy caseworker.send(Server.visits.list(id))[0]
   _ = caseworker.send(Server.visits.correct(id, visit.id, Edit.of(details, details)))
+  caseworker.send(Server.plans.add(id, PlanDetails {
+    date: day("03-06"),
+    child_ids: details.child_ids,
+  }))
 }
 
 fn code_name(customer: Str, thing: Str) -> CodeName {

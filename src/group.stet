@@ -95,6 +95,10 @@ pub fn Pair.is_of(self, a: Str, b: Str) -> Bool {
 
 pub fn Pair.is_among(self, ids: [Text]) -> Bool { ids.has(@first_id) and ids.has(@second_id) }
 
+pub fn Group.name_pair(self, pair: Pair) -> Text {
+  @names_of([pair.first_id, pair.second_id]).join(" and ")
+}
+
 // Each pair of the children who haven't left, once.
 pub fn Group.pairs(self) -> List<(Child, Child)> {
   children = @current_children()

@@ -17,10 +17,10 @@ import ./people
 import ./routes
 import ./state { database }
 
-// Only these can look inside a saved group or visit. This doesn't cover a copy of what they return.
+// Only these can look inside a saved group, visit or plan. This doesn't cover a copy of one.
 claim never uses private_rows.read_as except [
   access.find_group,
-  access.visit_reader,
+  access.reader_for,
   state.State.rules,
 ]
 

@@ -42,6 +42,9 @@ export mutation change(
   if wanted.is_apart { group.kept_apart.push(pair) }
   group.paces.retain(pace => not pace.pair.is_of(a, b))
   if wanted.interval is some(interval) { group.paces.push(Pace { pair, interval }) }
+
+  // Saving the plans again calls off any that has a pair who are now kept apart.
+  db.put_plans(group_id, group, access.plans(db, user, group_id))
   db.put_group(group_id, group)
   wanted
 }

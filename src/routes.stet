@@ -11,6 +11,7 @@ import ./homes
 import ./overview
 import ./pairs
 import ./people
+import ./plans
 import ./reset
 import ./state { database }
 import ./visits
@@ -33,6 +34,7 @@ pub fn add(edit router: backend.Router) {
   overview.add_routes(edit router)
   pairs.add_routes(edit router)
   people.add_routes(edit router)
+  plans.add_routes(edit router)
   reset.add_routes(edit router)
   visits.add_routes(edit router)
   backend.add_sign_out(edit router, database)

@@ -42,6 +42,34 @@ fn are_visits_between_siblings(before: State, after: State) -> Bool {
   })
 }
 
+fn are_plans_changed_by_their_people(before: State, after: State, tx: Tx) -> Bool {
+  after.plans.all_changes(before.plans, (group_id, _, _) => {
+    group = inside(before.groups.get(group_id) else return false)
+    is_managed_by(group, tx) or group.is_in_care_of(tx.user_id)
+  })
+}
+
+// This could be broken by saving a plan, or by keeping another pair apart.
+fn are_plans_safe(before: State, after: State) -> Bool {
+  after.plans.all_changes(before.plans, (id, _, _) => has_safe_plans(after, id))
+    and after.groups.all_changes(before.groups, (id, old_row, new_row) => {
+      kept_apart_in(new_row) == kept_apart_in(old_row) or has_safe_plans(after, id)
+    })
+}
+
+fn has_safe_plans(db: State, group_id: Str) -> Bool {
+  plans = inside(db.plans.get(group_id) else return true)
+  kept_apart = kept_apart_in(db.groups.get(group_id))
+  plans.all(plan => {
+    plan.status is not :standing
+      or not kept_apart.any(
+        pair => plan.child_ids.has(pair.first_id) and plan.child_ids.has(pair.second_id)
+      )
+  })
+}
+
+fn kept_apart_in(row: Private<Group>?) -> List<Pair> { inside(row else return []).kept_apart }
+
 // This is for the rules alone, which the claim in main.stet makes sure of.
 fn inside<T: Copy + Owned>(row: Private<T>) -> T {
   row.read(private_rows.read_as(row.owner)) else never

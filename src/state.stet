@@ -6,7 +6,8 @@ import server/members
 import server/private_rows { Private }
 import server/saved_state { Tx }
 import server/store
-import ./group { Group }
+import ./group { Group, Pair }
+import ./plan { Plan }
 import ./roles { Role }
 import ./visit { Visit }
 
@@ -23,6 +24,7 @@ pub type State {
   pub names: store.Table<Text, UserName> = store.Table(),
   pub groups: store.Table<Text, Private<Group>, store.InMemory, GroupIndexes> = store.Table(),
   pub visits: store.Table<VisitKey, Private<Visit>, store.InMemory, VisitIndexes> = store.Table(),
+  pub plans: store.Table<Text, Private<List<Plan>>> = store.Table(),  // by group id
 }
 
 pub State is store.Tables
@@ -63,6 +65,10 @@ pub fn State.put_visit(edit self, group_id: Str, id: Str, take visit: Visit) {
   @visits.put((group_id, id), Private(group_id, visit))
 }
 
+pub fn State.put_plans(edit self, group_id: Str, group: Group, plans: [Plan]) {
+  @plans.put(group_id, Private(group_id, plans.map(plan => plan.made_safe(group))))
+}
+
 pub const database = saved_state.Database<State>.new()
 
 // Users sign in with an email address that they've shown is theirs. Their session is in a cookie.
@@ -81,7 +87,7 @@ pub State is saved_state.Stored {
 
   // This runs after every change. If a rule is broken, nothing is saved.
   fn rules(before: State, after: State, edit tx: Tx) {
-    State { names, groups: _, visits: _ } = after  // A new table needs a rule too.
+    State { names, groups: _, visits: _, plans: _ } = after  // A new table needs a rule too.
 
     only_own_name = names.all_changes(before.names, (member_id, _, _) => member_id == tx.user_id)
     tx.guard_rule(
@@ -118,5 +124,17 @@ pub State is saved_state.Stored {
       are_visits_between_siblings(before, after),
     )
     proved require between_siblings
+
+    planned_by_their_people = tx.keeps_rule(
+      "only a group's people change its plans",
+      are_plans_changed_by_their_people(before, after, tx),
+    )
+    proved require planned_by_their_people
+
+    plans_are_safe = tx.keeps_rule(
+      "no planned gathering stands with a pair who must be kept apart",
+      are_plans_safe(before, after),
+    )
+    proved require plans_are_safe
   }
 }

@@ -3,6 +3,10 @@
 
 import ./examples { day, pair, visit, woodland }
 
+fn plan_for(child_ids: List<Text>) -> Plan {
+  Plan { id: "p", date: day("03-06"), child_ids, planned_by: "ann" }
+}
+
 // Returns whether the rules let someone make this edit on March 1. Ann has logged two visits.
 fn is_allowed(user_id: Str, role: Role, make_edit: fn(edit State)) -> Bool {
   var before = State {}
@@ -10,6 +14,7 @@ fn is_allowed(user_id: Str, role: Role, make_edit: fn(edit State)) -> Bool {
   before.add_visit("g", "v", visit("02-01", ["Fox", "Otter"]))
   flagged = Visit { ..visit("02-02", ["Fox", "Hare"]), contacts: [pair("Fox", "Hare")] }
   before.add_visit("g", "flagged", flagged)
+  before.put_plans("g", woodland(), [plan_for(["Fox", "Otter"])])
   var after = copy before
   var tx = saved_state.fake_tx(user_id, day("03-01").start_of_day(), role.rank())
   make_edit(edit after)
@@ -59,4 +64,21 @@ test "a visit is in the past, and between two or more of the group's children" {
     visit("03-01", ["Fox", "Otter", "Stranger"]),
   )
   expect not is_allowed("ann", :caregiver, db => db.put_visit("g", each("new", "v"), wrong))
+}
+
+test "only a group's people change its plans" {
+  expect is_allowed("ann", :caregiver, db => db.plans.remove("g"))
+  expect not is_allowed("dee", :caseworker, db => db.plans.remove("g"))
+}
+
+test "no plan stands with a kept-apart pair, whichever was saved first" {
+  apart = Group { ..woodland(), kept_apart: [pair("Otter", "Fox")] }
+  expect not is_allowed("cass", :caseworker, db => db.put_group("g", apart))
+
+  var before = State {}
+  before.add_group("g", apart)
+  var after = copy before, tx = saved_state.fake_tx("ann", Moment.epoch())
+  after.plans.put("g", Private("g", List.filled(1, plan_for(["Fox", "Wren", "Otter"]))))
+  saved_state.run_rules(before, after, edit tx)
+  expect tx.broken_rule is not none
 }

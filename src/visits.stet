@@ -33,9 +33,7 @@ fn listed(db: State, user: User, group: Group, id: Str, visit: Visit) -> ListedV
     details: details_of(visit),
     children: group.names_of(visit.child_ids),
     logged_by: account.name_of(db, visit.logged_by),
-    contacts: visit.contacts.map(
-      pair => group.names_of([pair.first_id, pair.second_id]).join(" and ")
-    ),
+    contacts: visit.contacts.map(pair => group.name_pair(pair)),
     needs_review: visit.needs_review(),
     may_change: access.may_change_visit(user, group, visit),
   }

@@ -8,6 +8,7 @@ import ./groups { Details }
 import ./homes { HomeDetails }
 import ./pairs { Terms }
 import ./people { invited }
+import ./plans { PlanDetails }
 import ./visits { VisitDetails }
 
 // Cass is the caseworker. Fox and Wren live at Maple with Ann, Otter at Birch with Bo, and Hare at
@@ -84,4 +85,10 @@ pub fn with_history() -> Woodland {
   family.log("02-10", ["Wren", "Otter"])
   family.log("02-27", ["Fox", "Otter"])
   family
+}
+
+// Has Ann plan a gathering.
+pub fn Woodland.plan(self, date: Str, names: [Str]) {
+  details = PlanDetails { date: day(date), place: "2 pm at the park", child_ids: @ids_of(names) }
+  @ann.send(Server.plans.add(@id, details))
 }

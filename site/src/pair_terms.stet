@@ -86,7 +86,7 @@ view TermsEditor(group: Heading, listed: ListedPair, on.close) {
       <label>
         <input type="checkbox" aria-label="Keep them apart" checked={edit @draft.is_apart}/>
         "Keep them apart"
-        <small>"Their clock stops, and no gathering will include them both."</small>
+        <small>"Their clock stops, and any gathering planned for them both is called off."</small>
       </label>
       <Field
         label="Days between their visits"

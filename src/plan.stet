@@ -1,0 +1,38 @@
+// A gathering that someone has planned. It resets no clock until it's logged as a visit.
+import time
+import ./group { Day, Group }
+import ./visit { Visit }
+
+pub type Place = Text where it.char_count() <= 120, "Keep this to 120 characters."
+
+// A plan that's off is kept until its day, so that the other homes find out.
+pub type PlanStatus = standing | called_off | has_pair_kept_apart
+
+pub data Plan {
+  id: Text,
+  date: Day,
+  place: Place = "",
+  child_ids: List<Text>,
+  planned_by: Text,
+  status: PlanStatus = :standing,
+}
+
+const days_to_ask_who_came = 30
+
+// Whether there's still a reason to show it.
+pub fn Plan.is_current(self, visits: [Visit], today: time.Date) -> Bool {
+  if @status is not :standing { return @date >= today }
+  today.day_number() - @date.day_number() <= days_to_ask_who_came
+    and not visits.any(
+      visit => visit.date == @date and visit.child_ids.count(id => @child_ids.has(id)) >= 2
+    )
+}
+
+// Calls it off if it has a pair who must be kept apart.
+pub fn Plan.made_safe(self, group: Group) -> Plan {
+  if @status is :standing and group.kept_apart.any(pair => pair.is_among(@child_ids)) {
+    return Plan { ..self, status: :has_pair_kept_apart }
+  }
+
+  self
+}

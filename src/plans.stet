@@ -1,0 +1,103 @@
+// Planning a gathering, so that every home knows of it, and calling one off.
+import calls
+import time { Date }
+import server/backend { Now, Tx, User }
+import ./access
+import ./account
+import ./checks
+import ./group { Day, Group }
+import ./plan { Place, Plan, PlanStatus }
+import ./state { State }
+
+// A group's plans are saved as one row, so there has to be a limit. This allows one a week.
+const max_plans = 60
+
+pub data PlanDetails { date: Day, place: Place = "", child_ids: List<Text> }
+
+pub data ListedPlan {
+  key id: Text,
+  details: PlanDetails,
+  children: List<Text>,
+  planned_by: Text,
+  status: PlanStatus,
+  may_call_off: Bool,
+}
+
+export query list(user: User, db: State, now: Now, group_id: Text) -> List<ListedPlan> {
+  group = access.group(db, user, group_id)
+  current(db, user, group_id, group.date_at(now)).map(plan => ListedPlan {
+    id: plan.id,
+    details: PlanDetails { date: plan.date, place: plan.place, child_ids: plan.child_ids },
+    children: group.names_of(plan.child_ids),
+    planned_by: account.name_of(db, plan.planned_by),
+    status: plan.status,
+    may_call_off: access.may_call_off(user, group, plan),
+  })
+}
+
+// The earliest comes first.
+pub fn current(db: State, user: User, group_id: Str, today: Date) -> List<Plan> {
+  visits = access.visits(db, user, group_id).values()
+  access.plans(db, user, group_id)
+    .filter(plan => plan.is_current(visits, today))
+    .sorted_by(plan => plan.date)
+}
+
+export mutation add(user: User, edit db: State, edit tx: Tx, group_id: Text, details: PlanDetails) {
+  group = access.group(db, user, group_id)
+  PlanDetails { date, place, child_ids } = details
+  today = group.date_at(tx.now)
+  check_day(date, today)
+  check_children(group, child_ids)
+
+  var plans = current(db, user, group_id, today)
+  check_room(plans, details)
+  plans.push(Plan { id: tx.new_id(), date, place, child_ids, planned_by: user.id })
+  db.put_plans(group_id, group, plans)
+}
+
+export mutation call_off(user: User, edit db: State, group_id: Text, id: Text) {
+  group = access.group(db, user, group_id)
+  var plans = access.plans(db, user, group_id)
+  at = plans.find_where(plan => plan.id == id)
+    else fail calls.not_found("That gathering is no longer planned.")
+  if not access.may_call_off(user, group, plans[at]) {
+    fail calls.forbidden("Only whoever planned it, or the caseworker, can call it off.")
+  }
+
+  if plans[at].status is :standing { plans[at].status = :called_off }
+  db.put_plans(group_id, group, plans)
+}
+
+fn check_day(date: Date, today: Date) {
+  if date < today {
+    fail calls.invalid("That day has passed. If they met, log it as a visit.")
+  }
+
+  if date.day_number() - today.day_number() > 366 {
+    fail calls.invalid("Choose a day within the next year.")
+  }
+}
+
+fn check_children(group: Group, child_ids: [Text]) {
+  checks.are_siblings(group, child_ids)
+  if group.kept_apart.first_where(pair => pair.is_among(child_ids)) is some(pair) {
+    fail calls.invalid("{group.name_pair(pair)} must be kept apart. Leave one of them out.")
+  }
+
+  if group.children.first_where(child => child.has_left() and child_ids.has(child.id))
+      is some(child) {
+    fail calls.invalid("{child.name} has left the group.")
+  }
+}
+
+fn check_room(plans: [Plan], details: PlanDetails) {
+  same_day = plans.filter(plan => plan.status is :standing and plan.date == details.date)
+  if same_day.any(plan => plan.child_ids.sorted() == details.child_ids.sorted()) {
+    fail calls.invalid("That gathering is already planned.")
+  }
+
+  if plans.size >= max_plans {
+    fail calls.invalid("A group can have up to {max_plans} plans at once.")
+  }
+}
