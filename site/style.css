@@ -40,3 +40,10 @@ fieldset[name=code] { display: contents }
 .summary .card { --gap: 0.5rem }
 .summary h2 { font: 700 1.35rem/1.25 var(--font-heading); overflow-wrap: anywhere }
 .eyebrow { display: flex; align-items: center; gap: 0.4rem; color: var(--primary-text); font-size: 0.85rem; font-weight: 600 }
+
+/* A list whose rows have a date's tile, some text and then buttons. */
+.dated > li { flex-wrap: wrap; align-items: start; column-gap: 1rem }
+.dated > li > .stack { flex: 1 1 12rem; --gap: 0.2rem; white-space: pre-line; overflow-wrap: anywhere }
+.dated > li > .row { margin-inline-start: auto; --gap: 0.25rem }
+.plans { padding: 0.4rem 1.25rem }
+.is-off > .stack > :is(b, p) { color: var(--muted-foreground); text-decoration: line-through }

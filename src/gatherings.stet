@@ -1,9 +1,8 @@
 // The proposed gathering, as the page shows it.
-import time { Date }
 import server/backend { Now, User }
 import ./access
 import ./clocks
-import ./group { Group }
+import ./group { Day, Group }
 import ./overview { ShownClock }
 import ./proposal { Proposal }
 import ./state { State }
@@ -17,7 +16,7 @@ pub data ShownProposal {
   kept_away: List<KeptAway>,
   overdue_count: Int,
   caught_up_count: Int,  // How many of those overdue pairs would meet.
-  date: Date,
+  date: Day,
 }
 
 export query proposed(user: User, db: State, now: Now, group_id: Text) -> ShownProposal? {

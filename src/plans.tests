@@ -1,7 +1,8 @@
 import tasks
-import server/scenarios
+import test_tabs { css }
+import server/scenarios { becomes_true, wait }
 import ./main { play }
-import ./woodland { Woodland }
+import ./woodland { Woodland, with_history }
 
 with scenarios
 
@@ -58,5 +59,53 @@ test "only its planner or the caseworker can call a plan off" {
     expect family.bo.send(calling_off) fails e and e.kind is :forbidden
     if each(true, false) { family.ann.send(calling_off) } else { family.cass.send(calling_off) }
     expect planned(family)[0].status is :called_off
+  })
+}
+
+// ## Through the page
+
+test "one home plans the proposal, and afterwards another logs who came" with test_tabs {
+  play(() => {
+    family = with_history()
+    ann = family.ann.open_tab("/groups/{family.id}")
+    ann.click("Plan this gathering")
+    ann.type("Time and place", "Noon at the zoo")
+    ann.click("Fox")
+    expect ann.is_visible("Fox and Hare must be kept apart.")
+    ann.click("Fox")
+    ann.click("Save plan")
+    expect ann.texts(css(".plans .stack > *"))
+      == ["Wren, Otter, and Hare", "Saturday, Mar 6 · Noon at the zoo", "Planned by Ann"]
+    expect ann.is_visible("They meet on Saturday, Mar 6") and ann.is_visible("45 days overdue")
+    expect not ann.is_visible("Log who came")
+    ann.close()
+
+    wait(24h * 6)
+    bo = family.bo.open_tab("/groups/{family.id}")
+    bo.click("Log who came")
+    bo.click("Otter")
+    bo.click("Save visit")
+    expect bo.count(css(".plans")) == 0
+    expect bo.is_visible("Bring Otter and Hare together") and bo.is_visible("Due in 13 days")
+  })
+}
+
+test "the other homes see that a plan is off, until its day has passed" with test_tabs {
+  play(() => {
+    family = Woodland()
+    family.plan("03-02", ["Fox", "Otter"])
+    (ann, bo) =
+      (family.ann.open_tab("/groups/{family.id}"), family.bo.open_tab("/groups/{family.id}"))
+    expect not bo.is_visible("Call off Tuesday, Mar 2")
+    ann.click("Call off Tuesday, Mar 2")
+    ann.click("Call it off")
+    expect becomes_true(15s, () => bo.is_visible("Called off"))
+    expect bo.is_visible("Plan this gathering")
+    ann.close()
+    bo.close()
+    wait(24h)
+    expect planned(family).size == 1
+    wait(24h)
+    expect planned(family).is_empty()
   })
 }

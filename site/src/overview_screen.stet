@@ -4,14 +4,20 @@ import ../../src/overview
 import ./attendance_views { AttendanceSection, LeftOutCard }
 import ./clock_table { ClockTable }
 import ./group_layout { GroupLayout }
+import ./plan_list { PlanList }
 import ./proposal_card { ProposalCard }
 import ./ties { Ties, TiesKey }
 import ../../src/gatherings
+import ../../src/groups
+import ../../src/plans
 
 view OverviewScreen(id: Text) at "/groups/{id}" in GroupLayout {
+  live group = await Server.groups.heading(id)
+  live planned = await Server.plans.list(id)
   live standing = await Server.overview.of_group(id)
   live proposal = await Server.gatherings.proposed(id)
 
+  if not @planned.is_empty() { <PlanList group={@group} planned={@planned}/> }
   if @standing.clocks.is_empty() {
     <div class="empty">
       <Icon name={icons.clock}/>
@@ -23,7 +29,7 @@ view OverviewScreen(id: Text) at "/groups/{id}" in GroupLayout {
       <div class="card stack"><Ties overview={@standing}/><TiesKey/></div>
       <div class="stack">
         <LeftOutCard children={@standing.children}/>
-        <ProposalCard proposal={@proposal}/>
+        <ProposalCard group={@group} proposal={@proposal} planned={@planned}/>
       </div>
     </div>
     <section>

@@ -19,7 +19,7 @@ view VisitsScreen(id: Text, edit page: Int = 1) at "/groups/{id}/visits" in Grou
   if @logged.is_empty() {
     <p class="empty">"No visits have been logged yet. Earlier ones can be logged too."</p>
   }
-  <ul class="list visits">
+  <ul class="list dated visits">
     for visit in @logged[@first..min(@first + page_size, @logged.size)] {
       <VisitRow group_id={id} visit={visit}/>
     }
@@ -48,7 +48,7 @@ view VisitRow(group_id: Str, visit: ListedVisit) {
     <DateTile date={visit.details.date}/>
     <div class="stack">
       <b>{locale.list(visit.children)}</b>
-      if not visit.details.note.is_blank() { <p class="note">{visit.details.note}</p> }
+      if not visit.details.note.is_blank() { <p>{visit.details.note}</p> }
       <small>"{@day} · Logged by {visit.logged_by}"</small>
       for names in visit.contacts {
         <span class="status" class.danger={visit.needs_review}>

@@ -1,0 +1,45 @@
+// The form that turns a proposal into a plan.
+import editing { Draft }
+import widgets/toasts
+import ../../src/children
+import ../../src/pairs
+import ../../src/plans { PlanDetails }
+import ./child_ticks { ChildTicks, clashes }
+import ./forms { FormButtons, FormDialog }
+import ./layout { Field }
+
+pub view PlanDialog(group_id: Str, start: PlanDetails, on.close) {
+  var draft = Draft<PlanDetails>.blank().preset((edit new) => new.set(start))
+  live everyone = Server.children.list(group_id)
+  live all_pairs = Server.pairs.list(group_id)
+  live ticked: List<Text> = @draft.child_ids.value() else []
+
+  // A child who leaves while the form is open keeps their box until it's unticked.
+  live offered =
+    (@everyone else []).filter(child => child.details.home_id is not none or @ticked.has(child.id))
+
+  <FormDialog title="Plan a gathering" on.close={on.close()}>
+    <form
+      edits={edit @draft}
+      key={group_id}
+      on.submit={
+        await Server.plans.add(group_id, form)
+        toasts.show("It's planned, and every home can see it here.", kind: :success)
+        on.close()
+      }
+    >
+      <Field label="Day" type="date" value={edit @draft.date} required/>
+      <Field
+        label="Time and place"
+        hint="Every caregiver in this group sees this, even if their child isn't coming."
+        placeholder="2 pm at the library"
+        value={edit @draft.place}
+      />
+      <ChildTicks legend="Who's coming?" offered={@offered} ticked={edit @draft.child_ids}/>
+      for names in clashes(@all_pairs else [], @ticked) {
+        <p class="alert danger" role="alert">"{names} must be kept apart."</p>
+      }
+      <FormButtons submit="Save plan" on.cancel={on.close()}/>
+    </form>
+  </FormDialog>
+}

@@ -1,0 +1,71 @@
+// The gatherings that are planned.
+import locale
+import widgets/dialog
+import ../../src/groups { Heading }
+import ../../src/plans { ListedPlan }
+import ../../src/visits { VisitDetails }
+import ./date_tile { DateTile }
+import ./visit_forms { LogVisitDialog }
+import ./wording
+
+pub view PlanList(group: Heading, planned: [ListedPlan]) {
+  <ul class="list card dated plans" aria-label="Planned gatherings">
+    for plan in planned { <PlanRow group={group} plan={plan}/> }
+  </ul>
+}
+
+view PlanRow(group: Heading, plan: ListedPlan) {
+  live date = plan.details.date
+  live day = wording.weekday_and_date(@date)
+  live is_standing = plan.status is :standing
+  var is_logging = false
+
+  action call_off() {
+    skip if running
+
+    question = "Call off the gathering on {@day}?"
+    detail = "The other homes will see that here, but won't get a message."
+    if await dialog.confirm(
+      question,
+      detail,
+      accept: "Call it off",
+      decline: "Keep it",
+      is_destructive: true,
+    ) {
+      await Server.plans.call_off(group.id, plan.id)
+    }
+  }
+
+  <li tabindex="-1" class.is-off={not @is_standing}>
+    <DateTile date={@date}/>
+    <div class="stack">
+      <b>{locale.list(plan.children)}</b>
+      <p>
+        {@day}
+        if not plan.details.place.is_blank() { " · {plan.details.place}" }
+      </p>
+      match plan.status {
+        :standing => <small>"Planned by {plan.planned_by}"</small>
+        :called_off => <span class="status warning">"Called off"</span>
+        :has_pair_kept_apart => <span class="status danger">
+          "Called off, since two of them must be kept apart"
+        </span>
+      }
+    </div>
+    <span class="row">
+      if @is_standing and @date <= group.today {
+        <button on.click={@is_logging = true}>"Log who came"</button>
+      }
+      if @is_standing and plan.may_call_off {
+        <button class="ghost" aria-label="Call off {@day}" on.click={call_off()}>"Call off"</button>
+      }
+    </span>
+    if @is_logging {
+      <LogVisitDialog
+        group_id={group.id}
+        start={VisitDetails { date: @date, child_ids: plan.details.child_ids }}
+        on.close={@is_logging = false}
+      />
+    }
+  </li>
+}
