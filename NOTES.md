@@ -13,7 +13,7 @@ The brief leaves these open. Each says what the app does today.
 - Nobody gets an account without an invitation. Caseworkers invite caregivers, and admins invite anyone.
 - A caregiver sees only the sibling groups of children who live in their home now. There they log visits and plan gatherings.
 - A caseworker sees the groups that are theirs. An admin sees every group, and may do all that its caseworker may.
-- Only a group's caseworker changes its children, its homes, how often they meet and who is kept apart, or hands it over or deletes it.
+- Only a group's caseworker changes its children, its homes, how often they meet and who is kept apart, or hands it over or deletes it. Its visits and plans are deleted with it.
 - Nobody can tell anything about a group that they may not see.
 - Nobody logs a visit in someone else's name. Only whoever logged it, or the caseworker, corrects or removes it, and only the caseworker once it has been flagged.
 - Only whoever planned a gathering, or the caseworker, calls it off.

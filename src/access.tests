@@ -22,6 +22,7 @@ test "each route keeps users apart" with scenarios {
     :shared("/_calls/account/join"),
     :shared("/_calls/reset/*"),
     :shared("/_calls/people/*"),  // All caseworkers work from one list of accounts.
+    :shared_input("/_calls/groups/hand_over", "caseworker_id"),
     :shared_input("/_calls/homes/*", "caregiver_ids"),  // A caregiver may have several caseworkers.
   ])
 }

@@ -6,6 +6,7 @@ import server/backend { Now, Tx, User }
 import ./access
 import ./account
 import ./group { CodeName, Group, Interval }
+import ./roles { Role }
 import ./state { State }
 
 pub data Details { name: CodeName, interval: Interval, zone: Text }
@@ -49,6 +50,29 @@ export mutation change(user: User, edit db: State, id: Text, details: Edit<Detai
   check_zone(zone)
   db.put_group(id, Group { ..group, name, interval, zone })
   Details { name, interval, zone }
+}
+
+// The caseworker who hands a group over can't see it afterwards.
+export mutation hand_over(user: User, edit db: State, edit tx: Tx, id: Text, caseworker_id: Text) {
+  group = access.group_to_manage(db, user, id)
+  is_caseworker = tx.members.get(caseworker_id) is some(member)
+    and member.role >= Role.caseworker.rank()
+    and not member.disabled
+    and not member.invited
+  if not is_caseworker { fail calls.invalid("Choose a caseworker who can sign in.") }
+  db.put_group(id, Group { ..group, caseworker_id })
+}
+
+// Nothing can bring a group back, so the caseworker has to type its name.
+export mutation delete(user: User, edit db: State, id: Text, name: Text) {
+  group = access.group_to_manage(db, user, id)
+  if name.trim() != group.name.trim() {
+    fail calls.invalid("That isn't this group's code name.", field: "name")
+  }
+
+  _ = db.visits.remove_range(:under(id))
+  db.plans.remove(id)
+  db.groups.remove(id)
 }
 
 fn check_zone(zone: Str) {

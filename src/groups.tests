@@ -1,10 +1,10 @@
 import test_tabs { css }
-import server/scenarios
+import server/scenarios { becomes_true }
 import ./account { signed_in }
 import ./caseload
 import ./main { play }
 import ./people { invited }
-import ./woodland { Woodland }
+import ./woodland { Woodland, with_history }
 
 with scenarios
 
@@ -52,5 +52,49 @@ test "the caseworker changes a group's settings, and a caregiver can't" with tes
     // Her only buttons are those that sort the table.
     expect ann.open_tab("/groups/{id}/family").texts(css("section button"))
       == ["Pair", "Arrangement"]
+  })
+}
+
+test "a group that's handed over is the new caseworker's alone" with test_tabs {
+  play(() => {
+    family = Woodland()
+    Woodland { id, cass, ann, .. } = family
+    (dee, dee_id) = invited("Dee", :caseworker)
+    expect dee.send(Server.groups.hand_over(id, dee_id)) fails e and e.kind is :not_found
+    expect ann.send(Server.groups.hand_over(id, dee_id)) fails e and e.kind is :forbidden
+    expect cass.send(Server.groups.hand_over(id, family.id_of("Ann"))) fails e
+      and e.message == "Choose a caseworker who can sign in."
+
+    tab = cass.open_tab("/groups/{id}/family")
+    tab.click("Hand over")
+    tab.type("New caseworker", "Dee (dee@example.com)")
+    tab.click("Hand it over")
+    expect tab.is_visible("No sibling groups yet")
+    expect dee.send(Server.groups.heading(id)).may_manage
+  })
+}
+
+test "a caseworker who is demoted loses their groups" {
+  play(() => {
+    family = Woodland()
+    signed_in("admin").send(Server.people.set_role(family.id_of("Cass"), :caregiver))
+    expect family.cass.send(Server.groups.heading(family.id)) fails e and e.kind is :not_found
+  })
+}
+
+test "deleting a group takes its name, and clears it from other screens" with test_tabs {
+  play(() => {
+    Woodland { id, cass, ann, .. } = with_history()
+    expect ann.send(Server.groups.delete(id, "Woodland")) fails e and e.kind is :forbidden
+    (tab, other) = (cass.open_tab("/groups/{id}/family"), ann.open_tab("/groups/{id}/visits"))
+    tab.click("Delete group")
+    tab.type("Type the group's code name", "Wood")
+    tab.click("Delete for good")
+    expect tab.is_visible("That isn't this group's code name.")
+    tab.type("Type the group's code name", "Woodland")
+    tab.click("Delete for good")
+    expect tab.is_visible("No sibling groups yet")
+    expect becomes_true(15s, () => not other.has_text(css("body"), "Otter"))
+    expect other.is_visible("That isn't one of your sibling groups.")
   })
 }

@@ -11,6 +11,12 @@ fn are_groups_changed_by_caseworker(before: State, after: State, tx: Tx) -> Bool
   })
 }
 
+fn are_groups_deleted_whole(before: State, after: State) -> Bool {
+  after.groups.all_changes(before.groups, (id, _, new_row) => {
+    new_row is not none or (after.visits.count_under(id) == 0 and not after.plans.has(id))
+  })
+}
+
 fn are_visits_changed_by_their_people(before: State, after: State, tx: Tx) -> Bool {
   after.visits.all_changes(before.visits, (key, old_row, _) => {
     group = inside(before.groups.get(key.0) else return false)

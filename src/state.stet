@@ -136,5 +136,11 @@ pub State is saved_state.Stored {
       are_plans_safe(before, after),
     )
     proved require plans_are_safe
+
+    nothing_left = tx.keeps_rule(
+      "a deleted group's visits and plans go with it",
+      are_groups_deleted_whole(before, after),
+    )
+    proved require nothing_left
   }
 }

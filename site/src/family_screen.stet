@@ -4,7 +4,7 @@ import calls
 import icons { Icon }
 import ../../src/groups { Heading }
 import ../../src/homes { ListedHome }
-import ./group_forms { GroupEditor }
+import ./group_forms { DeleteGroupDialog, GroupEditor, HandOverDialog }
 import ./group_layout { GroupLayout }
 import ./home_cards { HomeCards }
 import ./home_forms { HomeEditor, NewHomeDialog }
@@ -43,16 +43,29 @@ view FamilyScreen(id: Text) at "/groups/{id}/family" in GroupLayout {
   }
 }
 
+type GroupDialog = settings | hand_over | delete
+
 view ManageSection(group: Heading) {
-  var is_editing = false
+  var open: GroupDialog? = none
 
   <section>
     <h2>"Manage this group"</h2>
     <div class="row">
-      <button on.click={@is_editing = true}><Icon name={icons.settings_2}/>"Group settings"</button>
+      <button on.click={@open = :settings}><Icon name={icons.settings_2}/>"Group settings"</button>
+      <button on.click={@open = :hand_over}>
+        <Icon name={icons.arrow_right_left}/>"Hand over"
+      </button>
+      <button class="ghost end" on.click={@open = :delete}>
+        <Icon name={icons.trash}/>"Delete group"
+      </button>
     </div>
   </section>
-  if @is_editing {
-    <GroupEditor group={group} on.close={@is_editing = false}/>
+
+  chosen = @open else return
+
+  match chosen {
+    :settings => <GroupEditor group={group} on.close={@open = none}/>
+    :hand_over => <HandOverDialog group={group} on.close={@open = none}/>
+    :delete => <DeleteGroupDialog group={group} on.close={@open = none}/>
   }
 }

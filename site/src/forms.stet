@@ -9,9 +9,11 @@ pub view FormDialog(title: Str, on.close, children: view()) {
   </dialog.AlertDialog>
 }
 
-pub view FormButtons(submit: Str, on.cancel) {
+pub view FormButtons(submit: Str, is_destructive: Bool = false, on.cancel) {
   <footer>
     <button type="button" on.click={on.cancel()}>"Cancel"</button>
-    <button class="primary">{submit}</button>
+    <button class={if is_destructive { "danger" } else { "primary" }}>
+      {submit}
+    </button>
   </footer>
 }

@@ -3,6 +3,7 @@ import editing { Draft }
 import locale
 import router
 import ../../src/groups { Details, Heading }
+import ../../src/people
 import ./forms { FormButtons, FormDialog }
 import ./layout { Field }
 
@@ -41,6 +42,49 @@ pub view GroupEditor(group: Heading, on.close) {
     >
       <DetailsFields details={edit @draft}/>
       <FormButtons submit="Save" on.cancel={on.close()}/>
+    </form>
+  </FormDialog>
+}
+
+pub view HandOverDialog(group: Heading, on.close) {
+  live everyone = Server.people.list()
+  live caseworkers = (@everyone else []).filter(
+    it => it.role is not :caregiver and not it.is_disabled and not it.is_invited
+  )
+
+  <FormDialog title="Hand over {group.details.name}" on.close={on.close()}>
+    <form
+      on.submit={
+        await Server.groups.hand_over(group.id, form)
+        router.push("/")
+      }
+    >
+      <label>
+        "New caseworker"
+        <select name="caseworker_id" aria-label="New caseworker" required>
+          <option value="">"Choose someone"</option>
+          for person in @caseworkers {
+            <option value={person.id}>"{person.name} ({person.email})"</option>
+          }
+        </select>
+        <small>"They take {group.caseworker}'s place."</small>
+      </label>
+      <FormButtons submit="Hand it over" on.cancel={on.close()}/>
+    </form>
+  </FormDialog>
+}
+
+pub view DeleteGroupDialog(group: Heading, on.close) {
+  <FormDialog title="Delete {group.details.name}?" on.close={on.close()}>
+    <form
+      on.submit={
+        await Server.groups.delete(group.id, form)
+        router.push("/")
+      }
+    >
+      <p>"Its children, homes, plans and whole visit log go with it. This can't be undone."</p>
+      <Field label="Type the group's code name" name="name" required autocomplete="off"/>
+      <FormButtons submit="Delete for good" is_destructive={true} on.cancel={on.close()}/>
     </form>
   </FormDialog>
 }
