@@ -34,7 +34,7 @@ pub fn Woodland.new() -> Woodland {
   family
 }
 
-fn Woodland.add_home(edit self, name: CodeName, caregivers: [Str], children: [CodeName]) {
+pub fn Woodland.add_home(edit self, name: CodeName, caregivers: [Str], children: [CodeName]) {
   home = @cass.send(Server.homes.add(@id, HomeDetails { name, caregiver_ids: @ids_of(caregivers) }))
   @ids[name] = home
   for child in children {

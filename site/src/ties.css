@@ -19,6 +19,13 @@ text { text-anchor: middle; dominant-baseline: central }
 .name { fill: var(--foreground); font-size: 16px; font-weight: 600 }
 .place { fill: var(--muted-foreground); font-size: 13px }
 
+.thumbnail { flex: none; width: 8.5rem; margin: -0.6rem }
+.thumbnail :is(.name, .place) { display: none }
+.thumbnail .face { scale: 1.8 }
+.thumbnail .tie { stroke-width: 7 }
+.thumbnail .is-overdue { stroke-dasharray: 12 16 }
+.thumbnail .is-kept_apart { stroke-dasharray: 0.1 16 }
+
 .crowded .face { scale: 0.65 }
 .crowded .place { display: none }
 .crowded .tie { stroke-width: 1.25 }

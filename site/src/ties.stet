@@ -19,13 +19,14 @@ fn place_of(children: [Sibling], id: Str) -> Point? {
   place(try children.find_where(child => child.id == id), children.size)
 }
 
-pub view Ties(overview: Overview) {
+pub view Ties(overview: Overview, is_small: Bool = false) {
   live count = overview.children.size
   live overdue = overview.clocks.count(clock => clock.status is :overdue)
 
   <svg
     class="ties"
     class.crowded={@count > 8}
+    class.thumbnail={is_small}
     viewBox="-240 -190 480 380"
     role="img"
     aria-label="A line for each pair. Overdue: {@overdue} of {overview.clocks.size}."
@@ -33,7 +34,7 @@ pub view Ties(overview: Overview) {
     for clock in overview.clocks.reversed() key clock.pair {
       <Tie children={overview.children} clock={clock}/>
     }
-    if @count <= most_children_with_labels {
+    if @count <= most_children_with_labels and not is_small {
       for clock in overview.clocks key clock.pair {
         <TieLabel children={overview.children} clock={clock}/>
       }
