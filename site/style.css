@@ -12,6 +12,10 @@
 .short-form { max-width: 28rem }
 .form-dialog { width: 30rem }
 
+.welcome { display: grid; grid-template-columns: repeat(auto-fit, minmax(min(100%, 20rem), 1fr)); gap: 2rem 3rem; place-content: center; align-items: center; max-width: 58rem; min-height: 90dvh; margin: auto; padding: 1.5rem }
+.welcome > :first-child { font-size: 1.1rem }
+.welcome > :first-child > svg { width: 3.5rem; height: 3.5rem; color: var(--primary-text) }
+.welcome h1 { font-size: clamp(1.9rem, 5vw, 2.75rem); line-height: 1.1 }
 .sign-in { width: 100%; max-width: 24rem; margin-inline: auto }
 .signed-out { visibility: hidden }
 .sign-in-again { width: 26rem; border: 0; background: none; box-shadow: none }

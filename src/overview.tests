@@ -110,3 +110,16 @@ test "nobody is singled out with no visits or with full ones, and a tie names bo
     expect tab.texts(css(".spotlight h2")) == ["Wren and Hare have missed the most"]
   })
 }
+
+test "the links and tabs lead from the list to each of a group's screens" with test_tabs {
+  play(() => {
+    tab = with_history().bo.open_tab("/")
+    tab.click("Woodland")
+    tab.click("Visits")
+    expect tab.count(css(".visits b")) == 4
+    tab.click("Family")
+    expect tab.is_visible("Homes and children")
+    tab.click("Overview")
+    expect tab.is_visible("Every pair's clock")
+  })
+}

@@ -14,5 +14,5 @@
 .kept_away { border: 2px dotted var(--left-out) }
 .not_in_group { height: 2px; border-radius: 0; background: var(--input) }
 
-.key { color: var(--muted-foreground); font-size: 0.8rem; gap: 0.4rem 1.25rem }
+.key { max-width: none; text-wrap: wrap; color: var(--muted-foreground); font-size: 0.8rem; gap: 0.4rem 1.25rem }
 .key > span { display: flex; align-items: center; gap: 0.4rem }

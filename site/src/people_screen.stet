@@ -9,13 +9,25 @@ view PeopleScreen() at "/people" in Shell {
   live is_admin = await Server.account.is_admin()
 
   <title>"People"</title>
-  <h1>"People"</h1>
-  <ul class="list">
-    for person in @everyone { <PersonRow person={person} is_admin={@is_admin}/> }
-  </ul>
-  <h2>"Invite someone"</h2>
+  <hgroup>
+    <h1>"People"</h1>
+    <p>"Invite a caregiver here, and then add them to a home in one of your sibling groups."</p>
+  </hgroup>
+  <div class="columns">
+    <section><h2>"Invite someone"</h2><InviteForm is_admin={@is_admin}/></section>
+    <section class="wide">
+      <h2>"Accounts"</h2>
+      <ul class="list">
+        for person in @everyone.sorted_by(it => it.name) {
+          <PersonRow person={person} is_admin={@is_admin}/>
+        }
+      </ul>
+    </section>
+  </div>
+}
+
+view InviteForm(is_admin: Bool) {
   <form
-    class="card short-form"
     on.submit={
       await Server.people.invite(form)
       form.reset()
@@ -26,13 +38,15 @@ view PeopleScreen() at "/people" in Shell {
     <label>
       "Their role"
       <select name="role">
-        for role in Role.all.filter(it => @is_admin or it is :caregiver) key role {
+        for role in Role.all.filter(it => is_admin or it is :caregiver) key role {
           <option value={role}>{role.name}</option>
         }
       </select>
     </label>
-    if @is_admin {
-      <p class="muted">"An admin can demote or disable any other admin, including you."</p>
+    if is_admin {
+      <p class="muted">
+        "An admin sees every group, and can demote or disable any other admin, including you."
+      </p>
     }
     <button class="primary">"Invite"</button>
   </form>
