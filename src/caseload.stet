@@ -14,7 +14,6 @@ pub data GroupCard {
   caseworker: Text,
   overview: Overview,
   next_plan: Date?,
-  visits_to_review: Int,
 }
 
 // The group with the most overdue pair comes first.
@@ -33,6 +32,5 @@ fn card_for(db: State, user: User, id: Str, group: Group, today: Date) -> GroupC
     caseworker: account.name_of(db, group.caseworker_id),
     overview: Overview(group, visits, today),
     next_plan: planned.first_where(plan => plan.status is :standing and plan.date >= today)?.date,
-    visits_to_review: visits.count(visit => visit.needs_review()),
   }
 }

@@ -32,7 +32,7 @@ pub data Sibling {
 }
 
 // The most overdue clock comes first.
-pub data Overview { children: List<Sibling>, clocks: List<ShownClock> }
+pub data Overview { children: List<Sibling>, clocks: List<ShownClock>, visits_to_review: Int }
 
 export query of_group(user: User, db: State, now: Now, id: Text) -> Overview {
   group = access.group(db, user, id)
@@ -40,14 +40,28 @@ export query of_group(user: User, db: State, now: Now, id: Text) -> Overview {
 }
 
 pub fn Overview.new(group: Group, visits: [Visit], today: Date) -> Overview {
-  by_due_day = clocks.all(group, visits).sorted_by(clock => clock.due_order())
   oldest_first = visits.sorted_by(visit => visit.date)
   left_out = attendance.most_left_out(group, visits)
+  children =
+    group.current_children().map(child => sibling(group, oldest_first, child, left_out.has(child)))
+
+  // A tie goes as it does in the proposal, so that its pair is the one at the top.
+  by_due_day =
+    clocks.all(group, visits).sorted_by(clock => (clock.due_order(), -absences(children, clock)))
   Overview {
-    children: group.current_children()
-      .map(child => sibling(group, oldest_first, child, left_out.has(child))),
+    children,
     clocks: by_due_day.map(clock => shown_clock(clock, today)),
+    visits_to_review: visits.count(visit => visit.needs_review()),
   }
+}
+
+fn absences(children: [Sibling], clock: PairClock) -> Int {
+  if clock.reading is not :running(_) { return 0 }
+  children.sum(it => if it.id == clock.first.id or it.id == clock.second.id {
+    it.missed
+  } else {
+    0
+  })
 }
 
 fn sibling(group: Group, oldest_first: [Visit], child: Child, is_most_left_out: Bool) -> Sibling {

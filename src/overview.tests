@@ -2,6 +2,7 @@ import test_tabs { BrowserTab, css }
 import server/scenarios { becomes_true, wait }
 import ./examples { day }
 import ./main { play }
+import ./visits
 import ./woodland { Woodland, with_history }
 import ./children
 
@@ -121,5 +122,26 @@ test "the links and tabs lead from the list to each of a group's screens" with t
     expect tab.is_visible("Homes and children")
     tab.click("Overview")
     expect tab.is_visible("Every pair's clock")
+  })
+}
+
+test "of two pairs who tie, the proposal's is listed first" with test_tabs {
+  play(() => {
+    family = Woodland()
+    family.log("02-20", ["Fox", "Otter"])
+    tab = family.ann.open_tab("/groups/{family.id}")
+    expect tab.is_visible("Bring Wren and Hare together")
+    expect clock_rows(tab)[0].starts_with("Wren and Hare")
+  })
+}
+
+test "a flagged visit is announced, and is at the top of the log" with test_tabs {
+  play(() => {
+    family = with_history()
+    contact = family.visit("01-05", ["Fox", "Hare"])
+    family.ann.send(Server.visits.log(family.id, contact, confirms_contact: true))
+    tab = family.cass.open_tab("/groups/{family.id}")
+    tab.click("1 flagged visit awaiting review")
+    expect tab.texts(css(".visits b"))[0] == "Fox and Hare"
   })
 }

@@ -20,11 +20,11 @@ pub data ListedVisit {
   may_change: Bool,
 }
 
-// The newest visits come first.
+// Those that await review come first, and then the newest.
 export query list(user: User, db: State, group_id: Text) -> List<ListedVisit> {
   group = access.group(db, user, group_id)
   visits = access.visits(db, user, group_id).map((id, visit) => listed(db, user, group, id, visit))
-  visits.sorted_by(visit => visit.details.date).reversed()
+  visits.sorted_by(visit => (visit.needs_review, visit.details.date)).reversed()
 }
 
 fn listed(db: State, user: User, group: Group, id: Str, visit: Visit) -> ListedVisit {

@@ -31,10 +31,10 @@ pub view GroupTile(group: GroupCard) {
     if group.next_plan is some(day) {
       <p><Icon name={icons.calendar_heart}/>"Gathering on {wording.weekday_and_date(day)}"</p>
     }
-    if group.visits_to_review > 0 {
+    if group.overview.visits_to_review > 0 {
       <p class="danger">
         <Icon name={icons.flag}/>
-        "{group.visits_to_review.with_noun("flagged visit", "flagged visits")} awaiting review"
+        {wording.to_review(group.overview.visits_to_review)}
       </p>
     }
   </li>

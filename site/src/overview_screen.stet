@@ -7,6 +7,7 @@ import ./group_layout { GroupLayout }
 import ./plan_list { PlanList }
 import ./proposal_card { ProposalCard }
 import ./ties { Ties, TiesKey }
+import ./wording
 import ../../src/gatherings
 import ../../src/groups
 import ../../src/plans
@@ -17,6 +18,11 @@ view OverviewScreen(id: Text) at "/groups/{id}" in GroupLayout {
   live standing = await Server.overview.of_group(id)
   live proposal = await Server.gatherings.proposed(id)
 
+  if @standing.visits_to_review > 0 {
+    <p class="alert danger">
+      <a href="/groups/{id}/visits">{wording.to_review(@standing.visits_to_review)}</a>
+    </p>
+  }
   if not @planned.is_empty() { <PlanList group={@group} planned={@planned}/> }
   if @standing.clocks.is_empty() {
     <div class="empty">

@@ -1,4 +1,4 @@
-.ties { display: block; width: 100%; max-height: 26rem; margin: auto }
+.ties { display: block; width: 100%; max-height: 26rem; margin: auto; overflow: visible }
 text { text-anchor: middle; dominant-baseline: central }
 
 /* Each kind of line has its own weight or dashes, so that color isn't the only sign. */

@@ -12,7 +12,7 @@ data Point { x: F64, y: F64 }
 fn place(at: Int, count: Int) -> Point {
   steps = F64(at) - (if count % 2 == 0 { 0.5 } else { 0.0 })
   angle = 2.0 * math.pi * steps / F64(count)
-  Point { x: (165.0 * angle.sin()).round(), y: (-125.0 * angle.cos()).round() }
+  Point { x: (182.0 * angle.sin()).round(), y: (-125.0 * angle.cos()).round() }
 }
 
 fn place_of(children: [Sibling], id: Str) -> Point? {
@@ -60,7 +60,7 @@ view TieLabel(children: [Sibling], clock: ShownClock) {
   (x, y) = (from.x + (to.x - from.x) * along, from.y + (to.y - from.y) * along)
 
   <g class="tie-label is-{clock.status.name}">
-    <rect x={x - 33.0} y={y - 11.0} width="66" height="22" rx="11"/>
+    <rect x={x - 31.0} y={y - 11.0} width="62" height="22" rx="11"/>
     <text x={x} y={y}>
       if timing.days_left < 0 {
         "{-timing.days_left}d late"

@@ -35,3 +35,7 @@ pub fn standing(clock: ShownClock) -> Text {
     left => "Due in {days(left)}"
   }
 }
+
+pub fn to_review(count: Int) -> Text {
+  "{count.with_noun("flagged visit", "flagged visits")} awaiting review"
+}
