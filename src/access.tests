@@ -12,6 +12,7 @@ import ./pairs { ListedPair, Terms }
 import ./people { invited }
 import ./plans { PlanDetails }
 import ./visits { VisitDetails }
+import ./woodland { Woodland }
 import ./children
 
 // This fails if a user can see or change what's another's, or use what's only for staff. It finds
@@ -28,8 +29,7 @@ test "each route keeps users apart" with scenarios {
 }
 
 // The test above lets a `:shared` route send anything. This one plays a scene twice, changing only
-// a secret, and fails if any route then sends an outsider something different. Copy it for each
-// thing that your app hides, such as a private title or a bid.
+// a secret, and fails if any route then sends an outsider something different.
 test "only staff can tell what a member's email address is" with scenarios {
   set_time_limit(5m)
   two_worlds.run(play, worlds => {
@@ -39,6 +39,22 @@ test "only staff can tell what a member's email address is" with scenarios {
       outsiders: [bo, anonymous()],
       () => admin.post_call(Server.people.invite("Ann", "ann@example.com", :caregiver)),
       () => admin.post_call(Server.people.invite("Ann", "amy@example.com", :caregiver)),
+    )
+  })
+}
+
+test "a former caregiver or another caseworker can't tell who came to a visit" with scenarios {
+  set_time_limit(5m)
+  two_worlds.run(play, worlds => {
+    (family, (dee, _)) = (Woodland(), invited("Dee", :caseworker))
+    family.move("Otter", "Cedar", "02-01")
+    (one, other) =
+      (family.visit("02-20", ["Fox", "Otter"]), family.visit("02-21", ["Wren", "Hare"]))
+    _ = worlds.secretly_either(
+      owner: family.ann,
+      outsiders: [copy family.bo, dee, anonymous()],
+      () => family.ann.post_call(Server.visits.log(family.id, one)),
+      () => family.ann.post_call(Server.visits.log(family.id, other)),
     )
   })
 }
