@@ -1,0 +1,88 @@
+#!/usr/bin/env python3
+"""Gives the built server its largest group, with ten years of weekly visits, and restarts it."""
+import contextlib
+import datetime
+import json
+import os
+import subprocess
+import time
+import urllib.error
+import urllib.request
+import uuid
+
+URL = os.environ["URL"].rstrip("/")
+ADMIN = {"email": "admin@example.com", "password": "a-long-test-password"}
+VISITS = 520
+cookies = {}
+
+
+def call(export, /, **arguments):
+    headers = {
+        "Content-Type": "application/json",
+        "Origin": URL,
+        "Idempotency-Key": str(uuid.uuid4()),
+        "Cookie": "; ".join(f"{name}={value}" for name, value in cookies.items()),
+    }
+    body = json.dumps(arguments).encode()
+    try:
+        reply = urllib.request.urlopen(urllib.request.Request(f"{URL}/_calls/{export}", body, headers))
+    except urllib.error.HTTPError as refusal:
+        raise SystemExit(f"{export}: {refusal.code} {refusal.read()}")
+    for cookie in reply.headers.get_all("Set-Cookie", []):
+        name, value = cookie.split(";")[0].split("=", 1)
+        cookies[name] = value
+    return json.loads(reply.read() or "null")
+
+
+def wait_until_serving():
+    for _ in range(200):
+        with contextlib.suppress(OSError):
+            return urllib.request.urlopen(f"{URL}/healthz", timeout=5).close()
+        time.sleep(0.1)
+    raise TimeoutError("the server didn't start")
+
+
+@contextlib.contextmanager
+def server():
+    settings = os.environ | {"ADMIN_EMAIL": ADMIN["email"], "ADMIN_PASSWORD": ADMIN["password"]}
+    process = subprocess.Popen([os.environ["PROGRAM"]], env=settings, stderr=subprocess.DEVNULL)
+    try:
+        wait_until_serving()
+        call("account/sign_in", **ADMIN)
+        yield
+    finally:
+        process.kill()
+        process.wait()
+
+
+def add_group():
+    group = call("groups/add", details={"name": "Large", "interval": 7, "zone": "UTC"})
+    children = []
+    for number in range(20):
+        home = call("homes/add", group_id=group, details={"name": f"Home {number}"})
+        child = {"home_id": home, "name": f"Child {number}", "since": "2010-01-01"}
+        children.append(call("children/add", group_id=group, **child))
+    for week in range(VISITS):
+        day = datetime.date(2010, 1, 2) + datetime.timedelta(weeks=week)
+        visit = {"date": str(day), "child_ids": children[week % 2 :], "note": "n" * 500}
+        call("visits/log", group_id=group, details=visit)
+    return group
+
+
+def timed(export, /, **arguments):
+    start = time.monotonic()
+    result = call(export, **arguments)
+    print(f"{export}: {time.monotonic() - start:.3f} s")
+    return result
+
+
+with server():
+    group = add_group()
+
+with server():
+    overview = timed("overview/of_group", id=group)
+    assert len(overview["clocks"]) == 190
+    left_out = [(it["name"], it["missed"]) for it in overview["children"] if it["is_most_left_out"]]
+    assert left_out == [("Child 0", VISITS // 2)]
+    assert len(timed("gatherings/proposed", group_id=group)["children"]) == 20
+    assert len(timed("visits/list", group_id=group)) == VISITS
