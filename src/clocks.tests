@@ -45,6 +45,13 @@ test "a newcomer's clocks start when they arrive" {
   expect describe(reading(woodland(), [], child("Fox", "Maple"), mole)) == "12 from listing"
 }
 
+test "a first stay that was corrected to have no home starts no clock" {
+  var mole = child("Mole", "Birch")
+  mole.stay.home_id = none
+  mole = moved(mole, "Birch", "02-27")
+  expect describe(reading(woodland(), [], child("Fox", "Maple"), mole)) == "12 from listing"
+}
+
 test "housemates' clock starts at the move that separates them, and no other move resets it" {
   fox = moved(child("Fox", "Maple"), "Birch", "02-20")
   wren = each(child("Wren", "Maple"), moved(child("Wren", "Maple"), "Cedar", "02-27"))

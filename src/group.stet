@@ -59,14 +59,40 @@ pub fn Group.is_in_care_of(self, user_id: Str) -> Bool {
 
 pub fn Child.stays(self) -> List<Stay> { @earlier + [@stay] }
 
-pub fn Child.listed_since(self) -> time.Date { (@earlier.first() else @stay).since }
+// The day that they were first listed as living somewhere. A stay can be corrected to have no home.
+pub fn Child.listed_since(self) -> time.Date {
+  spec stays = @earlier + [@stay]
+  claim every at, stay in stays {
+    if stay.home_id is not none and (every sooner in 0..at { stays[sooner].home_id is none }) {
+      result == stay.since
+    }
+  }
+
+  (@earlier.first_where(stay => stay.home_id is not none) else @stay).since
+}
 
 // Where they lived on the night before this day.
 pub fn Child.home_before(self, day: time.Date) -> Text? {
+  spec stays = @earlier + [@stay]
+  claim if every stay in stays { stay.since >= day } { result is none }
+  claim every at, stay in stays {
+    if stay.since < day and (every later in at + 1..stays.size { stays[later].since >= day }) {
+      result == stay.home_id
+    }
+  }
+
   (try @stays().last_where(stay => stay.since < day)).home_id
 }
 
+// Whether a stay in some home had begun by this day, and no later one had.
 pub fn Child.was_in_group(self, day: time.Date) -> Bool {
+  spec stays = @earlier + [@stay]
+  claim result == (any at, stay in stays {
+    stay.home_id is not none
+      and stay.since <= day
+      and (every later in at + 1..stays.size { stays[later].since > day })
+  })
+
   @stays().last_where(stay => stay.since <= day) is some(stay) and stay.home_id is not none
 }
 
@@ -79,6 +105,8 @@ pub fn Child.lives_with(self, other: Child) -> Bool {
 pub fn Group.child(self, id: Str) -> Child? { @children.first_where(child => child.id == id) }
 
 pub fn Group.current_children(self) -> List<Child> {
+  claim result == @children.filter(child => child.stay.home_id is not none)
+
   @children.filter(child => not child.has_left())
 }
 
@@ -101,9 +129,24 @@ pub fn Group.name_pair(self, pair: Pair) -> Text {
 
 // Each pair of the children who haven't left, once.
 pub fn Group.pairs(self) -> List<(Child, Child)> {
+  spec everyone = @current_children()
+  claim every a in everyone {
+    every b in everyone { a == b or result.has((a, b)) or result.has((b, a)) }
+  }
+
+  claim every pair in result { everyone.has(pair.0) and everyone.has(pair.1) }
+
+  // That leaves no room for a pair to be listed twice, or a child with themselves.
+  claim 2 * result.size == everyone.size * (everyone.size - 1)
+
   children = @current_children()
   var pairs = List<(Child, Child)>()
   for at, first in children {
+    invariant 2 * pairs.size == at * (2 * children.size - at - 1)
+    invariant every i in 0..at {
+      every j in i + 1..children.size { pairs.has((children[i], children[j])) }
+    }
+
     for second in children[at + 1..] { pairs.push((first, second)) }
   }
 
