@@ -1,5 +1,7 @@
 // Each pair's clock. Nothing about one is saved. It's worked out from the visits and the moves, so
 // correcting either of those corrects the clock.
+part proofs/clocks
+
 import time { Date }
 import ./group { Child, Group, Interval }
 import ./visit { Visit }
@@ -34,6 +36,7 @@ pub fn reading(group: Group, visits: [Visit], a: Child, b: Child) -> Reading {
   }
 
   claim is_excused or result is :running(_)
+  claim (result is :kept_apart) == group.keeps_apart(a.id, b.id)
 
   // A pair is never shown as having met on a day when one of them wasn't there.
   claim if result is :running(countdown) and countdown.start is :visit {
@@ -51,27 +54,69 @@ pub fn reading(group: Group, visits: [Visit], a: Child, b: Child) -> Reading {
     }
   }
 
+  // The time that they lived together is never counted against them.
+  claim if result is :running(countdown) {
+    every day: Date {
+      if woke_in_one_home(a, b, day) { day.day_number() <= countdown.since.day_number() }
+    }
+  }
+
+  // So a clock that starts at a move counts from the very last morning that they shared.
+  claim if result is :running(countdown) and countdown.start is :move {
+    woke_in_one_home(a, b, countdown.since)
+  }
+
+  // Only a pair who have never been together count from when the later of them was listed.
+  claim if result is :running(countdown) and countdown.start is :listing {
+    countdown.since == max(a.listed_since(), b.listed_since())
+      and (every visit in visits {
+        not visit.child_ids.has(a.id) or not visit.child_ids.has(b.id)
+      })
+      and (every day: Date { not woke_in_one_home(a, b, day) })
+  }
+
+  // It runs for the pair's own interval if the caseworker has set one, and otherwise the group's.
+  claim if result is :running(countdown) {
+    countdown.interval == (group.own_interval(a.id, b.id) else group.interval)
+  }
+
   if group.keeps_apart(a.id, b.id) { return :kept_apart }
   if a.lives_with(b) { return :same_home }
   (since, start) = starting_point(visits, a, b)
   :running(Countdown { since, start, interval: group.own_interval(a.id, b.id) else group.interval })
 }
 
-// A visit makes no difference to a pair's clock unless both of them attended.
+spec fn woke_in_one_home(a: Child, b: Child, day: Date) -> Bool {
+  a.home_before(day) is not none and a.home_before(day) == b.home_before(day)
+}
+
+// A pair's clock depends only on the days when both of them came. So it makes no difference how
+// other visits are added, corrected or removed, or in what order any were logged.
 pub proof fn others_visits_change_nothing(
   group: Group,
   before: [Visit],
   after: [Visit],
-  visit: Visit,
   a: Child,
   b: Child,
 ) {
-  require after == before + [visit]
-  require not visit.child_ids.has(a.id) or not visit.child_ids.has(b.id)
+  require has_meetings_of(after, before, a.id, b.id), has_meetings_of(before, after, a.id, b.id)
   claim reading(group, after, a, b) == reading(group, before, a, b)
 }
 
+// Whether `log` has these two together on each day that `other_log` does.
+spec fn has_meetings_of(log: [Visit], other_log: [Visit], a: Text, b: Text) -> Bool {
+  every other in other_log {
+    if other.child_ids.has(a) and other.child_ids.has(b) {
+      any visit in log {
+        visit.date == other.date and visit.child_ids.has(a) and visit.child_ids.has(b)
+      }
+    }
+  }
+}
+
 fn starting_point(visits: [Visit], a: Child, b: Child) -> (Date, Start) {
+  proved require not a.lives_with(b)
+
   match (last_visit(visits, a.id, b.id), parting(a, b)) {
     (some(visited), some(parted)) if parted.day_number() > visited.day_number() => (parted, :move)
     (some(visited), _) => (visited, :visit)
@@ -86,10 +131,27 @@ fn last_visit(visits: [Visit], a: Str, b: Str) -> Date? {
 
 // For two children who live apart now, this is the day of the move that separated them, if any did.
 fn parting(a: Child, b: Child) -> Date? {
-  (a.stays() + b.stays())
-    .map(stay => stay.since)
-    .filter(day => a.home_before(day) is some(home_id) and b.home_before(day) == home_id)
-    .max()
+  proved require not a.lives_with(b)
+  claim if result is some(parted) { woke_in_one_home(a, b, parted) }
+  claim every day: Date {
+    if woke_in_one_home(a, b, day) {
+      result is some(parted) and day.day_number() <= parted.day_number()
+    }
+  }
+
+  moves = (a.stays() + b.stays()).map(stay => stay.since)
+  last =
+    moves.filter(day => a.home_before(day) is some(home_id) and b.home_before(day) == home_id).max()
+  prove every day: Date {
+    if woke_in_one_home(a, b, day) {
+      last is some(parted) and day.day_number() <= parted.day_number()
+    }
+  } by {
+    together_until_a_move(a, b, moves, day)
+    if last is some(parted) { time.epoch_day_is_monotonic(parted, day) }
+  }
+
+  last
 }
 
 pub fn Countdown.due_day_number(self) -> Int { @since.day_number() + @interval }
@@ -98,6 +160,10 @@ pub fn Countdown.due_day_number(self) -> Int { @since.day_number() + @interval }
 pub fn Countdown.days_left(self, today: Date) -> Int { @due_day_number() - today.day_number() }
 
 pub fn Reading.is_overdue(self, today: Date) -> Bool {
+  claim result
+    == (self is :running(countdown)
+      and today.day_number() - countdown.since.day_number() > countdown.interval)
+
   self is :running(countdown) and countdown.days_left(today) < 0
 }
 

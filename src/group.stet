@@ -162,5 +162,10 @@ pub fn Group.keeps_apart(self, a: Str, b: Str) -> Bool {
 }
 
 pub fn Group.own_interval(self, a: Str, b: Str) -> Interval? {
+  spec pair = Pair { first_id: a, second_id: b }
+  spec reversed = Pair { first_id: b, second_id: a }
+  spec theirs = @paces.filter(pace => pace.pair == pair or pace.pair == reversed)
+  claim result == theirs.first()?.interval
+
   @paces.first_where(pace => pace.pair.is_of(a, b))?.interval
 }
