@@ -20,6 +20,15 @@ pub fn propose(group: Group, visits: [Visit]) -> Proposal? {
       })
   }
 
+  // Of two pairs who are due on the same day, it's for the one who have missed more.
+  claim if result is some(found) {
+    every clock in every_clock {
+      if clock.due_order() == found.around.due_order() {
+        absences(group, visits, clock) <= absences(group, visits, found.around)
+      }
+    }
+  }
+
   claim if result is some(found) {
     found.child_ids.has(found.around.first.id) and found.child_ids.has(found.around.second.id)
   }
@@ -27,21 +36,30 @@ pub fn propose(group: Group, visits: [Visit]) -> Proposal? {
   // It never has a pair who must be kept apart.
   claim if result is some(found) { has_no_pair_kept_apart(group, found.child_ids) }
 
+  // It has only children who are still in the group.
+  claim if result is some(found) {
+    every id in found.child_ids { is_current_child(group, id) }
+  }
+
   // Nobody is left out for any other reason.
   claim if result is some(found) {
     every child in group.current_children() { is_in_or_kept_away(group, found.child_ids, child.id) }
   }
 
   running = clocks.all(group, visits).filter(clock => clock.reading is :running(_))
-  by_absences = running.sorted_by(clock => {
-    -(
-      attendance.missed(group, visits, clock.first) + attendance.missed(group, visits, clock.second)
-    )
+  around = try running.min_by(clock => {
+    first_missed = attendance.missed(group, visits, clock.first)
+    (clock.due_order(), -(first_missed + attendance.missed(group, visits, clock.second)))
   })
 
-  around = try by_absences.min_by(clock => clock.due_order())
+  prove group.pairs().has((around.first, around.second))
+  prove is_current_child(group, around.first.id) and is_current_child(group, around.second.id)
   child_ids = gather(group, visits, around.first.id, around.second.id)
   Proposal { around, child_ids }
+}
+
+spec fn absences(group: Group, visits: [Visit], clock: PairClock) -> Int {
+  attendance.missed(group, visits, clock.first) + attendance.missed(group, visits, clock.second)
 }
 
 // Starts with two children, and adds every sibling who can join them. If two of those are kept
@@ -51,10 +69,33 @@ pub fn gather(group: Group, visits: [Visit], a: Text, b: Text) -> List<Text> {
   claim result.has(a) and result.has(b)
   claim has_no_pair_kept_apart(group, result)
   claim every child in group.current_children() { is_in_or_kept_away(group, result, child.id) }
+  claim every id in result { id == a or id == b or is_current_child(group, id) }
+
+  // Whoever stays out gives way to one of the two, or to a sibling who has missed at least as many.
+  claim every child in group.current_children() {
+    gives_way_fairly(group, visits, a, b, result, child)
+  }
 
   var ids: List<Text> = [a, b]
   siblings = group.current_children().sorted_by(child => -attendance.missed(group, visits, child))
-  for child in siblings {
+  for at, child in siblings {
+    invariant ids.has(a) and ids.has(b)
+    invariant every id in ids { id == a or id == b or is_current_child(group, id) }
+    invariant every id in ids {
+      every later in at..siblings.size { comes_before(group, visits, a, b, id, siblings[later]) }
+    }
+
+    invariant every i in 0..at { gives_way_fairly(group, visits, a, b, ids, siblings[i]) }
+
+    prove group.children.has(child)
+    prove every later in at..siblings.size {
+      attendance.missed(group, visits, child) >= attendance.missed(group, visits, siblings[later])
+    }
+
+    prove every later in at..siblings.size {
+      comes_before(group, visits, a, b, child.id, siblings[later])
+    }
+
     if not ids.any(id => id == child.id or group.keeps_apart(id, child.id)) { ids.push(child.id) }
   }
 
@@ -62,19 +103,62 @@ pub fn gather(group: Group, visits: [Visit], a: Text, b: Text) -> List<Text> {
 }
 
 // This reads the caseworker's list itself, and not through the code that it checks.
-spec fn has_no_pair_kept_apart(group: Group, ids: [Text]) -> Bool {
+pub spec fn has_no_pair_kept_apart(group: Group, ids: [Text]) -> Bool {
   every pair in group.kept_apart {
     pair.first_id == pair.second_id or not ids.has(pair.first_id) or not ids.has(pair.second_id)
   }
 }
 
-spec fn is_in_or_kept_away(group: Group, ids: [Text], child_id: Text) -> Bool {
+pub spec fn is_current_child(group: Group, id: Text) -> Bool {
+  any child in group.children { child.id == id and child.stay.home_id is not none }
+}
+
+spec fn gives_way_fairly(
+  group: Group,
+  visits: [Visit],
+  a: Text,
+  b: Text,
+  ids: [Text],
+  child: Child,
+) -> Bool {
+  ids.has(child.id)
+    or (any id in ids {
+      group.keeps_apart(id, child.id) and comes_before(group, visits, a, b, id, child)
+    })
+}
+
+spec fn comes_before(
+  group: Group,
+  visits: [Visit],
+  a: Text,
+  b: Text,
+  id: Text,
+  other: Child,
+) -> Bool {
+  opaque
+
+  id == a
+    or id == b
+    or (any child in group.children {
+      child.id == id
+        and attendance.missed(group, visits, child) >= attendance.missed(group, visits, other)
+    })
+}
+
+pub spec fn is_in_or_kept_away(group: Group, ids: [Text], child_id: Text) -> Bool {
   ids.has(child_id) or (any id in ids { group.keeps_apart(id, child_id) })
 }
 
 // Suggests the last Saturday on which a pair would still be on time. If there's none, it's the day
 // that they're due, or the coming Saturday if that has passed.
 pub fn suggested_day(countdown: Countdown, today: Date) -> Date {
+  spec day = result.day_number()
+  spec due = countdown.since.day_number() + countdown.interval
+
+  // It's never in the past, and never makes a pair late who aren't already.
+  claim today.day_number() <= day
+  claim if today.day_number() <= due { day <= due } else { day < today.day_number() + 7 }
+
   days_left = countdown.days_left(today)
   to_saturday = (6 - today.weekday()).floor_mod(7)
   wait = if days_left < 0 {
