@@ -24,6 +24,14 @@ pub fn manages(user: User, group: Group) -> Bool {
   is_admin(user) or (is_staff(user) and group.caseworker_id == user.id)
 }
 
+// Whether there's a group with this id that the user may see. This repeats none of the code below.
+pub spec fn may_see(db: State, user: User, id: Str) -> Bool {
+  group = db.saved_group(id) else return false
+  user.role >= Role.admin.rank()
+    or (user.role >= Role.caseworker.rank() and group.caseworker_id == user.id)
+    or group.is_in_care_of(user.id)
+}
+
 // This is the only way to a saved group. It returns none if the user may not see it.
 pub fn find_group(db: State, user: User, id: Str) -> Group? {
   claim if result is some(found) {
@@ -31,6 +39,8 @@ pub fn find_group(db: State, user: User, id: Str) -> Group? {
       or (user.role >= Role.caseworker.rank() and found.caseworker_id == user.id)
       or found.is_in_care_of(user.id)
   }
+
+  claim result == (if may_see(db, user, id) { db.saved_group(id) } else { none })
 
   stored = try db.groups.get(id)
   group = try stored.read(private_rows.read_as(id))
@@ -53,6 +63,8 @@ pub fn group_to_manage(db: State, user: User, id: Str) -> Group {
 
 // The groups that the user may see, by id.
 pub fn groups(db: State, user: User) -> Map<Text, Group> {
+  claim every id: Text { result.get(id) == find_group(db, user, id) }
+
   ids = if is_admin(user) {
     db.groups.all().keys()
   } else {
@@ -80,9 +92,17 @@ pub fn reader_for(db: State, user: User, group_id: Str) -> Reader {
 
 // A group's visits by id, in the order that they were logged.
 pub fn visits(db: State, user: User, group_id: Str) -> Map<Text, Visit> {
+  claim succeeds == may_see(db, user, group_id)
+  claim if succeeds { every id: Text { result.get(id) == db.saved_visit(group_id, id) } }
+
   reader = reader_for(db, user, group_id)
   var found = Map<Text, Visit>()
   for row in db.visits.all().under(group_id) {
+    invariant every id: Text {
+      found.get(id)
+        == (if _rest.rows_left().has((group_id, id)) { none } else { db.saved_visit(group_id, id) })
+    }
+
     stored = row.value()
     found[row.key().1] = stored.read(reader) else panic("a visit belongs to the group in its key")
   }

@@ -34,9 +34,21 @@ pub data GroupIndexes { person: store.Index<Text> }
 
 pub GroupIndexes is store.Indexes<Text, Private<Group>> {
   fn add_keys(edit self, _id: Text, stored: Private<Group>) {
+    spec listed = inside(stored)
+    claim @person.has(listed.caseworker_id)
+    claim every home in listed.homes {
+      every id in home.caregiver_ids { @person.has(id) }
+    }
+
     group = stored.read_for_index(@person)
     @person.add(group.caseworker_id)
-    for id in group.homes.flat_map(home => home.caregiver_ids) { @person.add(id) }
+    caregiver_ids = group.homes.flat_map(home => home.caregiver_ids)
+    for at, id in caregiver_ids {
+      invariant @person.has(group.caseworker_id)
+      invariant every done in caregiver_ids[..at] { @person.has(done) }
+
+      @person.add(id)
+    }
   }
 }
 
@@ -67,6 +79,15 @@ pub fn State.put_visit(edit self, group_id: Str, id: Str, take visit: Visit) {
 
 pub fn State.put_plans(edit self, group_id: Str, group: Group, plans: [Plan]) {
   @plans.put(group_id, Private(group_id, plans.map(plan => plan.made_safe(group))))
+}
+
+// What's saved under an id, whoever is asking. These are never compiled, and only claims use them.
+pub spec fn State.saved_group(self, id: Str) -> Group? {
+  (try @groups.row(id)).read(private_rows.read_as(id))
+}
+
+pub spec fn State.saved_visit(self, group_id: Str, id: Str) -> Visit? {
+  (try @visits.row((group_id, id))).read(private_rows.read_as(group_id))
 }
 
 pub const database = saved_state.Database<State>.new()
