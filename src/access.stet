@@ -93,7 +93,9 @@ pub fn reader_for(db: State, user: User, group_id: Str) -> Reader {
 // A group's visits by id, in the order that they were logged.
 pub fn visits(db: State, user: User, group_id: Str) -> Map<Text, Visit> {
   claim succeeds == may_see(db, user, group_id)
-  claim if succeeds { every id: Text { result.get(id) == db.saved_visit(group_id, id) } }
+  claim if succeeds {
+    every id: Text { result.get(id) == db.saved_visit(group_id, id) }
+  }
 
   reader = reader_for(db, user, group_id)
   var found = Map<Text, Visit>()

@@ -18,12 +18,44 @@ pub data GroupCard {
 
 // The group with the most overdue pair comes first.
 export query list(user: User, db: State, now: Now) -> List<GroupCard> {
-  cards =
-    access.groups(db, user).map((id, group) => card_for(db, user, id, group, group.date_at(now)))
+  claim succeeds
+    and (every id: Text {
+      access.may_see(db, user, id) == (any card in result { card.id == id })
+    })
+
+  claim if succeeds {
+    every card in result {
+      overview.is_of_saved_group(card.overview, db, user, card.id, now)
+    }
+  }
+
+  visible = access.groups(db, user)
+  prove every id: Text { visible.has(id) == access.may_see(db, user, id) }
+  var cards = List<GroupCard>()
+  for id, group in visible {
+    invariant every card in cards { visible.has(card.id) }
+    invariant every card in cards {
+      overview.is_of_saved_group(card.overview, db, user, card.id, now)
+    }
+
+    invariant every other, _ in visible {
+      _rest.has(other) or (any card in cards { card.id == other })
+    }
+
+    prove db.saved_group(id) == group
+    cards.push(card_for(db, user, id, group, now))
+  }
+
   cards.sorted_by(card => card.overview.clocks.first()?.timing?.days_left else Int.max_value())
 }
 
-fn card_for(db: State, user: User, id: Str, group: Group, today: Date) -> GroupCard {
+fn card_for(db: State, user: User, id: Str, group: Group, now: Moment) -> GroupCard {
+  proved require db.saved_group(id) == group and access.may_see(db, user, id)
+  claim succeeds
+    and result.id == id
+    and overview.is_of_saved_group(result.overview, db, user, id, now)
+
+  today = group.date_at(now)
   visits = access.visits(db, user, id).values()
   planned = plans.current(db, user, id, today)
   GroupCard {

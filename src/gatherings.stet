@@ -1,4 +1,5 @@
 // The proposed gathering, as the page shows it.
+import time { Date }
 import server/backend { Now, User }
 import ./access
 import ./clocks
@@ -6,6 +7,7 @@ import ./group { Day, Group }
 import ./overview { ShownClock }
 import ./proposal { Proposal }
 import ./state { State }
+import ./visit { Visit }
 
 pub data KeptAway { key name: Text, apart_from: List<Text> }
 
@@ -20,8 +22,40 @@ pub data ShownProposal {
 }
 
 export query proposed(user: User, db: State, now: Now, group_id: Text) -> ShownProposal? {
+  claim succeeds == access.may_see(db, user, group_id)
+
+  // It's worked out from the group as it's saved, from all of its visits, and for its today.
+  claim if succeeds {
+    db.saved_group(group_id) is some(saved)
+      and access.visits(db, user, group_id) returns logged
+      and result == shown_proposal(saved, logged.values(), saved.date_at(now))
+  }
+
   group = access.group(db, user, group_id)
-  (visits, today) = (access.visits(db, user, group_id).values(), group.date_at(now))
+  shown_proposal(group, access.visits(db, user, group_id).values(), group.date_at(now))
+}
+
+fn shown_proposal(group: Group, visits: [Visit], today: Date) -> ShownProposal? {
+  spec chosen = proposal.propose(group, visits)
+  claim (result is none) == (chosen is none)
+  claim if result is some(shown) and chosen is some(found) {
+    shown.child_ids == found.child_ids and shown.around.is_true_to(found.around, today)
+  }
+
+  // The names that are shown are those of the children who would come.
+  claim if result is some(shown) {
+    shown.children == group.children
+      .filter(child => shown.child_ids.has(child.id))
+      .map(child => Text(child.name))
+  }
+
+  // Nobody is sent a proposal that has a kept-apart pair, a child who has left or a day gone by.
+  claim if result is some(shown) {
+    proposal.has_no_pair_kept_apart(group, shown.child_ids)
+      and (every id in shown.child_ids { proposal.is_current_child(group, id) })
+      and shown.date.day_number() >= today.day_number()
+  }
+
   Proposal { around, child_ids } = try proposal.propose(group, visits)
   :running(countdown) = around.reading else panic("a proposal is built around a running clock")
   overdue = clocks.all(group, visits).filter(clock => clock.reading.is_overdue(today))

@@ -145,7 +145,7 @@ spec fn comes_before(
     })
 }
 
-pub spec fn is_in_or_kept_away(group: Group, ids: [Text], child_id: Text) -> Bool {
+spec fn is_in_or_kept_away(group: Group, ids: [Text], child_id: Text) -> Bool {
   ids.has(child_id) or (any id in ids { group.keeps_apart(id, child_id) })
 }
 
