@@ -1,84 +1,126 @@
 // These tests break each rule on purpose. The mutations never do, so nothing else would notice if a
-// rule were weakened or removed.
+// rule were weakened or removed. Each names the rule, so that another can't refuse in its place.
 
 import ./examples { day, pair, visit, woodland }
+
+// Fox and Hare are kept apart.
+fn saved() -> Group { Group { ..woodland(), kept_apart: [pair("Fox", "Hare")] } }
+
+fn flagged() -> Visit {
+  Visit { ..visit("02-02", ["Fox", "Hare"]), contacts: [pair("Fox", "Hare")] }
+}
 
 fn plan_for(child_ids: List<Text>) -> Plan {
   Plan { id: "p", date: day("03-06"), child_ids, planned_by: "ann" }
 }
 
-// Returns whether the rules let someone make this edit on March 1. Ann has logged two visits.
-fn is_allowed(user_id: Str, role: Role, make_edit: fn(edit State)) -> Bool {
+// Returns the rule that stops someone from making this edit on March 1, if any does. Ann has logged
+// two visits and planned a gathering.
+fn refusal(user_id: Str, role: Role, make_edit: fn(edit State)) -> Text? {
   var before = State {}
-  before.add_group("g", woodland())
+  before.add_group("g", saved())
   before.add_visit("g", "v", visit("02-01", ["Fox", "Otter"]))
-  flagged = Visit { ..visit("02-02", ["Fox", "Hare"]), contacts: [pair("Fox", "Hare")] }
-  before.add_visit("g", "flagged", flagged)
-  before.put_plans("g", woodland(), [plan_for(["Fox", "Otter"])])
+  before.add_visit("g", "flagged", flagged())
+  before.put_plans("g", saved(), [plan_for(["Fox", "Otter"])])
   var after = copy before
   var tx = saved_state.fake_tx(user_id, day("03-01").start_of_day(), role.rank())
   make_edit(edit after)
   saved_state.run_rules(before, after, edit tx)
-  tx.broken_rule is none
+  tx.broken_rule.map(broken => "{broken.text()}")
 }
+
+// Unlike `put_plans`, this saves them just as they are.
+fn force_plans(edit db: State, plans: List<Plan>) { db.plans.put("g", Private("g", plans)) }
 
 test "only staff can set someone else's name" {
-  expect is_allowed("ann", :caregiver, db => db.names.put("ann", "Ann"))
-  expect not is_allowed("bo", :caregiver, db => db.names.put("ann", "Ann"))
-  expect is_allowed("bo", :caseworker, db => db.names.put("ann", "Ann"))
+  expect refusal("ann", :caregiver, db => db.names.put("ann", "Ann")) is none
+  expect refusal("bo", :caseworker, db => db.names.put("ann", "Ann")) is none
+  expect refusal("bo", :caregiver, db => db.names.put("ann", "Ann"))
+    == "only staff can set someone else's name"
 }
+
+// ## Groups
 
 test "only its caseworker or an admin can add, change or remove a group" {
-  weekly = Group { ..woodland(), interval: 7 }
-  expect is_allowed("cass", :caseworker, db => db.put_group(each("g", "new"), weekly))
-  expect is_allowed("dee", :admin, db => db.put_group("g", weekly))
-  expect not is_allowed("cass", :caregiver, db => db.put_group(each("g", "new"), weekly))
-  expect not is_allowed("dee", :caseworker, db => db.groups.remove("g"))
+  rule = "only its caseworker can change a group"
+  weekly = Group { ..saved(), interval: 7 }
+  expect refusal("cass", :caseworker, db => db.put_group(each("g", "new"), weekly)) is none
+  expect refusal("dee", :admin, db => db.put_group("g", weekly)) is none
+  expect refusal("cass", :caregiver, db => db.put_group(each("g", "new"), weekly)) == rule
+  expect refusal("dee", :caseworker, db => db.groups.remove("g")) == rule
 
-  taken_over = Group { ..woodland(), caseworker_id: "dee" }
-  expect not is_allowed("dee", :caseworker, db => db.put_group("g", taken_over))
+  taken_over = Group { ..saved(), caseworker_id: "dee" }
+  expect refusal("dee", :caseworker, db => db.put_group("g", taken_over)) == rule
 }
+
+test "a deleted group leaves neither a visit nor a plan behind" {
+  left_behind = each("nothing", "visit", "plans")
+  broken = refusal("cass", :caseworker, db => {
+    db.groups.remove("g")
+    db.visits.remove(("g", "flagged"))
+    if left_behind != "visit" { db.visits.remove(("g", "v")) }
+    if left_behind != "plans" { db.plans.remove("g") }
+  })
+
+  if left_behind == "nothing" {
+    expect broken is none
+  } else {
+    expect broken == "a deleted group's visits and plans go with it"
+  }
+}
+
+// ## Visits
+
+const by_their_people =
+  "only a group's people log its visits, and a caregiver changes only their own unflagged ones"
 
 test "a visit is logged by one of the group's people, in their own name" {
   by_bo = Visit { ..visit("03-01", ["Fox", "Otter"]), logged_by: "bo" }
-  expect is_allowed("bo", :caregiver, db => db.put_visit("g", "new", by_bo))
-  expect not is_allowed("bo", :caregiver, db => db.put_visit("no such group", "new", by_bo))
-  expect not is_allowed("cass", :caseworker, db => db.put_visit("g", each("new", "v"), by_bo))
+  expect refusal("bo", :caregiver, db => db.put_visit("g", "new", by_bo)) is none
+  expect refusal("bo", :caregiver, db => db.put_visit("no such group", "new", by_bo))
+    == by_their_people
+  expect refusal("cass", :caseworker, db => db.put_visit("g", each("new", "v"), by_bo))
+    == "nobody logs a visit in someone else's name"
 
   by_dee = Visit { ..by_bo, logged_by: "dee" }
-  expect not is_allowed("dee", :caseworker, db => db.put_visit("g", "new", by_dee))
+  expect refusal("dee", :caseworker, db => db.put_visit("g", "new", by_dee)) == by_their_people
 }
 
 test "a caregiver removes only their own visit, and not once it's flagged" {
-  expect is_allowed("ann", :caregiver, db => db.visits.remove(("g", "v")))
-  expect not is_allowed("bo", :caregiver, db => db.visits.remove(("g", "v")))
-  expect not is_allowed("ann", :caregiver, db => db.visits.remove(("g", "flagged")))
-  expect is_allowed("cass", :caseworker, db => db.visits.remove(("g", "flagged")))
+  expect refusal("ann", :caregiver, db => db.visits.remove(("g", "v"))) is none
+  expect refusal("bo", :caregiver, db => db.visits.remove(("g", "v"))) == by_their_people
+  expect refusal("ann", :caregiver, db => db.visits.remove(("g", "flagged"))) == by_their_people
+  expect refusal("cass", :caseworker, db => db.visits.remove(("g", "flagged"))) is none
 }
 
-test "a visit is in the past, and between two or more of the group's children" {
+test "a visit is never dated in the future" {
+  tomorrow = visit("03-02", ["Fox", "Otter"])
+  expect refusal("ann", :caregiver, db => db.put_visit("g", each("new", "v"), tomorrow))
+    == "a visit is never dated in the future"
+}
+
+test "a visit is between two or more of the group's children" {
   wrong = each(
-    visit("03-02", ["Fox", "Otter"]),
     visit("03-01", []),
     visit("03-01", ["Fox", "Fox"]),
     visit("03-01", ["Fox", "Otter", "Stranger"]),
   )
-  expect not is_allowed("ann", :caregiver, db => db.put_visit("g", each("new", "v"), wrong))
+  expect refusal("ann", :caregiver, db => db.put_visit("g", each("new", "v"), wrong))
+    == "a visit has at least two of the group's children, and no others"
 }
 
+// ## Plans
+
 test "only a group's people change its plans" {
-  expect is_allowed("ann", :caregiver, db => db.plans.remove("g"))
-  expect not is_allowed("dee", :caseworker, db => db.plans.remove("g"))
+  expect refusal("ann", :caregiver, db => db.plans.remove("g")) is none
+  expect refusal("dee", :caseworker, db => db.plans.remove("g"))
+    == "only a group's people change its plans"
 }
 
 test "no plan stands with a kept-apart pair, whichever was saved first" {
-  apart = Group { ..woodland(), kept_apart: [pair("Otter", "Fox")] }
-  expect not is_allowed("cass", :caseworker, db => db.put_group("g", apart))
-
-  var before = State {}
-  before.add_group("g", apart)
-  var after = copy before, tx = saved_state.fake_tx("ann", Moment.epoch())
-  after.plans.put("g", Private("g", List.filled(1, plan_for(["Fox", "Wren", "Otter"]))))
-  saved_state.run_rules(before, after, edit tx)
-  expect tx.broken_rule is not none
+  rule = "no planned gathering stands with a pair who must be kept apart"
+  apart = Group { ..saved(), kept_apart: [pair("Otter", "Fox")] }
+  expect refusal("cass", :caseworker, db => db.put_group("g", apart)) == rule
+  expect refusal("ann", :caregiver, db => force_plans(edit db, [plan_for(["Hare", "Wren", "Fox"])]))
+    == rule
 }
