@@ -48,6 +48,39 @@ fn are_visits_between_siblings(before: State, after: State) -> Bool {
   })
 }
 
+// The flags are set when a visit is logged or becomes another occasion, and never change otherwise.
+fn are_visits_flagged_truly(before: State, after: State) -> Bool {
+  after.visits.all_changes(before.visits, (key, old_row, new_row) => {
+    visit = inside(new_row else return true)
+    if old_row is some(row) and is_same_occasion(inside(row), visit) {
+      return visit.contacts == inside(row).contacts
+    }
+
+    has_true_flags(visit, inside(before.groups.get(key.0) else return false))
+  })
+}
+
+fn has_true_flags(visit: Visit, group: Group) -> Bool {
+  group.kept_apart.all(pair => visit.contacts.has(pair) or not has_both(visit.child_ids, pair))
+    and visit.contacts.all(pair => group.kept_apart.has(pair) and has_both(visit.child_ids, pair))
+}
+
+fn are_visits_reviewed_by_caseworker(before: State, after: State, tx: Tx) -> Bool {
+  after.visits.all_changes(before.visits, (key, old_row, new_row) => {
+    visit = inside(new_row else return true)
+    if not visit.is_reviewed { return true }
+    earlier = inside(old_row else return false)
+    group = inside(before.groups.get(key.0) else return false)
+    is_same_occasion(earlier, visit) and (earlier.is_reviewed or is_managed_by(group, tx))
+  })
+}
+
+fn is_same_occasion(a: Visit, b: Visit) -> Bool {
+  a.date == b.date
+    and a.child_ids.all(id => b.child_ids.has(id))
+    and b.child_ids.all(id => a.child_ids.has(id))
+}
+
 fn are_plans_changed_by_their_people(before: State, after: State, tx: Tx) -> Bool {
   after.plans.all_changes(before.plans, (group_id, _, _) => {
     group = inside(before.groups.get(group_id) else return false)
@@ -67,12 +100,11 @@ fn has_safe_plans(db: State, group_id: Str) -> Bool {
   plans = inside(db.plans.get(group_id) else return true)
   kept_apart = kept_apart_in(db.groups.get(group_id))
   plans.all(plan => {
-    plan.status is not :standing
-      or not kept_apart.any(
-        pair => plan.child_ids.has(pair.first_id) and plan.child_ids.has(pair.second_id)
-      )
+    plan.status is not :standing or not kept_apart.any(pair => has_both(plan.child_ids, pair))
   })
 }
+
+fn has_both(ids: [Text], pair: Pair) -> Bool { ids.has(pair.first_id) and ids.has(pair.second_id) }
 
 fn kept_apart_in(row: Private<Group>?) -> List<Pair> { inside(row else return []).kept_apart }
 

@@ -146,6 +146,18 @@ pub State is saved_state.Stored {
     )
     proved require between_siblings
 
+    flagged_truly = tx.keeps_rule(
+      "a visit is flagged with just the kept-apart pairs who were at it",
+      are_visits_flagged_truly(before, after),
+    )
+    proved require flagged_truly
+
+    reviewed_by_caseworker = tx.keeps_rule(
+      "only the caseworker marks a visit reviewed, and a new day or new children undo that",
+      are_visits_reviewed_by_caseworker(before, after, tx),
+    )
+    proved require reviewed_by_caseworker
+
     planned_by_their_people = tx.keeps_rule(
       "only a group's people change its plans",
       are_plans_changed_by_their_people(before, after, tx),

@@ -10,17 +10,20 @@ fn flagged() -> Visit {
   Visit { ..visit("02-02", ["Fox", "Hare"]), contacts: [pair("Fox", "Hare")] }
 }
 
+fn reviewed() -> Visit { Visit { ..flagged(), date: day("02-03"), is_reviewed: true } }
+
 fn plan_for(child_ids: List<Text>) -> Plan {
   Plan { id: "p", date: day("03-06"), child_ids, planned_by: "ann" }
 }
 
 // Returns the rule that stops someone from making this edit on March 1, if any does. Ann has logged
-// two visits and planned a gathering.
+// three visits and planned a gathering.
 fn refusal(user_id: Str, role: Role, make_edit: fn(edit State)) -> Text? {
   var before = State {}
   before.add_group("g", saved())
   before.add_visit("g", "v", visit("02-01", ["Fox", "Otter"]))
   before.add_visit("g", "flagged", flagged())
+  before.add_visit("g", "reviewed", reviewed())
   before.put_plans("g", saved(), [plan_for(["Fox", "Otter"])])
   var after = copy before
   var tx = saved_state.fake_tx(user_id, day("03-01").start_of_day(), role.rank())
@@ -57,7 +60,7 @@ test "a deleted group leaves neither a visit nor a plan behind" {
   left_behind = each("nothing", "visit", "plans")
   broken = refusal("cass", :caseworker, db => {
     db.groups.remove("g")
-    db.visits.remove(("g", "flagged"))
+    for id in ["flagged", "reviewed"] { db.visits.remove(("g", id)) }
     if left_behind != "visit" { db.visits.remove(("g", "v")) }
     if left_behind != "plans" { db.plans.remove("g") }
   })
@@ -107,6 +110,43 @@ test "a visit is between two or more of the group's children" {
   )
   expect refusal("ann", :caregiver, db => db.put_visit("g", each("new", "v"), wrong))
     == "a visit has at least two of the group's children, and no others"
+}
+
+const flagged_truly = "a visit is flagged with just the kept-apart pairs who were at it"
+
+test "a visit is flagged if it's logged or corrected with a kept-apart pair, and only then" {
+  id = each("new", "v")
+  unflagged = visit("03-01", ["Hare", "Otter", "Fox"])
+  contact = Visit { ..unflagged, contacts: [pair("Fox", "Hare")] }
+  innocent = Visit { ..contact, child_ids: ["Otter", "Fox"] }
+  expect refusal("ann", :caregiver, db => db.put_visit("g", id, contact)) is none
+  expect refusal("ann", :caregiver, db => db.put_visit("g", id, unflagged)) == flagged_truly
+  expect refusal("ann", :caregiver, db => db.put_visit("g", id, innocent)) == flagged_truly
+}
+
+test "not even the caseworker takes a flag off" {
+  cleared = Visit { ..flagged(), date: day(each("02-02", "02-10")), contacts: [] }
+  expect refusal("cass", :caseworker, db => db.put_visit("g", "flagged", cleared)) == flagged_truly
+}
+
+test "only the caseworker marks a visit reviewed, and that's for its day and children" {
+  rule = "only the caseworker marks a visit reviewed, and a new day or new children undo that"
+  marked = Visit { ..flagged(), is_reviewed: true }
+  expect refusal("cass", :caseworker, db => db.put_visit("g", "flagged", marked)) is none
+
+  // Ann may change this visit, so that no other rule stops her.
+  by_ann = Visit { ..marked, date: day("02-01"), child_ids: ["Fox", "Otter"], contacts: [] }
+  expect refusal("ann", :caregiver, db => db.put_visit("g", "v", by_ann)) == rule
+  from_the_start = Visit { ..marked, date: day("03-01") }
+  expect refusal("ann", :caregiver, db => db.put_visit("g", "new", from_the_start)) == rule
+
+  reworded = Visit { ..reviewed(), child_ids: ["Hare", "Fox"], note: "By chance" }
+  expect refusal("cass", :caseworker, db => db.put_visit("g", "reviewed", reworded)) is none
+  another = each(
+    Visit { ..reviewed(), date: day("02-10") },
+    Visit { ..reviewed(), child_ids: ["Fox", "Wren", "Hare"] },
+  )
+  expect refusal("cass", :caseworker, db => db.put_visit("g", "reviewed", another)) == rule
 }
 
 // ## Plans

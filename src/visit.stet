@@ -14,6 +14,10 @@ pub data Visit {
 
 pub fn Visit.had_both(self, a: Str, b: Str) -> Bool { @child_ids.has(a) and @child_ids.has(b) }
 
+pub fn Visit.had_just(self, ids: [Text]) -> Bool {
+  ids.all(id => @child_ids.has(id)) and @child_ids.all(id => ids.has(id))
+}
+
 pub fn Visit.needs_review(self) -> Bool { not @contacts.is_empty() and not @is_reviewed }
 
 // Two visits for which this is the same are one visit, logged twice.

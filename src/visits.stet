@@ -78,7 +78,7 @@ export mutation correct(
   var visit = Visit { ..saved, date, child_ids, note }
 
   // A new note alone doesn't flag a visit from before a pair was kept apart.
-  if visit.occasion(group_id) != saved.occasion(group_id) {
+  if date != saved.date or not saved.had_just(child_ids) {
     check_not_logged(db, group_id, visit)
     visit.contacts = confirmed_contacts(group, child_ids, confirms_contact)
     visit.is_reviewed = false
@@ -105,6 +105,12 @@ export mutation mark_reviewed(user: User, edit db: State, group_id: Text, seen: 
 
 // The log has to say what happened, so a kept-apart pair can be ticked, though not by accident.
 fn confirmed_contacts(group: Group, child_ids: [Text], is_confirmed: Bool) -> List<Pair> {
+  claim if succeeds {
+    (every pair in group.kept_apart { result.has(pair) or not pair.is_among(child_ids) })
+      and (every pair in result { group.kept_apart.has(pair) and pair.is_among(child_ids) })
+      and (result.is_empty() or is_confirmed)
+  }
+
   contacts = group.kept_apart.filter(pair => pair.is_among(child_ids))
   if not contacts.is_empty() and not is_confirmed {
     fail calls.invalid("Two of those children must be kept apart. If they did meet, confirm that.")
