@@ -40,7 +40,7 @@ pub fn find_group(db: State, user: User, id: Str) -> Group? {
       or found.is_in_care_of(user.id)
   }
 
-  claim result == (if may_see(db, user, id) { db.saved_group(id) } else { none })
+  claim identical(result, if may_see(db, user, id) { db.saved_group(id) } else { none })
 
   stored = try db.groups.get(id)
   group = try stored.read(private_rows.read_as(id))
@@ -131,6 +131,9 @@ pub fn visit_to_change(db: State, user: User, group_id: Str, id: Str) -> Visit {
 // ## Plans
 
 pub fn plans(db: State, user: User, group_id: Str) -> List<Plan> {
+  claim succeeds == may_see(db, user, group_id)
+  claim if succeeds { identical(result, db.saved_plans(group_id)) }
+
   reader = reader_for(db, user, group_id)
   stored = db.plans.get(group_id) else return []
   stored.read(reader) else panic("plans belong to the group in their key")

@@ -44,7 +44,9 @@ export mutation change(
   if wanted.interval is some(interval) { group.paces.push(Pace { pair, interval }) }
 
   // Saving the plans again calls off any that has a pair who are now kept apart.
-  db.put_plans(group_id, group, access.plans(db, user, group_id))
+  plans = access.plans(db, user, group_id)
+  proof state.saving_plans(db, group_id, group, plans, user.id)
+  db.put_plans(group_id, group, plans)
   db.put_group(group_id, group)
   wanted
 }

@@ -37,6 +37,17 @@ export query list(user: User, db: State, now: Now, group_id: Text) -> List<Liste
 
 // The earliest comes first.
 pub fn current(db: State, user: User, group_id: Str, today: Date) -> List<Plan> {
+  claim succeeds == access.may_see(db, user, group_id)
+  claim if succeeds {
+    every plan in result { db.saved_plans(group_id).has(plan) }
+  }
+
+  claim if succeeds {
+    every plan in db.saved_plans(group_id) {
+      result.has(plan) or db.may_be_over(group_id, plan, today)
+    }
+  }
+
   visits = access.visits(db, user, group_id).values()
   access.plans(db, user, group_id)
     .filter(plan => plan.is_current(visits, today))
@@ -53,6 +64,7 @@ export mutation add(user: User, edit db: State, edit tx: Tx, group_id: Text, det
   var plans = current(db, user, group_id, today)
   check_room(plans, details)
   plans.push(Plan { id: tx.new_id(), date, place, child_ids, planned_by: user.id })
+  proof state.saving_plans(db, group_id, group, plans, user.id)
   db.put_plans(group_id, group, plans)
 }
 
@@ -66,6 +78,7 @@ export mutation call_off(user: User, edit db: State, group_id: Text, id: Text) {
   }
 
   if plans[at].status is :standing { plans[at].status = :called_off }
+  proof state.saving_plans(db, group_id, group, plans, user.id)
   db.put_plans(group_id, group, plans)
 }
 

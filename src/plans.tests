@@ -1,12 +1,18 @@
 import tasks
 import test_tabs { css }
 import server/scenarios { becomes_true, wait }
+import ./account { signed_in }
+import ./examples { day }
 import ./main { play }
 import ./woodland { Woodland, with_history }
 
 with scenarios
 
 fn planned(family: Woodland) -> List<ListedPlan> { family.bo.send(Server.plans.list(family.id)) }
+
+fn days_planned(family: Woodland) -> List<Int> {
+  signed_in("Bo").send(Server.plans.list(family.id)).map(plan => Int(plan.details.date.day))
+}
 
 test "a plan is refused for a past day, a kept-apart pair, a child who left, or a second time" {
   play(() => {
@@ -59,6 +65,24 @@ test "only its planner or the caseworker can call a plan off" {
     expect family.bo.send(calling_off) fails e and e.kind is :forbidden
     if each(true, false) { family.ann.send(calling_off) } else { family.cass.send(calling_off) }
     expect planned(family)[0].status is :called_off
+  })
+}
+
+test "anyone's next plan clears out those that are over, and no others" {
+  play(() => {
+    family = Woodland()
+    for date in ["03-01", "03-02", "03-03", "03-04"] { family.plan(date, ["Fox", "Otter"]) }
+    wait(24h * 3)
+    family.log("03-02", ["Fox", "Wren", "Otter"])
+    family.log("03-03", ["Fox", "Hare"])
+    expect days_planned(family) == [1, 3, 4]
+
+    wait(24h * 27)
+    expect days_planned(family) == [1, 3, 4]
+    wait(24h)
+    details = PlanDetails { date: day("04-10"), child_ids: family.ids_of(["Wren", "Otter"]) }
+    signed_in("Bo").send(Server.plans.add(family.id, details))
+    expect days_planned(family) == [3, 4, 10]
   })
 }
 

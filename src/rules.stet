@@ -88,25 +88,65 @@ fn are_plans_changed_by_their_people(before: State, after: State, tx: Tx) -> Boo
   })
 }
 
-// This could be broken by saving a plan, or by keeping another pair apart.
-fn are_plans_safe(before: State, after: State) -> Bool {
-  after.plans.all_changes(before.plans, (id, _, _) => has_safe_plans(after, id))
-    and after.groups.all_changes(before.groups, (id, old_row, new_row) => {
-      kept_apart_in(new_row) == kept_apart_in(old_row) or has_safe_plans(after, id)
-    })
-}
-
-fn has_safe_plans(db: State, group_id: Str) -> Bool {
-  plans = inside(db.plans.get(group_id) else return true)
-  kept_apart = kept_apart_in(db.groups.get(group_id))
-  plans.all(plan => {
-    plan.status is not :standing or not kept_apart.any(pair => has_both(plan.child_ids, pair))
+fn are_plans_in_own_name(before: State, after: State, tx: Tx) -> Bool {
+  after.plans.all_changes(before.plans, (_, old_row, new_row) => {
+    adds_only_own_plans(plans_in(old_row), plans_in(new_row), tx.user_id)
   })
 }
 
-fn has_both(ids: [Text], pair: Pair) -> Bool { ids.has(pair.first_id) and ids.has(pair.second_id) }
+fn adds_only_own_plans(earlier: [Plan], later: [Plan], user_id: Str) -> Bool {
+  later.all(plan => {
+    plan.planned_by == user_id
+      or earlier.any(it => it.id == plan.id and it.planned_by == plan.planned_by)
+  })
+}
 
-fn kept_apart_in(row: Private<Group>?) -> List<Pair> { inside(row else return []).kept_apart }
+fn are_others_plans_left_alone(before: State, after: State, tx: Tx) -> Bool {
+  after.plans.all_changes(before.plans, (group_id, old_row, new_row) => {
+    group = inside(before.groups.get(group_id) else return false)
+    if is_managed_by(group, tx) { return true }
+    gone = others_plans_gone(group, plans_in(old_row), plans_in(new_row), tx.user_id)
+    gone.all(plan => is_over(before, group_id, plan, group.date_at(tx.now)))
+  })
+}
+
+// The plans of others that have been changed or removed. Anyone may call off an unsafe one.
+fn others_plans_gone(group: Group, earlier: [Plan], later: [Plan], user_id: Str) -> List<Plan> {
+  earlier.filter(
+    plan => plan.planned_by != user_id and not later.has(plan) and is_safe(plan, group.kept_apart)
+  )
+}
+
+fn is_over(db: State, group_id: Str, plan: Plan, today: time.Date) -> Bool {
+  claim result or not db.may_be_over(group_id, plan, today)
+
+  if plan.status is not :standing { return plan.date < today }
+  today.day_number() - plan.date.day_number() > 30
+    or db.visits.all().under(group_id).values().any(row => inside(row).date == plan.date)
+}
+
+fn plans_in(row: Private<List<Plan>>?) -> List<Plan> { inside(row else return []) }
+
+// This could be broken by saving a plan, or by keeping another pair apart.
+fn are_plans_safe(before: State, after: State) -> Bool {
+  after.plans.all_changes(before.plans, (id, _, row) => are_all_safe(row, after.groups.get(id)))
+    and after.groups.all_changes(before.groups, (id, old_row, new_row) => {
+      group = inside(new_row else return true)
+      if old_row is some(row) and inside(row).kept_apart == group.kept_apart { return true }
+      are_all_safe(after.plans.get(id), new_row)
+    })
+}
+
+fn are_all_safe(plans_row: Private<List<Plan>>?, group_row: Private<Group>?) -> Bool {
+  group = inside(group_row else return true)
+  plans_in(plans_row).all(plan => is_safe(plan, group.kept_apart))
+}
+
+fn is_safe(plan: Plan, kept_apart: [Pair]) -> Bool {
+  plan.status is not :standing or not kept_apart.any(pair => has_both(plan.child_ids, pair))
+}
+
+fn has_both(ids: [Text], pair: Pair) -> Bool { ids.has(pair.first_id) and ids.has(pair.second_id) }
 
 // This is for the rules alone, which the claim in main.stet makes sure of.
 fn inside<T: Copy + Owned>(row: Private<T>) -> T {

@@ -1,7 +1,9 @@
 // What the server saves, and the rules that it follows. Rows are held in memory, and each change is
 // synced to a log on disk before the reply is sent.
 part rules
+part proofs/state
 
+import time
 import server/members
 import server/private_rows { Private }
 import server/saved_state { Tx }
@@ -62,32 +64,62 @@ pub VisitIndexes is store.Indexes<VisitKey, Private<Visit>> {
 }
 
 pub fn State.add_group(edit self, id: Str, take group: Group) {
-  @groups.insert(id, Private(id, group))
+  @groups.insert(id, row_for(id, group))
 }
 
 pub fn State.put_group(edit self, id: Str, take group: Group) {
-  @groups.put(id, Private(id, group))
+  @groups.put(id, row_for(id, group))
 }
 
 pub fn State.add_visit(edit self, group_id: Str, id: Str, take visit: Visit) {
-  @visits.insert((group_id, id), Private(group_id, visit))
+  @visits.insert((group_id, id), row_for(group_id, visit))
 }
 
 pub fn State.put_visit(edit self, group_id: Str, id: Str, take visit: Visit) {
-  @visits.put((group_id, id), Private(group_id, visit))
+  @visits.put((group_id, id), row_for(group_id, visit))
 }
 
 pub fn State.put_plans(edit self, group_id: Str, group: Group, plans: [Plan]) {
-  @plans.put(group_id, Private(group_id, plans.map(plan => plan.made_safe(group))))
+  @plans.put(group_id, row_for(group_id, all_made_safe(group, plans)))
+}
+
+fn row_for<T: Copy + Owned>(group_id: Str, take value: T) -> Private<T> {
+  claim result.owner == group_id and identical(inside(result), old value)
+
+  Private(group_id, value)
+}
+
+fn all_made_safe(group: Group, plans: [Plan]) -> List<Plan> {
+  claim every plan in result { is_safe(plan, group.kept_apart) }
+  claim every plan in plans { result.has(plan) or not is_safe(plan, group.kept_apart) }
+  claim every plan in result {
+    any it in plans { it.id == plan.id and it.planned_by == plan.planned_by }
+  }
+
+  plans.map(plan => plan.made_safe(group))
 }
 
 // What's saved under an id, whoever is asking. These are never compiled, and only claims use them.
 pub spec fn State.saved_group(self, id: Str) -> Group? {
-  (try @groups.row(id)).read(private_rows.read_as(id))
+  row = try @groups.row(id)
+  if row.owner == id { inside(row) } else { none }
 }
 
 pub spec fn State.saved_visit(self, group_id: Str, id: Str) -> Visit? {
-  (try @visits.row((group_id, id))).read(private_rows.read_as(group_id))
+  inside(try @visits.row((group_id, id)))
+}
+
+pub spec fn State.saved_plans(self, group_id: Str) -> [Plan] { plans_in(@plans.row(group_id)) }
+
+// Whether there's no more reason to show a plan. A visit on its day may have been another one.
+pub spec fn State.may_be_over(self, group_id: Str, plan: Plan, today: time.Date) -> Bool {
+  opaque
+
+  if plan.status is not :standing { return plan.date < today }
+  today.day_number() - plan.date.day_number() > 30
+    or (any id: Text {
+      @saved_visit(group_id, id) is some(visit) and visit.date == plan.date
+    })
 }
 
 pub const database = saved_state.Database<State>.new()
@@ -163,6 +195,18 @@ pub State is saved_state.Stored {
       are_plans_changed_by_their_people(before, after, tx),
     )
     proved require planned_by_their_people
+
+    planned_in_own_name = tx.keeps_rule(
+      "nobody plans a gathering in someone else's name",
+      are_plans_in_own_name(before, after, tx),
+    )
+    proved require planned_in_own_name
+
+    called_off_by_planner = tx.keeps_rule(
+      "only its planner or the caseworker calls off a plan, changes it or removes it early",
+      are_others_plans_left_alone(before, after, tx),
+    )
+    proved require called_off_by_planner
 
     plans_are_safe = tx.keeps_rule(
       "no planned gathering stands with a pair who must be kept apart",

@@ -2,6 +2,7 @@
 // rule were weakened or removed. Each names the rule, so that another can't refuse in its place.
 
 import ./examples { day, pair, visit, woodland }
+import ./plan { PlanStatus }
 
 // Fox and Hare are kept apart.
 fn saved() -> Group { Group { ..woodland(), kept_apart: [pair("Fox", "Hare")] } }
@@ -16,15 +17,23 @@ fn plan_for(child_ids: List<Text>) -> Plan {
   Plan { id: "p", date: day("03-06"), child_ids, planned_by: "ann" }
 }
 
-// Returns the rule that stops someone from making this edit on March 1, if any does. Ann has logged
-// three visits and planned a gathering.
+// Ann has logged three visits and planned a gathering.
+fn family() -> State {
+  var db = State {}
+  db.add_group("g", saved())
+  db.add_visit("g", "v", visit("02-01", ["Fox", "Otter"]))
+  db.add_visit("g", "flagged", flagged())
+  db.add_visit("g", "reviewed", reviewed())
+  db.put_plans("g", saved(), [plan_for(["Fox", "Otter"])])
+  db
+}
+
+// Returns the rule that stops someone from making this edit on March 1, if any does.
 fn refusal(user_id: Str, role: Role, make_edit: fn(edit State)) -> Text? {
-  var before = State {}
-  before.add_group("g", saved())
-  before.add_visit("g", "v", visit("02-01", ["Fox", "Otter"]))
-  before.add_visit("g", "flagged", flagged())
-  before.add_visit("g", "reviewed", reviewed())
-  before.put_plans("g", saved(), [plan_for(["Fox", "Otter"])])
+  refusal_from(family(), user_id, role, make_edit)
+}
+
+fn refusal_from(before: State, user_id: Str, role: Role, make_edit: fn(edit State)) -> Text? {
   var after = copy before
   var tx = saved_state.fake_tx(user_id, day("03-01").start_of_day(), role.rank())
   make_edit(edit after)
@@ -155,6 +164,50 @@ test "only a group's people change its plans" {
   expect refusal("ann", :caregiver, db => db.plans.remove("g")) is none
   expect refusal("dee", :caseworker, db => db.plans.remove("g"))
     == "only a group's people change its plans"
+}
+
+test "nobody plans a gathering in someone else's name" {
+  rule = "nobody plans a gathering in someone else's name"
+  anns = plan_for(["Fox", "Otter"])
+  bos = Plan { ..anns, id: "new", planned_by: "bo" }
+  expect refusal("bo", :caregiver, db => force_plans(edit db, [anns, bos])) is none
+  expect refusal("ann", :caregiver, db => force_plans(edit db, [anns, bos])) == rule
+  expect refusal("cass", :caseworker, db => force_plans(edit db, [Plan { ..bos, id: anns.id }]))
+    == rule
+}
+
+const left_alone =
+  "only its planner or the caseworker calls off a plan, changes it or removes it early"
+
+test "only its planner or the caseworker calls off a plan, changes it or removes it" {
+  anns = plan_for(["Fox", "Otter"])
+  changed: List<Plan> = each(
+    [Plan { ..anns, status: :called_off }],
+    [Plan { ..anns, status: :has_pair_kept_apart }],
+    [Plan { ..anns, date: day("03-07") }],
+    [],
+  )
+  expect refusal("ann", :caregiver, db => force_plans(edit db, changed)) is none
+  expect refusal("cass", :caseworker, db => force_plans(edit db, changed)) is none
+  expect refusal("bo", :caregiver, db => force_plans(edit db, changed)) == left_alone
+  expect refusal("bo", :caregiver, db => db.plans.remove("g")) == left_alone
+}
+
+// Returns whether Bo may clear out a plan of Ann's on March 1. One visit was on February 1.
+fn may_clear_out(date: Str, status: PlanStatus) -> Bool {
+  var before = family()
+  force_plans(edit before, [Plan { ..plan_for(["Fox", "Otter"]), date: day(date), status }])
+  broken = refusal_from(before, "bo", :caregiver, db => force_plans(edit db, []))
+  expect broken is none or broken == left_alone
+  broken is none
+}
+
+test may_clear_out {
+  "01-29", :standing   => true
+  "01-30", :standing   => false
+  "02-01", :standing   => true
+  "02-28", :called_off => true
+  "03-01", :called_off => false
 }
 
 test "no plan stands with a kept-apart pair, whichever was saved first" {
