@@ -22,6 +22,7 @@ claim never uses private_rows.read_as except [
   access.find_group,
   access.reader_for,
   state.State.rules,
+  state.State.invariants,
 ]
 
 fn main() {

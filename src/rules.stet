@@ -11,6 +11,26 @@ fn are_groups_changed_by_caseworker(before: State, after: State, tx: Tx) -> Bool
   })
 }
 
+// Old visits and the list of who is kept apart go on naming a child who has left.
+fn are_children_kept(before: State, after: State) -> Bool {
+  after.groups.all_changes(before.groups, (_, old_row, new_row) => {
+    (earlier, later) = (inside(old_row else return true), inside(new_row else return true))
+    keeps_children(earlier.children, later.children)
+  })
+}
+
+fn keeps_children(earlier: [Child], later: [Child]) -> Bool {
+  earlier.all(child => later.any(it => it.id == child.id))
+}
+
+fn are_moves_in_the_past(before: State, after: State, now: Moment) -> Bool {
+  after.groups.all_changes(before.groups, (_, old_row, new_row) => {
+    group = inside(new_row else return true)
+    earlier: List<Child> = if old_row is some(row) { inside(row).children } else { [] }
+    group.children.all(child => earlier.has(child) or child.stay.since <= group.date_at(now))
+  })
+}
+
 fn are_groups_deleted_whole(before: State, after: State) -> Bool {
   after.groups.all_changes(before.groups, (id, _, new_row) => {
     new_row is not none or (after.visits.count_under(id) == 0 and not after.plans.has(id))
@@ -147,6 +167,51 @@ fn is_safe(plan: Plan, kept_apart: [Pair]) -> Bool {
 }
 
 fn has_both(ids: [Text], pair: Pair) -> Bool { ids.has(pair.first_id) and ids.has(pair.second_id) }
+
+// ## Invariants
+
+fn are_zones_known(before: State, after: State) -> Bool {
+  after.groups.all_new_values(
+    before.groups,
+    row => inside(row).zone,
+    zone => tzdata.load(zone) is not none,
+  )
+}
+
+// A proof starts from any rows at all, so this excuses a group that was wrong already. At a start,
+// every group counts as new.
+fn are_homes_listed(before: State, after: State) -> Bool {
+  after.groups.all_changes(before.groups, (_, old_row, new_row) => {
+    has_its_homes(inside(new_row else return true))
+      or (old_row is some(row) and not has_its_homes(inside(row)))
+  })
+}
+
+fn has_its_homes(group: Group) -> Bool {
+  group.children.all(child => {
+    is_listed(child.stay, group.homes) and child.earlier.all(stay => is_listed(stay, group.homes))
+  })
+}
+
+fn is_listed(stay: Stay, homes: [Home]) -> Bool {
+  stay.home_id is none or homes.any(home => home.id == stay.home_id)
+}
+
+fn are_rows_owned_by_their_group(before: State, after: State) -> Bool {
+  after.groups.all_changes(before.groups, (id, _, row) => row is none or row?.owner == id)
+    and after.plans.all_changes(before.plans, (id, _, row) => row is none or row?.owner == id)
+    and after.visits.all_changes(before.visits, (key, _, row) => row is none or row?.owner == key.0)
+}
+
+fn are_ids_distinct(before: State, after: State) -> Bool {
+  after.groups.all_new_values(
+    before.groups,
+    row => inside(row).children.map(child => child.id),
+    ids => Set.of(ids).size == ids.size,
+  )
+}
+
+// ## Helpers
 
 // This is for the rules alone, which the claim in main.stet makes sure of.
 fn inside<T: Copy + Owned>(row: Private<T>) -> T {

@@ -4,11 +4,12 @@ part rules
 part proofs/state
 
 import time
+import tzdata
 import server/members
 import server/private_rows { Private }
 import server/saved_state { Tx }
 import server/store
-import ./group { Group, Pair }
+import ./group { Child, Group, Home, Pair, Stay }
 import ./plan { Plan }
 import ./roles { Role }
 import ./visit { Visit }
@@ -154,6 +155,15 @@ pub State is saved_state.Stored {
     )
     proved require by_caseworker
 
+    children_stay = tx.keeps_rule("a child is never deleted", are_children_kept(before, after))
+    proved require children_stay
+
+    moves_in_the_past = tx.keeps_rule(
+      "a move is never dated in the future",
+      are_moves_in_the_past(before, after, tx.now),
+    )
+    proved require moves_in_the_past
+
     by_their_people = tx.keeps_rule(
       "only a group's people log its visits, and a caregiver changes only their own unflagged ones",
       are_visits_changed_by_their_people(before, after, tx),
@@ -219,5 +229,28 @@ pub State is saved_state.Stored {
       are_groups_deleted_whole(before, after),
     )
     proved require nothing_left
+  }
+
+  // The queries rely on these, and one group that broke them would take down the first screen. So
+  // they're also tested on the rows that another release saved, before this one starts.
+  fn invariants(before: State, after: State, edit checks: saved_state.Checks) {
+    zones_are_known =
+      checks.keeps_rule("a group's time zone is known", are_zones_known(before, after))
+    proved require zones_are_known
+
+    homes_are_listed = checks.keeps_rule(
+      "every home that a child has lived in is listed",
+      are_homes_listed(before, after),
+    )
+    proved require homes_are_listed
+
+    rows_are_owned = checks.keeps_rule(
+      "a row belongs to the group in its key",
+      are_rows_owned_by_their_group(before, after),
+    )
+    proved require rows_are_owned
+
+    // A proof doesn't know that a new id is new.
+    checks.guard_rule("no two of a group's children have one id", are_ids_distinct(before, after))
   }
 }

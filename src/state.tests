@@ -1,7 +1,7 @@
 // These tests break each rule on purpose. The mutations never do, so nothing else would notice if a
 // rule were weakened or removed. Each names the rule, so that another can't refuse in its place.
 
-import ./examples { day, pair, visit, woodland }
+import ./examples { child, day, moved, pair, visit, woodland }
 import ./plan { PlanStatus }
 
 // Fox and Hare are kept apart.
@@ -63,6 +63,56 @@ test "only its caseworker or an admin can add, change or remove a group" {
 
   taken_over = Group { ..saved(), caseworker_id: "dee" }
   expect refusal("dee", :caseworker, db => db.put_group("g", taken_over)) == rule
+}
+
+// Returns the rule that stops the caseworker from saving the group with this change, if any does.
+fn group_refusal(change: fn(edit Group)) -> Text? {
+  var group = saved()
+  change(edit group)
+  refusal("cass", :caseworker, db => db.put_group("g", group))
+}
+
+test "a child can leave, but is never deleted" {
+  expect group_refusal(it => { it.children[3] = moved(it.children[3], none, "03-01") }) is none
+  expect group_refusal(it => { _ = it.children.remove(each(0, 3)) }) == "a child is never deleted"
+  expect group_refusal(it => { it.children[3].id = "new" }) == "a child is never deleted"
+}
+
+test "a move is never dated in the future" {
+  expect group_refusal(it => { it.children[3] = moved(it.children[3], "Birch", "03-02") })
+    == "a move is never dated in the future"
+}
+
+test "a group's time zone is known" {
+  expect group_refusal(it => { it.zone = "Asia/Tokyo" }) is none
+  expect group_refusal(it => { it.zone = "Chicago" }) == "a group's time zone is known"
+}
+
+test "every home that a child lives in, or once did, is listed" {
+  rule = "every home that a child has lived in is listed"
+  expect group_refusal(it => it.children.push(child("Mole", "Birch"))) is none
+  expect group_refusal(it => it.children.push(child("Mole", "Oak"))) == rule
+  expect group_refusal(it => { _ = it.homes.pop() }) == rule
+
+  without_former_home = group_refusal(it => {
+    it.children[3] = moved(it.children[3], "Birch", "03-01")
+    _ = it.homes.pop()
+  })
+
+  expect without_former_home == rule
+}
+
+test "no two of a group's children have one id" {
+  expect group_refusal(it => it.children.push(child("Fox", "Birch")))
+    == "no two of a group's children have one id"
+}
+
+test "a row belongs to the group in its key" {
+  rule = "a row belongs to the group in its key"
+  stray_visit = Private("h", visit("02-01", ["Fox", "Otter"]))
+  expect refusal("cass", :caseworker, db => db.groups.put("g", Private("h", saved()))) == rule
+  expect refusal("cass", :caseworker, db => db.visits.put(("g", "v"), stray_visit)) == rule
+  expect refusal("cass", :caseworker, db => db.plans.put("g", Private("h", List<Plan>()))) == rule
 }
 
 test "a deleted group leaves neither a visit nor a plan behind" {
