@@ -12,6 +12,7 @@ import ./overview
 import ./pairs
 import ./people
 import ./plans
+import ./privacy
 import ./reset
 import ./state { database }
 import ./visits
