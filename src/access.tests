@@ -40,22 +40,90 @@ test "only staff can tell what a member's email address is" with scenarios {
       () => admin.post_call(Server.people.invite("Ann", "ann@example.com", :caregiver)),
       () => admin.post_call(Server.people.invite("Ann", "amy@example.com", :caregiver)),
     )
+
+    for outsider in [bo, anonymous()] {
+      _ = outsider.post_call(Server.groups.add(woodland_details))
+    }
   })
+}
+
+const woodland_details = Details { name: "Woodland", interval: 14, zone: "UTC" }
+
+// Bo is a former caregiver and Dee is another caseworker.
+fn family_and_outsiders() -> (Woodland, List<TestClient>) {
+  (family, (dee, _)) = (Woodland(), invited("Dee", :caseworker))
+  family.move("Otter", "Cedar", "02-01")
+  (copy family, [copy family.bo, dee, anonymous()])
+}
+
+// two_worlds can't make up these writes. For one of the group's people, each reply would depend on
+// a secret below.
+fn pry(family: Woodland, outsiders: [TestClient]) {
+  id = copy family.id
+  maple = HomeDetails { name: "Maple", caregiver_ids: family.ids_of(["Ann"]) }
+  together = Terms { is_apart: false }
+  for outsider in outsiders {
+    _ = outsider.post_call(Server.groups.add(woodland_details))
+    _ = outsider.post_call(Server.homes.change(id, family.id_of("Maple"), Edit.of(maple, maple)))
+    _ = outsider.post_call(
+      Server.pairs.change(id, family.pair("Fox", "Hare"), Edit.of(together, together))
+    )
+    _ = outsider.post_call(Server.plans.add(id, gathering(family, ["Wren", "Hare"])))
+    _ = outsider.post_call(Server.visits.log(id, family.visit("02-20", ["Fox", "Otter"])))
+  }
+}
+
+fn gathering(family: Woodland, names: [Str]) -> PlanDetails {
+  PlanDetails { date: day("03-06"), child_ids: family.ids_of(names) }
 }
 
 test "a former caregiver or another caseworker can't tell who came to a visit" with scenarios {
   set_time_limit(5m)
   two_worlds.run(play, worlds => {
-    (family, (dee, _)) = (Woodland(), invited("Dee", :caseworker))
-    family.move("Otter", "Cedar", "02-01")
+    (family, outsiders) = family_and_outsiders()
     (one, other) =
       (family.visit("02-20", ["Fox", "Otter"]), family.visit("02-21", ["Wren", "Hare"]))
     _ = worlds.secretly_either(
       owner: family.ann,
-      outsiders: [copy family.bo, dee, anonymous()],
+      outsiders: outsiders,
       () => family.ann.post_call(Server.visits.log(family.id, one)),
       () => family.ann.post_call(Server.visits.log(family.id, other)),
     )
+
+    pry(family, outsiders)
+  })
+}
+
+test "nor can they tell that a pair is kept apart, a child has moved or a gathering is planned"
+    with scenarios {
+  set_time_limit(5m)
+  two_worlds.run(play, worlds => {
+    (family, outsiders) = family_and_outsiders()
+    _ = worlds.secretly(owner: family.cass, outsiders: outsiders, () => {
+      family.keep_apart("Fox", "Hare")
+      family.move("Wren", none, "02-15")
+      family.move("Wren", "Cedar", "02-20")
+      family.ann.post_call(Server.plans.add(family.id, gathering(family, ["Wren", "Hare"])))
+    })
+
+    pry(family, outsiders)
+  })
+}
+
+test "nor can they tell whether a group exists" with scenarios {
+  set_time_limit(5m)
+  two_worlds.run(play, worlds => {
+    (family, outsiders) = family_and_outsiders()
+    family.log("02-20", ["Fox", "Otter"])
+    family.plan("03-06", ["Wren", "Hare"])
+    _ = worlds.secretly_either(
+      owner: family.cass,
+      outsiders: outsiders,
+      () => family.cass.post_call(Server.groups.add(Details { ..woodland_details, name: "Sky" })),
+      () => family.cass.post_call(Server.groups.delete(family.id, "Woodland")),
+    )
+
+    pry(family, outsiders)
   })
 }
 
