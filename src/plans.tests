@@ -1,9 +1,11 @@
-import tasks
+import calls { Edit }
 import test_tabs { css }
 import server/scenarios { becomes_true, wait }
 import ./account { signed_in }
 import ./examples { day }
 import ./main { play }
+import ./pairs { Terms }
+import ./races { is_saved, race }
 import ./woodland { Woodland, with_history }
 
 with scenarios
@@ -42,17 +44,21 @@ test "keeping a pair apart calls off just the plans that have them both" {
 test "a plan that races the order to keep its pair apart never stands" {
   play(() => {
     family = Woodland()
-    simulate(only: [], () => {
-      _ = tasks.map_index(2, i => {
-        if i == 0 {
-          family.keep_apart("Fox", "Hare")
-        } else {
-          family.plan("03-06", ["Fox", "Hare"]) catch e { expect e.message.contains("kept apart") }
-        }
-      })
-    })
+    Woodland { id, cass, ann, .. } = family
+    terms = Edit.of(Terms { is_apart: false }, Terms { is_apart: true })
+    details = PlanDetails { date: day("03-06"), child_ids: family.ids_of(["Fox", "Hare"]) }
+    [order, plan] = race([
+      cass.new_call(Server.pairs.change(id, family.pair("Fox", "Hare"), terms)),
+      ann.new_call(Server.plans.add(id, details)),
+    ]) else panic("there are two")
 
-    expect not planned(family).any(plan => plan.status is :standing)
+    statuses = planned(family).map(it => it.status)
+    expect is_saved(order)
+    if is_saved(plan) {
+      expect statuses == [:has_pair_kept_apart]
+    } else {
+      expect statuses.is_empty() and plan.contains("must be kept apart")
+    }
   })
 }
 

@@ -1,8 +1,8 @@
-import tasks
 import test_tabs { css }
 import server/scenarios { becomes_true, kill, start, wait }
 import ./groups { Details }
 import ./main { play }
+import ./races { is_saved, race }
 import ./woodland { Woodland }
 
 with scenarios
@@ -38,14 +38,12 @@ test "of three people who log the same visit at once, just one succeeds" {
     family = Woodland()
     people = [copy family.ann, copy family.bo, copy family.cass]
     orders = [["Fox", "Otter"], ["Otter", "Fox"], ["Fox", "Otter"]]
-    simulate(only: [], () => {
-      replies = tasks.map_index(
-        3,
-        i => people[i].post_call(Server.visits.log(family.id, family.visit("02-20", orders[i]))),
-      )
-      expect replies.count(reply => reply.contains("already in the log")) == 2
-    })
+    replies = race(List.filled_by(3, i => {
+      people[i].new_call(Server.visits.log(family.id, family.visit("02-20", orders[i])))
+    }))
 
+    expect replies.count(is_saved) == 1
+    expect replies.count(reply => reply.contains("already in the log")) == 2
     expect logged(family).size == 1
   })
 }
