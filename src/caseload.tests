@@ -3,6 +3,7 @@ import server/scenarios { wait }
 import ./group { CodeName }
 import ./groups { Details }
 import ./main { play }
+import ./plans
 import ./visits
 import ./woodland { Woodland, with_history }
 
@@ -54,7 +55,32 @@ test "the list keeps up with new groups, and a long one can be searched" with te
     for number in 1..=6 { _ = add_group(family, "Group {number}") }
     wait(61s)
     expect tab.count(css(".tile")) == 7
-    tab.type("Search", "otter")
+    tab.type("Search", each("otter", "wood"))
     expect tab.texts(css(".tile h2")) == ["Woodland"]
+  })
+}
+
+test "each total counts its own kind of pair, and a tile shows only a plan that's to come"
+    with test_tabs {
+  play(() => {
+    family = Woodland()
+    family.keep_apart("Fox", "Hare")
+    family.keep_apart("Wren", "Hare")
+    family.log("02-16", ["Fox", "Wren", "Otter"])
+    family.log("02-17", ["Otter", "Hare"])
+    for date in ["03-01", "03-03", "03-04"] { family.plan(date, ["Fox", "Otter"]) }
+    family.ann.send(
+      Server.plans.call_off(family.id, family.ann.send(Server.plans.list(family.id))[1].id)
+    )
+    wait(24h)
+
+    tab = family.ann.open_tab("/")
+    expect tab.texts(css(".stats dd")) == ["0", "3", "0", "1"]
+    expect tab.texts(css(".tile .badge, .tile p")) == [
+      "Nobody overdue",
+      "Fox and Otter: Due today",
+      "Fox, Wren, and Hare have missed the most",
+      "Gathering on Thursday, Mar 4",
+    ]
   })
 }

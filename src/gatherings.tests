@@ -1,9 +1,10 @@
 import test_tabs { css }
-import server/scenarios
+import server/scenarios { wait }
 import ./examples { day }
 import ./main { play }
 import ./woodland { Woodland, with_history }
 import ./children
+import ./plans
 
 with scenarios
 
@@ -38,5 +39,39 @@ test "it's for the next pair due if none is overdue, and there's none for one ho
     for name in ["Otter", "Hare"] { family.move(name, "Maple", "03-01") }
     tab.reload()
     expect tab.is_visible("None is needed")
+  })
+}
+
+test "it says if its pair is the only one overdue, or if it would catch up all" with test_tabs {
+  play(() => {
+    family = Woodland()
+    tab = family.ann.open_tab("/groups/{family.id}")
+    expect tab.texts(css(".proposal h2 + p"))
+      == ["They're the most overdue. Meeting on Saturday, Mar 6 would catch up every overdue pair."]
+    family.log("02-27", ["Fox", "Wren", "Otter"])
+    family.log("02-28", ["Fox", "Otter", "Hare"])
+    tab.reload()
+    expect tab.texts(css(".proposal h2, .proposal h2 + p")) == [
+      "Bring Wren and Hare together",
+      "They're the only overdue pair. They could meet on Saturday, Mar 6.",
+    ]
+  })
+}
+
+test "its pair is said to meet only at a plan that stands, is to come and has them both"
+    with test_tabs {
+  play(() => {
+    family = with_history()
+    family.plan("03-01", ["Wren", "Hare"])
+    family.plan("03-03", ["Wren", "Otter"])
+    family.plan("03-04", ["Otter", "Hare"])
+    family.plan("03-05", ["Wren", "Hare"])
+    last = copy family.ann.send(Server.plans.list(family.id))[3]
+    family.ann.send(Server.plans.call_off(family.id, last.id))
+    family.plan("03-07", ["Wren", "Hare"])
+    wait(24h)
+    tab = family.bo.open_tab("/groups/{family.id}")
+    expect tab.texts(css(".proposal h2, .next-step .status"))
+      == ["Bring Wren and Hare together", "They meet on Sunday, Mar 7"]
   })
 }

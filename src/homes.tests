@@ -73,6 +73,7 @@ test "the caseworker adds a home with its caregiver, renames it and removes it" 
     tab.type("Home code name", "Elm")
     tab.click("Save")
     expect tab.texts(css(".home hgroup p")) == ["Ann", "Bo", "No caregiver listed", "Bo"]
+    expect not tab.is_visible("Remove Maple")
     tab.click("Remove Elm")
     expect tab.texts(css(".home h3")) == ["Maple", "Birch", "Cedar"]
   })

@@ -145,3 +145,48 @@ test "a flagged visit is announced, and is at the top of the log" with test_tabs
     expect tab.texts(css(".visits b"))[0] == "Fox and Hare"
   })
 }
+
+test "a pair is on track, due soon for three days, due, and overdue the day after" with test_tabs {
+  play(() => {
+    family = Woodland()
+    family.log("02-14", ["Fox", "Otter"])
+    family.log("02-15", ["Fox", "Hare"])
+    family.log("02-16", ["Wren", "Otter"])
+    family.log("02-18", ["Wren", "Hare"])
+    family.log("02-19", ["Otter", "Hare"])
+    tab = family.bo.open_tab("/groups/{family.id}")
+    expect tab.texts(css(".standing.is-overdue")) == ["1 day overdue"]
+    expect tab.texts(css(".standing.is-due_soon")) == ["Due today", "Due tomorrow", "Due in 3 days"]
+    expect tab.texts(css(".standing.is-on_track")) == ["Due in 4 days"]
+    expect tab.texts(css(".tie-label")) == ["1d late", "today", "in 1d", "in 3d", "in 4d"]
+    expect tab.attribute(css(".ties"), "aria-label") == "A line for each pair. Overdue: 1 of 6."
+    expect tab.attribute(css(".is-overdue .used"), "stroke-dasharray") == "100 100"
+  })
+}
+
+test "the dots are the ten latest gatherings, and each child who ties gets their story"
+    with test_tabs {
+  play(() => {
+    family = Woodland()
+    family.log("02-01", ["Fox", "Wren", "Otter", "Hare"])
+    family.log("02-02", ["Wren", "Otter"])
+    family.log("02-03", ["Wren", "Hare"])
+    for number in 4..=11 { family.log("02-{number.zero_pad(2)}", ["Wren", "Otter"]) }
+    family.log("02-12", ["Fox", "Otter"])
+    family.keep_apart("Fox", "Hare")
+
+    // Mole came after all of those.
+    _ = family.cass.send(
+      Server.children.add(family.id, family.id_of("Birch"), "Mole", day("02-25"))
+    )
+    tab = family.ann.open_tab("/groups/{family.id}")
+    kept_away = "A sibling they're kept apart from was at 1 of those missed."
+    expect tab.texts(css(".spotlight h2, .spotlight h2 ~ p")) == [
+      "Fox and Hare have missed the most",
+      "Fox missed 10 of 12 gatherings, and last came on Feb 12, 2027. {kept_away}",
+      "Hare missed 10 of 12 gatherings, and last came on Feb 3, 2027. {kept_away}",
+    ]
+    expect tab.texts(css(".record.is-lit b")) == ["Fox", "Hare"]
+    expect tab.texts(css(".dates span"))[1..] == List.filled_by(10, i => "Feb {i + 3}")
+  })
+}

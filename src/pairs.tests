@@ -50,6 +50,7 @@ test "a kept-apart pair in one home gets a warning until one of them moves" with
     tab = family.ann.open_tab("/groups/{family.id}/family")
     expect tab.texts(css(".alert"))
       == ["Fox and Wren must be kept apart, but are listed in the same home."]
+    expect tab.texts(css("tbody td"))[..2] == ["Fox and Wren", "Kept apart"]
     family.move("Fox", "Cedar", "03-01")
     tab.reload()
     expect tab.count(css(".alert")) == 0

@@ -139,3 +139,29 @@ test "the other homes see that a plan is off, until its day has passed" with tes
     expect planned(family).is_empty()
   })
 }
+
+test "a plan for today can be logged, and one that's off says why and has no buttons"
+    with test_tabs {
+  play(() => {
+    family = Woodland()
+    family.plan("03-01", ["Fox", "Hare"])
+    tab = family.ann.open_tab("/groups/{family.id}")
+    expect tab.texts(css(".plans button")) == ["Log who came", "Call off"]
+    family.keep_apart("Fox", "Hare")
+    tab.reload()
+    expect tab.texts(css(".plans .status")) == ["Called off, since two of them must be kept apart"]
+    expect tab.count(css(".plans button")) == 0
+  })
+}
+
+test "the form offers no child who has left, and warns of no pair who may meet" with test_tabs {
+  play(() => {
+    family = Woodland()
+    family.move("Wren", none, "02-01")
+    tab = family.ann.open_tab("/groups/{family.id}")
+    tab.click("Plan this gathering")
+    expect tab.texts(css(".ticks label > span:last-child")) == ["Fox", "Otter", "Hare"]
+    expect tab.is_checked("Fox") and tab.is_checked("Otter") and tab.is_checked("Hare")
+    expect tab.count(css(".alert")) == 0
+  })
+}

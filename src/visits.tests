@@ -149,6 +149,9 @@ test "a kept-apart pair's visit has to be confirmed, and the caseworker reviews 
     cass = family.cass.open_tab("/groups/{family.id}/visits")
     cass.click("Mark reviewed")
     expect cass.is_visible("Fox and Hare met, though kept apart (reviewed)")
+    ann.reload()
+    expect ann.is_visible("Fox and Hare met, though kept apart (reviewed)")
+    expect ann.count(css(".visits button")) == 0
   })
 }
 
@@ -159,5 +162,20 @@ test "a long log goes on to a second page" with test_tabs {
     tab = family.ann.open_tab("/groups/{family.id}/visits?page=2")
     expect tab.texts(css(".visits small"))
       == ["Feb 2, 2027 · Logged by Ann", "Feb 1, 2027 · Logged by Ann"]
+  })
+}
+
+test "an earlier visit can be logged with a child who has since left" with test_tabs {
+  play(() => {
+    family = Woodland()
+    family.move("Wren", none, "02-15")
+    tab = family.bo.open_tab("/groups/{family.id}/visits")
+    tab.click("Log a visit")
+    expect tab.texts(css(".ticks label > span:last-child"))
+      == ["Fox", "Wren (left)", "Otter", "Hare"]
+    tab.type("Day of the visit", "2027-02-10")
+    for name in ["Wren", "Otter"] { tab.click(name) }
+    tab.click("Save visit")
+    expect tab.texts(css(".visits b")) == ["Wren and Otter"]
   })
 }
