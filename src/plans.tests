@@ -31,6 +31,23 @@ test "a plan is refused for a past day, a kept-apart pair, a child who left, or 
   })
 }
 
+test "a plan is within a year, there's room for 60, and one that's off can be made again" {
+  play(() => {
+    family = Woodland()
+    expect plan_in(family, 367) fails e and e.message == "Choose a day within the next year."
+    plan_in(family, 366)
+    family.ann.send(Server.plans.call_off(family.id, planned(family)[0].id))
+    for days in 308..=366 { plan_in(family, days) }
+    expect plan_in(family, 1) fails e and e.message == "A group can have up to 60 plans at once."
+  })
+}
+
+fn plan_in(family: Woodland, days: Int) {
+  date = day("03-01").plus_days(days) else panic("that's a date")
+  details = PlanDetails { date, child_ids: family.ids_of(["Fox", "Otter"]) }
+  family.ann.send(Server.plans.add(family.id, details))
+}
+
 test "keeping a pair apart calls off just the plans that have them both" {
   play(() => {
     family = Woodland()
