@@ -35,7 +35,7 @@ pub fn reading(group: Group, visits: [Visit], a: Child, b: Child) -> Reading {
     every today: Date { not result.is_overdue(today) }
   }
 
-  claim is_excused or result is :running(_)
+  claim (result is :running(_)) == (not is_excused)
   claim (result is :kept_apart) == group.keeps_apart(a.id, b.id)
 
   // A pair is never shown as having met on a day when one of them wasn't there.

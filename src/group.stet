@@ -102,7 +102,11 @@ pub fn Child.lives_with(self, other: Child) -> Bool {
   not @has_left() and @stay.home_id == other.stay.home_id
 }
 
-pub fn Group.child(self, id: Str) -> Child? { @children.first_where(child => child.id == id) }
+pub fn Group.child(self, id: Str) -> Child? {
+  claim (result is not none) == (any child in @children { child.id == id })
+
+  @children.first_where(child => child.id == id)
+}
 
 pub fn Group.current_children(self) -> List<Child> {
   claim result == @children.filter(child => child.stay.home_id is not none)
@@ -159,6 +163,20 @@ pub fn Group.keeps_apart(self, a: Str, b: Str) -> Bool {
       or @kept_apart.has(Pair { first_id: b, second_id: a }))
 
   @kept_apart.any(pair => pair.is_of(a, b))
+}
+
+pub fn Group.set_apart(edit self, pair: Pair, is_apart: Bool) {
+  claim @keeps_apart(pair.first_id, pair.second_id) == is_apart
+
+  // A decision about one pair never lets another pair meet.
+  claim every other: Pair {
+    pair.is_of(other.first_id, other.second_id) or @kept_apart.has(other) == (old @kept_apart).has(other)
+  }
+
+  claim identical(self, Group { ..old self, kept_apart: @kept_apart })
+
+  @kept_apart.retain(other => not other.is_of(pair.first_id, pair.second_id))
+  if is_apart { @kept_apart.push(pair) }
 }
 
 pub fn Group.own_interval(self, a: Str, b: Str) -> Interval? {

@@ -38,8 +38,7 @@ export mutation change(
   }
 
   wanted = terms.over(terms_of(group, a, b))
-  group.kept_apart.retain(other => not other.is_of(a, b))
-  if wanted.is_apart { group.kept_apart.push(pair) }
+  group.set_apart(pair, wanted.is_apart)
   group.paces.retain(pace => not pace.pair.is_of(a, b))
   if wanted.interval is some(interval) { group.paces.push(Pace { pair, interval }) }
 
