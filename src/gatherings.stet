@@ -56,6 +56,11 @@ fn shown_proposal(group: Group, visits: [Visit], today: Date) -> ShownProposal? 
       and shown.date.day_number() >= today.day_number()
   }
 
+  // Its day is in time for a pair who aren't overdue yet.
+  claim if result is some(shown) and shown.around.timing is some(timing) and timing.days_left >= 0 {
+    shown.date.day_number() <= timing.due.day_number()
+  }
+
   Proposal { around, child_ids } = try proposal.propose(group, visits)
   :running(countdown) = around.reading else panic("a proposal is built around a running clock")
   overdue = clocks.all(group, visits).filter(clock => clock.reading.is_overdue(today))

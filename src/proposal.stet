@@ -46,6 +46,16 @@ pub fn propose(group: Group, visits: [Visit]) -> Proposal? {
     every child in group.current_children() { is_in_or_kept_away(group, found.child_ids, child.id) }
   }
 
+  // Whoever stays out gives way to one of its pair, or to a sibling who has missed at least as
+  // many.
+  claim if result is some(found) {
+    every child in group.current_children() {
+      gives_way_fairly(
+        group, visits, found.around.first.id, found.around.second.id, found.child_ids, child,
+      )
+    }
+  }
+
   running = clocks.all(group, visits).filter(clock => clock.reading is :running(_))
   around = try running.min_by(clock => {
     first_missed = attendance.missed(group, visits, clock.first)
@@ -70,8 +80,6 @@ pub fn gather(group: Group, visits: [Visit], a: Text, b: Text) -> List<Text> {
   claim has_no_pair_kept_apart(group, result)
   claim every child in group.current_children() { is_in_or_kept_away(group, result, child.id) }
   claim every id in result { id == a or id == b or is_current_child(group, id) }
-
-  // Whoever stays out gives way to one of the two, or to a sibling who has missed at least as many.
   claim every child in group.current_children() {
     gives_way_fairly(group, visits, a, b, result, child)
   }
