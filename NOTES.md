@@ -16,7 +16,11 @@ The brief leaves these open. Each says what the app does today.
 - Only a group's caseworker changes its children, its homes, how often they meet and who is kept apart, or hands it over or deletes it. Its visits and plans are deleted with it.
 - Nobody can tell anything about a group that they may not see.
 - Nobody logs a visit in someone else's name. Only whoever logged it, or the caseworker, corrects or removes it, and only the caseworker once it has been flagged.
-- Only whoever planned a gathering, or the caseworker, calls it off.
+- Nobody plans a gathering in someone else's name. Only whoever planned it, or the caseworker, calls it off.
+
+**Groups**
+- A group's time zone is known, and every home that a child has lived in is listed.
+- A child is never deleted, and a move is never dated in the future.
 
 **Clocks**
 - Every pair of siblings has a clock of its own.
@@ -25,6 +29,7 @@ The brief leaves these open. Each says what the app does today.
 
 **Visits**
 - A visit has at least two of the group's children, and is never dated in the future.
+- A visit is flagged by who is kept apart when it's logged, or when its day or children are corrected. Only the caseworker marks it reviewed, and such a correction undoes that.
 - The same visit is never counted twice: no two in a group have the same day and the same children.
 
 **Gatherings**
@@ -34,10 +39,9 @@ The brief leaves these open. Each says what the app does today.
 
 ## Other rules that a user would notice
 - A clock counts from the pair's last visit, or from the move that separated them if that's later. With neither, it counts from the later of the days that the two were first listed as living somewhere.
-- A pair is "due soon" for three days, due when its days have run out, and overdue from the next day. Days end in the group's time zone.
-- A child is never deleted. One who leaves the group has no clocks and gives no caregiver access, but stays in old visits, and is still kept apart if they return.
+- A pair is "due soon" for three days, due when its days have run out, and overdue from the next day. Days end in the group's time zone. Changing the zone changes no saved date, so a visit or a move from today may then be a day ahead for a while.
+- A child who leaves the group has no clocks and gives no caregiver access, but stays in old visits, and is still kept apart if they return.
 - A home can be removed only if no child has lived there. A group has up to 20 children, counting those who left.
-- A visit is flagged by who is kept apart when it's logged, or when its day or children are corrected.
 - Every logged visit counts as a gathering, however long ago it was. A child has missed one if they were in the group that day and didn't come. All who tie for the most are named, unless that's everyone.
 - The most overdue pair is the one that has been due for the most days, and a tie goes to the pair who have missed more. If nobody is overdue, the proposal is built around the pair who are due next.
 - If two siblings could each join a proposal but are kept apart from each other, the one who has missed more gets the place.
