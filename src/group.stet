@@ -170,7 +170,8 @@ pub fn Group.set_apart(edit self, pair: Pair, is_apart: Bool) {
 
   // A decision about one pair never lets another pair meet.
   claim every other: Pair {
-    pair.is_of(other.first_id, other.second_id) or @kept_apart.has(other) == (old @kept_apart).has(other)
+    pair.is_of(other.first_id, other.second_id)
+      or @kept_apart.has(other) == (old @kept_apart).has(other)
   }
 
   claim identical(self, Group { ..old self, kept_apart: @kept_apart })

@@ -1,5 +1,5 @@
-// Proves that a call about a group tells an outsider nothing, not even whether there is one. Nothing
-// calls this code. routes.stet imports it so that `stet prove` finds it.
+// Proves that a call about a group tells an outsider nothing, not even whether there is one.
+// Nothing calls this code. routes.stet imports it so that `stet prove` finds it.
 import calls { CallError, Edit, Seen }
 import server/backend { Now, Tx, User }
 import ./access
@@ -74,13 +74,15 @@ fn send(user: User, edit db: State, edit tx: Tx, now: Now, group_id: Text, call:
     :list_children => _ = children.list(user, db, group_id)
     :add_child(home_id, name, since) =>
       _ = children.add(user, edit db, edit tx, group_id, home_id, name, since)
-    :correct_child(id, details) => _ = children.correct(user, edit db, edit tx, group_id, id, details)
+    :correct_child(id, details) =>
+      _ = children.correct(user, edit db, edit tx, group_id, id, details)
     :move_child(seen, home_id, since) =>
       children.move(user, edit db, edit tx, group_id, seen, home_id, since)
     :list_pairs => _ = pairs.list(user, db, group_id)
     :change_pair(pair, terms) => _ = pairs.change(user, edit db, group_id, pair, terms)
     :list_visits => _ = visits.list(user, db, group_id)
-    :log_visit(details, confirms) => visits.log(user, edit db, edit tx, group_id, details, confirms_contact: confirms)
+    :log_visit(details, confirms) =>
+      visits.log(user, edit db, edit tx, group_id, details, confirms_contact: confirms)
     :correct_visit(id, details, confirms) =>
       _ = visits.correct(user, edit db, edit tx, group_id, id, details, confirms_contact: confirms)
     :remove_visit(seen) => visits.remove(user, edit db, group_id, seen)
