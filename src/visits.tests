@@ -179,3 +179,19 @@ test "an earlier visit can be logged with a child who has since left" with test_
     expect tab.texts(css(".visits b")) == ["Wren and Otter"]
   })
 }
+
+test "that visit can be confirmed if the child who left was kept apart" with test_tabs {
+  play(() => {
+    family = Woodland()
+    family.keep_apart("Fox", "Hare")
+    family.move("Hare", none, "02-15")
+    tab = family.ann.open_tab("/groups/{family.id}/visits")
+    tab.click("Log a visit")
+    tab.type("Day of the visit", "2027-02-10")
+    for name in ["Fox", "Hare"] { tab.click(name) }
+    expect tab.is_visible("Fox and Hare must be kept apart.")
+    tab.click("They did meet")
+    tab.click("Save visit")
+    expect tab.is_visible("Fox and Hare met, though kept apart")
+  })
+}
