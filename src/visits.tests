@@ -195,3 +195,23 @@ test "that visit can be confirmed if the child who left was kept apart" with tes
     expect tab.is_visible("Fox and Hare met, though kept apart")
   })
 }
+
+// The form has to follow the server, whoever has left and whoever is kept apart.
+test "the form saves any visit that the server would, and asks only what it must" with test_tabs {
+  play(() => {
+    family = Woodland()
+    apart = each("Otter", "Hare")
+    family.keep_apart(apart, "Fox")
+    leavers: List<Text> = each([], ["Fox"], ["Hare"], ["Fox", "Hare"], ["Wren", "Otter", "Hare"])
+    for name in leavers { family.move(name, none, "02-15") }
+
+    tab = family.cass.open_tab("/groups/{family.id}/visits")
+    tab.click("Log a visit")
+    tab.type("Day of the visit", "2027-02-10")
+    for name in ["Fox", "Wren", "Hare"] { tab.click(name) }
+    expect tab.is_visible("They did meet") == (apart == "Hare")
+    if apart == "Hare" { tab.click("They did meet") }
+    tab.click("Save visit")
+    expect logged(family).map(visit => visit.needs_review) == [apart == "Hare"]
+  })
+}
