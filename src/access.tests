@@ -136,6 +136,7 @@ const only_for_admins = """
 const not_for_caregivers = """
   /_calls/people/* /_calls/groups/* /_calls/homes/* /_calls/children/* /_calls/pairs/*
   except /_calls/groups/heading /_calls/homes/list /_calls/children/list /_calls/pairs/list
+  /_calls/pairs/kept_apart
   """
 
 // This is called for two caseloads, on one server. If the test can't make an export work, it
@@ -189,6 +190,10 @@ fn show_how_to_edit(caseworker: TestClient, id: Str) {
     date: day("03-06"),
     child_ids: details.child_ids,
   }))
+
+  other = copy caseworker.send(Server.pairs.list(id))[1]
+  apart = Edit.of(other.terms, Terms { is_apart: true })
+  _ = caseworker.send(Server.pairs.change(id, other.pair, apart))
 }
 
 fn code_name(customer: Str, thing: Str) -> CodeName {

@@ -17,6 +17,7 @@ pub data Heading {
   details: Details,
   caseworker: Text,
   today: time.Date,
+  child_count: Int,  // This includes those who have left.
   may_manage: Bool,
 }
 
@@ -27,6 +28,7 @@ export query heading(user: User, db: State, now: Now, id: Text) -> Heading {
     details: details_of(group),
     caseworker: account.name_of(db, group.caseworker_id),
     today: group.date_at(now),
+    child_count: group.children.size,
     may_manage: access.manages(user, group),
   }
 }

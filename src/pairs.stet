@@ -10,6 +10,7 @@ import ./state { State }
 pub data Terms { is_apart: Bool, interval: Interval? = none }
 pub data ListedPair { pair: Pair, names: Text, share_a_home: Bool, terms: Terms }
 
+// This has only the children who are still in the group.
 export query list(user: User, db: State, group_id: Text) -> List<ListedPair> {
   group = access.group(db, user, group_id)
   group.pairs().map(((first, second)) => ListedPair {
@@ -18,6 +19,19 @@ export query list(user: User, db: State, group_id: Text) -> List<ListedPair> {
     share_a_home: first.lives_with(second),
     terms: terms_of(group, first.id, second.id),
   })
+}
+
+pub data ApartPair { pair: Pair, names: Text }
+
+// A pair is still kept apart after one of them has left.
+export query kept_apart(user: User, db: State, group_id: Text) -> List<ApartPair> {
+  claim succeeds == access.may_see(db, user, group_id)
+  claim if succeeds {
+    db.saved_group(group_id) is some(saved) and result.map(it => it.pair) == saved.kept_apart
+  }
+
+  group = access.group(db, user, group_id)
+  group.kept_apart.map(pair => ApartPair { pair, names: group.name_pair(pair) })
 }
 
 fn terms_of(group: Group, a: Str, b: Str) -> Terms {

@@ -29,6 +29,7 @@ pub type GroupCall =
   | correct_child(id: Text, details: Edit<ChildDetails>)
   | move_child(seen: Seen<ListedChild>, home_id: Text?, since: Day)
   | list_pairs
+  | list_kept_apart
   | change_pair(pair: Pair, terms: Edit<Terms>)
   | list_visits
   | log_visit(details: VisitDetails, confirms: Bool)
@@ -79,6 +80,7 @@ fn send(user: User, edit db: State, edit tx: Tx, now: Now, group_id: Text, call:
     :move_child(seen, home_id, since) =>
       children.move(user, edit db, edit tx, group_id, seen, home_id, since)
     :list_pairs => _ = pairs.list(user, db, group_id)
+    :list_kept_apart => _ = pairs.kept_apart(user, db, group_id)
     :change_pair(pair, terms) => _ = pairs.change(user, edit db, group_id, pair, terms)
     :list_visits => _ = visits.list(user, db, group_id)
     :log_visit(details, confirms) =>

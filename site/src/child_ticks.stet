@@ -2,7 +2,7 @@
 import avatar { Avatar }
 import editing { Draft }
 import ../../src/children { ListedChild }
-import ../../src/pairs { ListedPair }
+import ../../src/pairs { ApartPair }
 
 pub view ChildTicks(legend: Str, offered: [ListedChild], edit ticked: Draft<List<Text>>) {
   <fieldset class="ticks">
@@ -26,10 +26,8 @@ pub view ChildTicks(legend: Str, offered: [ListedChild], edit ticked: Draft<List
 }
 
 // Names each kept-apart pair who are both ticked.
-pub fn clashes(all_pairs: [ListedPair], ticked: [Text]) -> List<Text> {
-  all_pairs
-    .filter(
-      it => it.terms.is_apart and ticked.has(it.pair.first_id) and ticked.has(it.pair.second_id)
-    )
+pub fn clashes(kept_apart: [ApartPair], ticked: [Text]) -> List<Text> {
+  kept_apart
+    .filter(it => ticked.has(it.pair.first_id) and ticked.has(it.pair.second_id))
     .map(it => it.names)
 }

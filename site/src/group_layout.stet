@@ -33,7 +33,7 @@ pub view GroupLayout(id: Text, children: view()) at "/groups/{id}" in Shell {
       <h1>{@group.details.name}</h1>
       <p>"Visits {wording.how_often(@group.details.interval)} · Caseworker: {@group.caseworker}"</p>
     </hgroup>
-    if not @all_pairs.is_empty() {
+    if @group.child_count >= 2 {
       <button class="primary" on.click={@is_logging = true}>
         <Icon name={icons.notebook_pen}/>"Log a visit"
       </button>

@@ -11,7 +11,7 @@ import ./layout { Field }
 pub view PlanDialog(group_id: Str, start: PlanDetails, on.close) {
   var draft = Draft<PlanDetails>.blank().preset((edit new) => new.set(start))
   live everyone = Server.children.list(group_id)
-  live all_pairs = Server.pairs.list(group_id)
+  live kept_apart = Server.pairs.kept_apart(group_id)
   live ticked: List<Text> = @draft.child_ids.value() else []
 
   // A child who leaves while the form is open keeps their box until it's unticked.
@@ -36,7 +36,7 @@ pub view PlanDialog(group_id: Str, start: PlanDetails, on.close) {
         value={edit @draft.place}
       />
       <ChildTicks legend="Who's coming?" offered={@offered} ticked={edit @draft.child_ids}/>
-      for names in clashes(@all_pairs else [], @ticked) {
+      for names in clashes(@kept_apart else [], @ticked) {
         <p class="alert danger" role="alert">"{names} must be kept apart."</p>
       }
       <FormButtons submit="Save plan" on.cancel={on.close()}/>

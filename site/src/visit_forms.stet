@@ -47,17 +47,17 @@ pub view VisitEditor(group_id: Str, visit: ListedVisit, on.close) {
 
 view VisitFields(group_id: Str, edit visit: Draft<VisitDetails>) {
   live everyone = Server.children.list(group_id)
-  live all_pairs = Server.pairs.list(group_id)
-  live kept_apart = clashes(@all_pairs else [], @visit.child_ids.value() else [])
+  live kept_apart = Server.pairs.kept_apart(group_id)
+  live contacts = clashes(@kept_apart else [], @visit.child_ids.value() else [])
 
   <Field label="Day of the visit" type="date" value={edit @visit.date} required/>
   <ChildTicks legend="Who came?" offered={@everyone else []} ticked={edit @visit.child_ids}/>
-  <fieldset name="confirms_contact" class="alert danger" hidden={@kept_apart.is_empty()}>
-    if not @kept_apart.is_empty() {
-      <label key={@kept_apart.join("; ")}>
+  <fieldset name="confirms_contact" class="alert danger" hidden={@contacts.is_empty()}>
+    if not @contacts.is_empty() {
+      <label key={@contacts.join("; ")}>
         <input type="checkbox" name="confirms_contact" aria-label="They did meet"/>
         <span>
-          <b>"{@kept_apart.join("; ")} must be kept apart."</b>
+          <b>"{@contacts.join("; ")} must be kept apart."</b>
           " Tick this if they did meet, and the visit will be flagged for the caseworker."
         </span>
       </label>
