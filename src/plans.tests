@@ -109,6 +109,15 @@ test "anyone's next plan clears out those that are over, and no others" {
   })
 }
 
+test "an evening's gathering can be planned after two of its children met that morning" {
+  play(() => {
+    family = Woodland()
+    family.log("03-01", ["Fox", "Otter"])
+    family.plan("03-01", ["Fox", "Otter", "Hare"])
+    expect planned(family).map(plan => plan.children) == [["Fox", "Otter", "Hare"]]
+  })
+}
+
 // ## Through the page
 
 test "one home plans the proposal, and afterwards another logs who came" with test_tabs {
