@@ -118,6 +118,36 @@ test "an evening's gathering can be planned after two of its children met that m
   })
 }
 
+// Who comes besides Fox.
+type Guests = otter | hare | both
+
+fn Guests.with_fox(self) -> List<Str> {
+  match self {
+    :otter => ["Fox", "Otter"]
+    :hare => ["Hare", "Fox"]
+    :both => ["Fox", "Otter", "Hare"]
+  }
+}
+
+test "whatever was logged before, a plan is either refused or shown until its visit is logged" {
+  play(() => {
+    family = Woodland()
+    (met, meeting) = (each(Guests.all), each(Guests.all))
+    (met_on, date) = (each("02-28", "03-01"), each("03-01", "03-02"))
+    family.log(met_on, met.with_fox())
+    if met == meeting and met_on == date {
+      expect family.plan(date, meeting.with_fox()) fails e and e.message.contains("in the log")
+      return
+    }
+
+    family.plan(date, meeting.with_fox())
+    expect planned(family).map(plan => plan.status) == [:standing]
+    wait(24h)
+    family.log(date, meeting.with_fox())
+    expect planned(family).is_empty()
+  })
+}
+
 // ## Through the page
 
 test "one home plans the proposal, and afterwards another logs who came" with test_tabs {
