@@ -20,12 +20,18 @@ pub data Plan {
 const days_to_ask_who_came = 30
 
 // Whether there's still a reason to show it.
-pub fn Plan.is_current(self, visits: [Visit], today: time.Date) -> Bool {
+pub fn Plan.is_current(self, visits: Map<Text, Visit>, today: time.Date) -> Bool {
   if @status is not :standing { return @date >= today }
   today.day_number() - @date.day_number() <= days_to_ask_who_came
-    and not visits.any(
-      visit => visit.date == @date and visit.child_ids.count(id => @child_ids.has(id)) >= 2
-    )
+    and not visits.any((visit_id, visit) => @took_place_as(visit_id, visit))
+}
+
+// Ids sort by when they were made. A visit that was logged before the plan was another occasion,
+// unless it has the very same children.
+fn Plan.took_place_as(self, visit_id: Str, visit: Visit) -> Bool {
+  if visit.date != @date { return false }
+  visit.had_just(@child_ids)
+    or (visit_id > @id and visit.child_ids.count(id => @child_ids.has(id)) >= 2)
 }
 
 // Calls it off if it has a pair who must be kept apart.

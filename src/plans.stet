@@ -48,7 +48,7 @@ pub fn current(db: State, user: User, group_id: Str, today: Date) -> List<Plan> 
     }
   }
 
-  visits = access.visits(db, user, group_id).values()
+  visits = access.visits(db, user, group_id)
   access.plans(db, user, group_id)
     .filter(plan => plan.is_current(visits, today))
     .sorted_by(plan => plan.date)
@@ -61,9 +61,14 @@ export mutation add(user: User, edit db: State, edit tx: Tx, group_id: Text, det
   check_day(date, today)
   check_children(group, child_ids)
 
+  plan = Plan { id: tx.new_id(), date, place, child_ids, planned_by: user.id }
+  if not plan.is_current(access.visits(db, user, group_id), today) {
+    fail calls.invalid("Those children's visit on that day is already in the log.")
+  }
+
   var plans = current(db, user, group_id, today)
   check_room(plans, details)
-  plans.push(Plan { id: tx.new_id(), date, place, child_ids, planned_by: user.id })
+  plans.push(plan)
   proof state.saving_plans(db, group_id, group, plans, user.id)
   db.put_plans(group_id, group, plans)
 }
