@@ -42,9 +42,19 @@ test "a plan is within a year, there's room for 60, and one that's off can be ma
   })
 }
 
-fn plan_in(family: Woodland, days: Int) {
+test "a year's plans can be made again after an order has called them all off" {
+  play(() => {
+    family = Woodland()
+    for week in 1..=52 { plan_in(family, 7 * week) }
+    family.keep_apart("Fox", "Otter")
+    for week in 1..=52 { plan_in(family, 7 * week, names: ["Wren", "Otter"]) }
+    expect planned(family).count(plan => plan.status is :standing) == 52
+  })
+}
+
+fn plan_in(family: Woodland, days: Int, names: [Str] = ["Fox", "Otter"]) {
   date = day("03-01").plus_days(days) else panic("that's a date")
-  details = PlanDetails { date, child_ids: family.ids_of(["Fox", "Otter"]) }
+  details = PlanDetails { date, child_ids: family.ids_of(names) }
   family.ann.send(Server.plans.add(family.id, details))
 }
 
