@@ -52,6 +52,26 @@ test "a year's plans can be made again after an order has called them all off" {
   })
 }
 
+test "however a plan came to an end, it leaves its room to the next" {
+  play(() => {
+    family = Woodland()
+    plan_in(family, 0, names: ["Fox", "Hare"])
+    calling_off = Server.plans.call_off(family.id, planned(family)[0].id)
+    for days in 1..60 { plan_in(family, days) }
+    expect plan_in(family, 60) fails e and e.message.contains("up to 60 plans")
+
+    match each("planner", "caseworker", "order", "visit") {
+      "planner" => family.ann.send(calling_off)
+      "caseworker" => family.cass.send(calling_off)
+      "order" => family.keep_apart("Fox", "Hare")
+      else => family.log("03-01", ["Fox", "Hare"])
+    }
+
+    plan_in(family, 60)
+    expect plan_in(family, 61) fails e and e.message.contains("up to 60 plans")
+  })
+}
+
 fn plan_in(family: Woodland, days: Int, names: [Str] = ["Fox", "Otter"]) {
   date = day("03-01").plus_days(days) else panic("that's a date")
   details = PlanDetails { date, child_ids: family.ids_of(names) }
