@@ -9,8 +9,10 @@ import ./group { Day, Group }
 import ./plan { Place, Plan, PlanStatus }
 import ./state { State }
 
-// A group's plans are saved as one row, so there has to be a limit. This allows one a week.
-const max_plans = 60
+// A group's plans are saved as one row, so there have to be limits. The first allows one a week.
+// The second also counts those that no longer stand, which can't be allowed to crowd out others'.
+const max_standing = 60
+const max_per_planner = 180
 
 pub data PlanDetails { date: Day, place: Place = "", child_ids: List<Text> }
 
@@ -68,6 +70,10 @@ export mutation add(user: User, edit db: State, edit tx: Tx, group_id: Text, det
 
   var plans = current(db, user, group_id, today)
   check_room(plans, details)
+  if plans.count(it => it.planned_by == user.id) >= max_per_planner {
+    fail calls.invalid("You've made too many plans for this group. Ask someone else to add this.")
+  }
+
   plans.push(plan)
   proof state.saving_plans(db, group_id, group, plans, user.id)
   db.put_plans(group_id, group, plans)
@@ -110,12 +116,13 @@ fn check_children(group: Group, child_ids: [Text]) {
 }
 
 fn check_room(plans: [Plan], details: PlanDetails) {
-  same_day = plans.filter(plan => plan.status is :standing and plan.date == details.date)
+  standing = plans.filter(plan => plan.status is :standing)
+  same_day = standing.filter(plan => plan.date == details.date)
   if same_day.any(plan => plan.child_ids.sorted() == details.child_ids.sorted()) {
     fail calls.invalid("That gathering is already planned.")
   }
 
-  if plans.size >= max_plans {
-    fail calls.invalid("A group can have up to {max_plans} plans at once.")
+  if standing.size >= max_standing {
+    fail calls.invalid("A group can have up to {max_standing} plans at once.")
   }
 }

@@ -37,7 +37,7 @@ test "a plan is within a year, there's room for 60, and one that's off can be ma
     expect plan_in(family, 367) fails e and e.message == "Choose a day within the next year."
     plan_in(family, 366)
     family.ann.send(Server.plans.call_off(family.id, planned(family)[0].id))
-    for days in 308..=366 { plan_in(family, days) }
+    for days in 307..=366 { plan_in(family, days) }
     expect plan_in(family, 1) fails e and e.message == "A group can have up to 60 plans at once."
   })
 }
@@ -69,6 +69,22 @@ test "however a plan came to an end, it leaves its room to the next" {
 
     plan_in(family, 60)
     expect plan_in(family, 61) fails e and e.message.contains("up to 60 plans")
+  })
+}
+
+test "someone who keeps planning and calling off uses up only their own room" {
+  play(() => {
+    family = Woodland()
+    for _ in 1..=3 {
+      for days in 1..=60 { plan_in(family, days) }
+      family.keep_apart("Fox", "Otter")
+      lifted = Edit.of(Terms { is_apart: true }, Terms { is_apart: false })
+      _ = family.cass.send(Server.pairs.change(family.id, family.pair("Fox", "Otter"), lifted))
+    }
+
+    expect plan_in(family, 1) fails e and e.message.contains("too many plans")
+    details = PlanDetails { date: day("03-02"), child_ids: family.ids_of(["Fox", "Otter"]) }
+    family.bo.send(Server.plans.add(family.id, details))
   })
 }
 
