@@ -1,4 +1,4 @@
-import calls { Edit }
+import calls { Edit, Seen }
 import test_tabs { css }
 import server/scenarios { becomes_true, wait }
 import ./account { signed_in }
@@ -6,6 +6,7 @@ import ./examples { day }
 import ./main { play }
 import ./pairs { Terms }
 import ./races { is_saved, race }
+import ./visits
 import ./woodland { Woodland, with_history }
 
 with scenarios
@@ -152,6 +153,19 @@ test "anyone's next plan clears out those that are over, and no others" {
     details = PlanDetails { date: day("04-10"), child_ids: family.ids_of(["Wren", "Otter"]) }
     signed_in("Bo").send(Server.plans.add(family.id, details))
     expect days_planned(family) == [3, 4, 10]
+  })
+}
+
+test "a plan comes back if its visit is removed, even if someone has planned another since" {
+  play(() => {
+    family = Woodland()
+    Woodland { id, bo, .. } = family
+    family.plan("03-01", ["Fox", "Otter"])
+    bo.send(Server.visits.log(id, family.visit("03-01", ["Fox", "Otter"])))
+    details = PlanDetails { date: day("03-09"), child_ids: family.ids_of(["Fox", "Otter"]) }
+    bo.send(Server.plans.add(id, details))
+    bo.send(Server.visits.remove(id, Seen.of(bo.send(Server.visits.list(id))[0])))
+    expect days_planned(family) == [1, 9]
   })
 }
 
