@@ -126,7 +126,7 @@ fn are_others_plans_left_alone(before: State, after: State, tx: Tx) -> Bool {
     group = inside(before.groups.get(group_id) else return false)
     if is_managed_by(group, tx) { return true }
     gone = others_plans_gone(group, plans_in(old_row), plans_in(new_row), tx.user_id)
-    gone.all(plan => is_over(before, group_id, plan, group.date_at(tx.now)))
+    gone.all(plan => is_over(plan, group.date_at(tx.now)))
   })
 }
 
@@ -137,12 +137,10 @@ fn others_plans_gone(group: Group, earlier: [Plan], later: [Plan], user_id: Str)
   )
 }
 
-fn is_over(db: State, group_id: Str, plan: Plan, today: time.Date) -> Bool {
-  claim result or not db.may_be_over(group_id, plan, today)
-
+// A visit on its day isn't enough, since that can be corrected or removed.
+fn is_over(plan: Plan, today: time.Date) -> Bool {
   if plan.status is not :standing { return plan.date < today }
   today.day_number() - plan.date.day_number() > 30
-    or db.visits.all().under(group_id).values().any(row => inside(row).date == plan.date)
 }
 
 fn plans_in(row: Private<List<Plan>>?) -> List<Plan> { inside(row else return []) }

@@ -255,7 +255,7 @@ fn may_clear_out(date: Str, status: PlanStatus) -> Bool {
 test may_clear_out {
   "01-29", :standing   => true
   "01-30", :standing   => false
-  "02-01", :standing   => true
+  "02-01", :standing   => false
   "02-28", :called_off => true
   "03-01", :called_off => false
 }
