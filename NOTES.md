@@ -46,5 +46,5 @@ The brief leaves these open. Each says what the app does today.
 - The most overdue pair is the one that has been due for the most days, and a tie goes to the pair who have missed more. If nobody is overdue, the proposal is built around the pair who are due next.
 - If two siblings could each join a proposal but are kept apart from each other, the one who has missed more gets the place.
 - A proposal suggests the last Saturday on which its pair would be on time, or else their due day, or the coming Saturday if they're overdue.
-- A plan is for a day within the next year, resets no clock and doesn't change the proposal. A group has up to 60 that stand, and one of those can't be planned again. One person has up to 180 in a group, counting those that are off.
-- A plan goes once a visit on its day is logged with two of its children, or else 30 days later. A visit that was logged before the plan was made doesn't count, and a visit that's in the log can't be planned. One that's called off is shown as off until its day has passed. Nobody is mailed about a plan.
+- A plan is for a day within the next year, resets no clock and doesn't change the proposal. A group has up to 60 that stand, and one of those can't be planned again. One person has up to 180 in a group, counting those that are off or were logged in the last 30 days.
+- A plan goes once a visit on its day is logged with two of its children, or else 30 days later, and comes back if that visit is removed or corrected. A visit that was logged before the plan was made doesn't count, and a visit that's in the log can't be planned. One that's called off is shown as off until its day has passed. Nobody is mailed about a plan.

@@ -19,11 +19,14 @@ pub data Plan {
 
 const days_to_ask_who_came = 30
 
-// Whether there's still a reason to show it.
-pub fn Plan.is_current(self, visits: Map<Text, Visit>, today: time.Date) -> Bool {
-  if @status is not :standing { return @date >= today }
-  today.day_number() - @date.day_number() <= days_to_ask_who_came
-    and not visits.any((visit_id, visit) => @took_place_as(visit_id, visit))
+// Until then it stays saved, even once it has been logged, since a visit can be taken back.
+pub fn Plan.has_expired(self, today: time.Date) -> Bool {
+  if @status is not :standing { return @date < today }
+  today.day_number() - @date.day_number() > days_to_ask_who_came
+}
+
+pub fn Plan.is_logged(self, visits: Map<Text, Visit>) -> Bool {
+  @status is :standing and visits.any((visit_id, visit) => @took_place_as(visit_id, visit))
 }
 
 // Ids sort by when they were made. A visit that was logged before the plan was another occasion,

@@ -46,14 +46,22 @@ pub fn current(db: State, user: User, group_id: Str, today: Date) -> List<Plan> 
 
   claim if succeeds {
     every plan in db.saved_plans(group_id) {
-      result.has(plan) or db.may_be_over(group_id, plan, today)
+      result.has(plan) or may_be_hidden(db, group_id, plan, today)
     }
   }
 
   visits = access.visits(db, user, group_id)
   access.plans(db, user, group_id)
-    .filter(plan => plan.is_current(visits, today))
+    .filter(plan => not plan.has_expired(today) and not plan.is_logged(visits))
     .sorted_by(plan => plan.date)
+}
+
+spec fn may_be_hidden(db: State, group_id: Str, plan: Plan, today: Date) -> Bool {
+  if plan.status is not :standing { return plan.date < today }
+  today.day_number() - plan.date.day_number() > 30
+    or (any id: Text {
+      db.saved_visit(group_id, id) is some(visit) and visit.date == plan.date
+    })
 }
 
 export mutation add(user: User, edit db: State, edit tx: Tx, group_id: Text, details: PlanDetails) {
@@ -64,12 +72,12 @@ export mutation add(user: User, edit db: State, edit tx: Tx, group_id: Text, det
   check_children(group, child_ids)
 
   plan = Plan { id: tx.new_id(), date, place, child_ids, planned_by: user.id }
-  if not plan.is_current(access.visits(db, user, group_id), today) {
+  if plan.is_logged(access.visits(db, user, group_id)) {
     fail calls.invalid("Those children's visit on that day is already in the log.")
   }
 
-  var plans = current(db, user, group_id, today)
-  check_room(plans, details)
+  check_room(current(db, user, group_id, today), details)
+  var plans = access.plans(db, user, group_id).filter(it => not it.has_expired(today))
   if plans.count(it => it.planned_by == user.id) >= max_per_planner {
     fail calls.invalid("You've made too many plans for this group. Ask someone else to add this.")
   }

@@ -112,17 +112,6 @@ pub spec fn State.saved_visit(self, group_id: Str, id: Str) -> Visit? {
 
 pub spec fn State.saved_plans(self, group_id: Str) -> [Plan] { plans_in(@plans.row(group_id)) }
 
-// Whether there's no more reason to show a plan. A visit on its day may have been another one.
-pub spec fn State.may_be_over(self, group_id: Str, plan: Plan, today: time.Date) -> Bool {
-  opaque
-
-  if plan.status is not :standing { return plan.date < today }
-  today.day_number() - plan.date.day_number() > 30
-    or (any id: Text {
-      @saved_visit(group_id, id) is some(visit) and visit.date == plan.date
-    })
-}
-
 pub const database = saved_state.Database<State>.new()
 
 // Users sign in with an email address that they've shown is theirs. Their session is in a cookie.

@@ -243,7 +243,7 @@ test "only its planner or the caseworker calls off a plan, changes it or removes
   expect refusal("bo", :caregiver, db => db.plans.remove("g")) == left_alone
 }
 
-// Returns whether Bo may clear out a plan of Ann's on March 1. One visit was on February 1.
+// Returns whether Bo may clear out a plan of Ann's on March 1, though a visit was on February 1.
 fn may_clear_out(date: Str, status: PlanStatus) -> Bool {
   var before = family()
   force_plans(edit before, [Plan { ..plan_for(["Fox", "Otter"]), date: day(date), status }])
