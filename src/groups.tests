@@ -2,6 +2,7 @@ import test_tabs { css }
 import server/scenarios { becomes_true }
 import ./account { signed_in }
 import ./caseload
+import ./children
 import ./main { play }
 import ./people { invited }
 import ./woodland { Woodland, with_history }
@@ -53,6 +54,22 @@ test "the caseworker changes a group's settings, and a caregiver can't" with tes
     expect ann.open_tab("/groups/{id}/family").texts(css("section button"))
       == ["Pair", "Arrangement"]
   })
+}
+
+// It's March 1 in the family's zone, and still February 28 in Hawaii.
+test "a new time zone never leaves a child's move in the future, where it blocks the next one" {
+  play(() => {
+    family = Woodland()
+    family.move("Hare", "Birch", "03-01")
+    _ = family.cass.post_call(Server.groups.change(family.id, to_zone("Pacific/Honolulu")))
+    today = family.cass.send(Server.groups.heading(family.id)).today
+    family.cass.send(Server.children.move(family.id, Seen.of(family.child("Hare")), none, today))
+  })
+}
+
+fn to_zone(zone: Str) -> Edit<Details> {
+  saved = Details { name: "Woodland", interval: 14, zone: "UTC" }
+  Edit.of(saved, Details { ..saved, zone })
 }
 
 test "a group that's handed over is the new caseworker's alone" with test_tabs {
