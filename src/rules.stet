@@ -59,6 +59,17 @@ fn are_visits_in_the_past(before: State, after: State, now: Moment) -> Bool {
   })
 }
 
+// An invariant refuses a zone that isn't known.
+fn are_days_past_in_new_zones(before: State, after: State, now: Moment) -> Bool {
+  after.groups.all_changes(before.groups, (id, old_row, new_row) => {
+    (earlier, group) = (inside(old_row else return true), inside(new_row else return true))
+    if group.zone == earlier.zone or tzdata.load(group.zone) is none { return true }
+    today = group.date_at(now)
+    group.children.all(child => child.stay.since <= today)
+      and after.visits.all().under(id).values().all(row => inside(row).date <= today)
+  })
+}
+
 fn are_visits_between_siblings(before: State, after: State) -> Bool {
   after.visits.all_changes(before.visits, (key, old_row, new_row) => {
     ids = inside(new_row else return true).child_ids

@@ -161,6 +161,29 @@ test "a visit is never dated in the future" {
     == "a visit is never dated in the future"
 }
 
+test "a new time zone puts no visit or move in the future" {
+  var before = family(), group = saved()
+  dated_today = each("nothing", "visit", "move")
+  if dated_today == "visit" {
+    before.add_visit("g", "new", visit("03-01", ["Fox", "Otter"]))
+  }
+
+  if dated_today == "move" {
+    group.children[3] = moved(group.children[3], "Birch", "03-01")
+  }
+
+  before.put_group("g", group)
+
+  zone = each("Asia/Tokyo", "America/Chicago")
+  broken =
+    refusal_from(before, "cass", :caseworker, db => db.put_group("g", Group { ..group, zone }))
+  if dated_today == "nothing" or zone == "Asia/Tokyo" {
+    expect broken is none
+  } else {
+    expect broken == "a new time zone puts no visit or move in the future"
+  }
+}
+
 test "a visit is between two or more of the group's children" {
   wrong = each(
     visit("03-01", []),
