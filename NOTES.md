@@ -39,7 +39,7 @@ The brief leaves these open. Each says what the app does today.
 
 ## Other rules that a user would notice
 - A clock counts from the pair's last visit, or from the move that separated them if that's later. With neither, it counts from the later of the days that the two were first listed as living somewhere.
-- A pair is "due soon" for three days, due when its days have run out, and overdue from the next day. Days end in the group's time zone. Changing the zone changes no saved date, so a visit or a move from today may then be a day ahead for a while.
+- A pair is "due soon" for three days, due when its days have run out, and overdue from the next day. Days end in the group's time zone. A new zone changes no saved date, so it's refused until the day of the latest visit or move has begun there.
 - A child who leaves the group has no clocks and gives no caregiver access, but stays in old visits, and is still kept apart if they return.
 - A home can be removed only if no child has lived there. A group has up to 20 children, counting those who left.
 - Every logged visit counts as a gathering, however long ago it was. A child has missed one if they were in the group that day and didn't come. All who tie for the most are named, unless that's everyone.

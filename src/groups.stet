@@ -8,6 +8,7 @@ import ./account
 import ./group { CodeName, Group, Interval }
 import ./roles { Role }
 import ./state { State }
+import ./visit { Visit }
 
 pub data Details { name: CodeName, interval: Interval, zone: Text }
 
@@ -46,11 +47,22 @@ export mutation add(user: User, edit db: State, edit tx: Tx, details: Details) -
   id
 }
 
-export mutation change(user: User, edit db: State, id: Text, details: Edit<Details>) -> Details {
+export mutation change(
+  user: User,
+  edit db: State,
+  edit tx: Tx,
+  id: Text,
+  details: Edit<Details>,
+) -> Details {
   group = access.group_to_manage(db, user, id)
   Details { name, interval, zone } = details.over(details_of(group))
   check_zone(zone)
-  db.put_group(id, Group { ..group, name, interval, zone })
+  changed = Group { ..group, name, interval, zone }
+  if zone != group.zone {
+    check_days_have_come(changed, access.visits(db, user, id), changed.date_at(tx.now))
+  }
+
+  db.put_group(id, changed)
   Details { name, interval, zone }
 }
 
@@ -80,5 +92,16 @@ export mutation delete(user: User, edit db: State, id: Text, name: Text) {
 fn check_zone(zone: Str) {
   if tzdata.load(zone) is none {
     fail calls.invalid("Enter a time zone's name, such as America/Chicago.", field: "zone")
+  }
+}
+
+// Further west, it may still be yesterday.
+fn check_days_have_come(group: Group, visits: Map<Text, Visit>, today: time.Date) {
+  if group.children.any(child => child.stay.since > today)
+      or visits.any((_, visit) => visit.date > today) {
+    fail calls.invalid(
+      "A visit or a child's stay is dated a day that hasn't begun there. Try again once it has.",
+      field: "zone",
+    )
   }
 }

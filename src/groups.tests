@@ -1,5 +1,5 @@
 import test_tabs { css }
-import server/scenarios { becomes_true }
+import server/scenarios { becomes_true, wait }
 import ./account { signed_in }
 import ./caseload
 import ./children
@@ -64,6 +64,22 @@ test "a new time zone never leaves a child's move in the future, where it blocks
     _ = family.cass.post_call(Server.groups.change(family.id, to_zone("Pacific/Honolulu")))
     today = family.cass.send(Server.groups.heading(family.id)).today
     family.cass.send(Server.children.move(family.id, Seen.of(family.child("Hare")), none, today))
+  })
+}
+
+test "the zone can move west once the day of the latest visit or move has begun there" {
+  play(() => {
+    family = Woodland()
+    if each(true, false) {
+      family.log("03-01", ["Fox", "Otter"])
+    } else {
+      family.move("Hare", "Birch", "03-01")
+    }
+
+    to_hawaii = Server.groups.change(family.id, to_zone("Pacific/Honolulu"))
+    expect family.cass.send(to_hawaii) fails e and e.message.contains("hasn't begun there")
+    wait(1h)
+    expect family.cass.send(to_hawaii).zone == "Pacific/Honolulu"
   })
 }
 

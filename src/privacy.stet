@@ -65,7 +65,7 @@ pub fn outsider_gets_one_refusal(
 fn send(user: User, edit db: State, edit tx: Tx, now: Now, group_id: Text, call: GroupCall) {
   match call {
     :heading => _ = groups.heading(user, db, now, group_id)
-    :change_group(details) => _ = groups.change(user, edit db, group_id, details)
+    :change_group(details) => _ = groups.change(user, edit db, edit tx, group_id, details)
     :hand_over(to) => groups.hand_over(user, edit db, edit tx, group_id, to)
     :delete_group(name) => groups.delete(user, edit db, group_id, name)
     :list_homes => _ = homes.list(user, db, group_id)

@@ -65,9 +65,25 @@ fn are_days_past_in_new_zones(before: State, after: State, now: Moment) -> Bool 
     (earlier, group) = (inside(old_row else return true), inside(new_row else return true))
     if group.zone == earlier.zone or tzdata.load(group.zone) is none { return true }
     today = group.date_at(now)
-    group.children.all(child => child.stay.since <= today)
-      and after.visits.all().under(id).values().all(row => inside(row).date <= today)
+    group.children.all(child => child.stay.since <= today) and not has_visit_after(after, id, today)
   })
+}
+
+fn has_visit_after(db: State, group_id: Str, day: time.Date) -> Bool {
+  claim if result {
+    any id: Text {
+      db.saved_visit(group_id, id) is some(visit) and visit.date > day
+    }
+  }
+
+  for row in db.visits.all().under(group_id) {
+    if inside(row.value()).date > day {
+      prove db.saved_visit(group_id, row.key().1) is some(visit) and visit.date > day
+      return true
+    }
+  }
+
+  false
 }
 
 fn are_visits_between_siblings(before: State, after: State) -> Bool {
