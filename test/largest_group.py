@@ -1,7 +1,9 @@
 #!/usr/bin/env python3
-"""Gives the built server its largest group, with ten years of weekly visits, and restarts it."""
+"""Gives the built server its largest group, with ten years of weekly visits, and restarts it.
+Then one person fills that group's log, which mustn't take down anyone's screens."""
 import contextlib
 import datetime
+import itertools
 import json
 import os
 import subprocess
@@ -16,6 +18,10 @@ VISITS = 520
 cookies = {}
 
 
+class Refusal(Exception):
+    pass
+
+
 def call(export, /, **arguments):
     headers = {
         "Content-Type": "application/json",
@@ -27,7 +33,7 @@ def call(export, /, **arguments):
     try:
         reply = urllib.request.urlopen(urllib.request.Request(f"{URL}/_calls/{export}", body, headers))
     except urllib.error.HTTPError as refusal:
-        raise SystemExit(f"{export}: {refusal.code} {refusal.read()}")
+        raise Refusal(f"{export}: {refusal.code} {refusal.read()}")
     for cookie in reply.headers.get_all("Set-Cookie", []):
         name, value = cookie.split(";")[0].split("=", 1)
         cookies[name] = value
@@ -69,6 +75,19 @@ def add_group():
     return group
 
 
+def flood(group):
+    """Logs the largest visits until one is refused, and returns why."""
+    children = [child["id"] for child in call("children/list", group_id=group)]
+    for came in itertools.islice(itertools.combinations(children, 16), 400):
+        for offset in range(100):
+            day = datetime.date(2010, 1, 1) + datetime.timedelta(days=offset)
+            visit = {"date": str(day), "child_ids": came, "note": "\N{FOX FACE}" * 500}
+            try:
+                call("visits/log", group_id=group, details=visit)
+            except Refusal as refusal:
+                return str(refusal)
+
+
 def timed(export, /, **arguments):
     start = time.monotonic()
     result = call(export, **arguments)
@@ -86,3 +105,8 @@ with server():
     assert left_out == [("Child 0", VISITS // 2)]
     assert len(timed("gatherings/proposed", group_id=group)["children"]) == 20
     assert len(timed("visits/list", group_id=group)) == VISITS
+
+    flood(group)
+    assert len(timed("caseload/list")) == 1
+    assert timed("gatherings/proposed", group_id=group)
+    assert timed("visits/list", group_id=group)
