@@ -51,6 +51,13 @@ fn are_visits_in_own_name(before: State, after: State, tx: Tx) -> Bool {
   after.visits.all_new_values(before.visits, row => inside(row).logged_by, id => id == tx.user_id)
 }
 
+// A log that's over the limit already can still be corrected.
+fn are_visits_within_limit(before: State, after: State, tx: Tx) -> Bool {
+  after.visits.all_changes(before.visits, (key, old_row, _) => {
+    old_row is not none or after.count_logged_by(key.0, tx.user_id) <= max_visits_each
+  })
+}
+
 fn are_visits_in_the_past(before: State, after: State, now: Moment) -> Bool {
   after.visits.all_changes(before.visits, (key, old_row, new_row) => {
     date = inside(new_row else return true).date

@@ -55,13 +55,24 @@ pub GroupIndexes is store.Indexes<Text, Private<Group>> {
   }
 }
 
-pub data VisitIndexes { occasion: store.Index<Text> }
+// `logger` is a group's id and then a user's.
+pub data VisitIndexes { occasion: store.Index<Text>, logger: store.Index<(Text, Text)> }
 
 pub VisitIndexes is store.Indexes<VisitKey, Private<Visit>> {
   fn add_keys(edit self, key: VisitKey, stored: Private<Visit>) {
     occasion = stored.read_for_index(@occasion).occasion(key.0)
     @occasion.add_unique(occasion)
+    logged_by = copy stored.read_for_index(@logger).logged_by
+    @logger.add((key.0, logged_by))
   }
+}
+
+// A group's screens read its whole log, so there has to be a limit. This allows five a week for 18
+// years. It's for each person, so that one can't stop the others from logging.
+pub const max_visits_each = 5000
+
+pub fn State.count_logged_by(self, group_id: Str, user_id: Str) -> Int {
+  @visits.count_by(it => it.logger, (Text(group_id), Text(user_id)))
 }
 
 pub fn State.add_group(edit self, id: Str, take group: Group) {
@@ -164,6 +175,12 @@ pub State is saved_state.Stored {
       are_visits_in_own_name(before, after, tx),
     )
     proved require in_own_name
+
+    within_limit = tx.keeps_rule(
+      "nobody logs more than their limit of visits in one group",
+      are_visits_within_limit(before, after, tx),
+    )
+    proved require within_limit
 
     in_the_past = tx.keeps_rule(
       "a visit is never dated in the future",

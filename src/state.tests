@@ -155,6 +155,27 @@ test "a caregiver removes only their own visit, and not once it's flagged" {
   expect refusal("cass", :caseworker, db => db.visits.remove(("g", "flagged"))) is none
 }
 
+test "someone who has logged 5,000 visits can't add to that group's log, and others still can" {
+  var before = family()
+  before.add_group("h", saved())
+  for number in 4..5000 {
+    date = day("01-01").plus_days(-number) else panic("that's a date")
+    before.add_visit("g", "{number}", Visit { ..visit("01-01", ["Fox", "Otter"]), date })
+  }
+
+  last = visit("02-28", ["Fox", "Otter"])
+  expect refusal_from(before, "ann", :caregiver, db => db.add_visit("g", "last", last)) is none
+  before.add_visit("g", "last", last)
+
+  anns = visit("03-01", ["Fox", "Otter"])
+  bos = Visit { ..anns, logged_by: "bo" }
+  expect refusal_from(before, "ann", :caregiver, db => db.add_visit("g", "new", anns))
+    == "nobody logs more than their limit of visits in one group"
+  expect refusal_from(before, "ann", :caregiver, db => db.put_visit("g", "v", anns)) is none
+  expect refusal_from(before, "ann", :caregiver, db => db.add_visit("h", "new", anns)) is none
+  expect refusal_from(before, "bo", :caregiver, db => db.add_visit("g", "new", bos)) is none
+}
+
 test "a visit is never dated in the future" {
   tomorrow = visit("03-02", ["Fox", "Otter"])
   expect refusal("ann", :caregiver, db => db.put_visit("g", each("new", "v"), tomorrow))
