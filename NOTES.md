@@ -42,6 +42,7 @@ The brief leaves these open. Each says what the app does today.
 - A pair is "due soon" for three days, due when its days have run out, and overdue from the next day. Days end in the group's time zone. A new zone changes no saved date, so it's refused until the day of the latest visit or move has begun there.
 - A child who leaves the group has no clocks and gives no caregiver access, but stays in old visits, and is still kept apart if they return.
 - A home can be removed only if no child has lived there. A group has up to 20 children, counting those who left.
+- One person can log up to 5,000 visits in a group.
 - Every logged visit counts as a gathering, however long ago it was. A child has missed one if they were in the group that day and didn't come. All who tie for the most are named, unless that's everyone.
 - The most overdue pair is the one that has been due for the most days, and a tie goes to the pair who have missed more. If nobody is overdue, the proposal is built around the pair who are due next.
 - If two siblings could each join a proposal but are kept apart from each other, the one who has missed more gets the place.

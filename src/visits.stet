@@ -5,7 +5,7 @@ import ./access
 import ./account
 import ./checks
 import ./group { Day, Group, Pair }
-import ./state { State }
+import ./state { State, max_visits_each }
 import ./visit { Note, Visit }
 
 pub data VisitDetails { date: Day, child_ids: List<Text>, note: Note = "" }
@@ -58,6 +58,10 @@ export mutation log(
   contacts = confirmed_contacts(group, child_ids, confirms_contact)
   visit = Visit { date, child_ids, note, logged_by: user.id, contacts }
   check_not_logged(db, group_id, visit)
+  if db.count_logged_by(group_id, user.id) >= max_visits_each {
+    fail calls.invalid("You've logged as many visits for this group as one person can.")
+  }
+
   db.add_visit(group_id, tx.new_id(), visit)
 }
 

@@ -78,7 +78,7 @@ def add_group():
 def flood(group):
     """Logs the largest visits until one is refused, and returns why."""
     children = [child["id"] for child in call("children/list", group_id=group)]
-    for came in itertools.islice(itertools.combinations(children, 16), 400):
+    for came in itertools.islice(itertools.combinations(children, 16), 50):
         for offset in range(100):
             day = datetime.date(2010, 1, 1) + datetime.timedelta(days=offset)
             visit = {"date": str(day), "child_ids": came, "note": "\N{FOX FACE}" * 500}
@@ -106,7 +106,7 @@ with server():
     assert len(timed("gatherings/proposed", group_id=group)["children"]) == 20
     assert len(timed("visits/list", group_id=group)) == VISITS
 
-    flood(group)
+    assert "as many visits for this group as one person can" in flood(group)
     assert len(timed("caseload/list")) == 1
     assert timed("gatherings/proposed", group_id=group)
-    assert timed("visits/list", group_id=group)
+    assert len(timed("visits/list", group_id=group)) == 5000
