@@ -281,3 +281,18 @@ test "the form offers no child who has left, and warns of no pair who may meet" 
     expect tab.count(css(".alert")) == 0
   })
 }
+
+test "a note that's being typed stays when another home logs the gathering first" with test_tabs {
+  play(() => {
+    family = Woodland()
+    family.plan("03-01", ["Fox", "Otter"])
+    bo = family.bo.open_tab("/groups/{family.id}")
+    bo.click("Log who came")
+    bo.type("Note", "Otter was upset at the end")
+    family.log("03-01", ["Fox", "Otter"])
+    expect becomes_true(15s, () => bo.count(css(".plans")) == 0)
+    expect bo.value("Note") == "Otter was upset at the end"
+    bo.click("Save visit")
+    expect bo.has_text(css("form"), "That visit is already in the log")
+  })
+}
