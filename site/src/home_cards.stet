@@ -9,14 +9,19 @@ import ../../src/homes { ListedHome }
 import ./child_forms { ChildEditor, MoveDialog, NewChildDialog }
 import ./home_forms { HomeEditor }
 
+type ChildForm = correct | move
+
 pub view HomeCards(group: Heading, all_homes: [ListedHome], everyone: [ListedChild]) {
   live departed = everyone.filter(child => child.details.home_id is none)
+
+  // A form isn't in its child's row, which someone else's move would replace.
+  var open: (Text, ChildForm)? = none
 
   <ul class="cards">
     for home in all_homes {
       <HomeCard group={group} home={home}>
         for child in everyone if child.details.home_id == home.id {
-          <ChildRow group={group} child={child} all_homes={all_homes}/>
+          <ChildRow group={group} child={child} on.open={@open = (child.id, value)}/>
         }
       </HomeCard>
     }
@@ -25,12 +30,25 @@ pub view HomeCards(group: Heading, all_homes: [ListedHome], everyone: [ListedChi
         <hgroup><h3>"Left the group"</h3><p>"Their clocks have stopped."</p></hgroup>
         <ul class="list">
           for child in @departed {
-            <ChildRow group={group} child={child} all_homes={all_homes}/>
+            <ChildRow group={group} child={child} on.open={@open = (child.id, value)}/>
           }
         </ul>
       </li>
     }
   </ul>
+
+  (id, chosen) = @open else return
+  child = everyone.first_where(it => it.id == id) else return
+
+  match chosen {
+    :correct => <ChildEditor
+      group={group}
+      child={child}
+      all_homes={all_homes}
+      on.close={@open = none}
+    />
+    :move => <MoveDialog group={group} child={child} all_homes={all_homes} on.close={@open = none}/>
+  }
 }
 
 view HomeCard(group: Heading, home: ListedHome, children: view()) {
@@ -88,32 +106,19 @@ view HomeCard(group: Heading, home: ListedHome, children: view()) {
   </li>
 }
 
-view ChildRow(group: Heading, child: ListedChild, all_homes: [ListedHome]) {
+view ChildRow(group: Heading, child: ListedChild, on.open: ChildForm) {
   live name = child.details.name
-  var is_editing = false
-  var is_moving = false
 
   <li>
     <Avatar name={@name}/>
     <div><b>{@name}</b><small>"Since {locale.date(child.details.since)}"</small></div>
     if group.may_manage {
-      <button class="ghost small" aria-label="Move {@name}" on.click={@is_moving = true}>
+      <button class="ghost small" aria-label="Move {@name}" on.click={on.open(:move)}>
         "Move"
       </button>
-      <button class="ghost small" aria-label="Edit {@name}" on.click={@is_editing = true}>
+      <button class="ghost small" aria-label="Edit {@name}" on.click={on.open(:correct)}>
         "Edit"
       </button>
-    }
-    if @is_editing {
-      <ChildEditor
-        group={group}
-        child={child}
-        all_homes={all_homes}
-        on.close={@is_editing = false}
-      />
-    }
-    if @is_moving {
-      <MoveDialog group={group} child={child} all_homes={all_homes} on.close={@is_moving = false}/>
     }
   </li>
 }

@@ -23,7 +23,7 @@ view OverviewScreen(id: Text) at "/groups/{id}" in GroupLayout {
       <a href="/groups/{id}/visits">{wording.to_review(@standing.visits_to_review)}</a>
     </p>
   }
-  if not @planned.is_empty() { <PlanList group={@group} planned={@planned}/> }
+  <PlanList group={@group} planned={@planned}/>
   if @standing.clocks.is_empty() {
     <div class="empty">
       <Icon name={icons.clock}/>

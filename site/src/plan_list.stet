@@ -9,16 +9,25 @@ import ./visit_forms { LogVisitDialog }
 import ./wording
 
 pub view PlanList(group: Heading, planned: [ListedPlan]) {
-  <ul class="list card dated plans" aria-label="Planned gatherings">
-    for plan in planned { <PlanRow group={group} plan={plan}/> }
-  </ul>
+  // The form isn't in its plan's row, which goes if another home logs the gathering first.
+  var logging: VisitDetails? = none
+
+  if not planned.is_empty() {
+    <ul class="list card dated plans" aria-label="Planned gatherings">
+      for plan in planned {
+        <PlanRow group={group} plan={plan} on.log={@logging = value}/>
+      }
+    </ul>
+  }
+  if @logging is some(start) {
+    <LogVisitDialog group_id={group.id} start={start} on.close={@logging = none}/>
+  }
 }
 
-view PlanRow(group: Heading, plan: ListedPlan) {
+view PlanRow(group: Heading, plan: ListedPlan, on.log: VisitDetails) {
   live date = plan.details.date
   live day = wording.weekday_and_date(@date)
   live is_standing = plan.status is :standing
-  var is_logging = false
 
   action call_off() {
     skip if running
@@ -54,18 +63,13 @@ view PlanRow(group: Heading, plan: ListedPlan) {
     </div>
     <span class="row">
       if @is_standing and @date <= group.today {
-        <button on.click={@is_logging = true}>"Log who came"</button>
+        <button on.click={on.log(VisitDetails { date: @date, child_ids: plan.details.child_ids })}>
+          "Log who came"
+        </button>
       }
       if @is_standing and plan.may_call_off {
         <button class="ghost" aria-label="Call off {@day}" on.click={call_off()}>"Call off"</button>
       }
     </span>
-    if @is_logging {
-      <LogVisitDialog
-        group_id={group.id}
-        start={VisitDetails { date: @date, child_ids: plan.details.child_ids }}
-        on.close={@is_logging = false}
-      />
-    }
   </li>
 }

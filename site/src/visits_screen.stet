@@ -16,23 +16,28 @@ view VisitsScreen(id: Text, edit page: Int = 1) at "/groups/{id}/visits" in Grou
   live shown_page = @page.clamp(1, @page_count)
   live first = (@shown_page - 1) * page_size
 
+  // The form isn't in its visit's row, which a new visit can push to the next page.
+  var editing_id: Text? = none
+
   if @logged.is_empty() {
     <p class="empty">"No visits have been logged yet. Earlier ones can be logged too."</p>
   }
   <ul class="list dated visits">
     for visit in @logged[@first..min(@first + page_size, @logged.size)] {
-      <VisitRow group_id={id} visit={visit}/>
+      <VisitRow group_id={id} visit={visit} on.correct={@editing_id = visit.id}/>
     }
   </ul>
   if @page_count > 1 {
     <Pagination page={@shown_page} page_count={@page_count} on.change={@page = value}/>
   }
+  if @logged.first_where(visit => @editing_id == visit.id) is some(visit) {
+    <VisitEditor group_id={id} visit={visit} on.close={@editing_id = none}/>
+  }
 }
 
-view VisitRow(group_id: Str, visit: ListedVisit) {
+view VisitRow(group_id: Str, visit: ListedVisit, on.correct) {
   live decision = calls.deciding_on(visit)
   live day = locale.date(visit.details.date)
-  var is_editing = false
 
   action remove() {
     skip if running
@@ -67,14 +72,11 @@ view VisitRow(group_id: Str, visit: ListedVisit) {
             "Mark reviewed"
           </button>
         }
-        <button class="ghost small" aria-label="Correct {@day}" on.click={@is_editing = true}>
+        <button class="ghost small" aria-label="Correct {@day}" on.click={on.correct()}>
           "Correct"
         </button>
         <button class="ghost small" aria-label="Remove {@day}" on.click={remove()}>"Remove"</button>
       </span>
-    }
-    if @is_editing {
-      <VisitEditor group_id={group_id} visit={visit} on.close={@is_editing = false}/>
     }
   </li>
 }
