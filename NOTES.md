@@ -21,6 +21,7 @@ The brief leaves these open. Each says what the app does today.
 **Groups**
 - A group's time zone is known, and every home that a child has lived in is listed.
 - A child is never deleted, and a move is never dated in the future.
+- A pair stays kept apart until the caseworker decides otherwise about that pair.
 
 **Clocks**
 - Every pair of siblings has a clock of its own.

@@ -23,6 +23,17 @@ fn keeps_children(earlier: [Child], later: [Child]) -> Bool {
   earlier.all(child => later.any(it => it.id == child.id))
 }
 
+// So it can't be lost by the way, as when a child moves or leaves, or the group is handed over.
+fn are_pairs_still_kept_apart(before: State, after: State) -> Bool {
+  after.groups.all_changes(before.groups, (_, old_row, new_row) => {
+    (earlier, later) = (inside(old_row else return true), inside(new_row else return true))
+    lifted = earlier.kept_apart.filter(pair => not later.kept_apart.has(pair))
+    first = lifted.first() else return true
+    lifted.all(pair => pair.is_of(first.first_id, first.second_id))
+      and later == Group { ..earlier, kept_apart: later.kept_apart, paces: later.paces }
+  })
+}
+
 fn are_moves_in_the_past(before: State, after: State, now: Moment) -> Bool {
   after.groups.all_changes(before.groups, (_, old_row, new_row) => {
     group = inside(new_row else return true)

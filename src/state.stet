@@ -158,6 +158,12 @@ pub State is saved_state.Stored {
     children_stay = tx.keeps_rule("a child is never deleted", are_children_kept(before, after))
     proved require children_stay
 
+    orders_stay = tx.keeps_rule(
+      "a pair stays kept apart until a decision about that pair alone",
+      are_pairs_still_kept_apart(before, after),
+    )
+    proved require orders_stay
+
     moves_in_the_past = tx.keeps_rule(
       "a move is never dated in the future",
       are_moves_in_the_past(before, after, tx.now),

@@ -78,6 +78,29 @@ test "a child can leave, but is never deleted" {
   expect group_refusal(it => { it.children[3].id = "new" }) == "a child is never deleted"
 }
 
+test "a pair stays kept apart until a decision about that pair alone" {
+  rule = "a pair stays kept apart until a decision about that pair alone"
+  expect group_refusal(it => it.kept_apart.clear()) is none
+
+  by_the_way = group_refusal(it => {
+    it.kept_apart.clear()
+    match each("leaving", "handing over") {
+      "leaving" => it.children[3] = moved(it.children[3], none, "03-01")
+      else => it.caseworker_id = "dee"
+    }
+  })
+
+  expect by_the_way == rule
+
+  var before = family()
+  before.put_group("g", Group {
+    ..saved(),
+    kept_apart: [pair("Fox", "Hare"), pair("Wren", "Hare")],
+  })
+
+  expect refusal_from(before, "cass", :caseworker, db => db.put_group("g", woodland())) == rule
+}
+
 test "a move is never dated in the future" {
   expect group_refusal(it => { it.children[3] = moved(it.children[3], "Birch", "03-02") })
     == "a move is never dated in the future"
