@@ -1,12 +1,19 @@
 # Notes
 
 ## Open questions
-The brief leaves these open. Each says what the app does today.
+The brief leaves these open. Each says what the app does today. The first two should be settled before a release.
 
+- **May any caseworker disable or enable any caregiver?** Yes. So one can let a caregiver back in whom an admin has shut out, and that caregiver then sees their old groups again, unless they were also taken off each home. Any caseworker can also withdraw or rename an invited caregiver. The alternative is that only an admin enables an account.
+- **Does an invitation outlast whoever sent it?** Yes, for its week. So an admin who is disabled can still accept one that they sent to a second address, and be an admin again. Until that's settled, delete the invitations that nobody can account for when someone is disabled. The alternative is to withdraw theirs automatically.
 - **Does a child miss a gathering that they couldn't join, because a sibling they're kept apart from was there?** Yes. That child is the likeliest to be left out for good, so it counts, and the app says how many of their absences were of that kind.
 - **Can a visit be logged at which a kept-apart pair met?** Yes, since the log has to say what happened. Whoever logs it must confirm it, and it's flagged until the caseworker has reviewed it.
 - **What if a kept-apart pair is listed in one home?** It's saved, since keeping children apart must never wait for a move. The group shows a warning until one of them moves.
 - **How much of a group may a caregiver see?** All of it: every code name and home, the other caregivers' names, who is kept apart, the visits with their notes, and when and where a gathering is planned. The app has no field for why a pair is kept apart.
+- **Does a plan stand after one of its children has left the group?** Yes, and it still names them, though a new plan with them is refused. The alternative is to call it off, or to take them out of it.
+- **Should a small visit end a larger plan for the same day?** It does. If two of its children meet that morning and that's logged, the afternoon's plan is no longer shown. The alternative is to show it until its day ends, which invites a second home to log it again.
+- **Are two entries for one day, with different children, two gatherings?** Yes, even if two homes ticked the same afternoon differently. A child who came can then count as having missed one, and a child who didn't, two. The alternative is to count each day once.
+- **Should an order to keep a pair apart have dates?** It has none. So a visit from before the order is flagged if it's logged after it, and a flag is lost if its visit's day is corrected after the order is lifted.
+- **Should staff have limits?** They can add any number of groups, homes and moves, and enough of those would take down an admin's first screen. With 1,000 groups it takes a tenth of a second.
 
 ## Rules that must always hold
 **Who may see and do what**
