@@ -10,7 +10,7 @@ import ./plan { Place, Plan, PlanStatus }
 import ./state { State }
 
 // A group's plans are saved as one row, so there have to be limits. The first allows one a week.
-// The second also counts those that no longer stand, which can't be allowed to crowd out others'.
+// The second counts those that are off or logged too, so that they crowd out nobody else's.
 const max_standing = 60
 const max_per_planner = 180
 
@@ -78,10 +78,7 @@ export mutation add(user: User, edit db: State, edit tx: Tx, group_id: Text, det
 
   check_room(current(db, user, group_id, today), details)
   var plans = access.plans(db, user, group_id).filter(it => not it.has_expired(today))
-  if plans.count(it => it.planned_by == user.id) >= max_per_planner {
-    fail calls.invalid("You've made too many plans for this group. Ask someone else to add this.")
-  }
-
+  check_own_room(plans, user.id)
   plans.push(plan)
   proof state.saving_plans(db, group_id, group, plans, user.id)
   db.put_plans(group_id, group, plans)
@@ -123,8 +120,8 @@ fn check_children(group: Group, child_ids: [Text]) {
   }
 }
 
-fn check_room(plans: [Plan], details: PlanDetails) {
-  standing = plans.filter(plan => plan.status is :standing)
+fn check_room(shown: [Plan], details: PlanDetails) {
+  standing = shown.filter(plan => plan.status is :standing)
   same_day = standing.filter(plan => plan.date == details.date)
   if same_day.any(plan => plan.child_ids.sorted() == details.child_ids.sorted()) {
     fail calls.invalid("That gathering is already planned.")
@@ -132,5 +129,11 @@ fn check_room(plans: [Plan], details: PlanDetails) {
 
   if standing.size >= max_standing {
     fail calls.invalid("A group can have up to {max_standing} plans at once.")
+  }
+}
+
+fn check_own_room(saved: [Plan], user_id: Str) {
+  if saved.count(plan => plan.planned_by == user_id) >= max_per_planner {
+    fail calls.invalid("You've made too many plans for this group. Ask someone else to add this.")
   }
 }

@@ -194,11 +194,11 @@ pub State is saved_state.Stored {
     )
     proved require in_the_past
 
-    stay_in_the_past = tx.keeps_rule(
+    zone_keeps_the_past = tx.keeps_rule(
       "a new time zone puts no visit or move in the future",
       are_days_past_in_new_zones(before, after, tx.now),
     )
-    proved require stay_in_the_past
+    proved require zone_keeps_the_past
 
     between_siblings = tx.keeps_rule(
       "a visit has at least two of the group's children, and no others",
