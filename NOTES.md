@@ -5,15 +5,7 @@ The brief leaves these open. Each says what the app does today. The first two sh
 
 - **May any caseworker disable or enable any caregiver?** Yes. So one can let a caregiver back in whom an admin has shut out, and that caregiver then sees their old groups again, unless they were also taken off each home. Any caseworker can also withdraw or rename an invited caregiver. The alternative is that only an admin enables an account.
 - **Does an invitation outlast whoever sent it?** Yes, for its week. So an admin who is disabled can still accept one that they sent to a second address, and be an admin again. Until that's settled, delete the invitations that nobody can account for when someone is disabled. The alternative is to withdraw theirs automatically.
-- **Does a child miss a gathering that they couldn't join, because a sibling they're kept apart from was there?** Yes. That child is the likeliest to be left out for good, so it counts, and the app says how many of their absences were of that kind.
-- **Can a visit be logged at which a kept-apart pair met?** Yes, since the log has to say what happened. Whoever logs it must confirm it, and it's flagged until the caseworker has reviewed it.
-- **What if a kept-apart pair is listed in one home?** It's saved, since keeping children apart must never wait for a move. The group shows a warning until one of them moves.
-- **How much of a group may a caregiver see?** All of it: every code name and home, the other caregivers' names, who is kept apart, the visits with their notes, and when and where a gathering is planned. The app has no field for why a pair is kept apart.
-- **Does a plan stand after one of its children has left the group?** Yes, and it still names them, though a new plan with them is refused. The alternative is to call it off, or to take them out of it.
-- **Should a small visit end a larger plan for the same day?** It does. If two of its children meet that morning and that's logged, the afternoon's plan is no longer shown. The alternative is to show it until its day ends, which invites a second home to log it again.
 - **Are two entries for one day, with different children, two gatherings?** Yes, even if two homes ticked the same afternoon differently. A child who came can then count as having missed one, and a child who didn't, two. The alternative is to count each day once.
-- **Should an order to keep a pair apart have dates?** It has none. So a visit from before the order is flagged if it's logged after it, and a flag is lost if its visit's day is corrected after the order is lifted.
-- **Should staff have limits?** They can add any number of groups, homes and moves, and enough of those would take down an admin's first screen. With 1,000 groups it takes a tenth of a second.
 
 ## Rules that must always hold
 **Who may see and do what**
@@ -44,6 +36,7 @@ The brief leaves these open. Each says what the app does today. The first two sh
 - A proposed gathering is built around the most overdue pair.
 - A proposed gathering never includes a pair who must be kept apart, and leaves a child out for no other reason.
 - No planned gathering stands with a pair who must be kept apart, even if it was planned first.
+- A child who leaves the group is then in no standing plan for a day after today.
 
 ## Other rules that a user would notice
 - A clock counts from the pair's last visit, or from the move that separated them if that's later. With neither, it counts from the later of the days that the two were first listed as living somewhere.
@@ -56,4 +49,14 @@ The brief leaves these open. Each says what the app does today. The first two sh
 - If two siblings could each join a proposal but are kept apart from each other, the one who has missed more gets the place.
 - A proposal suggests the last Saturday on which its pair would be on time, or else their due day, or the coming Saturday if they're overdue.
 - A plan is for a day within the next year, resets no clock and doesn't change the proposal. A group has up to 60 that stand, and one of those can't be planned again. One person has up to 180 in a group, counting those that are off or were logged in the last 30 days.
-- A plan goes once a visit on its day is logged with two of its children, or else 30 days later, and comes back if that visit is removed or corrected. A visit that was logged before the plan was made doesn't count, and a visit that's in the log can't be planned. One that's called off is shown as off until its day has passed. Nobody is mailed about a plan.
+- A plan goes once a visit on its day is logged with exactly its children, and a visit that's in the log can't be planned. Another visit on its day that has two of them, and was logged after the plan was made, ends it only from the next day. Until then the plan stays, and says whose visit is already logged.
+- With no such visit, a plan goes 30 days after its day. It comes back if its visit is removed or corrected. One that's called off is shown as off until its day has passed. Nobody is mailed about a plan.
+- A child who leaves the group, by a move or a correction, is taken out of every standing plan for a day after today. It keeps its day, place and planner, even if it now matches another plan. If fewer than two would remain, it's called off instead, keeps its names, and says that a child has left. Plans for today or earlier stay as they are, and coming back restores nothing.
+
+**Settled by the owner**
+- A child who was kept away, because a sibling they're kept apart from was there, has missed the gathering. The app says how many of their absences were of that kind.
+- A visit at which a kept-apart pair met can be logged. Whoever logs it must confirm it, and it's flagged until the caseworker has reviewed it.
+- A kept-apart pair who are listed in one home are saved, and the group shows a warning until one of them moves.
+- A caregiver sees all of their group: every code name and home, the other caregivers' names, who is kept apart, the visits with their notes, and the plans. The app has no field for why a pair is kept apart.
+- An order to keep a pair apart has no dates. So a visit from before the order is flagged if it's logged after it, and a flag is lost if its visit's day is corrected after the order is lifted.
+- Staff have no limits on groups, homes or moves, though enough of those would take down an admin's first screen.
