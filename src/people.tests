@@ -1,10 +1,12 @@
-import test_tabs { open_tab }
+import test_tabs { css, open_tab }
 import server/scenarios { TestClient, anonymous, checkpoint }
 import ./account { address_of, mailed_code, signed_in }
+import ./caseload
 import ./main { play }
 import ./people
 import ./reset
 import ./roles { Role }
+import ./woodland { Woodland }
 
 // Returns someone whom the admin has invited, and their account's id.
 pub fn invited(name: Str, role: Role = :caregiver) -> (TestClient, Text) {
@@ -71,5 +73,43 @@ test "an admin can disable another, even the first, but not themselves" with sce
     ann.send(Server.people.set_disabled(id_of(ann, "Admin"), true))
     expect first.send(Server.people.list()) fails e and e.kind is :signed_out
     expect ann.send(Server.people.set_disabled(ann_id, true)) fails e and e.kind is :forbidden
+  })
+}
+
+// ## Locking someone out
+
+test "a caseworker can disable a caregiver, and only an admin lets them back in"
+    with scenarios, test_tabs {
+  play(() => {
+    (family, (dee, _)) = (Woodland(), invited("Dee", :caseworker))
+    tab = dee.open_tab("/people")
+    tab.click("Disable ann@example.com")
+    expect dee.send(Server.people.set_disabled(family.id_of("Ann"), false)) fails e
+      and e.kind is :forbidden
+    expect anonymous().send(Server.account.sign_in("ann@example.com", "a-password")) fails _
+    expect tab.texts(css(".list small"))
+      == ["admin", "caregiver, disabled", "caregiver", "caseworker", "caseworker"]
+    expect tab.texts(css(".list button")) == ["Disable"]
+      and tab.is_visible("Disable bo@example.com")
+
+    office = signed_in("admin").open_tab("/people")
+    office.click("Enable ann@example.com")
+    expect not office.has_text(css(".list"), "disabled")
+    expect signed_in("Ann").send(Server.caseload.list()).map(card => card.name) == ["Woodland"]
+  })
+}
+
+test "a caseworker can't free a disabled invitee's address, to invite them again" with scenarios {
+  play(() => {
+    ((dee, _), admin) = (invited("Dee", :caseworker), signed_in("admin"))
+    inviting = Server.people.invite("Ann", "ann@example.com", :caregiver)
+    dee.send(inviting)
+    id = id_of(dee, "Ann")
+    admin.send(Server.people.set_disabled(id, true))
+    expect dee.send(Server.people.withdraw(id)) fails e and e.kind is :forbidden
+    expect dee.send(inviting) fails e and e.code == "taken"
+
+    admin.send(Server.people.withdraw(id))
+    dee.send(inviting)
   })
 }
