@@ -90,6 +90,12 @@ export mutation set_disabled(
   if is_disabled {
     members.disable(edit tx, id, members.as_staff(staff), database)
   } else {
-    members.enable(edit tx, id, members.as_staff(staff), database)
+    enable(staff, edit tx, id)
   }
+}
+
+pub fn enable(admin: Staff, edit tx: Tx, id: Str) {
+  proved require admin.role >= Role.admin.rank()
+
+  members.enable(edit tx, id, members.as_staff(admin), database)
 }

@@ -1,0 +1,76 @@
+// Has staff take random steps with each other's accounts, and looks for harm after each one. It
+// doesn't say which steps are allowed, so it catches any way around a rule.
+import server/scenarios { Reply, TestClient, anonymous }
+import ./account { address_of, signed_in }
+import ./main { play }
+import ./people { Person, invited }
+import ./roles { Role }
+
+with scenarios
+
+// Eve starts as an admin, Cass as a caseworker and Ann as a disabled caregiver. Eve has invited
+// Kit, and Cass has invited Lee.
+type Who = eve | cass | ann | kit | lee
+type Actor = admin | eve | cass
+
+type Action = invite(Role) | set_role(Role) | disable | enable | withdraw
+data Step { actor: Actor, does: Action, to: Who }
+type Steps = List<Step> where it.size <= 12
+
+// Everyone's account by their address, as the first admin sees them.
+fn roster(admin: TestClient) -> Map<Text, Person> {
+  Map.of(admin.send(Server.people.list()), person => (copy person.email, copy person))
+}
+
+fn attempt(step: Step, before: Map<Text, Person>) -> Reply? {
+  if before.get(address_of(step.actor.name))?.is_disabled != false { return none }
+  (actor, address) = (signed_in(step.actor.name), address_of(step.to.name))
+  id = before.get(address)?.id else "nobody"
+  match step.does {
+    :invite(role) => actor.post_call(Server.people.invite("Someone", address, role))
+    :set_role(role) => actor.post_call(Server.people.set_role(id, role))
+    :disable => actor.post_call(Server.people.set_disabled(id, true))
+    :enable => actor.post_call(Server.people.set_disabled(id, false))
+    :withdraw => actor.post_call(Server.people.withdraw(id))
+  }
+}
+
+fn check_steps(steps: [Step]) {
+  play(() => {
+    (admin, _, _, _) =
+      (signed_in("admin"), invited("eve", :admin), invited("cass", :caseworker), invited("ann"))
+    first_steps = [
+      Step { actor: :eve, does: :invite(:caseworker), to: :kit },
+      Step { actor: :cass, does: :invite(:caregiver), to: :lee },
+      Step { actor: :admin, does: :disable, to: :ann },
+    ]
+    for step in first_steps + steps {
+      before = roster(admin)
+      reply = attempt(step, before) else continue
+      expect reply.status() < 500
+      check_lock_outs(step, before, roster(admin))
+    }
+  })
+}
+
+// Whatever anyone but an admin does, each address that was shut out still is.
+fn check_lock_outs(step: Step, before: Map<Text, Person>, after: Map<Text, Person>) {
+  if before.get(address_of(step.actor.name))?.role == Role.admin { return }
+  for address, person in before {
+    if not person.is_disabled { continue }
+    expect after.get(address)?.is_disabled == true
+    expect anonymous().send(Server.account.sign_in(address, "a-password")) fails _
+  }
+}
+
+test "no run of steps gets around a lock-out" (steps: Steps) {
+  set_time_limit(5m)
+  check_steps(steps)
+}
+
+test "nothing that a caseworker does lets a disabled caregiver in, whoever disabled them" {
+  to = each(Who.ann, Who.lee)
+  actions: List<Action> = [:invite(:caregiver), :set_role(:caregiver), :disable, :enable, :withdraw]
+  lock_out = Step { actor: each(Actor.admin, Actor.cass), does: :disable, to }
+  check_steps([lock_out] + actions.map(does => Step { actor: :cass, does, to }))
+}
