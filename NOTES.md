@@ -3,13 +3,13 @@
 ## Open questions
 The brief leaves these open. Each says what the app does today. The first two should be settled before a release.
 
-- **May any caseworker disable or enable any caregiver?** Yes. So one can let a caregiver back in whom an admin has shut out, and that caregiver then sees their old groups again, unless they were also taken off each home. Any caseworker can also withdraw or rename an invited caregiver. The alternative is that only an admin enables an account.
 - **Does an invitation outlast whoever sent it?** Yes, for its week. So an admin who is disabled can still accept one that they sent to a second address, and be an admin again. Until that's settled, delete the invitations that nobody can account for when someone is disabled. The alternative is to withdraw theirs automatically.
 - **Are two entries for one day, with different children, two gatherings?** Yes, even if two homes ticked the same afternoon differently. A child who came can then count as having missed one, and a child who didn't, two. The alternative is to count each day once.
 
 ## Rules that must always hold
 **Who may see and do what**
 - Nobody gets an account without an invitation. Caseworkers invite caregivers, and admins invite anyone.
+- A disabled account stays shut out until an admin enables it, whoever disabled it.
 - A caregiver sees only the sibling groups of children who live in their home now. There they log visits and plan gatherings.
 - A caseworker sees the groups that are theirs. An admin sees every group, and may do all that its caseworker may.
 - Only a group's caseworker changes its children, its homes, how often they meet and who is kept apart, or hands it over or deletes it. Its visits and plans are deleted with it.
@@ -39,6 +39,7 @@ The brief leaves these open. Each says what the app does today. The first two sh
 - A child who leaves the group is then in no standing plan for a day after today.
 
 ## Other rules that a user would notice
+- Any caseworker may disable a caregiver, and withdraw or rename an invited one. Only an admin deletes an invitation that's disabled, since that frees its address. The list of people says who is disabled.
 - A clock counts from the pair's last visit, or from the move that separated them if that's later. With neither, it counts from the later of the days that the two were first listed as living somewhere.
 - A pair is "due soon" for three days, due when its days have run out, and overdue from the next day. Days end in the group's time zone. A new zone changes no saved date, so it's refused until the day of the latest visit or move has begun there.
 - A child who leaves the group has no clocks and gives no caregiver access, but stays in old visits, and is still kept apart if they return.
