@@ -1,4 +1,4 @@
-import test_tabs { css, open_tab }
+import test_tabs { BrowserTab, css, open_tab }
 import server/scenarios { TestClient, anonymous, checkpoint }
 import ./account { address_of, mailed_code, signed_in }
 import ./caseload
@@ -111,5 +111,74 @@ test "a caseworker can't free a disabled invitee's address, to invite them again
 
     admin.send(Server.people.withdraw(id))
     dee.send(inviting)
+  })
+}
+
+// ## An invitation's sender
+
+// Returns the code in the link that they're mailed.
+pub fn invite_as(sender: TestClient, name: Str, role: Role) -> Text {
+  since = checkpoint()
+  sender.send(Server.people.invite(name, address_of(name), role))
+  mailed_code(name, since)
+}
+
+pub fn accepts(code: Str) -> Bool {
+  anonymous().send(Server.reset.set_password(code, "a-password")) catch e {
+    expect e.code == "bad-link"
+    return false
+  }
+
+  true
+}
+
+fn names_listed() -> Text {
+  signed_in("admin").send(Server.people.list()).map(person => person.name).join(" ")
+}
+
+fn says_withdrawn(tab: BrowserTab, addresses: Str) -> Bool {
+  tab.is_visible("Withdrew their {addresses}.")
+}
+
+test "disabling someone withdraws their open invitations, for good" with scenarios, test_tabs {
+  play(() => {
+    ((eve, _), (cass, _)) = (invited("Eve", :admin), invited("Cass", :caseworker))
+    x_code = invite_as(eve, "x", :admin)
+    expect accepts(invite_as(eve, "y", :caregiver))
+    z_code = invite_as(cass, "z", :caregiver)
+    _ = eve.post_call(Server.people.set_role(id_of(eve, "z"), :admin))
+
+    office = signed_in("admin").open_tab("/people")
+    office.click("Disable eve@example.com")
+    expect not accepts(x_code) and not accepts(z_code)
+    expect says_withdrawn(office, "invitations to x@example.com and z@example.com")
+    expect names_listed() == "Admin Eve Cass y"
+
+    office.click("Enable eve@example.com")
+    expect not accepts(x_code) and not accepts(z_code)
+    expect names_listed() == "Admin Eve Cass y"
+    expect signed_in("y").send(Server.account.my_name()) == "y"
+  })
+}
+
+test "a demotion withdraws just the invitations that they could no longer send"
+    with scenarios, test_tabs {
+  play(() => {
+    ((eve, _), (cass, _)) = (invited("Eve", :admin), invited("Cass", :caseworker))
+    (p_code, q_code) = (invite_as(eve, "p", :caseworker), invite_as(eve, "q", :caregiver))
+    _ = invite_as(eve, "r", :caregiver)
+    r_code = invite_as(cass, "r", :caregiver)
+
+    office = signed_in("admin").open_tab("/people")
+    office.click("Make eve@example.com caseworker")
+    expect names_listed() == "Admin Eve Cass q r"
+    expect says_withdrawn(office, "invitation to p@example.com")
+    office.click("Make eve@example.com caregiver")
+    expect names_listed() == "Admin Eve Cass r"
+    expect says_withdrawn(office, "invitation to q@example.com")
+
+    office.click("Make eve@example.com admin")
+    expect not accepts(p_code) and not accepts(q_code) and accepts(r_code)
+    expect signed_in("r").send(Server.account.my_name()) == "r"
   })
 }
