@@ -1,10 +1,12 @@
 // Has staff take random steps with each other's accounts, and looks for harm after each one. It
 // doesn't say which steps are allowed, so it catches any way around a rule.
-import server/scenarios { Reply, TestClient, anonymous }
-import ./account { address_of, signed_in }
+import server/scenarios { Reply, TestClient, anonymous, checkpoint }
+import ./account { address_of, mailed_code, signed_in }
 import ./main { play }
-import ./people { Person, invited }
+import ./people { Person, accepts, invited }
+import ./races { is_saved }
 import ./roles { Role }
+import ./reset
 
 with scenarios
 
@@ -13,16 +15,19 @@ with scenarios
 type Who = eve | cass | ann | kit | lee
 type Actor = admin | eve | cass
 
-type Action = invite(Role) | set_role(Role) | disable | enable | withdraw
+type Action = invite(Role) | set_role(Role) | disable | enable | withdraw | accept
 data Step { actor: Actor, does: Action, to: Who }
 type Steps = List<Step> where it.size <= 12
+
+// Who last sent an invitation or changed its role, and the code in its latest link.
+data Sent { sender: Text, code: Text }
 
 // Everyone's account by their address, as the first admin sees them.
 fn roster(admin: TestClient) -> Map<Text, Person> {
   Map.of(admin.send(Server.people.list()), person => (copy person.email, copy person))
 }
 
-fn attempt(step: Step, before: Map<Text, Person>) -> Reply? {
+fn attempt(step: Step, before: Map<Text, Person>, sent: Map<Text, Sent>) -> Reply? {
   if before.get(address_of(step.actor.name))?.is_disabled != false { return none }
   (actor, address) = (signed_in(step.actor.name), address_of(step.to.name))
   id = before.get(address)?.id else "nobody"
@@ -32,6 +37,8 @@ fn attempt(step: Step, before: Map<Text, Person>) -> Reply? {
     :disable => actor.post_call(Server.people.set_disabled(id, true))
     :enable => actor.post_call(Server.people.set_disabled(id, false))
     :withdraw => actor.post_call(Server.people.withdraw(id))
+    :accept => anonymous()
+      .post_call(Server.reset.set_password(sent.get(address)?.code else "none", "a-password"))
   }
 }
 
@@ -44,13 +51,50 @@ fn check_steps(steps: [Step]) {
       Step { actor: :cass, does: :invite(:caregiver), to: :lee },
       Step { actor: :admin, does: :disable, to: :ann },
     ]
+    var sent = Map<Text, Sent>()
     for step in first_steps + steps {
-      before = roster(admin)
-      reply = attempt(step, before) else continue
+      (before, since) = (roster(admin), checkpoint())
+      reply = attempt(step, before, sent) else continue
       expect reply.status() < 500
-      check_lock_outs(step, before, roster(admin))
+      (sender, address) = (address_of(step.actor.name), address_of(step.to.name))
+      if is_saved(reply) and step.does is :invite(_) {
+        sent[address] = Sent { sender, code: mailed_code(step.to.name, since) }
+      }
+
+      after = roster(admin)
+      if before.get(address)?.role != after.get(address)?.role
+          and edit sent.get(address) is some(it) {
+        it.sender = sender
+      }
+
+      check_lock_outs(step, before, after)
+      check_invitations(step, reply, before, after, sent)
     }
   })
+}
+
+// An account goes just if it's an invitation that has lost its sender. Its link then fails, and
+// the reply names it.
+fn check_invitations(
+  step: Step,
+  reply: Reply,
+  before: Map<Text, Person>,
+  after: Map<Text, Person>,
+  sent: Map<Text, Sent>,
+) {
+  for address, person in before {
+    if step.does is :withdraw and address == address_of(step.to.name) { continue }
+    role = after.get(address)?.role else person.role
+    is_lost = person.is_invited and not could_send(after[sent[address].sender], role)
+    expect after.has(address) == not is_lost
+    expect reply.contains(address) == is_lost
+    if is_lost { expect not accepts(sent[address].code) }
+  }
+}
+
+fn could_send(sender: Person, role: Role) -> Bool {
+  not sender.is_disabled
+    and (sender.role is :admin or (sender.role is :caseworker and role is :caregiver))
 }
 
 // Whatever anyone but an admin does, each address that was shut out still is.
@@ -63,7 +107,9 @@ fn check_lock_outs(step: Step, before: Map<Text, Person>, after: Map<Text, Perso
   }
 }
 
-test "no run of steps gets around a lock-out" (steps: Steps) {
+test "no run of steps gets around a lock-out, or has an invitation outlast its sender" (
+  steps: Steps,
+) {
   set_time_limit(5m)
   check_steps(steps)
 }
