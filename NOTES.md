@@ -1,15 +1,15 @@
 # Notes
 
 ## Open questions
-The brief leaves these open. Each says what the app does today. The first two should be settled before a release.
+The brief leaves these open. Each says what the app does today.
 
-- **Does an invitation outlast whoever sent it?** Yes, for its week. So an admin who is disabled can still accept one that they sent to a second address, and be an admin again. Until that's settled, delete the invitations that nobody can account for when someone is disabled. The alternative is to withdraw theirs automatically.
 - **Are two entries for one day, with different children, two gatherings?** Yes, even if two homes ticked the same afternoon differently. A child who came can then count as having missed one, and a child who didn't, two. The alternative is to count each day once.
 
 ## Rules that must always hold
 **Who may see and do what**
 - Nobody gets an account without an invitation. Caseworkers invite caregivers, and admins invite anyone.
 - A disabled account stays shut out until an admin enables it, whoever disabled it.
+- Nobody joins by an invitation whose sender is disabled, or could no longer send it.
 - A caregiver sees only the sibling groups of children who live in their home now. There they log visits and plan gatherings.
 - A caseworker sees the groups that are theirs. An admin sees every group, and may do all that its caseworker may.
 - Only a group's caseworker changes its children, its homes, how often they meet and who is kept apart, or hands it over or deletes it. Its visits and plans are deleted with it.
@@ -40,6 +40,7 @@ The brief leaves these open. Each says what the app does today. The first two sh
 
 ## Other rules that a user would notice
 - Any caseworker may disable a caregiver, and withdraw or rename an invited one. Only an admin deletes an invitation that's disabled, since that frees its address. The list of people says who is disabled.
+- An invitation's sender is whoever last sent it or changed its role. Disabling someone withdraws all of their invitations that haven't been accepted, and lowering their role withdraws those that they could no longer send. Whoever made the change is told the addresses, and undoing it brings none back. An invitation from before senders were recorded is left alone, until someone sends it again or changes its role.
 - A clock counts from the pair's last visit, or from the move that separated them if that's later. With neither, it counts from the later of the days that the two were first listed as living somewhere.
 - A pair is "due soon" for three days, due when its days have run out, and overdue from the next day. Days end in the group's time zone. A new zone changes no saved date, so it's refused until the day of the latest visit or move has begun there.
 - A child who leaves the group has no clocks and gives no caregiver access, but stays in old visits, and is still kept apart if they return.

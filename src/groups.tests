@@ -110,7 +110,7 @@ test "a group that's handed over is the new caseworker's alone" with test_tabs {
 test "a group can't be handed to a caseworker who is disabled, or only invited" {
   play(() => {
     (family, admin, (_, dee_id)) = (Woodland(), signed_in("admin"), invited("Dee", :caseworker))
-    admin.send(Server.people.set_disabled(dee_id, true))
+    _ = admin.send(Server.people.set_disabled(dee_id, true))
     admin.send(Server.people.invite("Eve", "eve@example.com", :caseworker))
     unfit = admin.send(Server.people.list()).filter(person => person.name is "Dee" | "Eve")
     expect unfit.size == 2
@@ -124,7 +124,7 @@ test "a group can't be handed to a caseworker who is disabled, or only invited" 
 test "a caseworker who is demoted loses their groups" {
   play(() => {
     family = Woodland()
-    signed_in("admin").send(Server.people.set_role(family.id_of("Cass"), :caregiver))
+    _ = signed_in("admin").send(Server.people.set_role(family.id_of("Cass"), :caregiver))
     expect family.cass.send(Server.groups.heading(family.id)) fails e and e.kind is :not_found
   })
 }

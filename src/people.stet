@@ -65,10 +65,11 @@ data Invitation { name: UserName, email: Text, role: Role }
 
 Invitation is backend.Change {
   fn save(self, staff: Staff, edit db: State, edit tx: Tx) {
-    if @role is not :caregiver { roles.check_at_least(staff.role, :admin) }
+    roles.check_at_least(staff.role, @role.inviter())
     member = password_reset.invite(edit tx, @email, members.as_staff(staff), database)
     members.set_role(edit tx, member.id, @role.rank(), members.as_staff(staff), database)
     db.names.put(member.id, @name)
+    db.senders.put(member.id, staff.id)
   }
 }
 
@@ -76,33 +77,70 @@ Invitation is backend.Change {
 export mutation withdraw(staff: Staff, edit db: State, edit tx: Tx, id: Text) {
   // Inviting that address again would get around its lock-out.
   if tx.members.get(id)?.disabled == true { roles.check_at_least(staff.role, :admin) }
+  remove_invitee(staff, edit db, edit tx, id)
+}
+
+fn remove_invitee(staff: Staff, edit db: State, edit tx: Tx, id: Str) {
   members.withdraw_invitation(edit tx, id, members.as_staff(staff), database)
   db.names.remove(id)
+  db.senders.remove(id)
 }
 
-export mutation set_role(staff: Staff, edit _db: State, edit tx: Tx, id: Text, role: Role) {
+// Returns the addresses whose invitations this withdrew.
+export mutation set_role(
+  staff: Staff,
+  edit db: State,
+  edit tx: Tx,
+  id: Text,
+  role: Role,
+) -> List<Text> {
   roles.check_at_least(staff.role, :admin)
+  if tx.members.get(id) is some(member) and member.invited and member.role != role.rank() {
+    db.senders.put(id, staff.id)
+  }
+
   members.set_role(edit tx, id, role.rank(), members.as_staff(staff), database)
+  withdraw_unsendable(staff, edit db, edit tx, id)
 }
 
-// For someone who has left. They're signed out and can't sign in, and their rows stay.
+// For someone who has left. They're signed out and can't sign in, and their rows stay. Returns the
+// addresses whose invitations this withdrew.
 export mutation set_disabled(
   staff: Staff,
-  edit _db: State,
+  edit db: State,
   edit tx: Tx,
   id: Text,
   is_disabled: Bool,
-) {
-  if is_disabled {
-    members.disable(edit tx, id, members.as_staff(staff), database)
-  } else {
+) -> List<Text> {
+  if not is_disabled {
     roles.check_at_least(staff.role, :admin)
     enable(staff, edit tx, id)
+    return []
   }
+
+  members.disable(edit tx, id, members.as_staff(staff), database)
+  withdraw_unsendable(staff, edit db, edit tx, id)
 }
 
 pub fn enable(admin: Staff, edit tx: Tx, id: Str) {
   proved require admin.role >= Role.admin.rank()
 
   members.enable(edit tx, id, members.as_staff(admin), database)
+}
+
+// Withdraws each of this person's open invitations that they couldn't send now, and returns their
+// addresses.
+fn withdraw_unsendable(staff: Staff, edit db: State, edit tx: Tx, sender_id: Str) -> List<Text> {
+  sender = tx.members.get(sender_id) else panic("their account has just been changed")
+  var addresses = List<Text>()
+  for id in db.senders.all().keys() {
+    if db.senders.get(id) != sender_id { continue }
+    invitee = tx.members.get(id) else panic("an invitee's row goes with their account")
+    if sender.disabled or sender.role < roles.with_rank(invitee.role).inviter().rank() {
+      remove_invitee(staff, edit db, edit tx, id)
+      addresses.push(invitee.name)
+    }
+  }
+
+  addresses
 }

@@ -1,9 +1,10 @@
-import test_tabs { BrowserTab, css, open_tab }
-import server/scenarios { TestClient, anonymous, checkpoint }
+import test_tabs { css, open_tab }
+import server/scenarios { TestClient, anonymous, checkpoint, wait }
 import ./account { address_of, mailed_code, signed_in }
 import ./caseload
 import ./main { play }
 import ./people
+import ./races { is_saved, race }
 import ./reset
 import ./roles { Role }
 import ./woodland { Woodland }
@@ -70,7 +71,7 @@ test "staff can't give a role, or change their equals or an admin" with scenario
 test "an admin can disable another, even the first, but not themselves" with scenarios {
   play(() => {
     ((ann, ann_id), first) = (invited("ann", :admin), signed_in("admin"))
-    ann.send(Server.people.set_disabled(id_of(ann, "Admin"), true))
+    expect ann.send(Server.people.set_disabled(id_of(ann, "Admin"), true)).is_empty()
     expect first.send(Server.people.list()) fails e and e.kind is :signed_out
     expect ann.send(Server.people.set_disabled(ann_id, true)) fails e and e.kind is :forbidden
   })
@@ -105,7 +106,7 @@ test "a caseworker can't free a disabled invitee's address, to invite them again
     inviting = Server.people.invite("Ann", "ann@example.com", :caregiver)
     dee.send(inviting)
     id = id_of(dee, "Ann")
-    admin.send(Server.people.set_disabled(id, true))
+    _ = admin.send(Server.people.set_disabled(id, true))
     expect dee.send(Server.people.withdraw(id)) fails e and e.kind is :forbidden
     expect dee.send(inviting) fails e and e.code == "taken"
 
@@ -136,22 +137,18 @@ fn names_listed() -> Text {
   signed_in("admin").send(Server.people.list()).map(person => person.name).join(" ")
 }
 
-fn says_withdrawn(tab: BrowserTab, addresses: Str) -> Bool {
-  tab.is_visible("Withdrew their {addresses}.")
-}
-
 test "disabling someone withdraws their open invitations, for good" with scenarios, test_tabs {
   play(() => {
     ((eve, _), (cass, _)) = (invited("Eve", :admin), invited("Cass", :caseworker))
     x_code = invite_as(eve, "x", :admin)
     expect accepts(invite_as(eve, "y", :caregiver))
     z_code = invite_as(cass, "z", :caregiver)
-    _ = eve.post_call(Server.people.set_role(id_of(eve, "z"), :admin))
+    expect eve.send(Server.people.set_role(id_of(eve, "z"), :admin)).is_empty()
 
     office = signed_in("admin").open_tab("/people")
     office.click("Disable eve@example.com")
     expect not accepts(x_code) and not accepts(z_code)
-    expect says_withdrawn(office, "invitations to x@example.com and z@example.com")
+    expect office.is_visible("Withdrew Eve's invitations to x@example.com and z@example.com.")
     expect names_listed() == "Admin Eve Cass y"
 
     office.click("Enable eve@example.com")
@@ -172,13 +169,70 @@ test "a demotion withdraws just the invitations that they could no longer send"
     office = signed_in("admin").open_tab("/people")
     office.click("Make eve@example.com caseworker")
     expect names_listed() == "Admin Eve Cass q r"
-    expect says_withdrawn(office, "invitation to p@example.com")
+    expect office.is_visible("Withdrew Eve's invitation to p@example.com.")
     office.click("Make eve@example.com caregiver")
     expect names_listed() == "Admin Eve Cass r"
-    expect says_withdrawn(office, "invitation to q@example.com")
+    expect office.is_visible("Withdrew Eve's invitation to q@example.com.")
 
     office.click("Make eve@example.com admin")
     expect not accepts(p_code) and not accepts(q_code) and accepts(r_code)
     expect signed_in("r").send(Server.account.my_name()) == "r"
+  })
+}
+
+test "giving an invitation the role that it has doesn't make it yours" with scenarios {
+  play(() => {
+    ((eve, eve_id), admin) = (invited("Eve", :admin), signed_in("admin"))
+    _ = invite_as(eve, "x", :caseworker)
+    role = each(Role.caseworker, Role.caregiver)
+    _ = admin.send(Server.people.set_role(id_of(admin, "x"), role))
+    expect admin.send(Server.people.set_disabled(eve_id, true))
+      == (if role is :caseworker { ["x@example.com"] } else { [] })
+  })
+}
+
+test "an admin whose reply is lost is still told what was withdrawn" with scenarios, test_tabs {
+  play(() => {
+    _ = invite_as(invited("Cass", :caseworker).0, "x", :caregiver)
+    office = signed_in("admin").open_tab("/people")
+    office.set_network(:lost_reply(1))
+    office.click("Disable cass@example.com")
+    wait(1m)
+    expect office.is_visible("Withdrew Cass's invitation to x@example.com.")
+  })
+}
+
+test "an invitation that's accepted as its sender is disabled is either in or withdrawn"
+    with scenarios {
+  play(() => {
+    ((eve, eve_id), admin) = (invited("Eve", :admin), signed_in("admin"))
+    code = invite_as(eve, "x", :admin)
+    [disabled, accepted] = race([
+      admin.new_call(Server.people.set_disabled(eve_id, true)),
+      anonymous().new_call(Server.reset.set_password(code, "a-password")),
+    ]) else panic("there are two")
+
+    expect is_saved(disabled)
+    if is_saved(accepted) {
+      expect names_listed() == "Admin Eve x" and not disabled.contains("x@example.com")
+    } else {
+      expect names_listed() == "Admin Eve" and disabled.contains("x@example.com")
+      expect accepted.contains("bad-link")
+    }
+  })
+}
+
+test "an invitation that's sent as its sender is disabled or demoted never stays" with scenarios {
+  play(() => {
+    ((eve, eve_id), admin) = (invited("Eve", :admin), signed_in("admin"))
+    change =
+      each(Server.people.set_disabled(eve_id, true), Server.people.set_role(eve_id, :caseworker))
+    [changed, sent] = race([
+      admin.new_call(change),
+      eve.new_call(Server.people.invite("x", "x@example.com", :admin)),
+    ]) else panic("there are two")
+
+    expect is_saved(changed) and sent.status() < 500
+    expect names_listed() == "Admin Eve" and changed.contains("x@example.com") == is_saved(sent)
   })
 }

@@ -2,6 +2,16 @@
 // is caught by the other.
 part of state
 
+// An invitation's row changes when it's sent, accepted or withdrawn. The last leaves no invitee.
+fn are_senders_entitled(before: State, after: State, tx: Tx) -> Bool {
+  after.senders.all_changes(before.senders, (id, old_sender, new_sender) => {
+    invitee = tx.members.get(id) else return true
+    sender = tx.members.get(new_sender else old_sender else return true) else return false
+    least = if invitee.role > Role.caregiver.rank() { Role.admin } else { Role.caseworker }
+    not sender.disabled and sender.role >= least.rank()
+  })
+}
+
 fn are_groups_changed_by_caseworker(before: State, after: State, tx: Tx) -> Bool {
   after.groups.all_changes(before.groups, (_, old_row, new_row) => {
     match (old_row, new_row) {

@@ -25,6 +25,9 @@ pub type VisitKey = (Text, Text)
 pub type State {
   // By user id. Show these to others, and not email addresses.
   pub names: store.Table<Text, UserName> = store.Table(),
+  // By an invitee's id until they accept: the id of whoever last sent it or changed its role. An
+  // invitation from before this table has no row.
+  pub senders: store.Table<Text, Text> = store.Table(),
   pub groups: store.Table<Text, Private<Group>, store.InMemory, GroupIndexes> = store.Table(),
   pub visits: store.Table<VisitKey, Private<Visit>, store.InMemory, VisitIndexes> = store.Table(),
   pub plans: store.Table<Text, Private<List<Plan>>> = store.Table(),  // by group id
@@ -141,12 +144,18 @@ pub State is saved_state.Stored {
 
   // This runs after every change. If a rule is broken, nothing is saved.
   fn rules(before: State, after: State, edit tx: Tx) {
-    State { names, groups: _, visits: _, plans: _ } = after  // A new table needs a rule too.
+    // A new table needs a rule too.
+    State { names, senders: _, groups: _, visits: _, plans: _ } = after
 
     only_own_name = names.all_changes(before.names, (member_id, _, _) => member_id == tx.user_id)
     tx.guard_rule(
       "only staff can set someone else's name",
       only_own_name or tx.role >= Role.caseworker.rank(),
+    )
+
+    tx.guard_rule(
+      "nobody joins by an invitation whose sender is disabled, or could no longer send it",
+      are_senders_entitled(before, after, tx),
     )
 
     by_caseworker = tx.keeps_rule(

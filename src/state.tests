@@ -51,6 +51,32 @@ test "only staff can set someone else's name" {
     == "only staff can set someone else's name"
 }
 
+test "nobody joins by an invitation whose sender is disabled, or could no longer send it" {
+  (sender_role, role, is_disabled) = (each(Role.all), each(Role.all), each(true, false))
+  var tx = saved_state.fake_tx("", day("03-01").start_of_day())
+  (sender, invitee) = (add_member(edit tx, "eve", sender_role), add_member(edit tx, "kit", role))
+  if is_disabled {
+    members.disable(edit tx, sender, members.allowed_by_app(), database)
+  }
+
+  var before = State {}
+  before.senders.put(invitee, sender)
+  saved_state.run_rules(before, State {}, edit tx)
+  if not is_disabled
+      and (sender_role is :admin or (sender_role, role) is (:caseworker, :caregiver)) {
+    expect tx.broken_rule is none
+  } else {
+    expect tx.broken_rule.map(broken => "{broken.text()}")
+      == "nobody joins by an invitation whose sender is disabled, or could no longer send it"
+  }
+}
+
+fn add_member(edit tx: Tx, name: Str, role: Role) -> Text {
+  member = members.add_account(edit tx, name, members.no_password(), database)
+  members.set_role(edit tx, member.id, role.rank(), members.allowed_by_app(), database)
+  member.id
+}
+
 // ## Groups
 
 test "only its caseworker or an admin can add, change or remove a group" {

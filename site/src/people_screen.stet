@@ -1,4 +1,6 @@
 // The staff's list of accounts. For anyone else the query is refused, and they get the error page.
+import locale
+import widgets/toasts
 import ../../src/account
 import ../../src/people { Person }
 import ../../src/roles { Role }
@@ -66,7 +68,7 @@ view PersonRow(person: Person, is_admin: Bool) {
       for role in Role.all.filter(it => is_admin and it != person.role) key role {
         <button
           aria-label="Make {person.email} {role.name}"
-          on.click={await Server.people.set_role(person.id, role)}
+          on.click={announce(person, await Server.people.set_role(person.id, role))}
         >
           "Make {role.name}"
         </button>
@@ -74,7 +76,10 @@ view PersonRow(person: Person, is_admin: Bool) {
       verb = if person.is_disabled { "Enable" } else { "Disable" }
       <button
         aria-label="{verb} {person.email}"
-        on.click={await Server.people.set_disabled(person.id, not person.is_disabled)}
+        on.click={announce(
+          person,
+          await Server.people.set_disabled(person.id, not person.is_disabled),
+        )}
       >
         {verb}
       </button>
@@ -88,4 +93,12 @@ view PersonRow(person: Person, is_admin: Bool) {
       }
     }
   </li>
+}
+
+// This stays until it's dismissed, since nothing else records whom to invite again.
+fn announce(sender: Person, withdrawn: [Text]) {
+  if withdrawn.is_empty() { return }
+  noun = if withdrawn.size == 1 { "invitation" } else { "invitations" }
+  text: Text = "Withdrew {sender.name}'s {noun} to {locale.list(withdrawn)}."
+  toasts.show(text, kind: :warning, duration: 0s)
 }
