@@ -3,7 +3,7 @@ import server/scenarios { becomes_true, wait }
 import ./examples { day }
 import ./main { play }
 import ./visits
-import ./woodland { Woodland, with_history }
+import ./woodland { Woodland, in_four_homes, with_history }
 import ./children
 
 with scenarios
@@ -188,5 +188,71 @@ test "the dots are the ten latest gatherings, and each child who ties gets their
     ]
     expect tab.texts(css(".record.is-lit b")) == ["Fox", "Hare"]
     expect tab.texts(css(".dates span"))[1..] == List.filled_by(10, i => "Feb {i + 3}")
+  })
+}
+
+// ## Several visits on one day
+
+fn records(tab: BrowserTab) -> List<Text> {
+  tab.texts(css(".record b, .record small")).chunks(2).map(row => row.join(": "))
+}
+
+test "an afternoon that two homes ticked differently is one gathering" with test_tabs {
+  play(() => {
+    family = in_four_homes()
+    family.log("02-28", ["Fox", "Hare", "Otter"])
+    family.bo.send(Server.visits.log(family.id, family.visit("02-28", ["Fox", "Hare"])))
+    tab = family.ann.open_tab("/groups/{family.id}")
+    expect records(tab) == [
+      "Wren: Missed 1 of 1",
+      "Fox: Missed 0 of 1",
+      "Hare: Missed 0 of 1",
+      "Otter: Missed 0 of 1",
+    ]
+    expect tab.texts(css(".spotlight h2")) == ["Wren has missed the most"]
+    expect tab.texts(css(".record .mark"))
+      == ["Feb 28: Missed", "Feb 28: Came", "Feb 28: Came", "Feb 28: Came"]
+    tab.click("Visits")
+    expect tab.count(css(".visits b")) == 2
+  })
+}
+
+test "two visits on one day leave nobody out, and reset only their own clocks" with test_tabs {
+  play(() => {
+    family = in_four_homes()
+    family.log("02-28", ["Fox", "Hare"])
+    family.log("02-28", ["Otter", "Wren"])
+    tab = family.ann.open_tab("/groups/{family.id}")
+    expect tab.texts(css(".record small")) == List.filled(4, Text("Missed 0 of 1"))
+    expect tab.texts(css(".spotlight h2")) == ["Nobody has missed more than the others"]
+    expect clock_rows(tab).map(row => row.split_text(" | ").list()[..2].join(": ")) == [
+      "Fox and Otter: 186 days overdue",
+      "Fox and Wren: 186 days overdue",
+      "Hare and Otter: 186 days overdue",
+      "Hare and Wren: 186 days overdue",
+      "Fox and Hare: Due in 13 days",
+      "Otter and Wren: Due in 13 days",
+    ]
+  })
+}
+
+test "a child was kept away only if every visit that day had someone they can't meet"
+    with test_tabs {
+  play(() => {
+    family = in_four_homes()
+    family.keep_apart("Fox", "Hare")
+    family.log("02-27", ["Fox", "Otter"])
+    family.log("02-27", ["Otter", "Wren"])
+    family.log("02-28", ["Fox", "Wren"])
+    tab = family.ann.open_tab("/groups/{family.id}")
+    expect records(tab) == [
+      "Hare: Missed 2 of 2",
+      "Otter: Missed 1 of 2",
+      "Fox: Missed 0 of 2",
+      "Wren: Missed 0 of 2",
+    ]
+    expect tab.texts(css(".record:first-child .mark"))
+      == ["Feb 27: Missed", "Feb 28: Missed, kept apart from someone there"]
+    expect tab.has_text(css(".spotlight"), "was at 1 of those missed")
   })
 }

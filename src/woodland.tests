@@ -3,7 +3,7 @@ import calls { Edit, Seen }
 import server/scenarios { TestClient }
 import ./children { ListedChild }
 import ./examples { day }
-import ./group { CodeName, Pair }
+import ./group { CodeName, Day, Pair }
 import ./groups { Details }
 import ./homes { HomeDetails }
 import ./pairs { Terms }
@@ -22,23 +22,38 @@ pub data Woodland {
 }
 
 pub fn Woodland.new() -> Woodland {
-  ((cass, cass_id), (ann, ann_id), (bo, bo_id)) =
-    (invited("Cass", :caseworker), invited("Ann"), invited("Bo"))
-  id = cass.send(Server.groups.add(Details { name: "Woodland", interval: 14, zone: "UTC" }))
-  var ids = Map<Text, Text>()
-  (ids["Cass"], ids["Ann"], ids["Bo"]) = (cass_id, ann_id, bo_id)
-  var family = Woodland { id, cass, ann, bo, ids }
+  var family = with_no_homes()
   family.add_home("Maple", ["Ann"], ["Fox", "Wren"])
   family.add_home("Birch", ["Bo"], ["Otter"])
   family.add_home("Cedar", [], ["Hare"])
   family
 }
 
-pub fn Woodland.add_home(edit self, name: CodeName, caregivers: [Str], children: [CodeName]) {
+// Here each child has had a home of their own for 200 days. Ann has Fox, and Bo has Otter.
+pub fn in_four_homes() -> Woodland {
+  var family = with_no_homes()
+  since = day("03-01").plus_days(-200) else panic("that's a date")
+  family.add_home("Maple", ["Ann"], ["Fox"], since: since)
+  family.add_home("Cedar", [], ["Hare"], since: since)
+  family.add_home("Birch", ["Bo"], ["Otter"], since: since)
+  family.add_home("Oak", [], ["Wren"], since: since)
+  family
+}
+
+fn with_no_homes() -> Woodland {
+  ((cass, cass_id), (ann, ann_id), (bo, bo_id)) =
+    (invited("Cass", :caseworker), invited("Ann"), invited("Bo"))
+  id = cass.send(Server.groups.add(Details { name: "Woodland", interval: 14, zone: "UTC" }))
+  var ids = Map<Text, Text>()
+  (ids["Cass"], ids["Ann"], ids["Bo"]) = (cass_id, ann_id, bo_id)
+  Woodland { id, cass, ann, bo, ids }
+}
+
+pub fn Woodland.add_home(edit self, name: CodeName, caregivers: [Str], children: [CodeName], since: Day = day("01-01")) {
   home = @cass.send(Server.homes.add(@id, HomeDetails { name, caregiver_ids: @ids_of(caregivers) }))
   @ids[name] = home
   for child in children {
-    @ids[child] = @cass.send(Server.children.add(@id, home, child, day("01-01")))
+    @ids[child] = @cass.send(Server.children.add(@id, home, child, since))
   }
 }
 
