@@ -66,7 +66,14 @@ fn Diary.clock(self, a: Int, b: Int) -> Text {
 }
 
 fn Diary.missed(self, child: Int) -> Int {
-  @entries.count(entry => @homes[child][entry.day] is not none and not entry.came.has(child))
+  var count = 0
+  for day in 0..=today {
+    logged = @entries.filter(entry => entry.day == day)
+    if logged.is_empty() or logged.any(entry => entry.came.has(child)) { continue }
+    if @homes[child][day] is not none { count += 1 }
+  }
+
+  count
 }
 
 // Writes a day as woodland.tests takes it.
