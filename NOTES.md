@@ -3,7 +3,6 @@
 ## Open questions
 The brief leaves these open. Each says what the app does today.
 
-- **Are two entries for one day, with different children, two gatherings?** Yes, even if two homes ticked the same afternoon differently. A child who came can then count as having missed one, and a child who didn't, two. The alternative is to count each day once.
 
 ## Rules that must always hold
 **Who may see and do what**
@@ -33,6 +32,7 @@ The brief leaves these open. Each says what the app does today.
 - The same visit is never counted twice: no two in a group have the same day and the same children.
 
 **Gatherings**
+- No day counts as two gatherings, and a child who was at a visit never counts as missing that day.
 - A proposed gathering is built around the most overdue pair.
 - A proposed gathering never includes a pair who must be kept apart, and leaves a child out for no other reason.
 - No planned gathering stands with a pair who must be kept apart, even if it was planned first.
@@ -46,7 +46,8 @@ The brief leaves these open. Each says what the app does today.
 - A child who leaves the group has no clocks and gives no caregiver access, but stays in old visits, and is still kept apart if they return.
 - A home can be removed only if no child has lived there. A group has up to 20 children, counting those who left.
 - One person can log up to 5,000 visits in a group.
-- Every logged visit counts as a gathering, however long ago it was. A child has missed one if they were in the group that day and didn't come. All who tie for the most are named, unless that's everyone.
+- A gathering is a day with at least one logged visit, however long ago it was. A child came if any of that day's visits has them, and otherwise missed it if they were in the group that day. That absence is of the kept-apart kind only if every visit that day had a sibling whom they're kept apart from. All who tie for the most missed are named, unless that's everyone.
+- The counts, the dots and every tie that absences settle go by gatherings. The log, the clocks and the flags go by each visit.
 - The most overdue pair is the one that has been due for the most days, and a tie goes to the pair who have missed more. If nobody is overdue, the proposal is built around the pair who are due next.
 - If two siblings could each join a proposal but are kept apart from each other, the one who has missed more gets the place.
 - A proposal suggests the last Saturday on which its pair would be on time, or else their due day, or the coming Saturday if they're overdue.

@@ -1,37 +1,86 @@
 // Who came to each gathering, and who keeps being left out.
+import time { Date }
 import ./group { Child, Group }
 import ./visit { Visit }
 
-// `kept_away` is an absence from a gathering that had a sibling whom they're kept apart from. It
-// counts as missed, since such a child is the likeliest to be left out for good.
-pub type Mark = came | missed | kept_away | not_in_group
+// A day with at least one logged visit. Two homes may well tick one afternoon differently.
+pub data Gathering { date: Date, visits: List<Visit> }
 
-pub fn mark(group: Group, child: Child, visit: Visit) -> Mark {
-  if visit.child_ids.has(child.id) { return :came }
-  if not child.was_in_group(visit.date) { return :not_in_group }
-  if visit.child_ids.any(id => group.keeps_apart(child.id, id)) { :kept_away } else { :missed }
+pub fn gatherings(visits: [Visit]) -> List<Gathering> {
+  // The oldest comes first, and no day is there twice.
+  claim every at in 1..result.size { result[at - 1].date < result[at].date }
+
+  // Each has all the visits of its day, and no others.
+  claim every visit in visits {
+    any gathering in result { gathering.visits.has(visit) }
+  }
+
+  claim every gathering in result {
+    not gathering.visits.is_empty()
+      and (every visit in gathering.visits { visits.has(visit) and visit.date == gathering.date })
+  }
+
+  var held = List<Gathering>()
+  oldest_first = visits.sorted_by(it => it.date)
+  for at, visit in oldest_first {
+    invariant every i in 1..held.size { held[i - 1].date < held[i].date }
+    invariant if at == 0 { held.is_empty() } else { held.last()?.date == oldest_first[at - 1].date }
+    invariant every i in 0..at {
+      any gathering in held { gathering.visits.has(oldest_first[i]) }
+    }
+
+    if held.last()?.date == visit.date {
+      held[held.size - 1].visits.push(visit)
+    } else {
+      held.push(Gathering { date: visit.date, visits: [visit] })
+    }
+  }
+
+  held
 }
 
-pub fn missed(group: Group, visits: [Visit], child: Child) -> Size {
-  claim result
-    == visits.count(visit => child.was_in_group(visit.date) and not visit.child_ids.has(child.id))
+// `kept_away` is an absence from a gathering whose every visit had a sibling whom they're kept
+// apart from. It counts as missed, since such a child is the likeliest to be left out for good.
+pub type Mark = came | missed | kept_away | not_in_group
 
-  visits.count(visit => mark(group, child, visit) is :missed | :kept_away)
+pub fn mark(group: Group, child: Child, gathering: Gathering) -> Mark {
+  if gathering.visits.any(visit => visit.child_ids.has(child.id)) { return :came }
+  if not child.was_in_group(gathering.date) { return :not_in_group }
+  could_join_none =
+    gathering.visits.all(visit => visit.child_ids.any(id => group.keeps_apart(child.id, id)))
+  if could_join_none { :kept_away } else { :missed }
+}
+
+pub fn missed(group: Group, held: [Gathering], child: Child) -> Size {
+  claim result == held.count(gathering => {
+    child.was_in_group(gathering.date)
+      and (every visit in gathering.visits { not visit.child_ids.has(child.id) })
+  })
+
+  held.count(gathering => mark(group, child, gathering) is :missed | :kept_away)
 }
 
 // Those who have missed the most gatherings. If all have missed as many, nobody is singled out.
-pub fn most_left_out(group: Group, visits: [Visit]) -> List<Child> {
+pub fn most_left_out(group: Group, held: [Gathering]) -> List<Child> {
   spec everyone = group.current_children()
   claim every child in result { everyone.has(child) }
   claim every child in everyone {
     result.has(child)
-      == ((every other in everyone { missed(group, visits, other) <= missed(group, visits, child) })
-        and (any other in everyone { missed(group, visits, other) < missed(group, visits, child) }))
+      == ((every other in everyone { missed(group, held, other) <= missed(group, held, child) })
+        and (any other in everyone { missed(group, held, other) < missed(group, held, child) }))
   }
 
   children = group.current_children()
-  counts = children.map(child => missed(group, visits, child))
+  counts = children.map(child => missed(group, held, child))
   most = counts.max() else return []
   if counts.all(count => count == most) { return [] }
-  children.filter(child => missed(group, visits, child) == most)
+  children.filter(child => missed(group, held, child) == most)
+}
+
+// A child who was at a visit never counts as missing that day.
+pub proof fn coming_counts(group: Group, visits: [Visit], child: Child, visit: Visit) {
+  require visits.has(visit), visit.child_ids.has(child.id)
+  claim every gathering in gatherings(visits) {
+    if gathering.date == visit.date { mark(group, child, gathering) is :came }
+  }
 }

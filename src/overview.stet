@@ -2,7 +2,7 @@
 import time { Date }
 import server/backend { Now, User }
 import ./access
-import ./attendance { Mark }
+import ./attendance { Gathering, Mark }
 import ./clocks { Countdown, PairClock, Reading, Start }
 import ./group { Child, Group, Pair }
 import ./state { State }
@@ -59,14 +59,15 @@ pub spec fn is_of_saved_group(
 
 pub fn Overview.new(group: Group, visits: [Visit], today: Date) -> Overview {
   spec everyone = group.current_children()
+  spec days = attendance.gatherings(visits)
 
   // Each child is listed with their own count, and just those who have missed the most are marked.
   claim result.children.size == everyone.size
   claim every at, child in everyone {
     result.children[at].id == child.id
       and result.children[at].name == child.name
-      and result.children[at].missed == attendance.missed(group, visits, child)
-      and result.children[at].is_most_left_out == attendance.most_left_out(group, visits).has(child)
+      and result.children[at].missed == attendance.missed(group, days, child)
+      and result.children[at].is_most_left_out == attendance.most_left_out(group, days).has(child)
   }
 
   claim shows_in_order(result.clocks, clocks.all(group, visits), today)
@@ -74,10 +75,9 @@ pub fn Overview.new(group: Group, visits: [Visit], today: Date) -> Overview {
   claim result.visits_to_review
     == visits.count(visit => visit.contacts.size > 0 and not visit.is_reviewed)
 
-  oldest_first = visits.sorted_by(visit => visit.date)
-  left_out = attendance.most_left_out(group, visits)
-  children =
-    group.current_children().map(child => sibling(group, oldest_first, child, left_out.has(child)))
+  held = attendance.gatherings(visits)
+  left_out = attendance.most_left_out(group, held)
+  children = group.current_children().map(child => sibling(group, held, child, left_out.has(child)))
   Overview {
     children,
     clocks: by_due_day(clocks.all(group, visits), children, today),
@@ -119,17 +119,17 @@ fn absences(children: [Sibling], clock: PairClock) -> Int {
   })
 }
 
-fn sibling(group: Group, oldest_first: [Visit], child: Child, is_most_left_out: Bool) -> Sibling {
+fn sibling(group: Group, held: [Gathering], child: Child, is_most_left_out: Bool) -> Sibling {
   home = group.homes.first_where(it => it.id == child.stay.home_id)
     else panic("a home that a child lives in can't be removed")
   marks: List<(Date, Mark)> =
-    oldest_first.map(visit => (visit.date, attendance.mark(group, child, visit)))
+    held.map(gathering => (gathering.date, attendance.mark(group, child, gathering)))
   Sibling {
     id: child.id,
     name: child.name,
     home: home.name,
     gatherings: marks.count(((_, mark)) => mark is not :not_in_group),
-    missed: attendance.missed(group, oldest_first, child),
+    missed: attendance.missed(group, held, child),
     kept_away: marks.count(((_, mark)) => mark is :kept_away),
     last_came: marks.last_where(((_, mark)) => mark is :came)?.0,
     recent: marks[max(0, marks.size - recent_count)..],

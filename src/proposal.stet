@@ -1,6 +1,6 @@
 // The gathering that would do the most good next.
 import time { Date }
-import ./attendance
+import ./attendance { Gathering }
 import ./clocks { Countdown, PairClock }
 import ./group { Child, Group }
 import ./visit { Visit }
@@ -9,6 +9,7 @@ pub data Proposal { around: PairClock, child_ids: List<Text> }
 
 pub fn propose(group: Group, visits: [Visit]) -> Proposal? {
   spec every_clock = clocks.all(group, visits)
+  spec days = attendance.gatherings(visits)
   claim (result is none) == (every clock in every_clock { clock.reading is not :running(_) })
 
   // It's built around the pair whose visit is due soonest, and has them both.
@@ -24,7 +25,7 @@ pub fn propose(group: Group, visits: [Visit]) -> Proposal? {
   claim if result is some(found) {
     every clock in every_clock {
       if clock.due_order() == found.around.due_order() {
-        absences(group, visits, clock) <= absences(group, visits, found.around)
+        absences(group, days, clock) <= absences(group, days, found.around)
       }
     }
   }
@@ -51,57 +52,58 @@ pub fn propose(group: Group, visits: [Visit]) -> Proposal? {
   claim if result is some(found) {
     every child in group.current_children() {
       gives_way_fairly(
-        group, visits, found.around.first.id, found.around.second.id, found.child_ids, child,
+        group, days, found.around.first.id, found.around.second.id, found.child_ids, child,
       )
     }
   }
 
+  held = attendance.gatherings(visits)
   running = clocks.all(group, visits).filter(clock => clock.reading is :running(_))
   around = try running.min_by(clock => {
-    first_missed = attendance.missed(group, visits, clock.first)
-    (clock.due_order(), -(first_missed + attendance.missed(group, visits, clock.second)))
+    first_missed = attendance.missed(group, held, clock.first)
+    (clock.due_order(), -(first_missed + attendance.missed(group, held, clock.second)))
   })
 
   prove group.pairs().has((around.first, around.second))
   prove is_current_child(group, around.first.id) and is_current_child(group, around.second.id)
-  child_ids = gather(group, visits, around.first.id, around.second.id)
+  child_ids = gather(group, held, around.first.id, around.second.id)
   Proposal { around, child_ids }
 }
 
-spec fn absences(group: Group, visits: [Visit], clock: PairClock) -> Int {
-  attendance.missed(group, visits, clock.first) + attendance.missed(group, visits, clock.second)
+spec fn absences(group: Group, held: [Gathering], clock: PairClock) -> Int {
+  attendance.missed(group, held, clock.first) + attendance.missed(group, held, clock.second)
 }
 
 // Starts with two children, and adds every sibling who can join them. If two of those are kept
 // apart from each other, the place goes to the one who has missed more.
-pub fn gather(group: Group, visits: [Visit], a: Text, b: Text) -> List<Text> {
+pub fn gather(group: Group, held: [Gathering], a: Text, b: Text) -> List<Text> {
   proved require not group.keeps_apart(a, b)
   claim result.has(a) and result.has(b)
   claim has_no_pair_kept_apart(group, result)
   claim every child in group.current_children() { is_in_or_kept_away(group, result, child.id) }
   claim every id in result { id == a or id == b or is_current_child(group, id) }
   claim every child in group.current_children() {
-    gives_way_fairly(group, visits, a, b, result, child)
+    gives_way_fairly(group, held, a, b, result, child)
   }
 
   var ids: List<Text> = [a, b]
-  siblings = group.current_children().sorted_by(child => -attendance.missed(group, visits, child))
+  siblings = group.current_children().sorted_by(child => -attendance.missed(group, held, child))
   for at, child in siblings {
     invariant ids.has(a) and ids.has(b)
     invariant every id in ids { id == a or id == b or is_current_child(group, id) }
     invariant every id in ids {
-      every later in at..siblings.size { comes_before(group, visits, a, b, id, siblings[later]) }
+      every later in at..siblings.size { comes_before(group, held, a, b, id, siblings[later]) }
     }
 
-    invariant every i in 0..at { gives_way_fairly(group, visits, a, b, ids, siblings[i]) }
+    invariant every i in 0..at { gives_way_fairly(group, held, a, b, ids, siblings[i]) }
 
     prove group.children.has(child)
     prove every later in at..siblings.size {
-      attendance.missed(group, visits, child) >= attendance.missed(group, visits, siblings[later])
+      attendance.missed(group, held, child) >= attendance.missed(group, held, siblings[later])
     }
 
     prove every later in at..siblings.size {
-      comes_before(group, visits, a, b, child.id, siblings[later])
+      comes_before(group, held, a, b, child.id, siblings[later])
     }
 
     if not ids.any(id => id == child.id or group.keeps_apart(id, child.id)) { ids.push(child.id) }
@@ -123,7 +125,7 @@ pub spec fn is_current_child(group: Group, id: Text) -> Bool {
 
 spec fn gives_way_fairly(
   group: Group,
-  visits: [Visit],
+  held: [Gathering],
   a: Text,
   b: Text,
   ids: [Text],
@@ -131,13 +133,13 @@ spec fn gives_way_fairly(
 ) -> Bool {
   ids.has(child.id)
     or (any id in ids {
-      group.keeps_apart(id, child.id) and comes_before(group, visits, a, b, id, child)
+      group.keeps_apart(id, child.id) and comes_before(group, held, a, b, id, child)
     })
 }
 
 spec fn comes_before(
   group: Group,
-  visits: [Visit],
+  held: [Gathering],
   a: Text,
   b: Text,
   id: Text,
@@ -149,7 +151,7 @@ spec fn comes_before(
     or id == b
     or (any child in group.children {
       child.id == id
-        and attendance.missed(group, visits, child) >= attendance.missed(group, visits, other)
+        and attendance.missed(group, held, child) >= attendance.missed(group, held, other)
     })
 }
 

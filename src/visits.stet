@@ -123,7 +123,7 @@ fn confirmed_contacts(group: Group, child_ids: [Text], is_confirmed: Bool) -> Li
   contacts
 }
 
-// Each home's caregiver may well log the same afternoon, which would count an absence twice.
+// Each home's caregiver may well log the same afternoon.
 fn check_not_logged(db: State, group_id: Str, visit: Visit) {
   if db.visits.find(it => it.occasion, visit.occasion(group_id)) is not none {
     fail calls.invalid("That visit is already in the log, with the same day and the same children.")

@@ -49,7 +49,13 @@ fn with_no_homes() -> Woodland {
   Woodland { id, cass, ann, bo, ids }
 }
 
-pub fn Woodland.add_home(edit self, name: CodeName, caregivers: [Str], children: [CodeName], since: Day = day("01-01")) {
+pub fn Woodland.add_home(
+  edit self,
+  name: CodeName,
+  caregivers: [Str],
+  children: [CodeName],
+  since: Day = day("01-01"),
+) {
   home = @cass.send(Server.homes.add(@id, HomeDetails { name, caregiver_ids: @ids_of(caregivers) }))
   @ids[name] = home
   for child in children {
