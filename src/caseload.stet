@@ -56,13 +56,13 @@ fn card_for(db: State, user: User, id: Str, group: Group, now: Moment) -> GroupC
     and overview.is_of_saved_group(result.overview, db, user, id, now)
 
   today = group.date_at(now)
-  visits = access.visits(db, user, id).values()
-  planned = plans.current(db, user, id, today)
+  visits = access.visits(db, user, id)
+  planned = plans.current(db, user, id, visits, today)
   GroupCard {
     id,
     name: group.name,
     caseworker: account.name_of(db, group.caseworker_id),
-    overview: Overview(group, visits, today),
+    overview: Overview(group, visits.values(), today),
     next_plan: planned.first_where(plan => plan.status is :standing and plan.date >= today)?.date,
   }
 }

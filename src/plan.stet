@@ -25,16 +25,29 @@ pub fn Plan.has_expired(self, today: time.Date) -> Bool {
   today.day_number() - @date.day_number() > days_to_ask_who_came
 }
 
-pub fn Plan.is_logged(self, visits: Map<Text, Visit>) -> Bool {
-  @status is :standing and visits.any((visit_id, visit) => @took_place_as(visit_id, visit))
+// Until its day ends, a visit with other children may have been an earlier one.
+pub fn Plan.is_logged(self, visits: Map<Text, Visit>, today: time.Date) -> Bool {
+  @status is :standing
+    and visits.any((visit_id, visit) => {
+      visit.date == @date
+        and (visit.had_just(@child_ids) or (@date < today and @may_have_been(visit_id, visit)))
+    })
 }
 
-// Ids sort by when they were made. A visit that was logged before the plan was another occasion,
-// unless it has the very same children.
-fn Plan.took_place_as(self, visit_id: Str, visit: Visit) -> Bool {
-  if visit.date != @date { return false }
-  visit.had_just(@child_ids)
-    or (visit_id > @id and visit.child_ids.count(id => @child_ids.has(id)) >= 2)
+// Today's visits that will be taken for this gathering once the day has ended.
+pub fn Plan.logged_so_far(self, visits: Map<Text, Visit>, today: time.Date) -> List<Visit> {
+  if @status is not :standing or @date != today { return [] }
+  var found = List<Visit>()
+  for visit_id, visit in visits {
+    if @may_have_been(visit_id, visit) { found.push(visit) }
+  }
+
+  found
+}
+
+// Ids sort by when they were made. A visit that was logged before the plan was another occasion.
+fn Plan.may_have_been(self, visit_id: Str, visit: Visit) -> Bool {
+  visit.date == @date and visit_id > @id and visit.child_ids.count(id => @child_ids.has(id)) >= 2
 }
 
 // Calls it off if it has a pair who must be kept apart.

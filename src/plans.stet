@@ -8,6 +8,7 @@ import ./checks
 import ./group { Day, Group }
 import ./plan { Place, Plan, PlanStatus }
 import ./state { State }
+import ./visit { Visit }
 
 // A group's plans are saved as one row, so there have to be limits. The first allows one a week.
 // The second counts those that are off or logged too, so that they crowd out nobody else's.
@@ -22,23 +23,33 @@ pub data ListedPlan {
   children: List<Text>,
   planned_by: Text,
   status: PlanStatus,
+  already_logged: List<List<Text>>,  // Who was at each visit today that had two of its children.
   may_call_off: Bool,
 }
 
 export query list(user: User, db: State, now: Now, group_id: Text) -> List<ListedPlan> {
   group = access.group(db, user, group_id)
-  current(db, user, group_id, group.date_at(now)).map(plan => ListedPlan {
+  (visits, today) = (access.visits(db, user, group_id), group.date_at(now))
+  current(db, user, group_id, visits, today).map(plan => ListedPlan {
     id: plan.id,
     details: PlanDetails { date: plan.date, place: plan.place, child_ids: plan.child_ids },
     children: group.names_of(plan.child_ids),
     planned_by: account.name_of(db, plan.planned_by),
     status: plan.status,
+    already_logged: plan.logged_so_far(visits, today).map(visit => group.names_of(visit.child_ids)),
     may_call_off: access.may_call_off(user, group, plan),
   })
 }
 
 // The earliest comes first.
-pub fn current(db: State, user: User, group_id: Str, today: Date) -> List<Plan> {
+pub fn current(
+  db: State,
+  user: User,
+  group_id: Str,
+  visits: Map<Text, Visit>,
+  today: Date,
+) -> List<Plan> {
+  proved require every id: Text { visits.get(id) == db.saved_visit(group_id, id) }
   claim succeeds == access.may_see(db, user, group_id)
   claim if succeeds {
     every plan in result { db.saved_plans(group_id).has(plan) }
@@ -50,17 +61,22 @@ pub fn current(db: State, user: User, group_id: Str, today: Date) -> List<Plan> 
     }
   }
 
-  visits = access.visits(db, user, group_id)
   access.plans(db, user, group_id)
-    .filter(plan => not plan.has_expired(today) and not plan.is_logged(visits))
+    .filter(plan => not plan.has_expired(today) and not plan.is_logged(visits, today))
     .sorted_by(plan => plan.date)
 }
 
+// Until its day ends, it takes a visit with exactly its children.
 spec fn may_be_hidden(db: State, group_id: Str, plan: Plan, today: Date) -> Bool {
   if plan.status is not :standing { return plan.date < today }
   today.day_number() - plan.date.day_number() > 30
     or (any id: Text {
-      db.saved_visit(group_id, id) is some(visit) and visit.date == plan.date
+      db.saved_visit(group_id, id) is some(visit)
+        and visit.date == plan.date
+        and (plan.date < today
+          or (every child_id: Text {
+            visit.child_ids.has(child_id) == plan.child_ids.has(child_id)
+          }))
     })
 }
 
@@ -72,11 +88,12 @@ export mutation add(user: User, edit db: State, edit tx: Tx, group_id: Text, det
   check_children(group, child_ids)
 
   plan = Plan { id: tx.new_id(), date, place, child_ids, planned_by: user.id }
-  if plan.is_logged(access.visits(db, user, group_id)) {
+  visits = access.visits(db, user, group_id)
+  if plan.is_logged(visits, today) {
     fail calls.invalid("Those children's visit on that day is already in the log.")
   }
 
-  check_room(current(db, user, group_id, today), details)
+  check_room(current(db, user, group_id, visits, today), details)
   var plans = access.plans(db, user, group_id).filter(it => not it.has_expired(today))
   check_own_room(plans, user.id)
   plans.push(plan)

@@ -2,12 +2,14 @@ import calls { Edit, Seen }
 import test_tabs { css }
 import server/scenarios { becomes_true, wait }
 import ./account { signed_in }
+import ./caseload
 import ./examples { day }
+import ./groups { Details }
 import ./main { play }
 import ./pairs { Terms }
 import ./races { is_saved, race }
 import ./visits
-import ./woodland { Woodland, with_history }
+import ./woodland { Woodland, in_four_homes, with_history }
 
 with scenarios
 
@@ -208,7 +210,73 @@ test "whatever was logged before, a plan is either refused or shown until its vi
   })
 }
 
+test "on its day only its own children's visit ends a plan, and afterwards any two's does" {
+  play(() => {
+    family = Woodland()
+    (meeting, met) = (each(Guests.all), each(Guests.all))
+    family.plan("03-01", meeting.with_fox())
+    family.log("03-01", met.with_fox())
+    shares_two = met is :both or meeting is :both or met == meeting
+    notes = planned(family).map(plan => plan.already_logged.map(names => names.sorted()))
+    if met == meeting {
+      expect notes.is_empty()
+    } else if shares_two {
+      expect notes == [[met.with_fox().map(name => Text(name)).sorted()]]
+    } else {
+      expect notes == [[]]
+    }
+
+    wait(24h)
+    expect planned(family).map(plan => plan.already_logged.size)
+      == (if shares_two { [] } else { [0] })
+  })
+}
+
+test "a plan that a smaller visit leaves standing goes at midnight in the group's zone" {
+  play(() => {
+    family = Woodland()
+    details = family.cass.send(Server.groups.heading(family.id)).details
+    in_tokyo = Edit.of(details, Details { ..details, zone: "Asia/Tokyo" })
+    _ = family.cass.send(Server.groups.change(family.id, in_tokyo))
+    family.plan("03-01", ["Fox", "Hare", "Otter"])
+    family.log("03-01", ["Fox", "Hare"])
+    wait(5h + 58m)
+    expect family.bo.send(Server.caseload.list())[0].next_plan == day("03-01")
+    expect family.plan("03-01", ["Fox", "Hare", "Otter"]) fails e
+      and e.message.contains("already planned")
+    wait(3m)
+    expect planned(family).is_empty()
+  })
+}
+
 // ## Through the page
+
+test "a plan keeps its time and place after a morning visit, and says whose that was"
+    with test_tabs {
+  play(() => {
+    family = in_four_homes()
+    family.plan("03-01", ["Fox", "Hare", "Otter"])
+    family.log("03-01", ["Fox", "Hare"])
+    tab = family.bo.open_tab("/groups/{family.id}")
+    expect tab.texts(css(".plans .stack > *")) == [
+      "Fox, Hare, and Otter",
+      "Monday, Mar 1 · 2 pm at the park",
+      "Planned by Ann",
+      "Fox and Hare's visit is already logged for today.",
+    ]
+
+    family.log("03-01", ["Hare", "Otter", "Wren"])
+    tab.reload()
+    expect tab.texts(css(".plans .status")) == [
+      "Fox and Hare's visit is already logged for today.",
+      "Hare, Otter, and Wren's visit is already logged for today.",
+    ]
+
+    tab.click("Log who came")
+    tab.click("Save visit")
+    expect tab.count(css(".plans")) == 0
+  })
+}
 
 test "one home plans the proposal, and afterwards another logs who came" with test_tabs {
   play(() => {

@@ -60,6 +60,9 @@ view PlanRow(group: Heading, plan: ListedPlan, on.log: VisitDetails) {
           "Called off, since two of them must be kept apart"
         </span>
       }
+      for at, names in plan.already_logged key at {
+        <span class="status warning">"{locale.list(names)}'s visit is already logged for today."</span>
+      }
     </div>
     <span class="row">
       if @is_standing and @date <= group.today {
