@@ -54,13 +54,11 @@ export mutation correct(
   id: Text,
   details: Edit<ChildDetails>,
 ) -> ChildDetails {
-  var group = access.group_to_manage(db, user, group_id)
+  group = access.group_to_manage(db, user, group_id)
   at = position(group, id)
   ChildDetails { name, home_id, since } = details.over(listed(group.children[at]).details)
   child = Child { ..group.children[at], name, stay: Stay { home_id, since } }
-  check_child(group, child, group.date_at(tx.now))
-  group.children[at] = child
-  db.put_group(group_id, group)
+  save_child(user, edit db, group_id, group, at, child, group.date_at(tx.now))
   listed(child).details
 }
 
@@ -74,15 +72,35 @@ export mutation move(
   home_id: Text?,
   since: Day,
 ) {
-  var group = access.group_to_manage(db, user, group_id)
+  group = access.group_to_manage(db, user, group_id)
   at = position(group, seen.value.id)
   before = copy group.children[at]
   seen.check_unchanged(listed(before))
   if home_id == before.stay.home_id { fail calls.invalid("That's where {before.name} is already.") }
 
   child = Child { ..before, stay: Stay { home_id, since }, earlier: before.stays() }
-  check_child(group, child, group.date_at(tx.now))
+  save_child(user, edit db, group_id, group, at, child, group.date_at(tx.now))
+}
+
+// If they've just left the group, this takes them out of its coming plans too.
+fn save_child(
+  user: User,
+  edit db: State,
+  group_id: Str,
+  take group: Group,
+  at: Int,
+  child: Child,
+  today: time.Date,
+) {
+  check_child(group, child, today)
+  is_leaving = child.has_left() and not group.children[at].has_left()
   group.children[at] = child
+  if is_leaving {
+    plans = access.plans(db, user, group_id).map(plan => plan.after_leaving(group, child.id, today))
+    proof state.saving_plans(db, group_id, group, plans, user.id)
+    db.put_plans(group_id, group, plans)
+  }
+
   db.put_group(group_id, group)
 }
 

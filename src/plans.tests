@@ -3,6 +3,7 @@ import test_tabs { css }
 import server/scenarios { becomes_true, wait }
 import ./account { signed_in }
 import ./caseload
+import ./children { ChildDetails }
 import ./examples { day }
 import ./groups { Details }
 import ./main { play }
@@ -249,7 +250,104 @@ test "a plan that a smaller visit leaves standing goes at midnight in the group'
   })
 }
 
+// ## When a child leaves
+
+fn summaries(family: Woodland) -> List<Text> {
+  planned(family).map(it => "{it.details.date.day}: {it.children.join(" ")}, {it.status.name}")
+}
+
+fn correct_home(family: Woodland, name: Str, home: Str?) {
+  child = family.child(name)
+  details = ChildDetails { ..child.details, home_id: home.map(it => family.id_of(it)) }
+  _ = family.cass.send(
+    Server.children.correct(family.id, child.id, Edit.of(child.details, details))
+  )
+}
+
+test "a child who leaves, by a move or a correction, is taken out of just the coming plans" {
+  play(() => {
+    family = in_four_homes()
+    family.plan("03-01", ["Fox", "Hare", "Otter"])
+    family.plan("03-02", ["Fox", "Hare"])
+    family.plan("03-03", ["Fox", "Hare", "Otter"])
+    family.plan("03-03", ["Fox", "Otter"])
+    family.plan("03-04", ["Hare", "Otter"])
+    family.plan("03-05", ["Fox", "Hare", "Otter"])
+    family.ann.send(Server.plans.call_off(family.id, planned(family)[5].id))
+    wait(24h)
+
+    // It's today that counts, and not the day that they left.
+    if each(true, false) {
+      family.move("Hare", none, "02-20")
+    } else {
+      correct_home(family, "Hare", none)
+    }
+
+    expect summaries(family) == [
+      "1: Fox Hare Otter, standing",
+      "2: Fox Hare, standing",
+      "3: Fox Otter, standing",
+      "3: Fox Otter, standing",
+      "4: Hare Otter, has_child_who_left",
+      "5: Fox Hare Otter, called_off",
+    ]
+  })
+}
+
+test "a change of home leaves a plan alone, and it's off once a second of its three has left" {
+  play(() => {
+    family = in_four_homes()
+    family.plan("03-02", ["Fox", "Hare", "Wren"])
+    family.move("Hare", "Oak", "03-01")
+    correct_home(family, "Wren", "Cedar")
+    expect summaries(family) == ["2: Fox Hare Wren, standing"]
+    for name in ["Hare", "Wren"] { family.move(name, none, "03-01") }
+    expect summaries(family) == ["2: Fox Wren, has_child_who_left"]
+    wait(48h)
+    expect planned(family).is_empty()
+  })
+}
+
+test "a plan that races a child's leaving never stands with them" {
+  play(() => {
+    family = Woodland()
+    Woodland { id, cass, ann, .. } = family
+    details = PlanDetails { date: day("03-06"), child_ids: family.ids_of(["Fox", "Otter", "Hare"]) }
+    [move, plan] = race([
+      cass.new_call(Server.children.move(id, Seen.of(family.child("Hare")), none, day("03-01"))),
+      ann.new_call(Server.plans.add(id, details)),
+    ]) else panic("there are two")
+
+    expect is_saved(move)
+    if is_saved(plan) {
+      expect summaries(family) == ["6: Fox Otter, standing"]
+    } else {
+      expect planned(family).is_empty() and plan.contains("Hare has left the group")
+    }
+  })
+}
+
 // ## Through the page
+
+test "the homes see what a child's leaving did to each plan, and a return restores nothing"
+    with test_tabs {
+  play(() => {
+    family = in_four_homes()
+    family.plan("03-01", ["Fox", "Hare"])
+    family.plan("03-04", ["Fox", "Hare", "Otter"])
+    family.plan("03-11", ["Fox", "Hare"])
+    tab = family.bo.open_tab("/groups/{family.id}")
+    for home in [none, some("Cedar")] {
+      family.move("Hare", home, "03-01")
+      tab.reload()
+      expect tab.texts(css(".plans .stack > *")).chunks(3).map(row => row.join(" | ")) == [
+        "Fox and Hare | Monday, Mar 1 · 2 pm at the park | Planned by Ann",
+        "Fox and Otter | Thursday, Mar 4 · 2 pm at the park | Planned by Ann",
+        "Fox and Hare | Thursday, Mar 11 · 2 pm at the park | Called off, since a child has left the group",
+      ]
+    }
+  })
+}
 
 test "a plan keeps its time and place after a morning visit, and says whose that was"
     with test_tabs {

@@ -221,6 +221,22 @@ fn is_safe(plan: Plan, kept_apart: [Pair]) -> Bool {
 
 fn has_both(ids: [Text], pair: Pair) -> Bool { ids.has(pair.first_id) and ids.has(pair.second_id) }
 
+// This is about the save in which they leave, since a plan for that day keeps them.
+fn are_leavers_out_of_plans(before: State, after: State, now: Moment) -> Bool {
+  after.groups.all_changes(before.groups, (id, old_row, new_row) => {
+    (earlier, later) = (inside(old_row else return true), inside(new_row else return true))
+    earlier.children.all(child => {
+      child.stay.home_id is none
+        or later.children.any(it => it.id == child.id and it.stay.home_id is not none)
+        or not is_expected(child.id, plans_in(after.plans.get(id)), earlier.date_at(now))
+    })
+  })
+}
+
+fn is_expected(child_id: Str, plans: [Plan], today: time.Date) -> Bool {
+  plans.any(plan => plan.status is :standing and plan.date > today and plan.child_ids.has(child_id))
+}
+
 // ## Invariants
 
 fn are_zones_known(before: State, after: State) -> Bool {

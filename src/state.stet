@@ -251,6 +251,12 @@ pub State is saved_state.Stored {
     )
     proved require plans_are_safe
 
+    leavers_are_out = tx.keeps_rule(
+      "a child who leaves is in no standing plan for a day after today",
+      are_leavers_out_of_plans(before, after, tx.now),
+    )
+    proved require leavers_are_out
+
     nothing_left = tx.keeps_rule(
       "a deleted group's visits and plans go with it",
       are_groups_deleted_whole(before, after),

@@ -360,3 +360,23 @@ test "no plan stands with a kept-apart pair, whichever was saved first" {
   expect refusal("ann", :caregiver, db => force_plans(edit db, [plan_for(["Hare", "Wren", "Fox"])]))
     == rule
 }
+
+test "a child who leaves is in no standing plan for a day after today" {
+  rule = "a child who leaves is in no standing plan for a day after today"
+  expect group_refusal(it => { it.children[2] = moved(it.children[2], none, "03-01") }) == rule
+  expect group_refusal(it => { it.children[2].stay.home_id = none }) == rule
+
+  var group = saved()
+  group.children[2] = moved(group.children[2], none, "03-01")
+  allowed = each(
+    plan_for(["Fox", "Wren"]),
+    Plan { ..plan_for(["Fox", "Otter"]), status: :has_child_who_left },
+    Plan { ..plan_for(["Fox", "Otter"]), date: day("03-01") },
+  )
+  broken = refusal("cass", :caseworker, db => {
+    db.put_group("g", group)
+    force_plans(edit db, [allowed])
+  })
+
+  expect broken is none
+}

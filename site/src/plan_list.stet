@@ -59,9 +59,14 @@ view PlanRow(group: Heading, plan: ListedPlan, on.log: VisitDetails) {
         :has_pair_kept_apart => <span class="status danger">
           "Called off, since two of them must be kept apart"
         </span>
+        :has_child_who_left => <span class="status warning">
+          "Called off, since a child has left the group"
+        </span>
       }
       for at, names in plan.already_logged key at {
-        <span class="status warning">"{locale.list(names)}'s visit is already logged for today."</span>
+        <span class="status warning">
+          "{locale.list(names)}'s visit is already logged for today."
+        </span>
       }
     </div>
     <span class="row">
