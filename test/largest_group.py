@@ -1,6 +1,7 @@
 #!/usr/bin/env python3
 """Gives the built server its largest group, with ten years of weekly visits, and restarts it.
-Then one person fills that group's log, which mustn't take down anyone's screens."""
+Then one person fills that group's log, which mustn't take down anyone's screens. Last, a child
+leaves a full list of plans."""
 import contextlib
 import datetime
 import itertools
@@ -88,6 +89,15 @@ def flood(group):
                 return str(refusal)
 
 
+def fill_plans(group, children):
+    """Plans the most that may stand, each with every child."""
+    today = datetime.date.fromisoformat(call("groups/heading", id=group)["today"])
+    for offset in range(60):
+        day = today + datetime.timedelta(days=offset + 2)
+        call("plans/add", group_id=group, details={"date": str(day), "child_ids": children})
+    return today
+
+
 def timed(export, /, **arguments):
     start = time.monotonic()
     result = call(export, **arguments)
@@ -110,3 +120,8 @@ with server():
     assert len(timed("caseload/list")) == 1
     assert timed("gatherings/proposed", group_id=group)
     assert len(timed("visits/list", group_id=group)) == 5000
+
+    children = call("children/list", group_id=group)
+    today = fill_plans(group, [child["id"] for child in children])
+    timed("children/move", group_id=group, seen=children[0], home_id=None, since=str(today))
+    assert [len(plan["children"]) for plan in timed("plans/list", group_id=group)] == [19] * 60
