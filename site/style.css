@@ -50,4 +50,5 @@ fieldset[name=code] { display: contents }
 .dated > li > .stack { flex: 1 1 12rem; --gap: 0.2rem; white-space: pre-line; overflow-wrap: anywhere }
 .dated > li > .row { margin-inline-start: auto; --gap: 0.25rem }
 .plans { padding: 0.4rem 1.25rem }
+.plans .status { white-space: normal }
 .is-off > .stack > :is(b, p) { color: var(--muted-foreground); text-decoration: line-through }
