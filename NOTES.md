@@ -52,7 +52,7 @@ The brief leaves these open. Each says what the app does today.
 - If two siblings could each join a proposal but are kept apart from each other, the one who has missed more gets the place.
 - A proposal suggests the last Saturday on which its pair would be on time, or else their due day, or the coming Saturday if they're overdue.
 - A plan is for a day within the next year, resets no clock and doesn't change the proposal. A group has up to 60 that stand, and one of those can't be planned again. One person has up to 180 in a group, counting those that are off or were logged in the last 30 days.
-- A plan goes once a visit on its day is logged with exactly its children, and a visit that's in the log can't be planned. Another visit on its day that has two of them, and was logged after the plan was made, ends it only from the next day. Until then the plan stays, and says whose visit is already logged.
+- A plan goes once a visit on its day is logged with exactly its children, and a visit that's in the log can't be planned. Another visit on its day that has two of them, and was logged after the plan was made, ends it only from the next day. Until then the plan stays, and says whose visit is already logged. It names ten of those, and counts any more.
 - With no such visit, a plan goes 30 days after its day. It comes back if its visit is removed or corrected. One that's called off is shown as off until its day has passed. Nobody is mailed about a plan.
 - A child who leaves the group, by a move or a correction, is taken out of every standing plan for a day after today. It keeps its day, place and planner, even if it now matches another plan. If fewer than two would remain, it's called off instead, keeps its names, and says that a child has left. Plans for today or earlier stay as they are, and coming back restores nothing.
 

@@ -33,12 +33,12 @@ pub fn Plan.is_logged(self, visits: Map<Text, Visit>, today: time.Date) -> Bool 
   })
 }
 
-// Today's visits that will be taken for this gathering once the day has ended.
-pub fn Plan.logged_so_far(self, visits: Map<Text, Visit>, today: time.Date) -> List<Visit> {
+// The ids of today's visits that will be taken for this gathering once the day has ended.
+pub fn Plan.logged_so_far(self, visits: Map<Text, Visit>, today: time.Date) -> List<Text> {
   if @status is not :standing or @date != today { return [] }
-  var found = List<Visit>()
+  var found = List<Text>()
   for visit_id, visit in visits {
-    if @may_have_been(visit_id, visit) { found.push(visit) }
+    if @may_have_been(visit_id, visit) { found.push(visit_id) }
   }
 
   found

@@ -15,6 +15,9 @@ import ./visit { Visit }
 const max_standing = 60
 const max_per_planner = 180
 
+// One person can log thousands of visits for one day, and each plan would repeat them all.
+const max_visits_named = 10
+
 pub data PlanDetails { date: Day, place: Place = "", child_ids: List<Text> }
 
 pub data ListedPlan {
@@ -23,21 +26,27 @@ pub data ListedPlan {
   children: List<Text>,
   planned_by: Text,
   status: PlanStatus,
-  already_logged: List<List<Text>>,  // Who was at each visit today that had two of its children.
+  already_logged: List<List<Text>>,  // Who was at each visit that will end it once today has.
+  more_logged: Int,                  // How many such visits there are besides those.
   may_call_off: Bool,
 }
 
 export query list(user: User, db: State, now: Now, group_id: Text) -> List<ListedPlan> {
   group = access.group(db, user, group_id)
   (visits, today) = (access.visits(db, user, group_id), group.date_at(now))
-  current(db, user, group_id, visits, today).map(plan => ListedPlan {
-    id: plan.id,
-    details: PlanDetails { date: plan.date, place: plan.place, child_ids: plan.child_ids },
-    children: group.names_of(plan.child_ids),
-    planned_by: account.name_of(db, plan.planned_by),
-    status: plan.status,
-    already_logged: plan.logged_so_far(visits, today).map(visit => group.names_of(visit.child_ids)),
-    may_call_off: access.may_call_off(user, group, plan),
+  current(db, user, group_id, visits, today).map(plan => {
+    logged = plan.logged_so_far(visits, today)
+    named = logged[..min(logged.size, max_visits_named)]
+    ListedPlan {
+      id: plan.id,
+      details: PlanDetails { date: plan.date, place: plan.place, child_ids: plan.child_ids },
+      children: group.names_of(plan.child_ids),
+      planned_by: account.name_of(db, plan.planned_by),
+      status: plan.status,
+      already_logged: named.map(id => group.names_of(visits[id].child_ids)),
+      more_logged: logged.size - named.size,
+      may_call_off: access.may_call_off(user, group, plan),
+    }
   })
 }
 

@@ -376,6 +376,21 @@ test "a plan keeps its time and place after a morning visit, and says whose that
   })
 }
 
+test "a plan names ten of today's visits, and counts the rest" with test_tabs {
+  play(() => {
+    var family = Woodland()
+    family.add_home("Oak", [], ["Mole", "Vole"])
+    names: List<Str> = ["Fox", "Wren", "Otter", "Hare", "Mole", "Vole"]
+    family.plan("03-01", names)
+    for at, first in names {
+      for second in names[at + 1..] { family.log("03-01", [first, second]) }
+    }
+
+    tab = family.bo.open_tab("/groups/{family.id}")
+    expect tab.count(css(".plans .status")) == 10 and tab.is_visible("And 5 more, under Visits.")
+  })
+}
+
 test "one home plans the proposal, and afterwards another logs who came" with test_tabs {
   play(() => {
     family = with_history()

@@ -68,6 +68,7 @@ view PlanRow(group: Heading, plan: ListedPlan, on.log: VisitDetails) {
           "{locale.list(names)}'s visit is already logged for today."
         </span>
       }
+      if plan.more_logged > 0 { <small>"And {plan.more_logged} more, under Visits."</small> }
     </div>
     <span class="row">
       if @is_standing and @date <= group.today {
