@@ -1,8 +1,7 @@
 # Notes
 
 ## Open questions
-The brief leaves these open. Each says what the app does today.
-
+- **Should older plans lose the children who have already left?** A plan changes only when a child's leaving is saved. So if an earlier release saved that, the plan still stands with them, until its planner or the caseworker calls it off. If another of its children leaves, the first isn't counted among the two who must remain.
 
 ## Rules that must always hold
 **Who may see and do what**
@@ -40,7 +39,7 @@ The brief leaves these open. Each says what the app does today.
 
 ## Other rules that a user would notice
 - Any caseworker may disable a caregiver, and withdraw or rename an invited one. Only an admin deletes an invitation that's disabled, since that frees its address. The list of people says who is disabled.
-- An invitation's sender is whoever last sent it or changed its role. Disabling someone withdraws all of their invitations that haven't been accepted, and lowering their role withdraws those that they could no longer send. Whoever made the change is told the addresses, and undoing it brings none back. An invitation from before senders were recorded is left alone, until someone sends it again or changes its role.
+- An invitation's sender is whoever last sent it or changed its role. Disabling someone withdraws all of their invitations that haven't been accepted, and lowering their role withdraws those that they could no longer send. Whoever made the change is told the addresses, and undoing it brings none back. Someone whose invitation is withdrawn is taken off their homes, and their address can be invited again. An invitation from before senders were recorded is left alone, until someone sends it again or changes its role.
 - A clock counts from the pair's last visit, or from the move that separated them if that's later. With neither, it counts from the later of the days that the two were first listed as living somewhere.
 - A pair is "due soon" for three days, due when its days have run out, and overdue from the next day. Days end in the group's time zone. A new zone changes no saved date, so it's refused until the day of the latest visit or move has begun there.
 - A child who leaves the group has no clocks and gives no caregiver access, but stays in old visits, and is still kept apart if they return.
