@@ -1,7 +1,7 @@
 # Notes
 
 ## Open questions
-- **Should older plans lose the children who have already left?** A plan changes only when a child's leaving is saved. So if an earlier release saved that, the plan still stands with them, until its planner or the caseworker calls it off. If another of its children leaves, the first isn't counted among the two who must remain.
+None.
 
 ## Rules that must always hold
 **Who may see and do what**
@@ -19,6 +19,7 @@
 - A group's time zone is known, and every home that a child has lived in is listed.
 - A child is never deleted, and a move is never dated in the future.
 - A pair stays kept apart until the caseworker decides otherwise about that pair.
+- A change to the group's interval, a pair's own interval or a pair's keep-apart order has the day that it took effect. That's never in the future, or before that setting's previous change.
 
 **Clocks**
 - Every pair of siblings has a clock of its own.
@@ -37,15 +38,23 @@
 - No planned gathering stands with a pair who must be kept apart, even if it was planned first.
 - A child who leaves the group is then in no standing plan for a day after today.
 
+**The report**
+- Each day of a period counts exactly once for each listed pair, and never as overdue if they shared a home, were kept apart or weren't both in the group.
+- The report counts today as overdue for exactly the pairs whose clocks are overdue.
+- No visit, move or change that's dated after a period alters its figures.
+
 ## Other rules that a user would notice
 - Any caseworker may disable a caregiver, and withdraw or rename an invited one. Only an admin deletes an invitation that's disabled, since that frees its address. The list of people says who is disabled.
 - An invitation's sender is whoever last sent it or changed its role. Disabling someone withdraws all of their invitations that haven't been accepted, and lowering their role withdraws those that they could no longer send. Whoever made the change is told the addresses, and undoing it brings none back. Someone whose invitation is withdrawn is taken off their homes, and their address can be invited again. An invitation from before senders were recorded is left alone, until someone sends it again or changes its role.
 - A clock counts from the pair's last visit, or from the move that separated them if that's later. With neither, it counts from the later of the days that the two were first listed as living somewhere.
-- A pair is "due soon" for three days, due when its days have run out, and overdue from the next day. Days end in the group's time zone. A new zone changes no saved date, so it's refused until the day of the latest visit or move has begun there.
+- A pair is "due soon" for three days, due when its days have run out, and overdue from the next day. Days end in the group's time zone. A new zone changes no saved date, so it's refused until the day of the latest visit, move or change has begun there.
+- A change takes effect today unless the caseworker gives another day, and of several to one setting on one day, the last counts. A group's first interval, and a setting from before changes had dates, count for all days before their first change. A save that leaves a setting as it was is no change to it, whatever day is given.
+- The Family tab lists the changes, the latest day first. The caseworker can correct the day of a setting's latest change, even if one of its pair has left.
+- Today's clocks, proposals, plans and the flagging of visits go by the present settings.
 - A child who leaves the group has no clocks and gives no caregiver access, but stays in old visits, and is still kept apart if they return.
 - A home can be removed only if no child has lived there. A group has up to 20 children, counting those who left.
 - One person can log up to 5,000 visits in a group.
-- A gathering is a day with at least one logged visit, however long ago it was. A child came if any of that day's visits has them, and otherwise missed it if they were in the group that day. That absence is of the kept-apart kind only if every visit that day had a sibling whom they're kept apart from. All who tie for the most missed are named, unless that's everyone.
+- A gathering is a day with at least one logged visit, however long ago it was. A child came if any of that day's visits has them, and otherwise missed it if they were in the group that day. That absence is of the kept-apart kind only if every visit that day had a sibling whom they were kept apart from on that day. All who tie for the most missed are named, unless that's everyone.
 - The counts, the dots and every tie that absences settle go by gatherings. The log, the clocks and the flags go by each visit.
 - The most overdue pair is the one that has been due for the most days, and a tie goes to the pair who have missed more. If nobody is overdue, the proposal is built around the pair who are due next.
 - If two siblings could each join a proposal but are kept apart from each other, the one who has missed more gets the place.
@@ -54,11 +63,17 @@
 - A plan goes once a visit on its day is logged with exactly its children, and a visit that's in the log can't be planned. Another visit on its day that has two of them, and was logged after the plan was made, ends it only from the next day. Until then the plan stays, and says whose visit is already logged. It names ten of those, and counts any more.
 - With no such visit, a plan goes 30 days after its day. It comes back if its visit is removed or corrected. One that's called off is shown as off until its day has passed. Nobody is mailed about a plan.
 - A child who leaves the group, by a move or a correction, is taken out of every standing plan for a day after today. It keeps its day, place and planner, even if it now matches another plan. If fewer than two would remain, it's called off instead, keeps its names, and says that a child has left. Plans for today or earlier stay as they are, and coming back restores nothing.
+- Everyone who sees a group can see its report. A period includes its first and last days, and is at first the 180 days that end today. One that's backwards, ends after today or is over 731 days is refused. A printout has the group's name, the period and today's date, and no menus or buttons.
+- The report lists every two children who were in the group together on any day of the period, even if they've since left. Most overdue days come first, and ties go by the order that the children were added.
+- Each of a pair's days, as it stood at its end, is the first of these that fits: not both in the group, kept apart, sharing a home, overdue, on time. It's overdue by the clock's rules, with that day's interval and the visits and moves dated up to it. So a clock runs on while a pair is kept apart or one of them is out of the group. Their longest run of overdue days is within the period, and the earliest wins a tie.
+- Each day of the period on which a pair met is listed once, even if they shared a home or weren't both in the group. It's marked late if it would otherwise have been an overdue day, and marked if they were kept apart then, whether or not its visit is flagged.
+- For each child who was in the group during the period, the report counts the period's gatherings as the overview counts all of them. Who missed most is judged among those children, even if they've since left.
 
 **Settled by the owner**
 - A child who was kept away, because a sibling they're kept apart from was there, has missed the gathering. The app says how many of their absences were of that kind.
 - A visit at which a kept-apart pair met can be logged. Whoever logs it must confirm it, and it's flagged until the caseworker has reviewed it.
 - A kept-apart pair who are listed in one home are saved, and the group shows a warning until one of them moves.
 - A caregiver sees all of their group: every code name and home, the other caregivers' names, who is kept apart, the visits with their notes, and the plans. The app has no field for why a pair is kept apart.
-- An order to keep a pair apart has no dates. So a visit from before the order is flagged if it's logged after it, and a flag is lost if its visit's day is corrected after the order is lifted.
+- A flag goes by the orders in force when its visit is saved, whatever their days. So a visit from before an order is flagged if it's logged after it, and a flag is lost if its visit's day is corrected after the order is lifted.
+- Older plans stay as they are. If an earlier release saved a child's leaving, a plan still stands with them until it's called off. If another of its children leaves, the first isn't counted among the two who must remain.
 - Staff have no limits on groups, homes or moves, though enough of those would take down an admin's first screen.
