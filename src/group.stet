@@ -26,6 +26,16 @@ pub data Pair { first_id: Text, second_id: Text }
 // A pair who should meet more or less often than the rest.
 pub data Pace { pair: Pair, interval: Interval }
 
+// One of the three settings whose changes have dates, with a value for it.
+pub type Setting =
+  | interval(Interval)
+  | own_interval(pair: Pair, interval: Interval?)
+  | order(pair: Pair, is_apart: Bool)
+
+// A group holds its present settings, so a change keeps the one that it replaced. A setting that
+// has never changed then counts for all days.
+pub data Change { since: Day, was: Setting }
+
 pub data Group {
   name: CodeName,
   caseworker_id: Text,
@@ -35,6 +45,7 @@ pub data Group {
   children: List<Child> = [],
   kept_apart: List<Pair> = [],
   paces: List<Pace> = [],
+  changes: List<Change> = [],  // In the order that they were saved.
 }
 
 pub fn Group.date_at(self, now: Moment) -> time.Date {
@@ -165,7 +176,7 @@ pub fn Group.keeps_apart(self, a: Str, b: Str) -> Bool {
   @kept_apart.any(pair => pair.is_of(a, b))
 }
 
-pub fn Group.set_apart(edit self, pair: Pair, is_apart: Bool) {
+fn Group.set_apart(edit self, pair: Pair, is_apart: Bool) {
   claim @keeps_apart(pair.first_id, pair.second_id) == is_apart
 
   // A decision about one pair never lets another pair meet.
@@ -187,4 +198,37 @@ pub fn Group.own_interval(self, a: Str, b: Str) -> Interval? {
   claim result == theirs.first()?.interval
 
   @paces.first_where(pace => pace.pair.is_of(a, b))?.interval
+}
+
+// ## Changes
+
+// Whether they're the same setting, whatever their values.
+pub fn Setting.is_like(self, other: Setting) -> Bool {
+  match (self, other) {
+    (:interval(_), :interval(_)) => true
+    (:own_interval(pair, _), :own_interval(theirs, _)) | (:order(pair, _), :order(theirs, _)) =>
+      pair.is_of(theirs.first_id, theirs.second_id)
+    else => false
+  }
+}
+
+// That setting, with the value that it has now.
+pub fn Group.present(self, setting: Setting) -> Setting {
+  match setting {
+    :interval(_) => :interval(@interval)
+    :own_interval(pair, _) => :own_interval(pair, @own_interval(pair.first_id, pair.second_id))
+    :order(pair, _) => :order(pair, @keeps_apart(pair.first_id, pair.second_id))
+  }
+}
+
+pub fn Group.set(edit self, setting: Setting, since: Day) {
+  @changes.push(Change { since, was: @present(setting) })
+  match setting {
+    :interval(interval) => @interval = interval
+    :own_interval(pair, own) => {
+      @paces.retain(pace => not pace.pair.is_of(pair.first_id, pair.second_id))
+      if own is some(interval) { @paces.push(Pace { pair, interval }) }
+    }
+    :order(pair, is_apart) => @set_apart(pair, is_apart)
+  }
 }

@@ -5,7 +5,8 @@ import tzdata
 import server/backend { Now, Tx, User }
 import ./access
 import ./account
-import ./group { CodeName, Group, Interval }
+import ./changes
+import ./group { CodeName, Day, Group, Interval }
 import ./roles { Role }
 import ./state { State }
 import ./visit { Visit }
@@ -47,17 +48,20 @@ export mutation add(user: User, edit db: State, edit tx: Tx, details: Details) -
   id
 }
 
+// `since` is the day that a new interval took effect, or none for today.
 export mutation change(
   user: User,
   edit db: State,
   edit tx: Tx,
   id: Text,
   details: Edit<Details>,
+  since: Day? = none,
 ) -> Details {
   group = access.group_to_manage(db, user, id)
   Details { name, interval, zone } = details.over(details_of(group))
   check_zone(zone)
-  changed = Group { ..group, name, interval, zone }
+  var changed = Group { ..group, name, zone }
+  changes.make(edit changed, :interval(interval), since, group.date_at(tx.now))
   if zone != group.zone {
     check_days_have_come(changed, access.visits(db, user, id), changed.date_at(tx.now))
   }
@@ -98,9 +102,10 @@ fn check_zone(zone: Str) {
 // Further west, it may still be yesterday.
 fn check_days_have_come(group: Group, visits: Map<Text, Visit>, today: time.Date) {
   if group.children.any(child => child.stay.since > today)
+      or group.changes.any(it => it.since > today)
       or visits.any((_, visit) => visit.date > today) {
     fail calls.invalid(
-      "A visit or a child's stay is dated a day that hasn't begun there. Try again once it has.",
+      "A visit, a stay or a change is dated a day that hasn't begun there. Try again once it has.",
       field: "zone",
     )
   }

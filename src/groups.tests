@@ -3,6 +3,7 @@ import server/scenarios { becomes_true, wait }
 import ./account { signed_in }
 import ./caseload
 import ./children
+import ./examples { day }
 import ./main { play }
 import ./people { invited }
 import ./woodland { Woodland, with_history }
@@ -67,19 +68,30 @@ test "a new time zone never leaves a child's move in the future, where it blocks
   })
 }
 
-test "the zone can move west once the day of the latest visit or move has begun there" {
+test "the zone can move west once the day of the latest visit, move or change has begun there" {
   play(() => {
     family = Woodland()
-    if each(true, false) {
-      family.log("03-01", ["Fox", "Otter"])
-    } else {
-      family.move("Hare", "Birch", "03-01")
+    match each("visit", "move", "change") {
+      "visit" => family.log("03-01", ["Fox", "Otter"])
+      "move" => family.move("Hare", "Birch", "03-01")
+      else => family.keep_apart("Fox", "Hare")
     }
 
     to_hawaii = Server.groups.change(family.id, to_zone("Pacific/Honolulu"))
     expect family.cass.send(to_hawaii) fails e and e.message.contains("hasn't begun there")
     wait(1h)
     expect family.cass.send(to_hawaii).zone == "Pacific/Honolulu"
+  })
+}
+
+test "a new zone also waits for the day of an interval that's saved with it" {
+  play(() => {
+    Woodland { id, cass, .. } = Woodland()
+    saved = cass.send(Server.groups.heading(id)).details
+    both = Edit.of(saved, Details { ..saved, interval: 7, zone: "Pacific/Honolulu" })
+    expect cass.send(Server.groups.change(id, both)) fails e
+      and e.message.contains("hasn't begun there")
+    expect cass.send(Server.groups.change(id, both, since: day("02-28"))).interval == 7
   })
 }
 

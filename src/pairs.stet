@@ -1,9 +1,10 @@
 // What the caseworker has decided for each pair: whether they're kept apart, and how often they
 // meet.
 import calls { Edit }
-import server/backend { User }
+import server/backend { Tx, User }
 import ./access
-import ./group { Group, Interval, Pace, Pair }
+import ./changes
+import ./group { Day, Group, Interval, Pair }
 import ./state { State }
 
 // With no interval of their own, a pair has the group's.
@@ -38,12 +39,15 @@ fn terms_of(group: Group, a: Str, b: Str) -> Terms {
   Terms { is_apart: group.keeps_apart(a, b), interval: group.own_interval(a, b) }
 }
 
+// `since` is the day that it took effect, or none for today.
 export mutation change(
   user: User,
   edit db: State,
+  edit tx: Tx,
   group_id: Text,
   pair: Pair,
   terms: Edit<Terms>,
+  since: Day? = none,
 ) -> Terms {
   var group = access.group_to_manage(db, user, group_id)
   (a, b) = (pair.first_id, pair.second_id)
@@ -52,9 +56,9 @@ export mutation change(
   }
 
   wanted = terms.over(terms_of(group, a, b))
-  group.set_apart(pair, wanted.is_apart)
-  group.paces.retain(pace => not pace.pair.is_of(a, b))
-  if wanted.interval is some(interval) { group.paces.push(Pace { pair, interval }) }
+  today = group.date_at(tx.now)
+  changes.make(edit group, :order(pair, wanted.is_apart), since, today)
+  changes.make(edit group, :own_interval(pair, wanted.interval), since, today)
 
   // Saving the plans again calls off any that has a pair who are now kept apart.
   plans = access.plans(db, user, group_id)

@@ -17,7 +17,7 @@ import ./visits { ListedVisit, VisitDetails }
 // Every export that takes a group's id, with its other arguments. Add a case for each new one.
 pub type GroupCall =
   | heading
-  | change_group(Edit<Details>)
+  | change_group(details: Edit<Details>, since: Day?)
   | hand_over(caseworker_id: Text)
   | delete_group(name: Text)
   | list_homes
@@ -30,7 +30,7 @@ pub type GroupCall =
   | move_child(seen: Seen<ListedChild>, home_id: Text?, since: Day)
   | list_pairs
   | list_kept_apart
-  | change_pair(pair: Pair, terms: Edit<Terms>)
+  | change_pair(pair: Pair, terms: Edit<Terms>, since: Day?)
   | list_visits
   | log_visit(details: VisitDetails, confirms: Bool)
   | correct_visit(id: Text, details: Edit<VisitDetails>, confirms: Bool)
@@ -65,7 +65,7 @@ pub fn outsider_gets_one_refusal(
 fn send(user: User, edit db: State, edit tx: Tx, now: Now, group_id: Text, call: GroupCall) {
   match call {
     :heading => _ = groups.heading(user, db, now, group_id)
-    :change_group(details) => _ = groups.change(user, edit db, edit tx, group_id, details)
+    :change_group(details, since) => _ = groups.change(user, edit db, edit tx, group_id, details, since: since)
     :hand_over(to) => groups.hand_over(user, edit db, edit tx, group_id, to)
     :delete_group(name) => groups.delete(user, edit db, group_id, name)
     :list_homes => _ = homes.list(user, db, group_id)
@@ -81,7 +81,7 @@ fn send(user: User, edit db: State, edit tx: Tx, now: Now, group_id: Text, call:
       children.move(user, edit db, edit tx, group_id, seen, home_id, since)
     :list_pairs => _ = pairs.list(user, db, group_id)
     :list_kept_apart => _ = pairs.kept_apart(user, db, group_id)
-    :change_pair(pair, terms) => _ = pairs.change(user, edit db, group_id, pair, terms)
+    :change_pair(pair, terms, since) => _ = pairs.change(user, edit db, edit tx, group_id, pair, terms, since: since)
     :list_visits => _ = visits.list(user, db, group_id)
     :log_visit(details, confirms) =>
       visits.log(user, edit db, edit tx, group_id, details, confirms_contact: confirms)

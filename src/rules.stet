@@ -40,7 +40,12 @@ fn are_pairs_still_kept_apart(before: State, after: State) -> Bool {
     lifted = earlier.kept_apart.filter(pair => not later.kept_apart.has(pair))
     first = lifted.first() else return true
     lifted.all(pair => pair.is_of(first.first_id, first.second_id))
-      and later == Group { ..earlier, kept_apart: later.kept_apart, paces: later.paces }
+      and later == Group {
+        ..earlier,
+        kept_apart: later.kept_apart,
+        paces: later.paces,
+        changes: later.changes,
+      }
   })
 }
 
@@ -50,6 +55,32 @@ fn are_moves_in_the_past(before: State, after: State, now: Moment) -> Bool {
     earlier: List<Child> = if old_row is some(row) { inside(row).children } else { [] }
     group.children.all(child => earlier.has(child) or child.stay.since <= group.date_at(now))
   })
+}
+
+fn are_changes_in_the_past(before: State, after: State, now: Moment) -> Bool {
+  after.groups.all_changes(before.groups, (_, old_row, new_row) => {
+    group = inside(new_row else return true)
+    earlier: List<Change> = if old_row is some(row) { inside(row).changes } else { [] }
+    group.changes.all(change => earlier.has(change) or change.since <= group.date_at(now))
+  })
+}
+
+// A proof starts from any rows at all, so this excuses a group that was wrong already.
+fn are_changes_in_order(before: State, after: State) -> Bool {
+  after.groups.all_changes(before.groups, (_, old_row, new_row) => {
+    is_in_order(inside(new_row else return true).changes)
+      or (old_row is some(row) and not is_in_order(inside(row).changes))
+  })
+}
+
+fn is_in_order(changes: [Change]) -> Bool {
+  for at, change in changes {
+    if changes[..at].any(it => it.since > change.since and it.was.is_like(change.was)) {
+      return false
+    }
+  }
+
+  true
 }
 
 fn are_groups_deleted_whole(before: State, after: State) -> Bool {
@@ -93,7 +124,9 @@ fn are_days_past_in_new_zones(before: State, after: State, now: Moment) -> Bool 
     (earlier, group) = (inside(old_row else return true), inside(new_row else return true))
     if group.zone == earlier.zone or tzdata.load(group.zone) is none { return true }
     today = group.date_at(now)
-    group.children.all(child => child.stay.since <= today) and not has_visit_after(after, id, today)
+    group.children.all(child => child.stay.since <= today)
+      and group.changes.all(change => change.since <= today)
+      and not has_visit_after(after, id, today)
   })
 }
 

@@ -9,7 +9,7 @@ import server/members
 import server/private_rows { Private }
 import server/saved_state { Tx }
 import server/store
-import ./group { Child, Group, Home, Pair, Stay }
+import ./group { Change, Child, Group, Home, Pair, Stay }
 import ./plan { Plan }
 import ./roles { Role }
 import ./visit { Visit }
@@ -179,6 +179,18 @@ pub State is saved_state.Stored {
     )
     proved require moves_in_the_past
 
+    changes_in_the_past = tx.keeps_rule(
+      "a change is never dated in the future",
+      are_changes_in_the_past(before, after, tx.now),
+    )
+    proved require changes_in_the_past
+
+    changes_in_order = tx.keeps_rule(
+      "a change is never dated before that setting's previous one",
+      are_changes_in_order(before, after),
+    )
+    proved require changes_in_order
+
     by_their_people = tx.keeps_rule(
       "only a group's people log its visits, and a caregiver changes only their own unflagged ones",
       are_visits_changed_by_their_people(before, after, tx),
@@ -204,7 +216,7 @@ pub State is saved_state.Stored {
     proved require in_the_past
 
     zone_keeps_the_past = tx.keeps_rule(
-      "a new time zone puts no visit or move in the future",
+      "a new time zone puts no visit, move or change in the future",
       are_days_past_in_new_zones(before, after, tx.now),
     )
     proved require zone_keeps_the_past

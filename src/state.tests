@@ -2,6 +2,7 @@
 // rule were weakened or removed. Each names the rule, so that another can't refuse in its place.
 
 import ./examples { child, day, moved, pair, visit, woodland }
+import ./group { Setting }
 import ./plan { PlanStatus }
 
 // Fox and Hare are kept apart.
@@ -132,6 +133,36 @@ test "a move is never dated in the future" {
     == "a move is never dated in the future"
 }
 
+test "a change is never dated in the future" {
+  setting = each(
+    Setting.interval(7),
+    :own_interval(pair("Fox", "Otter"), 7),
+    :order(pair("Fox", "Hare"), false),
+  )
+  expect group_refusal(it => it.set(setting, day("03-01"))) is none
+  expect group_refusal(it => it.set(setting, day("03-02")))
+    == "a change is never dated in the future"
+}
+
+test "a change is never dated before that setting's previous one" {
+  (setting, since, is_allowed) = each(
+    (Setting.own_interval(pair("Otter", "Fox"), 9), "02-09", false),
+    (Setting.own_interval(pair("Otter", "Fox"), 9), "02-10", true),
+    (Setting.own_interval(pair("Otter", "Hare"), 9), "02-09", true),
+    (Setting.interval(9), "02-09", true),
+  )
+  broken = group_refusal(it => {
+    it.set(:own_interval(pair("Fox", "Otter"), 7), day("02-10"))
+    it.set(setting, day(since))
+  })
+
+  if is_allowed {
+    expect broken is none
+  } else {
+    expect broken == "a change is never dated before that setting's previous one"
+  }
+}
+
 test "a group's time zone is known" {
   expect group_refusal(it => { it.zone = "Asia/Tokyo" }) is none
   expect group_refusal(it => { it.zone = "Chicago" }) == "a group's time zone is known"
@@ -231,9 +262,9 @@ test "a visit is never dated in the future" {
     == "a visit is never dated in the future"
 }
 
-test "a new time zone puts no visit or move in the future" {
+test "a new time zone puts no visit, move or change in the future" {
   var before = family(), group = saved()
-  dated_today = each("nothing", "visit", "move")
+  dated_today = each("nothing", "visit", "move", "change")
   if dated_today == "visit" {
     before.add_visit("g", "new", visit("03-01", ["Fox", "Otter"]))
   }
@@ -242,6 +273,7 @@ test "a new time zone puts no visit or move in the future" {
     group.children[3] = moved(group.children[3], "Birch", "03-01")
   }
 
+  if dated_today == "change" { group.set(:interval(7), day("03-01")) }
   before.put_group("g", group)
 
   zone = each("Asia/Tokyo", "America/Chicago")
@@ -250,7 +282,7 @@ test "a new time zone puts no visit or move in the future" {
   if dated_today == "nothing" or zone == "Asia/Tokyo" {
     expect broken is none
   } else {
-    expect broken == "a new time zone puts no visit or move in the future"
+    expect broken == "a new time zone puts no visit, move or change in the future"
   }
 }
 

@@ -3,7 +3,7 @@ import calls { Edit, Seen }
 import server/scenarios { TestClient }
 import ./children { ListedChild }
 import ./examples { day }
-import ./group { CodeName, Day, Pair }
+import ./group { CodeName, Day, Interval, Pair }
 import ./groups { Details }
 import ./homes { HomeDetails }
 import ./pairs { Terms }
@@ -86,6 +86,21 @@ pub fn Woodland.set_terms(self, a: Str, b: Str, terms: Terms) {
 }
 
 pub fn Woodland.keep_apart(self, a: Str, b: Str) { @set_terms(a, b, Terms { is_apart: true }) }
+
+// Unlike `set_terms`, this starts from what's saved.
+pub fn Woodland.change_terms(self, a: Str, b: Str, terms: Terms, since: Str) {
+  listed = @cass.send(Server.pairs.list(@id)).first_where(it => it.pair.is_of(@id_of(a), @id_of(b)))
+    else panic("no such pair")
+  _ = @cass.send(
+    Server.pairs.change(@id, @pair(a, b), Edit.of(listed.terms, terms), since: day(since))
+  )
+}
+
+pub fn Woodland.change_interval(self, interval: Interval, since: Str) {
+  saved = @cass.send(Server.groups.heading(@id)).details
+  change = Edit.of(saved, Details { ..saved, interval })
+  _ = @cass.send(Server.groups.change(@id, change, since: day(since)))
+}
 
 pub fn Woodland.visit(self, date: Str, names: [Str]) -> VisitDetails {
   VisitDetails { date: day(date), child_ids: @ids_of(names) }

@@ -41,6 +41,14 @@ pub view GroupEditor(group: Heading, on.close) {
       }
     >
       <DetailsFields details={edit @draft}/>
+      <Field
+        label="Took effect on"
+        hint="This dates a change to the days between visits. Earlier days keep what applied then."
+        name="since"
+        type="date"
+        value={group.today}
+        required
+      />
       <FormButtons submit="Save" on.cancel={on.close()}/>
     </form>
   </FormDialog>

@@ -94,6 +94,14 @@ view TermsEditor(group: Heading, listed: ListedPair, on.close) {
         type="number"
         value={edit @draft.interval}
       />
+      <Field
+        label="Took effect on"
+        hint="This dates what you change above. Earlier days keep what applied then."
+        name="since"
+        type="date"
+        value={group.today}
+        required
+      />
       <FormButtons submit="Save" on.cancel={on.close()}/>
     </form>
   </FormDialog>
