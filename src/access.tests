@@ -3,6 +3,7 @@ import server/access_test { Customer }
 import server/scenarios { TestClient, anonymous }
 import server/two_worlds
 import ./account { joined, signed_in }
+import ./changes
 import ./examples { day }
 import ./group { CodeName }
 import ./groups { Details }
@@ -68,6 +69,7 @@ fn pry(family: Woodland, outsiders: [TestClient]) {
     _ = outsider.post_call(
       Server.pairs.change(id, family.pair("Fox", "Hare"), Edit.of(together, together))
     )
+    _ = outsider.post_call(Server.changes.correct_day(id, 0, Edit.of(day("03-01"), day("02-20"))))
     _ = outsider.post_call(Server.plans.add(id, gathering(family, ["Wren", "Hare"])))
     _ = outsider.post_call(Server.visits.log(id, family.visit("02-20", ["Fox", "Otter"])))
   }
@@ -135,8 +137,9 @@ const only_for_admins = """
 
 const not_for_caregivers = """
   /_calls/people/* /_calls/groups/* /_calls/homes/* /_calls/children/* /_calls/pairs/*
+  /_calls/changes/*
   except /_calls/groups/heading /_calls/homes/list /_calls/children/list /_calls/pairs/list
-  /_calls/pairs/kept_apart
+  /_calls/pairs/kept_apart /_calls/changes/list
   """
 
 // This is called for two caseloads, on one server. If the test can't make an export work, it
@@ -193,7 +196,8 @@ fn show_how_to_edit(caseworker: TestClient, id: Str) {
 
   other = copy caseworker.send(Server.pairs.list(id))[1]
   apart = Edit.of(other.terms, Terms { is_apart: true })
-  _ = caseworker.send(Server.pairs.change(id, other.pair, apart))
+  _ = caseworker.send(Server.pairs.change(id, other.pair, apart, since: day("02-10")))
+  _ = caseworker.send(Server.changes.correct_day(id, 1, Edit.of(day("02-10"), day("02-20"))))
 }
 
 fn code_name(customer: Str, thing: Str) -> CodeName {

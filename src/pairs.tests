@@ -15,7 +15,7 @@ test "the caseworker keeps one pair apart, and has another meet weekly" with tes
     tab.click("Change Wren and Otter")
     tab.type("Days between their visits", "7")
     tab.click("Save")
-    expect tab.texts(css("tbody td")).chunks(3).map(row => "{row[0]}: {row[1]}") == [
+    expect tab.texts(css(".pairs td")).chunks(3).map(row => "{row[0]}: {row[1]}") == [
       "Fox and Wren: Share a home",
       "Fox and Otter: Meet every 2 weeks",
       "Fox and Hare: Kept apart",
@@ -50,7 +50,7 @@ test "a kept-apart pair in one home gets a warning until one of them moves" with
     tab = family.ann.open_tab("/groups/{family.id}/family")
     expect tab.texts(css(".alert"))
       == ["Fox and Wren must be kept apart, but are listed in the same home."]
-    expect tab.texts(css("tbody td"))[..2] == ["Fox and Wren", "Kept apart"]
+    expect tab.texts(css(".pairs td"))[..2] == ["Fox and Wren", "Kept apart"]
     family.move("Fox", "Cedar", "03-01")
     tab.reload()
     expect tab.count(css(".alert")) == 0

@@ -3,6 +3,7 @@
 import calls { CallError, Edit, Seen }
 import server/backend { Now, Tx, User }
 import ./access
+import ./changes
 import ./children { ChildDetails, ListedChild }
 import ./gatherings
 import ./group { CodeName, Day, Pair }
@@ -31,6 +32,8 @@ pub type GroupCall =
   | list_pairs
   | list_kept_apart
   | change_pair(pair: Pair, terms: Edit<Terms>, since: Day?)
+  | list_changes
+  | correct_change(position: Int, since: Edit<Day>)
   | list_visits
   | log_visit(details: VisitDetails, confirms: Bool)
   | correct_visit(id: Text, details: Edit<VisitDetails>, confirms: Bool)
@@ -82,6 +85,9 @@ fn send(user: User, edit db: State, edit tx: Tx, now: Now, group_id: Text, call:
     :list_pairs => _ = pairs.list(user, db, group_id)
     :list_kept_apart => _ = pairs.kept_apart(user, db, group_id)
     :change_pair(pair, terms, since) => _ = pairs.change(user, edit db, edit tx, group_id, pair, terms, since: since)
+    :list_changes => _ = changes.list(user, db, group_id)
+    :correct_change(position, since) =>
+      _ = changes.correct_day(user, edit db, edit tx, group_id, position, since)
     :list_visits => _ = visits.list(user, db, group_id)
     :log_visit(details, confirms) =>
       visits.log(user, edit db, edit tx, group_id, details, confirms_contact: confirms)

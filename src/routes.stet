@@ -4,6 +4,7 @@ import server/http
 import ./account
 import ./account_mail
 import ./caseload
+import ./changes
 import ./children
 import ./gatherings
 import ./groups
@@ -28,6 +29,7 @@ pub fn config() -> http.Config {
 pub fn add(edit router: backend.Router) {
   account.add_routes(edit router)
   caseload.add_routes(edit router)
+  changes.add_routes(edit router)
   children.add_routes(edit router)
   gatherings.add_routes(edit router)
   groups.add_routes(edit router)

@@ -1,6 +1,7 @@
 // The family that the scenes share. A scene starts on Monday, March 1, 2027.
 import calls { Edit, Seen }
 import server/scenarios { TestClient }
+import ./changes
 import ./children { ListedChild }
 import ./examples { day }
 import ./group { CodeName, Day, Interval, Pair }
@@ -100,6 +101,13 @@ pub fn Woodland.change_interval(self, interval: Interval, since: Str) {
   saved = @cass.send(Server.groups.heading(@id)).details
   change = Edit.of(saved, Details { ..saved, interval })
   _ = @cass.send(Server.groups.change(@id, change, since: day(since)))
+}
+
+// Corrects the day of the change that was saved at this position.
+pub fn Woodland.correct_day(self, position: Int, since: Str) {
+  listed = @cass.send(Server.changes.list(@id)).first_where(it => it.position == position)
+    else panic("no such change")
+  _ = @cass.send(Server.changes.correct_day(@id, position, Edit.of(listed.since, day(since))))
 }
 
 pub fn Woodland.visit(self, date: Str, names: [Str]) -> VisitDetails {

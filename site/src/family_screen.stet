@@ -2,8 +2,10 @@
 // can change it.
 import calls
 import icons { Icon }
+import ../../src/changes
 import ../../src/groups { Heading }
 import ../../src/homes { ListedHome }
+import ./change_list { ChangesSection }
 import ./group_forms { DeleteGroupDialog, GroupEditor, HandOverDialog }
 import ./group_layout { GroupLayout }
 import ./home_cards { HomeCards }
@@ -17,6 +19,7 @@ view FamilyScreen(id: Text) at "/groups/{id}/family" in GroupLayout {
   live all_homes = await Server.homes.list(id)
   live everyone = await Server.children.list(id)
   live all_pairs = await Server.pairs.list(id)
+  live all_changes = await Server.changes.list(id)
   var is_adding_home = false
 
   <section>
@@ -37,6 +40,7 @@ view FamilyScreen(id: Text) at "/groups/{id}/family" in GroupLayout {
     <HomeCards group={@group} all_homes={@all_homes} everyone={@everyone}/>
   </section>
   if not @all_pairs.is_empty() { <PairsSection group={@group} all_pairs={@all_pairs}/> }
+  if not @all_changes.is_empty() { <ChangesSection group_id={id} all_changes={@all_changes}/> }
   if @group.may_manage { <ManageSection group={@group}/> }
   if @is_adding_home {
     <NewHomeDialog group_id={id} on.close={@is_adding_home = false}/>

@@ -47,7 +47,7 @@ pub view PairsSection(group: Heading, all_pairs: [ListedPair]) {
       <h2>"Pairs"</h2>
       <p>"A pair can have a schedule of its own, or be kept apart."</p>
     </hgroup>
-    <data_table.Table table={@table} label="Pairs">
+    <data_table.Table table={@table} label="Pairs" class="pairs">
       view cell(row, field) {
         if field == "terms" and row.is_apart {
           <span class="badge danger">{row.terms}</span>
