@@ -39,25 +39,29 @@ pub fn gatherings(visits: [Visit]) -> List<Gathering> {
   held
 }
 
-// `kept_away` is an absence from a gathering whose every visit had a sibling whom they're kept
-// apart from. It counts as missed, since such a child is the likeliest to be left out for good.
+// `kept_away` is an absence from a gathering whose every visit had a sibling whom they were kept
+// apart from that day. It counts as missed, since such a child is the likeliest to be left out for
+// good.
 pub type Mark = came | missed | kept_away | not_in_group
 
 pub fn mark(group: Group, child: Child, gathering: Gathering) -> Mark {
-  if gathering.visits.any(visit => visit.child_ids.has(child.id)) { return :came }
+  if gathering.had(child) { return :came }
   if not child.was_in_group(gathering.date) { return :not_in_group }
-  could_join_none =
-    gathering.visits.all(visit => visit.child_ids.any(id => group.keeps_apart(child.id, id)))
+  could_join_none = gathering.visits.all(
+    visit => visit.child_ids.any(id => group.kept_apart_on(child.id, id, gathering.date))
+  )
   if could_join_none { :kept_away } else { :missed }
 }
 
-pub fn missed(group: Group, held: [Gathering], child: Child) -> Size {
+fn Gathering.had(self, child: Child) -> Bool { @visits.any(visit => visit.child_ids.has(child.id)) }
+
+pub fn missed(held: [Gathering], child: Child) -> Size {
   claim result == held.count(gathering => {
     child.was_in_group(gathering.date)
       and (every visit in gathering.visits { not visit.child_ids.has(child.id) })
   })
 
-  held.count(gathering => mark(group, child, gathering) is :missed | :kept_away)
+  held.count(gathering => not gathering.had(child) and child.was_in_group(gathering.date))
 }
 
 // Those who have missed the most gatherings. If all have missed as many, nobody is singled out.
@@ -66,15 +70,15 @@ pub fn most_left_out(group: Group, held: [Gathering]) -> List<Child> {
   claim every child in result { everyone.has(child) }
   claim every child in everyone {
     result.has(child)
-      == ((every other in everyone { missed(group, held, other) <= missed(group, held, child) })
-        and (any other in everyone { missed(group, held, other) < missed(group, held, child) }))
+      == ((every other in everyone { missed(held, other) <= missed(held, child) })
+        and (any other in everyone { missed(held, other) < missed(held, child) }))
   }
 
   children = group.current_children()
-  counts = children.map(child => missed(group, held, child))
+  counts = children.map(child => missed(held, child))
   most = counts.max() else return []
   if counts.all(count => count == most) { return [] }
-  children.filter(child => missed(group, held, child) == most)
+  children.filter(child => missed(held, child) == most)
 }
 
 // A child who was at a visit never counts as missing that day.

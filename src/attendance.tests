@@ -36,6 +36,21 @@ test "an absence counts even if a sibling whom they're kept apart from was there
   expect named(group, [without_hare]) == "Hare"
 }
 
+test "an absence is of the kept-apart kind by that day's orders" {
+  var group = Group { ..woodland(), kept_apart: [pair("Fox", "Hare")] }
+  for (is_apart, since) in [
+    (false, "01-10"), (true, "01-20"), (false, "02-01"), (true, "02-01"), (false, "02-10"),
+  ] {
+    group.set(:order(pair("Hare", "Fox"), is_apart), day(since))
+  }
+
+  group.set(:order(pair("Hare", "Wren"), true), day("01-15"))
+  marks = ["01-09", "01-10", "01-19", "01-20", "02-01", "02-09", "02-10"].map(
+    date => mark(group, child("Hare", "Cedar"), gatherings([visit(date, ["Fox", "Otter"])])[0])
+  )
+  expect marks == [:kept_away, :missed, :missed, :kept_away, :kept_away, :kept_away, :missed]
+}
+
 // ## Drawn logs
 
 // There are so few days that most logs have several visits on one.

@@ -232,3 +232,9 @@ pub fn Group.set(edit self, setting: Setting, since: Day) {
     :order(pair, is_apart) => @set_apart(pair, is_apart)
   }
 }
+
+// A day had what the first change after it replaced. With no such change, that still applies.
+pub fn Group.kept_apart_on(self, a: Str, b: Str, day: time.Date) -> Bool {
+  next = @changes.first_where(it => it.since > day and it.was is :order(pair, _) and pair.is_of(a, b))
+  if next?.was is some(:order(_, was_apart)) { was_apart } else { @keeps_apart(a, b) }
+}

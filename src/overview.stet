@@ -66,7 +66,7 @@ pub fn Overview.new(group: Group, visits: [Visit], today: Date) -> Overview {
   claim every at, child in everyone {
     result.children[at].id == child.id
       and result.children[at].name == child.name
-      and result.children[at].missed == attendance.missed(group, days, child)
+      and result.children[at].missed == attendance.missed(days, child)
       and result.children[at].is_most_left_out == attendance.most_left_out(group, days).has(child)
   }
 
@@ -129,7 +129,7 @@ fn sibling(group: Group, held: [Gathering], child: Child, is_most_left_out: Bool
     name: child.name,
     home: home.name,
     gatherings: marks.count(((_, mark)) => mark is not :not_in_group),
-    missed: attendance.missed(group, held, child),
+    missed: attendance.missed(held, child),
     kept_away: marks.count(((_, mark)) => mark is :kept_away),
     last_came: marks.last_where(((_, mark)) => mark is :came)?.0,
     recent: marks[max(0, marks.size - recent_count)..],

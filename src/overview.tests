@@ -2,6 +2,7 @@ import test_tabs { BrowserTab, css }
 import server/scenarios { becomes_true, wait }
 import ./examples { day }
 import ./main { play }
+import ./pairs { Terms }
 import ./visits
 import ./woodland { Woodland, in_four_homes, with_history }
 import ./children
@@ -173,7 +174,7 @@ test "the dots are the ten latest gatherings, and each child who ties gets their
     family.log("02-03", ["Wren", "Hare"])
     for number in 4..=11 { family.log("02-{number.zero_pad(2)}", ["Wren", "Otter"]) }
     family.log("02-12", ["Fox", "Otter"])
-    family.keep_apart("Fox", "Hare")
+    family.change_terms("Fox", "Hare", Terms { is_apart: true }, "01-01")
 
     // Mole came after all of those.
     _ = family.cass.send(
@@ -240,7 +241,7 @@ test "a child was kept away only if every visit that day had someone they can't 
     with test_tabs {
   play(() => {
     family = in_four_homes()
-    family.keep_apart("Fox", "Hare")
+    family.change_terms("Fox", "Hare", Terms { is_apart: true }, "01-01")
     family.log("02-27", ["Fox", "Otter"])
     family.log("02-27", ["Otter", "Wren"])
     family.log("02-28", ["Fox", "Wren"])

@@ -25,7 +25,7 @@ pub fn propose(group: Group, visits: [Visit]) -> Proposal? {
   claim if result is some(found) {
     every clock in every_clock {
       if clock.due_order() == found.around.due_order() {
-        absences(group, days, clock) <= absences(group, days, found.around)
+        absences(days, clock) <= absences(days, found.around)
       }
     }
   }
@@ -60,8 +60,8 @@ pub fn propose(group: Group, visits: [Visit]) -> Proposal? {
   held = attendance.gatherings(visits)
   running = clocks.all(group, visits).filter(clock => clock.reading is :running(_))
   around = try running.min_by(clock => {
-    first_missed = attendance.missed(group, held, clock.first)
-    (clock.due_order(), -(first_missed + attendance.missed(group, held, clock.second)))
+    first_missed = attendance.missed(held, clock.first)
+    (clock.due_order(), -(first_missed + attendance.missed(held, clock.second)))
   })
 
   prove group.pairs().has((around.first, around.second))
@@ -70,8 +70,8 @@ pub fn propose(group: Group, visits: [Visit]) -> Proposal? {
   Proposal { around, child_ids }
 }
 
-spec fn absences(group: Group, held: [Gathering], clock: PairClock) -> Int {
-  attendance.missed(group, held, clock.first) + attendance.missed(group, held, clock.second)
+spec fn absences(held: [Gathering], clock: PairClock) -> Int {
+  attendance.missed(held, clock.first) + attendance.missed(held, clock.second)
 }
 
 // Starts with two children, and adds every sibling who can join them. If two of those are kept
@@ -87,7 +87,7 @@ pub fn gather(group: Group, held: [Gathering], a: Text, b: Text) -> List<Text> {
   }
 
   var ids: List<Text> = [a, b]
-  siblings = group.current_children().sorted_by(child => -attendance.missed(group, held, child))
+  siblings = group.current_children().sorted_by(child => -attendance.missed(held, child))
   for at, child in siblings {
     invariant ids.has(a) and ids.has(b)
     invariant every id in ids { id == a or id == b or is_current_child(group, id) }
@@ -99,7 +99,7 @@ pub fn gather(group: Group, held: [Gathering], a: Text, b: Text) -> List<Text> {
 
     prove group.children.has(child)
     prove every later in at..siblings.size {
-      attendance.missed(group, held, child) >= attendance.missed(group, held, siblings[later])
+      attendance.missed(held, child) >= attendance.missed(held, siblings[later])
     }
 
     prove every later in at..siblings.size {
@@ -150,8 +150,7 @@ spec fn comes_before(
   id == a
     or id == b
     or (any child in group.children {
-      child.id == id
-        and attendance.missed(group, held, child) >= attendance.missed(group, held, other)
+      child.id == id and attendance.missed(held, child) >= attendance.missed(held, other)
     })
 }
 

@@ -122,7 +122,7 @@ pub fn Woodland.log(self, date: Str, names: [Str]) {
 // Fox and Hare are kept apart, Wren and Otter should meet weekly, and Hare has come only once.
 pub fn with_history() -> Woodland {
   family = Woodland()
-  family.keep_apart("Fox", "Hare")
+  family.change_terms("Fox", "Hare", Terms { is_apart: true }, "01-01")
   family.set_terms("Wren", "Otter", Terms { is_apart: false, interval: 7 })
   family.log("02-24", ["Fox", "Wren", "Otter"])
   family.log("01-20", ["Otter", "Hare"])
