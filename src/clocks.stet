@@ -82,7 +82,7 @@ pub fn reading(group: Group, visits: [Visit], a: Child, b: Child) -> Reading {
 
   if group.keeps_apart(a.id, b.id) { return :kept_apart }
   if a.lives_with(b) { return :same_home }
-  (since, start) = starting_point(visits, a, b)
+  (since, start) = starting_point(last_visit(visits, a.id, b.id), parting(a, b), a, b)
   :running(Countdown { since, start, interval: group.own_interval(a.id, b.id) else group.interval })
 }
 
@@ -114,10 +114,8 @@ spec fn has_meetings_of(log: [Visit], other_log: [Visit], a: Text, b: Text) -> B
   }
 }
 
-fn starting_point(visits: [Visit], a: Child, b: Child) -> (Date, Start) {
-  proved require not a.lives_with(b)
-
-  match (last_visit(visits, a.id, b.id), parting(a, b)) {
+pub fn starting_point(last_met: Date?, last_parted: Date?, a: Child, b: Child) -> (Date, Start) {
+  match (last_met, last_parted) {
     (some(visited), some(parted)) if parted.day_number() > visited.day_number() => (parted, :move)
     (some(visited), _) => (visited, :visit)
     (none, some(parted)) => (parted, :move)
@@ -139,19 +137,23 @@ fn parting(a: Child, b: Child) -> Date? {
     }
   }
 
-  moves = (a.stays() + b.stays()).map(stay => stay.since)
-  last =
-    moves.filter(day => a.home_before(day) is some(home_id) and b.home_before(day) == home_id).max()
+  last = partings(a, b).max()
   prove every day: Date {
     if woke_in_one_home(a, b, day) {
       last is some(parted) and day.day_number() <= parted.day_number()
     }
   } by {
-    together_until_a_move(a, b, moves, day)
+    together_until_a_move(a, b, (a.stays() + b.stays()).map(stay => stay.since), day)
     if last is some(parted) { time.epoch_day_is_monotonic(parted, day) }
   }
 
   last
+}
+
+// The days on which they woke in one home, and one of them moved.
+pub fn partings(a: Child, b: Child) -> List<Date> {
+  moves: List<Date> = (a.stays() + b.stays()).map(stay => stay.since)
+  moves.filter(day => a.home_before(day) is some(home_id) and b.home_before(day) == home_id)
 }
 
 pub fn Countdown.due_day_number(self) -> Int { @since.day_number() + @interval }

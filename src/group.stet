@@ -104,7 +104,13 @@ pub fn Child.was_in_group(self, day: time.Date) -> Bool {
       and (every later in at + 1..stays.size { stays[later].since > day })
   })
 
-  @stays().last_where(stay => stay.since <= day) is some(stay) and stay.home_id is not none
+  @home_on(day) is not none
+}
+
+// Where they lived at the end of this day.
+pub fn Child.home_on(self, day: time.Date) -> Text? {
+  if @stay.since <= day { return @stay.home_id }
+  (try @earlier.last_where(stay => stay.since <= day)).home_id
 }
 
 pub fn Child.has_left(self) -> Bool { @stay.home_id is none }
@@ -237,4 +243,19 @@ pub fn Group.set(edit self, setting: Setting, since: Day) {
 pub fn Group.kept_apart_on(self, a: Str, b: Str, day: time.Date) -> Bool {
   next = @changes.first_where(it => it.since > day and it.was is :order(pair, _) and pair.is_of(a, b))
   if next?.was is some(:order(_, was_apart)) { was_apart } else { @keeps_apart(a, b) }
+}
+
+// The pair's own interval on that day, or else the group's.
+pub fn Group.interval_on(self, a: Str, b: Str, day: time.Date) -> Interval {
+  @own_interval_on(a, b, day) else @group_interval_on(day)
+}
+
+fn Group.own_interval_on(self, a: Str, b: Str, day: time.Date) -> Interval? {
+  next = @changes.first_where(it => it.since > day and it.was is :own_interval(pair, _) and pair.is_of(a, b))
+  if next?.was is some(:own_interval(_, was)) { was } else { @own_interval(a, b) }
+}
+
+fn Group.group_interval_on(self, day: time.Date) -> Interval {
+  next = @changes.first_where(it => it.since > day and it.was is :interval(_))
+  if next?.was is some(:interval(was)) { was } else { @interval }
 }
