@@ -65,8 +65,7 @@ pub fn missed(held: [Gathering], child: Child) -> Size {
 }
 
 // Those who have missed the most gatherings. If all have missed as many, nobody is singled out.
-pub fn most_left_out(group: Group, held: [Gathering]) -> List<Child> {
-  spec everyone = group.current_children()
+pub fn most_left_out(everyone: [Child], held: [Gathering]) -> List<Child> {
   claim every child in result { everyone.has(child) }
   claim every child in everyone {
     result.has(child)
@@ -74,11 +73,10 @@ pub fn most_left_out(group: Group, held: [Gathering]) -> List<Child> {
         and (any other in everyone { missed(held, other) < missed(held, child) }))
   }
 
-  children = group.current_children()
-  counts = children.map(child => missed(held, child))
+  counts = everyone.map(child => missed(held, child))
   most = counts.max() else return []
   if counts.all(count => count == most) { return [] }
-  children.filter(child => missed(held, child) == most)
+  everyone.filter(child => missed(held, child) == most)
 }
 
 // A child who was at a visit never counts as missing that day.

@@ -3,7 +3,7 @@ import ./overview { Overview }
 import ./proposal
 
 fn named(group: Group, visits: [Visit]) -> Text {
-  most_left_out(group, gatherings(visits)).map(it => it.id).join(" ")
+  most_left_out(group.current_children(), gatherings(visits)).map(it => it.id).join(" ")
 }
 
 test "whoever has missed the most is named, and so is anyone who ties with them" {

@@ -67,7 +67,7 @@ pub fn Overview.new(group: Group, visits: [Visit], today: Date) -> Overview {
     result.children[at].id == child.id
       and result.children[at].name == child.name
       and result.children[at].missed == attendance.missed(days, child)
-      and result.children[at].is_most_left_out == attendance.most_left_out(group, days).has(child)
+      and result.children[at].is_most_left_out == attendance.most_left_out(everyone, days).has(child)
   }
 
   claim shows_in_order(result.clocks, clocks.all(group, visits), today)
@@ -76,7 +76,7 @@ pub fn Overview.new(group: Group, visits: [Visit], today: Date) -> Overview {
     == visits.count(visit => visit.contacts.size > 0 and not visit.is_reviewed)
 
   held = attendance.gatherings(visits)
-  left_out = attendance.most_left_out(group, held)
+  left_out = attendance.most_left_out(group.current_children(), held)
   children = group.current_children().map(child => sibling(group, held, child, left_out.has(child)))
   Overview {
     children,

@@ -2,6 +2,7 @@
 // Nothing calls this code. routes.stet imports it so that `stet prove` finds it.
 import calls { CallError, Edit, Seen }
 import server/backend { Now, Tx, User }
+import ../share/period { Period }
 import ./access
 import ./changes
 import ./children { ChildDetails, ListedChild }
@@ -12,6 +13,7 @@ import ./homes { HomeDetails, ListedHome }
 import ./overview
 import ./pairs { Terms }
 import ./plans { PlanDetails }
+import ./report
 import ./state { State }
 import ./visits { ListedVisit, VisitDetails }
 
@@ -44,6 +46,7 @@ pub type GroupCall =
   | call_off(id: Text)
   | overview
   | proposal
+  | report(Period?)
 
 // The refusal is a constant, so it can't depend on anything that's saved.
 pub fn outsider_gets_one_refusal(
@@ -100,5 +103,6 @@ fn send(user: User, edit db: State, edit tx: Tx, now: Now, group_id: Text, call:
     :call_off(id) => plans.call_off(user, edit db, group_id, id)
     :overview => _ = overview.of_group(user, db, now, group_id)
     :proposal => _ = gatherings.proposed(user, db, now, group_id)
+    :report(period) => _ = report.of_group(user, db, now, group_id, period)
   }
 }

@@ -14,6 +14,7 @@ import ./pairs
 import ./people
 import ./plans
 import ./privacy
+import ./report
 import ./reset
 import ./state { database }
 import ./visits
@@ -38,6 +39,7 @@ pub fn add(edit router: backend.Router) {
   pairs.add_routes(edit router)
   people.add_routes(edit router)
   plans.add_routes(edit router)
+  report.add_routes(edit router)
   reset.add_routes(edit router)
   visits.add_routes(edit router)
   backend.add_sign_out(edit router, database)

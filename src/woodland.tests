@@ -41,6 +41,15 @@ pub fn in_four_homes() -> Woodland {
   family
 }
 
+// Here Fox, Hare and Otter have each had a home of their own since January 1.
+pub fn in_three_homes() -> Woodland {
+  var family = with_no_homes()
+  family.add_home("Maple", ["Ann"], ["Fox"])
+  family.add_home("Cedar", [], ["Hare"])
+  family.add_home("Birch", ["Bo"], ["Otter"])
+  family
+}
+
 fn with_no_homes() -> Woodland {
   ((cass, cass_id), (ann, ann_id), (bo, bo_id)) =
     (invited("Cass", :caseworker), invited("Ann"), invited("Bo"))

@@ -1,0 +1,66 @@
+import calls
+import server/scenarios
+import ./examples { child, day, moved, visit, woodland }
+import ./main { play }
+import ./people { invited }
+import ./woodland as scenes { in_three_homes }
+
+with scenarios
+
+fn between(first: Str, last: Str) -> Period {
+  (some(from), some(to)) = (Date.parse(first), Date.parse(last)) else panic("those are dates")
+  Period { first: from, last: to }
+}
+
+test "a period is at first the last 180 days, and can't be backwards, unfinished or too long" {
+  play(() => {
+    family = in_three_homes()
+    expect family.cass.send(Server.report.of_group(family.id, none)).period
+      == between("2026-09-03", "2027-03-01")
+
+    for (first, last) in [
+      ("2027-03-01", "2027-03-01"), ("2025-03-01", "2027-03-01"), ("0000-01-01", "0000-01-01"),
+    ] {
+      period = between(first, last)
+      expect family.cass.send(Server.report.of_group(family.id, period)).period == period
+    }
+
+    for (first, last, refusal) in [
+      ("2025-02-28", "2027-03-01", "A report can cover up to 731 days."),
+      ("2027-01-01", "2027-03-02", "The last day can't be after today."),
+      ("2027-02-02", "2027-02-01", "The last day can't be before the first."),
+    ] {
+      expect family.cass.send(Server.report.of_group(family.id, between(first, last))) fails e
+        and e.message == refusal
+    }
+  })
+}
+
+test "a caregiver gets the caseworker's report, and an outsider learns nothing" {
+  play(() => {
+    (family, (eve, _)) = (in_three_homes(), invited("Eve"))
+    family.log("01-20", ["Fox", "Hare"])
+    family.keep_apart("Hare", "Otter")
+    asking = Server.report.of_group(family.id, none)
+    expect family.ann.send(asking) == family.cass.send(asking)
+
+    id = each(family.id, "no such group")
+    period = each(none, some(between("2027-02-02", "2027-02-01")))
+    expect eve.send(Server.report.of_group(id, period)) fails e
+      and e.kind is :not_found
+      and e.message == "That isn't one of your sibling groups."
+  })
+}
+
+test "two who were never in the group together are each listed, but not as a pair" {
+  var mole = child("Mole", "Birch")
+  mole.stay.since = day("02-01")
+  children = [moved(child("Fox", "Maple"), none, "02-01"), child("Hare", "Cedar"), mole]
+  visits = [visit("01-10", ["Hare", "Mole"]), visit("02-10", ["Hare", "Mole"])]
+  shown = Report(Group { ..woodland(), children }, visits, between("2027-01-01", "2027-02-28"))
+  expect shown.pairs.map(it => it.names) == ["Fox and Hare", "Hare and Mole"]
+
+  // Fox is pointed out, though Fox has since left.
+  expect shown.children.map(it => (it.came, it.missed, it.is_most_left_out))
+    == [(0, 1, true), (2, 0, false), (2, 0, false)]
+}
