@@ -52,3 +52,10 @@ fieldset[name=code] { display: contents }
 .plans { padding: 0.4rem 1.25rem }
 .plans .status { white-space: normal }
 .is-off > .stack > :is(b, p) { color: var(--muted-foreground); text-decoration: line-through }
+
+/* A printed report has the group's name, and nothing else from around it. */
+@media print {
+  .shell:has(.report-title) > header,
+  main:has(.report-title) > :not(header, .group-panel),
+  main:has(.report-title) > header :is(p, button) { display: none }
+}

@@ -85,3 +85,10 @@ test "the longest overdue run is the earliest of those that tie, and there may b
     == Period { first: day("02-03"), last: day("02-06") }
   expect record(Group { ..woodland(), interval: 58 }, []).longest_overdue is none
 }
+
+test "an order from before changes had dates counts for all days until it's lifted" {
+  var group = Group { ..woodland(), kept_apart: [pair("Fox", "Hare")] }
+  expect strip(record(group, [])) == "59 kept_apart"
+  group.set(:order(pair("Fox", "Hare"), false), day("02-01"))
+  expect strip(record(group, [])) == "31 kept_apart, 28 overdue"
+}

@@ -7,6 +7,7 @@ import ./caseload_screen
 import ./family_screen
 import ./overview_screen
 import ./people_screen
+import ./report_screen
 import ./reset_screens
 import ./sign_in { Welcome }
 import ./visits_screen

@@ -16,7 +16,10 @@ pub view LeftOutCard(children: [Sibling]) {
 
 pub fn headline(children: [Sibling]) -> Text {
   if children.all(child => child.gatherings == 0) { return "No gatherings to count yet" }
-  names = children.filter(child => child.is_most_left_out).map(child => child.name)
+  who_missed_most(children.filter(child => child.is_most_left_out).map(child => child.name))
+}
+
+pub fn who_missed_most(names: [Text]) -> Text {
   match names {
     [] => "Nobody has missed more than the others"
     [name] => "{name} has missed the most"

@@ -13,6 +13,7 @@ table Tab  | label: Str {
   overview | "Overview"
   visits   | "Visits"
   family   | "Family"
+  report   | "Report"
 }
 
 fn address(id: Str, tab: Tab) -> Href {

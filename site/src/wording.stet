@@ -1,12 +1,18 @@
 // Phrases that several screens use.
 import locale
 import time
+import ../../share/period { Period }
 import ../../src/overview { ShownClock, Status }
 
 pub fn days(count: Int) -> Text { count.with_noun("day", "days") }
 
 pub fn weekday_and_date(day: time.Date) -> Text {
   "{locale.date(day, :weekday)}, {locale.date(day, :month_and_day)}"
+}
+
+pub fn span(period: Period) -> Text {
+  if period.first == period.last { return locale.date(period.first) }
+  "{locale.date(period.first)} to {locale.date(period.last)}"
 }
 
 pub fn how_often(interval: Int) -> Text {

@@ -1,0 +1,14 @@
+.pair { break-inside: avoid; --gap: 0.6rem }
+h3 { margin: 0; overflow-wrap: anywhere }
+dl, dd { margin: 0 }
+dt { color: var(--muted-foreground); font-size: 0.85rem; font-weight: 400 }
+
+.counts { display: flex; flex-wrap: wrap; gap: 0.4rem 1.75rem }
+.counts dd { font-weight: 600 }
+
+.facts { display: grid; grid-template-columns: auto 1fr; gap: 0.2rem 1rem; align-items: baseline }
+.meetings { display: flex; flex-wrap: wrap; gap: 0 1.25rem }
+
+@media (max-width: 30rem) {
+  .facts { grid-template-columns: 1fr }
+}

@@ -1,0 +1,71 @@
+// Each pair's part of the report.
+import locale
+import ../../share/period { Period }
+import ../../src/pair_record { Counts, Meeting, PairRecord, Standing }
+import ./wording
+
+table label(standing: Standing) -> Str {
+  :not_both_in_group => "Not both in the group"
+  :kept_apart        => "Kept apart"
+  :same_home         => "Sharing a home"
+  :overdue           => "Overdue"
+  :on_time           => "On time"
+}
+
+fn count_of(counts: Counts, standing: Standing) -> Int {
+  match standing {
+    :not_both_in_group => counts.not_both_in_group
+    :kept_apart => counts.kept_apart
+    :same_home => counts.same_home
+    :overdue => counts.overdue
+    :on_time => counts.on_time
+  }
+}
+
+pub view PairRecords(records: [PairRecord], period: Period) {
+  <section>
+    <hgroup>
+      <h2>"Pairs"</h2>
+      <p>"Each day counts once, as it stood at its end. The most overdue days come first."</p>
+    </hgroup>
+    if records.is_empty() { <p class="empty">"No two children were in the group together then."</p> }
+    for record in records { <PairCard record={record} period={period}/> }
+  </section>
+}
+
+view PairCard(record: PairRecord, period: Period) {
+  <article class="card stack pair">
+    <h3>{record.names}</h3>
+    <dl class="counts">
+      for standing in Standing.all.reversed() {
+        <div>
+          <dt>{label(standing)}</dt>
+          <dd>{wording.days(count_of(record.counts, standing))}</dd>
+        </div>
+      }
+    </dl>
+    <dl class="facts">
+      <dt>"Longest overdue"</dt>
+      <dd class="longest">
+        if record.longest_overdue is some(run) {
+          "{wording.span(run)} ({wording.days(run.size())})"
+        } else {
+          "Never overdue"
+        }
+      </dd>
+      <dt>"Met on"</dt>
+      <dd class="meetings">
+        if record.meetings.is_empty() { "No meetings" }
+        for meeting in record.meetings { <MeetingDay meeting={meeting}/> }
+      </dd>
+    </dl>
+  </article>
+}
+
+view MeetingDay(meeting: Meeting) {
+  <span>
+    {locale.date(meeting.date)}
+    if meeting.is_late { <b>" (late)"</b> }
+    if meeting.was_kept_apart { <b>" (while kept apart)"</b> }
+  </span>
+}
