@@ -19,7 +19,12 @@ pub fn usual(today: Date) -> Period {
 }
 
 pub fn Period.check(self, today: Date) {
-  if @last < @first { fail calls.invalid("The last day can't be before the first.") }
+  if @last < @first {
+    fail calls.invalid("The last day can't be before the first.")
+  }
+
   if @last > today { fail calls.invalid("The last day can't be after today.") }
-  if @size() > max_days { fail calls.invalid("A report can cover up to {max_days} days.") }
+  if @size() > max_days {
+    fail calls.invalid("A report can cover up to {max_days} days.")
+  }
 }

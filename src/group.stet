@@ -241,7 +241,8 @@ pub fn Group.set(edit self, setting: Setting, since: Day) {
 
 // A day had what the first change after it replaced. With no such change, that still applies.
 pub fn Group.kept_apart_on(self, a: Str, b: Str, day: time.Date) -> Bool {
-  next = @changes.first_where(it => it.since > day and it.was is :order(pair, _) and pair.is_of(a, b))
+  next =
+    @changes.first_where(it => it.since > day and it.was is :order(pair, _) and pair.is_of(a, b))
   if next?.was is some(:order(_, was_apart)) { was_apart } else { @keeps_apart(a, b) }
 }
 
@@ -251,7 +252,9 @@ pub fn Group.interval_on(self, a: Str, b: Str, day: time.Date) -> Interval {
 }
 
 fn Group.own_interval_on(self, a: Str, b: Str, day: time.Date) -> Interval? {
-  next = @changes.first_where(it => it.since > day and it.was is :own_interval(pair, _) and pair.is_of(a, b))
+  next = @changes.first_where(
+    it => it.since > day and it.was is :own_interval(pair, _) and pair.is_of(a, b)
+  )
   if next?.was is some(:own_interval(_, was)) { was } else { @own_interval(a, b) }
 }
 

@@ -67,7 +67,8 @@ pub fn Overview.new(group: Group, visits: [Visit], today: Date) -> Overview {
     result.children[at].id == child.id
       and result.children[at].name == child.name
       and result.children[at].missed == attendance.missed(days, child)
-      and result.children[at].is_most_left_out == attendance.most_left_out(everyone, days).has(child)
+      and result.children[at].is_most_left_out
+        == attendance.most_left_out(everyone, days).has(child)
   }
 
   claim shows_in_order(result.clocks, clocks.all(group, visits), today)

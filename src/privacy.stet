@@ -71,7 +71,8 @@ pub fn outsider_gets_one_refusal(
 fn send(user: User, edit db: State, edit tx: Tx, now: Now, group_id: Text, call: GroupCall) {
   match call {
     :heading => _ = groups.heading(user, db, now, group_id)
-    :change_group(details, since) => _ = groups.change(user, edit db, edit tx, group_id, details, since: since)
+    :change_group(details, since) =>
+      _ = groups.change(user, edit db, edit tx, group_id, details, since: since)
     :hand_over(to) => groups.hand_over(user, edit db, edit tx, group_id, to)
     :delete_group(name) => groups.delete(user, edit db, group_id, name)
     :list_homes => _ = homes.list(user, db, group_id)
@@ -87,7 +88,8 @@ fn send(user: User, edit db: State, edit tx: Tx, now: Now, group_id: Text, call:
       children.move(user, edit db, edit tx, group_id, seen, home_id, since)
     :list_pairs => _ = pairs.list(user, db, group_id)
     :list_kept_apart => _ = pairs.kept_apart(user, db, group_id)
-    :change_pair(pair, terms, since) => _ = pairs.change(user, edit db, edit tx, group_id, pair, terms, since: since)
+    :change_pair(pair, terms, since) =>
+      _ = pairs.change(user, edit db, edit tx, group_id, pair, terms, since: since)
     :list_changes => _ = changes.list(user, db, group_id)
     :correct_change(position, since) =>
       _ = changes.correct_day(user, edit db, edit tx, group_id, position, since)

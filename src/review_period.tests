@@ -1,5 +1,5 @@
 // The report's tab, read back in the owner's cases.
-import test_tabs { BrowserTab, css }
+import test_tabs { BrowserTab, browser_only, css }
 import server/scenarios { becomes_true, wait }
 import ./main { play }
 import ./pairs { Terms }
@@ -204,5 +204,47 @@ test "an open report follows the turn of the day" with test_tabs {
     wait(3m)
     expect tab.texts(css(".report-title > *"))
       == ["Report for Sep 4, 2026 to Mar 2, 2027", "180 days · Prepared on Mar 2, 2027"]
+  })
+}
+
+test "a pair's strip puts each run of days in its place" with test_tabs {
+  play(() => {
+    family = in_three_homes()
+    family.move("Hare", "Maple", "01-21")
+    family.move("Hare", none, "02-05")
+    family.change_terms("Fox", "Otter", apart, "01-01")
+    family.move("Hare", "Cedar", "02-10")
+    family.change_terms("Fox", "Hare", apart, "02-10")
+    tab = open_report(family, last: "02-19")
+    expect pair_lines(tab)[1].starts_with("Fox and Hare")
+    strip = ".pair:nth-of-type(2) .bands"
+    places = ["on_time", "overdue", "same_home", "not_both_in_group", "kept_apart"].map(kind => {
+      band = css("{strip} .{kind}")
+      "{tab.attribute(band, "x") else ""} {tab.attribute(band, "width") else ""}"
+    })
+
+    expect places == [
+      "0.000% 30.000%", "30.000% 10.000%", "40.000% 30.000%", "70.000% 10.000%", "80.000% 20.000%",
+    ]
+    expect (tab.attribute(css(strip), "aria-label") else "").starts_with(
+      "On time: Jan 1, 2027 to Jan 15, 2027. Overdue: Jan 16, 2027 to Jan 20, 2027. Sharing a home:"
+    )
+    expect tab.texts(css(".pair:nth-of-type(2) .axis text")) == ["Jan 1", "Feb 1"]
+    expect tab.attribute(css(".pair:nth-of-type(2) .axis svg:last-child"), "x") == "62.000%"
+  })
+}
+
+test "a printout has the group's name, the period and today, and no menus or buttons"
+    with test_tabs {
+  browser_only()
+  play(() => {
+    family = in_three_homes()
+    family.log("01-20", ["Fox", "Hare"])
+    tab = open_report(family)
+    tab.set_printing(true)
+    expect tab.screen().lines()[1..4]  // The first line is the address.
+      == ["Woodland", "Report for Jan 1, 2027 to Feb 28, 2027", "59 days · Prepared on Mar 1, 2027"]
+    expect tab.texts(css("a, button, input, nav, [role=tab]")).is_empty()
+    expect pair_lines(tab).size == 3 and child_lines(tab).size == 3
   })
 }

@@ -40,7 +40,9 @@ view FamilyScreen(id: Text) at "/groups/{id}/family" in GroupLayout {
     <HomeCards group={@group} all_homes={@all_homes} everyone={@everyone}/>
   </section>
   if not @all_pairs.is_empty() { <PairsSection group={@group} all_pairs={@all_pairs}/> }
-  if not @all_changes.is_empty() { <ChangesSection group_id={id} all_changes={@all_changes}/> }
+  if not @all_changes.is_empty() {
+    <ChangesSection group_id={id} all_changes={@all_changes}/>
+  }
   if @group.may_manage { <ManageSection group={@group}/> }
   if @is_adding_home {
     <NewHomeDialog group_id={id} on.close={@is_adding_home = false}/>

@@ -2,15 +2,8 @@
 import locale
 import ../../share/period { Period }
 import ../../src/pair_record { Counts, Meeting, PairRecord, Standing }
+import ./period_strip { Strip, StripPatterns, Swatch }
 import ./wording
-
-table label(standing: Standing) -> Str {
-  :not_both_in_group => "Not both in the group"
-  :kept_apart        => "Kept apart"
-  :same_home         => "Sharing a home"
-  :overdue           => "Overdue"
-  :on_time           => "On time"
-}
 
 fn count_of(counts: Counts, standing: Standing) -> Int {
   match standing {
@@ -28,7 +21,10 @@ pub view PairRecords(records: [PairRecord], period: Period) {
       <h2>"Pairs"</h2>
       <p>"Each day counts once, as it stood at its end. The most overdue days come first."</p>
     </hgroup>
-    if records.is_empty() { <p class="empty">"No two children were in the group together then."</p> }
+    if records.is_empty() {
+      <p class="empty">"No two children were in the group together then."</p>
+    }
+    <StripPatterns/>
     for record in records { <PairCard record={record} period={period}/> }
   </section>
 }
@@ -39,11 +35,12 @@ view PairCard(record: PairRecord, period: Period) {
     <dl class="counts">
       for standing in Standing.all.reversed() {
         <div>
-          <dt>{label(standing)}</dt>
+          <dt><Swatch standing={standing}/>{wording.kind_of_day(standing)}</dt>
           <dd>{wording.days(count_of(record.counts, standing))}</dd>
         </div>
       }
     </dl>
+    <Strip runs={record.runs} period={period}/>
     <dl class="facts">
       <dt>"Longest overdue"</dt>
       <dd class="longest">

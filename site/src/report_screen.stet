@@ -13,8 +13,11 @@ import ./layout { Field }
 import ./pair_records { PairRecords }
 import ./wording
 
-view ReportScreen(id: Text, edit first: Date? = none, edit last: Date? = none)
-    at "/groups/{id}/report" in GroupLayout {
+view ReportScreen(
+  id: Text,
+  edit first: Date? = none,
+  edit last: Date? = none,
+) at "/groups/{id}/report" in GroupLayout {
   live group = await Server.groups.heading(id)
   live shown = await Server.report.of_group(id, period_from(@first, @last))
 
@@ -48,7 +51,14 @@ view ReportScreen(id: Text, edit first: Date? = none, edit last: Date? = none)
 
 fn period_from(first: Date?, last: Date?) -> Period? { Period { first: try first, last: try last } }
 
-data ChildRow { id: Text, name: Text, came: Int, missed: Text, kept_away: Int, is_most_left_out: Bool }
+data ChildRow {
+  id: Text,
+  name: Text,
+  came: Int,
+  missed: Text,
+  kept_away: Int,
+  is_most_left_out: Bool,
+}
 
 ChildRow is fields.Fields
 
@@ -75,7 +85,9 @@ view ChildRecords(records: [ChildRecord]) {
   <section class="child-records">
     <hgroup>
       <h2>"Children"</h2>
-      <p>"A gathering is a day with a visit. \"Missed as kept apart\" counts those at which every visit had a sibling whom the child was kept apart from."</p>
+      <p>
+        "A gathering is a day with a visit. \"Missed as kept apart\" counts those at which every visit had a sibling whom the child was kept apart from."
+      </p>
     </hgroup>
     <p class="missed-most"><b>{headline(records)}</b></p>
     <data_table.Table table={@table} label="Children">

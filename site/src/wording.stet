@@ -3,6 +3,7 @@ import locale
 import time
 import ../../share/period { Period }
 import ../../src/overview { ShownClock, Status }
+import ../../src/pair_record { Standing }
 
 pub fn days(count: Int) -> Text { count.with_noun("day", "days") }
 
@@ -30,6 +31,14 @@ pub table status_label(status: Status) -> Str {
   :on_track   => "On track"
   :same_home  => "Share a home"
   :kept_apart => "Kept apart"
+}
+
+pub table kind_of_day(standing: Standing) -> Str {
+  :not_both_in_group => "Not both in the group"
+  :kept_apart        => "Kept apart"
+  :same_home         => "Sharing a home"
+  :overdue           => "Overdue"
+  :on_time           => "On time"
 }
 
 pub fn standing(clock: ShownClock) -> Text {
