@@ -257,3 +257,13 @@ test "a child was kept away only if every visit that day had someone they can't 
     expect tab.has_text(css(".spotlight"), "was at 1 of those missed")
   })
 }
+
+// ## The drawing
+
+test "children whose names start alike get circles that differ" with test_tabs {
+  play(() => {
+    family = woodland.of_children(["Hare", "Fox", "Hedgehog", "Heron"])
+    expect family.ann.open_tab("/groups/{family.id}").texts(css(".initial"))
+      == ["Ha", "F", "He", "Hr"]
+  })
+}

@@ -1,4 +1,4 @@
-import test_tabs { css }
+import test_tabs { browser_only, css }
 import server/scenarios { becomes_true, kill, start, wait }
 import ./groups { Details }
 import ./main { play }
@@ -213,5 +213,18 @@ test "the form saves any visit that the server would, and asks only what it must
     if apart == "Hare" { tab.click("They did meet") }
     tab.click("Save visit")
     expect logged(family).map(visit => visit.needs_review) == [apart == "Hare"]
+  })
+}
+
+test "no name in the ticks is broken on a phone" with test_tabs {
+  browser_only()
+  play(() => {
+    family = woodland.of_children(["Fox", "Hedgehog", "Hare", "Hippopotamus", "Woodpecker"])
+    tab = family.ann.open_tab("/groups/{family.id}")
+    tab.resize(each(320, 390, 430), 800)
+    tab.click("Log a visit")
+    heights = tab.bounding_boxes(css(".ticks label > :last-child")).map(box => box.height)
+    expect heights == List.filled(5, heights[0])
+    expect not tab.overflows_horizontally(css("dialog"))
   })
 }

@@ -50,6 +50,16 @@ pub fn in_three_homes() -> Woodland {
   family
 }
 
+// Each of these children has had a home of their own since January 1.
+pub fn of_children(names: [CodeName]) -> Woodland {
+  var family = with_no_homes()
+  for name in names {
+    family.add_home(CodeName.of("{name.first_bytes(20)}'s home") else panic("that fits"), ["Ann"], [name])
+  }
+
+  family
+}
+
 fn with_no_homes() -> Woodland {
   ((cass, cass_id), (ann, ann_id), (bo, bo_id)) =
     (invited("Cass", :caseworker), invited("Ann"), invited("Bo"))

@@ -1,6 +1,7 @@
 // A drawing of the children in a ring, with a line for each pair that shows how its clock stands.
 import math
 import ../../src/overview { Overview, ShownClock, Sibling, Status }
+import ./initials { first_letters }
 import ./wording
 
 // With more children than this, the lines are too close together for labels.
@@ -21,6 +22,7 @@ fn place_of(children: [Sibling], id: Str) -> Point? {
 
 pub view Ties(overview: Overview, is_small: Bool = false) {
   live count = overview.children.size
+  live labels = initials.for_each(overview.children.map(child => child.name))
   live overdue = overview.clocks.count(clock => clock.status is :overdue)
 
   <svg
@@ -39,7 +41,7 @@ pub view Ties(overview: Overview, is_small: Bool = false) {
         <TieLabel children={overview.children} clock={clock}/>
       }
     }
-    for at, child in overview.children { <Face child={child} point={place(at, @count)}/> }
+    for at, child in overview.children { <Face child={child} label={@labels[at]} point={place(at, @count)}/> }
   </svg>
 }
 
@@ -74,26 +76,20 @@ view TieLabel(children: [Sibling], clock: ShownClock) {
 }
 
 // The name goes on the side that's away from the lines.
-view Face(child: Sibling, point: Point) {
-  name_y = if point.y < 0.0 { -53 } else { 39 }
+view Face(child: Sibling, label: Str, point: Point) {
+  // With five children, the lines from the top one pass close above the two at the sides.
+  is_at_side = -50.0 < point.y < -1.0
+  name_x = if is_at_side { (point.x / 24.0).round() } else { 0.0 }
+  name_y = if is_at_side { -63 } else if point.y < 0.0 { -53 } else { 39 }
 
   <g transform="translate({point.x} {point.y})">
     <g class="face" class.left-out={child.is_most_left_out}>
       <circle r="23"/>
-      <text class="initial">{first_letters(child.name, 1)}</text>
-      <text class="name" y={name_y}>{shortened(child.name)}</text>
-      <text class="place" y={name_y + 17}>{shortened(child.home)}</text>
+      <text class="initial">{label}</text>
+      <text class="name" x={name_x} y={name_y}>{shortened(child.name)}</text>
+      <text class="place" x={name_x} y={name_y + 17}>{shortened(child.home)}</text>
     </g>
   </g>
-}
-
-fn first_letters(text: Str, count: Int) -> Text {
-  var start = ""
-  for letter in text.trim().chars {
-    if start.char_count() < count { start.push_char(letter) }
-  }
-
-  start
 }
 
 fn shortened(name: Str) -> Text {
