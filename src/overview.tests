@@ -267,3 +267,45 @@ test "children whose names start alike get circles that differ" with test_tabs {
       == ["Ha", "F", "He", "Hr"]
   })
 }
+
+test "eight children get a square for each pair in place of the lines" with test_tabs {
+  play(() => {
+    family = woodland.of_children([
+      "Fox",
+      "Hare",
+      "Hedgehog",
+      "Heron",
+      "Otter",
+      "Great Spotted Woodpecker",
+      "Wren",
+      "Mole",
+    ])
+    family.log("02-25", ["Fox", "Heron", "Wren"])
+    family.log("02-16", ["Hare", "Wren"])
+    family.log("01-30", ["Otter", "Wren"])
+    family.move("Hedgehog", "Wren's home", "02-01")
+    family.keep_apart("Wren", "Heron")
+    tab = family.ann.open_tab("/groups/{family.id}")
+    expect tab.count(css(".tie")) == 0 and tab.count(css(".pair-grid .square")) == 28
+    expect tab.texts(css(".initial")) == ["F", "Ha", "He", "Hr", "O", "G", "W", "M"]
+    expect tab.texts(css(".left-out .name")) == ["Hedgehog", "Great Spotted Woodpecker", "Mole"]
+    expect tab.attribute(css(".pair-grid"), "aria-label")
+      == "A square for each pair. Overdue: 23 of 28."
+
+    wrens_row = ".step:nth-child(7)"
+    expect tab.texts(css("{wrens_row} .who, {wrens_row} .is-overdue"))
+      == ["16", "45", "Wren Wren's home"]
+    for (column, status, tip) in [
+      (1, "on_track", "Fox and Wren: Due in 10 days"),
+      (2, "due_soon", "Hare and Wren: Due tomorrow"),
+      (3, "same_home", "Hedgehog and Wren: Share a home"),
+      (4, "kept_apart", "Heron and Wren: Kept apart"),
+      (5, "overdue", "Otter and Wren: 16 days overdue"),
+    ] {
+      expect tab.attribute(css("{wrens_row} .is-{status}:nth-child({column})"), "data-tip") == tip
+    }
+
+    tab.click("Sibling groups")
+    expect tab.count(css(".tile .square")) == 28
+  })
+}

@@ -1,6 +1,7 @@
 // The report's tab, read back in the owner's cases.
 import test_tabs { BrowserTab, browser_only, css }
 import server/scenarios { becomes_true, wait }
+import ./group { CodeName }
 import ./main { play }
 import ./pairs { Terms }
 import ./woodland { Woodland, in_three_homes }
@@ -246,5 +247,13 @@ test "a printout has the group's name, the period and today, and no menus or but
       == ["Woodland", "Report for Jan 1, 2027 to Feb 28, 2027", "59 days · Prepared on Mar 1, 2027"]
     expect tab.texts(css("a, button, input, nav, [role=tab]")).is_empty()
     expect pair_lines(tab).size == 3 and child_lines(tab).size == 3
+  })
+}
+
+test "the largest group's report has every pair and every child" with test_tabs {
+  play(() => {
+    names = List.filled_by(20, at => CodeName.of("Child {at}") else panic("that fits"))
+    tab = open_report(woodland.of_children(names))
+    expect tab.count(css(".pair")) == 190 and child_lines(tab).size == 20
   })
 }

@@ -54,7 +54,11 @@ pub fn in_three_homes() -> Woodland {
 pub fn of_children(names: [CodeName]) -> Woodland {
   var family = with_no_homes()
   for name in names {
-    family.add_home(CodeName.of("{name.first_bytes(20)}'s home") else panic("that fits"), ["Ann"], [name])
+    family.add_home(
+      CodeName.of("{name.first_bytes(20)}'s home") else panic("that fits"),
+      ["Ann"],
+      [name],
+    )
   }
 
   family

@@ -6,7 +6,7 @@ import ./clock_table { ClockTable }
 import ./group_layout { GroupLayout }
 import ./plan_list { PlanList }
 import ./proposal_card { ProposalCard }
-import ./ties { Ties, TiesKey }
+import ./ties { Ties }
 import ./wording
 import ../../src/gatherings
 import ../../src/groups
@@ -32,7 +32,7 @@ view OverviewScreen(id: Text) at "/groups/{id}" in GroupLayout {
     </div>
   } else {
     <div class="columns summary">
-      <div class="card stack"><Ties overview={@standing}/><TiesKey/></div>
+      <div class="card stack"><Ties overview={@standing}/></div>
       <div class="stack">
         <LeftOutCard children={@standing.children}/>
         <ProposalCard group={@group} proposal={@proposal} planned={@planned}/>

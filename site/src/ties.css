@@ -26,9 +26,5 @@ text { text-anchor: middle; dominant-baseline: central }
 .thumbnail .is-overdue { stroke-dasharray: 12 16 }
 .thumbnail .is-kept_apart { stroke-dasharray: 0.1 16 }
 
-.crowded .face { scale: 0.65 }
-.crowded .place { display: none }
-.crowded .tie { stroke-width: 1.25 }
-
 .key { display: flex; flex-wrap: wrap; justify-content: center; gap: 0.25rem 0.75rem; padding: 0; list-style: none; color: var(--muted-foreground); font-size: 0.8rem }
 .key li { display: flex; align-items: center; gap: 0.25rem; margin: 0 }

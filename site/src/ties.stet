@@ -2,10 +2,11 @@
 import math
 import ../../src/overview { Overview, ShownClock, Sibling, Status }
 import ./initials { first_letters }
+import ./pair_grid { PairGrid }
 import ./wording
 
-// With more children than this, the lines are too close together for labels.
-const most_children_with_labels = 5
+// With more children than this, the lines tangle, so a grid takes the ring's place.
+const most_children_in_a_ring = 5
 
 data Point { x: F64, y: F64 }
 
@@ -21,13 +22,21 @@ fn place_of(children: [Sibling], id: Str) -> Point? {
 }
 
 pub view Ties(overview: Overview, is_small: Bool = false) {
+  if overview.children.size > most_children_in_a_ring {
+    <PairGrid overview={overview} is_small={is_small}/>
+  } else {
+    <Ring overview={overview} is_small={is_small}/>
+    if not is_small { <TiesKey/> }
+  }
+}
+
+view Ring(overview: Overview, is_small: Bool) {
   live count = overview.children.size
   live labels = initials.for_each(overview.children.map(child => child.name))
   live overdue = overview.clocks.count(clock => clock.status is :overdue)
 
   <svg
     class="ties"
-    class.crowded={@count > 8}
     class.thumbnail={is_small}
     viewBox="-240 -190 480 380"
     role="img"
@@ -36,12 +45,14 @@ pub view Ties(overview: Overview, is_small: Bool = false) {
     for clock in overview.clocks.reversed() key clock.pair {
       <Tie children={overview.children} clock={clock}/>
     }
-    if @count <= most_children_with_labels and not is_small {
+    if not is_small {
       for clock in overview.clocks key clock.pair {
         <TieLabel children={overview.children} clock={clock}/>
       }
     }
-    for at, child in overview.children { <Face child={child} label={@labels[at]} point={place(at, @count)}/> }
+    for at, child in overview.children {
+      <Face child={child} label={@labels[at]} point={place(at, @count)}/>
+    }
   </svg>
 }
 
@@ -96,7 +107,7 @@ fn shortened(name: Str) -> Text {
   if name.char_count() > 16 { "{first_letters(name, 15)}…" } else { name }
 }
 
-pub view TiesKey() {
+view TiesKey() {
   <ul class="key">
     for status in Status.all {
       <li>
