@@ -1,7 +1,7 @@
 #!/usr/bin/env python3
 """Gives the built server its largest group, with ten years of weekly visits, and restarts it.
-Then one person fills that group's log, which mustn't take down anyone's screens. Last, a child
-leaves a full list of plans."""
+Then one person fills that group's log, which mustn't take down anyone's screens. Its longest report
+is read after many moves and changes. Last, a child leaves a full list of plans."""
 import contextlib
 import datetime
 import itertools
@@ -89,6 +89,23 @@ def flood(group):
                 return str(refusal)
 
 
+def unsettle(group):
+    """Moves each child 20 times, and changes both of every pair's settings and changes them back."""
+    homes = [home["id"] for home in call("homes/list", group_id=group)]
+    for month in range(1, 21):
+        day = datetime.date(2010, 1, 1) + datetime.timedelta(days=30 * month)
+        for at, child in enumerate(call("children/list", group_id=group)):
+            home = homes[(at + month) % 20]
+            call("children/move", group_id=group, seen=child, home_id=home, since=str(day))
+    for terms, day in [
+        ({"is_apart": True, "interval": 1}, "2011-12-01"),
+        ({"is_apart": False, "interval": None}, "2011-12-11"),
+    ]:
+        for listed in call("pairs/list", group_id=group):
+            change = {"was": listed["terms"], "now": terms}
+            call("pairs/change", group_id=group, pair=listed["pair"], terms=change, since=day)
+
+
 def fill_plans(group, children):
     """Plans the most that may stand, each with every child."""
     today = datetime.date.fromisoformat(call("groups/heading", id=group)["today"])
@@ -120,6 +137,14 @@ with server():
     assert len(timed("caseload/list")) == 1
     assert timed("gatherings/proposed", group_id=group)
     assert len(timed("visits/list", group_id=group)) == 5000
+
+    unsettle(group)
+    assert len(timed("changes/list", group_id=group)) == 760
+    assert len(timed("overview/of_group", id=group)["clocks"]) == 190
+    longest = {"first": "2010-01-01", "last": "2012-01-01"}
+    pairs = timed("report/of_group", group_id=group, chosen=longest)["pairs"]
+    counts = [(sum(it["counts"].values()), it["counts"]["kept_apart"]) for it in pairs]
+    assert counts == [(731, 10)] * 190
 
     children = call("children/list", group_id=group)
     today = fill_plans(group, [child["id"] for child in children])
