@@ -9,7 +9,7 @@ svg { overflow: visible }
 .on_time { fill: none; pointer-events: all }
 .kept_apart { fill: url(#strip-hatch) }
 .same_home { fill: url(#strip-dots) }
-.not_both_in_group { fill: none; stroke-width: 1.5; stroke-dasharray: 3 3 }
+.not_both_in_group { fill: var(--muted-foreground); stroke: none }
 
 .axis { height: 1rem; fill: var(--muted-foreground); font-size: 11px }
 .axis line { stroke: var(--muted-foreground) }

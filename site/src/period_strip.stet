@@ -31,7 +31,7 @@ table top(standing: Standing) -> Int {
   :overdue or :kept_apart => 0
   :same_home              => 30
   :on_time                => 60
-  :not_both_in_group      => 98
+  :not_both_in_group      => 93
 }
 
 fn share_of(period: Period, day_count: Int) -> Text {
