@@ -86,7 +86,7 @@ pub fn reading(group: Group, visits: [Visit], a: Child, b: Child) -> Reading {
   :running(Countdown { since, start, interval: group.own_interval(a.id, b.id) else group.interval })
 }
 
-spec fn woke_in_one_home(a: Child, b: Child, day: Date) -> Bool {
+pub spec fn woke_in_one_home(a: Child, b: Child, day: Date) -> Bool {
   a.home_before(day) is not none and a.home_before(day) == b.home_before(day)
 }
 
@@ -143,7 +143,7 @@ fn parting(a: Child, b: Child) -> Date? {
       last is some(parted) and day.day_number() <= parted.day_number()
     }
   } by {
-    together_until_a_move(a, b, (a.stays() + b.stays()).map(stay => stay.since), day)
+    together_until_a_move(a, b, moving_days(a, b), day)
     if last is some(parted) { time.epoch_day_is_monotonic(parted, day) }
   }
 
@@ -152,9 +152,13 @@ fn parting(a: Child, b: Child) -> Date? {
 
 // The days on which they woke in one home, and one of them moved.
 pub fn partings(a: Child, b: Child) -> List<Date> {
-  moves: List<Date> = (a.stays() + b.stays()).map(stay => stay.since)
-  moves.filter(day => a.home_before(day) is some(home_id) and b.home_before(day) == home_id)
+  claim every day in result { woke_in_one_home(a, b, day) }
+
+  moving_days(a, b)
+    .filter(day => a.home_before(day) is some(home_id) and b.home_before(day) == home_id)
 }
+
+fn moving_days(a: Child, b: Child) -> List<Date> { (a.stays() + b.stays()).map(stay => stay.since) }
 
 pub fn Countdown.due_day_number(self) -> Int { @since.day_number() + @interval }
 

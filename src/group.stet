@@ -92,7 +92,8 @@ pub fn Child.home_before(self, day: time.Date) -> Text? {
     }
   }
 
-  (try @stays().last_where(stay => stay.since < day)).home_id
+  if @stay.since < day { return @stay.home_id }
+  (try @earlier.last_where(stay => stay.since < day)).home_id
 }
 
 // Whether a stay in some home had begun by this day, and no later one had.
@@ -109,6 +110,14 @@ pub fn Child.was_in_group(self, day: time.Date) -> Bool {
 
 // Where they lived at the end of this day.
 pub fn Child.home_on(self, day: time.Date) -> Text? {
+  spec stays = @earlier + [@stay]
+  claim if every stay in stays { stay.since > day } { result is none }
+  claim every at, stay in stays {
+    if stay.since <= day and (every later in at + 1..stays.size { stays[later].since > day }) {
+      result == stay.home_id
+    }
+  }
+
   if @stay.since <= day { return @stay.home_id }
   (try @earlier.last_where(stay => stay.since <= day)).home_id
 }
@@ -228,6 +237,20 @@ pub fn Group.present(self, setting: Setting) -> Setting {
 }
 
 pub fn Group.set(edit self, setting: Setting, since: Day) {
+  claim @present(setting) == setting
+
+  // Today's decision never rewrites an earlier day, for any pair.
+  claim every a: Text {
+    every b: Text {
+      every day: time.Date {
+        if day < since {
+          @kept_apart_on(a, b, day) == (old self).kept_apart_on(a, b, day)
+            and @interval_on(a, b, day) == (old self).interval_on(a, b, day)
+        }
+      }
+    }
+  }
+
   @changes.push(Change { since, was: @present(setting) })
   match setting {
     :interval(interval) => @interval = interval

@@ -1,9 +1,11 @@
 // How each day of a period stood for one pair.
+part proofs/pair_record
+
 import time { Date }
 import ../share/period { Period }
-import ./attendance { Gathering }
 import ./clocks { Countdown }
 import ./group { Child, Group, Pair }
+import ./visit { Visit }
 
 // A day is the first of these that fits.
 pub type Standing = not_both_in_group | kept_apart | same_home | overdue | on_time
@@ -31,20 +33,27 @@ pub data PairRecord {
   meetings: List<Meeting>,
 }
 
-// `held` has all of the group's gatherings, since a clock may have started before the period.
+// This takes all of the group's visits, since a clock may have started before the period.
 pub fn PairRecord.new(
   group: Group,
-  held: [Gathering],
+  visits: [Visit],
   a: Child,
   b: Child,
   period: Period,
 ) -> PairRecord {
-  met = days_met(held, a, b)
-  partings = clocks.partings(a, b)
-  standings = period.days().map(day => {
-    standing(group, a, b, latest(met, it => it <= day), partings, day)
-  })
+  spec days = period.days()
+  claim result.pair == Pair { first_id: a.id, second_id: b.id }
+  claim result.counts.are_of(days.map(day => standing_of(group, visits, a, b, day)))
+  claim are_meetings_of(result.meetings, group, visits, a, b, period)
 
+  met = days_met(visits, a, b)
+  partings = clocks.partings(a, b)
+  standings = period.days().map(day => standing(group, a, b, latest(met, day), partings, day))
+  prove every at, day in days { standings[at] == standing_of(group, visits, a, b, day) } by {
+    follows_the_rule(group, visits, a, b, latest(met, day), day)
+  }
+
+  prove standings == days.map(day => standing_of(group, visits, a, b, day))
   runs = runs_of(period.days(), standings)
   PairRecord {
     pair: Pair { first_id: a.id, second_id: b.id },
@@ -54,25 +63,119 @@ pub fn PairRecord.new(
       .filter(run => run.standing is :overdue)
       .min_by(run => -run.days.size())?.days,
     runs,
-    meetings: met.filter(day => period.has(day)).map(day => Meeting {
-      date: day,
-      is_late: standing(group, a, b, latest(met, it => it < day), partings, day) is :overdue,
-      was_kept_apart: group.kept_apart_on(a.id, b.id, day),
-    }),
+    meetings: meetings_in(period, group, a, b, met),
   }
 }
 
-// The oldest comes first.
-fn days_met(held: [Gathering], a: Child, b: Child) -> List<Date> {
-  held.filter_map(it => if it.visits.any(visit => visit.had_both(a.id, b.id)) {
-    some(it.date)
-  } else {
-    none
-  })
+spec fn Counts.are_of(self, standings: [Standing]) -> Bool {
+  @not_both_in_group == standings.count(it => it == :not_both_in_group)
+    and @kept_apart == standings.count(it => it == :kept_apart)
+    and @same_home == standings.count(it => it == :same_home)
+    and @overdue == standings.count(it => it == :overdue)
+    and @on_time == standings.count(it => it == :on_time)
 }
 
-fn latest(oldest_first: [Date], has_come: fn(Date) -> Bool) -> Date? {
-  count = oldest_first.partition_point(has_come)
+// The rule for one day, in the owner's words. It shares none of the code that starts a clock.
+pub spec fn standing_of(group: Group, visits: [Visit], a: Child, b: Child, day: Date) -> Standing {
+  if not a.was_in_group(day) or not b.was_in_group(day) { return :not_both_in_group }
+  if group.kept_apart_on(a.id, b.id, day) { return :kept_apart }
+  if a.home_on(day) == b.home_on(day) { return :same_home }
+  if has_run_out(visits, a, b, day, group.interval_on(a.id, b.id, day)) {
+    :overdue
+  } else {
+    :on_time
+  }
+}
+
+// Whether it's over `interval` days since they were last together, or else were both listed.
+spec fn has_run_out(visits: [Visit], a: Child, b: Child, day: Date, interval: Int) -> Bool {
+  if any earlier: Date { earlier <= day and were_together(visits, a, b, earlier) } {
+    every earlier: Date {
+      if earlier <= day and were_together(visits, a, b, earlier) {
+        day.day_number() - earlier.day_number() > interval
+      }
+    }
+  } else {
+    day.day_number() - max(a.listed_since(), b.listed_since()).day_number() > interval
+  }
+}
+
+spec fn were_together(visits: [Visit], a: Child, b: Child, day: Date) -> Bool {
+  met_on(visits, a, b, day) or clocks.woke_in_one_home(a, b, day)
+}
+
+spec fn met_on(visits: [Visit], a: Child, b: Child, day: Date) -> Bool {
+  any visit in visits {
+    visit.date == day and visit.child_ids.has(a.id) and visit.child_ids.has(b.id)
+  }
+}
+
+// Whether each day of the period on which they met is there once, and says if they were kept apart.
+spec fn are_meetings_of(
+  meetings: [Meeting],
+  group: Group,
+  visits: [Visit],
+  a: Child,
+  b: Child,
+  period: Period,
+) -> Bool {
+  (every day: Date {
+    (any meeting in meetings { meeting.date == day })
+      == (period.first <= day <= period.last and met_on(visits, a, b, day))
+  })
+    and (every at in 1..meetings.size { meetings[at - 1].date < meetings[at].date })
+    and (every meeting in meetings {
+      meeting.was_kept_apart == group.kept_apart_on(a.id, b.id, meeting.date)
+    })
+}
+
+// The oldest comes first, and no day is there twice.
+fn days_met(visits: [Visit], a: Child, b: Child) -> List<Date> {
+  claim every day: Date { result.has(day) == met_on(visits, a, b, day) }
+  claim every at in 1..result.size { result[at - 1] < result[at] }
+
+  dates: List<Date> = visits.filter(visit => visit.had_both(a.id, b.id)).map(visit => visit.date)
+  Set.of(dates).into_list().sorted()
+}
+
+fn meetings_in(period: Period, group: Group, a: Child, b: Child, met: [Date]) -> List<Meeting> {
+  proved require every at in 1..met.size { met[at - 1] < met[at] }
+  claim every day: Date {
+    (any meeting in result { meeting.date == day }) == (period.has(day) and met.has(day))
+  }
+
+  claim every at in 1..result.size { result[at - 1].date < result[at].date }
+  claim every meeting in result {
+    meeting.was_kept_apart == group.kept_apart_on(a.id, b.id, meeting.date)
+  }
+
+  partings = clocks.partings(a, b)
+  var meetings = List<Meeting>()
+  for at, day in met {
+    invariant every meeting in meetings { at > 0 and meeting.date <= met[at - 1] }
+    invariant every i in 1..meetings.size { meetings[i - 1].date < meetings[i].date }
+
+    if not period.has(day) { continue }
+    previous = if at == 0 { none } else { some(met[at - 1]) }
+    meetings.push(Meeting {
+      date: day,
+      is_late: standing(group, a, b, previous, partings, day) is :overdue,
+      was_kept_apart: group.kept_apart_on(a.id, b.id, day),
+    })
+  }
+
+  meetings
+}
+
+// The latest of these days that had come by `day`.
+fn latest(oldest_first: [Date], day: Date) -> Date? {
+  proved require every at in 1..oldest_first.size { oldest_first[at - 1] < oldest_first[at] }
+  claim if result is some(found) { found <= day and oldest_first.has(found) }
+  claim every other in oldest_first {
+    if other <= day { result is some(found) and other <= found }
+  }
+
+  count = oldest_first.partition_point(it => it <= day)
   if count == 0 { none } else { oldest_first[count - 1] }
 }
 
@@ -93,6 +196,14 @@ fn standing(
 }
 
 fn counts_of(standings: [Standing]) -> Counts {
+  claim result.are_of(standings)
+  claim result.not_both_in_group
+      + result.kept_apart
+      + result.same_home
+      + result.overdue
+      + result.on_time
+    == standings.size
+
   Counts {
     not_both_in_group: standings.count(it => it is :not_both_in_group),
     kept_apart: standings.count(it => it is :kept_apart),
@@ -113,4 +224,99 @@ fn runs_of(days: [Date], standings: [Standing]) -> List<Run> {
   }
 
   runs
+}
+
+// ## What must hold of any record
+
+pub proof fn counts_each_day_once(
+  group: Group,
+  visits: [Visit],
+  a: Child,
+  b: Child,
+  period: Period,
+) {
+  require period.first <= period.last
+
+  spec counts = PairRecord(group, visits, a, b, period).counts
+  claim counts.not_both_in_group
+      + counts.kept_apart
+      + counts.same_home
+      + counts.overdue
+      + counts.on_time
+    == period.last.day_number() - period.first.day_number() + 1
+
+  // No day is held against two who couldn't meet, or had no need to.
+  claim counts.overdue <= period.days().count(day => {
+    a.was_in_group(day)
+      and b.was_in_group(day)
+      and a.home_on(day) != b.home_on(day)
+      and not group.kept_apart_on(a.id, b.id, day)
+  })
+}
+
+// The rules in state.stet keep anything from being dated after today.
+pub proof fn today_agrees_with_the_clock(
+  group: Group,
+  visits: [Visit],
+  a: Child,
+  b: Child,
+  today: Date,
+) {
+  require every change in group.changes { change.since <= today }
+  require every visit in visits { visit.date <= today }
+  require every stay in a.stays() { stay.since <= today }
+  require every stay in b.stays() { stay.since <= today }
+
+  // Only two who haven't left have a clock.
+  claim (standing_of(group, visits, a, b, today) is :overdue)
+    == (not a.has_left()
+      and not b.has_left()
+      and clocks.reading(group, visits, a, b).is_overdue(today))
+}
+
+pub proof fn later_visits_change_nothing(
+  group: Group,
+  before: [Visit],
+  after: [Visit],
+  a: Child,
+  b: Child,
+  day: Date,
+) {
+  require every visit in before { visit.date > day or after.has(visit) }
+  require every visit in after { visit.date > day or before.has(visit) }
+  claim standing_of(group, after, a, b, day) == standing_of(group, before, a, b, day)
+
+  prove every earlier: Date {
+    earlier > day or met_on(after, a, b, earlier) == met_on(before, a, b, earlier)
+  }
+
+  prove every earlier: Date {
+    earlier > day or were_together(after, a, b, earlier) == were_together(before, a, b, earlier)
+  }
+
+  interval = group.interval_on(a.id, b.id, day)
+  prove has_run_out(after, a, b, day, interval) == has_run_out(before, a, b, day, interval)
+}
+
+pub proof fn a_later_move_changes_nothing(
+  group: Group,
+  visits: [Visit],
+  child: Child,
+  moved: Child,
+  other: Child,
+  day: Date,
+) {
+  require moved.id == child.id, moved.earlier == child.stays(), moved.stay.since > day
+  claim standing_of(group, visits, moved, other, day)
+    == standing_of(group, visits, child, other, day)
+  claim standing_of(group, visits, other, moved, day)
+    == standing_of(group, visits, other, child, day)
+
+  prove moved.home_on(day) == child.home_on(day)
+
+  if child.was_in_group(day) {
+    same_past(child, moved, day)
+    runs_out_alike(visits, child, moved, other, day, group.interval_on(child.id, other.id, day))
+    runs_out_alike(visits, child, moved, other, day, group.interval_on(other.id, child.id, day))
+  }
 }

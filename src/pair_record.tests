@@ -1,10 +1,9 @@
 import ./examples { child, day, moved, pair, visit, woodland }
-import ./visit as logged { Visit }
 
 // The record of the group's first and last children, Fox and Hare, for January and February.
 fn record(group: Group, visits: [Visit]) -> PairRecord {
   period = Period { first: day("01-01"), last: day("02-28") }
-  PairRecord(group, attendance.gatherings(visits), group.children[0], group.children[3], period)
+  PairRecord(group, visits, group.children[0], group.children[3], period)
 }
 
 fn met_on(dates: [Str]) -> List<Visit> { dates.map(date => visit(date, ["Fox", "Hare"])) }

@@ -1,7 +1,9 @@
 import calls
 import server/scenarios
-import ./examples { child, day, moved, visit, woodland }
+import ./examples { child, day, moved, pair, visit, woodland }
+import ./group { Day, Interval }
 import ./main { play }
+import ./overview { Overview }
 import ./people { invited }
 import ./woodland as scenes { in_three_homes }
 
@@ -63,4 +65,70 @@ test "two who were never in the group together are each listed, but not as a pai
   // Fox is pointed out, though Fox has since left.
   expect shown.children.map(it => (it.came, it.missed, it.is_most_left_out))
     == [(0, 1, true), (2, 0, false), (2, 0, false)]
+}
+
+// ## Drawn histories
+
+type Who = fox | wren | otter | hare
+type Place = maple | birch | cedar
+type ShortInterval = Int where 1 <= it <= 10
+type DayOfMonth = Int where 1 <= it <= 31
+
+type Event =
+  | visit(Who, Who)
+  | move(Who, to: Place?)
+  | interval(ShortInterval)
+  | own_interval(Who, Who, ShortInterval?)
+  | order(Who, Who, is_apart: Bool)
+
+fn in_january(number: Int) -> Day { day("01-{number.zero_pad(2)}") }
+
+// The family and its log once these have happened, each on its day of January.
+fn after(events: [(DayOfMonth, Event)]) -> (Group, List<Visit>) {
+  var group = woodland(), visits = List<Visit>()
+  ids = group.children.map(it => it.id)
+  for (number, event) in events.sorted_by(it => it.0) {
+    date = in_january(number)
+    match event {
+      :visit(a, b) => if a != b {
+        visits.push(Visit { date, child_ids: [ids[Int(a)], ids[Int(b)]], logged_by: "ann" })
+      }
+      :move(who, to) => {
+        home_id = to.map(place => group.homes[Int(place)].id)
+        group.children[Int(who)] =
+          moved(group.children[Int(who)], home_id, "01-{number.zero_pad(2)}")
+      }
+      :interval(days) => group.set(:interval(days), date)
+      :own_interval(a, b, days) =>
+        group.set(:own_interval(pair(ids[Int(a)], ids[Int(b)]), days.map(it => Interval(it))), date)
+      :order(a, b, is_apart) => if a != b {
+        group.set(:order(pair(ids[Int(a)], ids[Int(b)]), is_apart), date)
+      }
+    }
+  }
+
+  (group, visits)
+}
+
+test "nothing that's dated after a period alters its report" (
+  events: List<(DayOfMonth, Event)>,
+  last: DayOfMonth,
+) {
+  period = Period { first: day("01-01"), last: in_january(last) }
+  (group, visits) = after(events)
+  (group_then, visits_then) = after(events.filter(it => it.0 <= last))
+  expect Report(group, visits, period) == Report(group_then, visits_then, period)
+}
+
+test "a day is overdue for just the pairs that the overview showed as overdue on it" (
+  events: List<(DayOfMonth, Event)>,
+  number: DayOfMonth,
+) {
+  date = in_january(number)
+  (group, visits) = after(events)
+  (group_then, visits_then) = after(events.filter(it => it.0 <= number))
+  reported = Report(group, visits, Period { first: date, last: date }).pairs
+    .filter(it => it.counts.overdue == 1)
+  shown = Overview(group_then, visits_then, date).clocks.filter(it => it.status is :overdue)
+  expect reported.map(it => it.names).sorted() == shown.map(it => it.names).sorted()
 }

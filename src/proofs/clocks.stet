@@ -20,3 +20,27 @@ proof fn stays_put(child: Child, from: Date, to: Date) {
   require every stay in child.stays() { stay.since < from or stay.since >= to }
   claim child.home_before(to) == child.home_before(from)
 }
+
+// Two who shared a home one morning, and don't at the end of `day`, parted between the two.
+pub proof fn parted_by(a: Child, b: Child, morning: Date, day: Date) {
+  require woke_in_one_home(a, b, morning), morning <= day, a.home_on(day) != b.home_on(day)
+  claim any parted in partings(a, b) { morning <= parted <= day }
+
+  moves = moving_days(a, b)
+  prove every stay in a.stays() { moves.has(stay.since) }
+  prove every stay in b.stays() { moves.has(stay.since) }
+  if moves.filter(move => morning <= move <= day).min() is some(next) {
+    stays_put(a, morning, next)
+    stays_put(b, morning, next)
+    prove partings(a, b).has(next)
+  } else {
+    stays_through(a, morning, day)
+    stays_through(b, morning, day)
+  }
+}
+
+proof fn stays_through(child: Child, from: Date, to: Date) {
+  require from <= to
+  require every stay in child.stays() { stay.since < from or stay.since > to }
+  claim child.home_on(to) == child.home_before(from)
+}
