@@ -84,7 +84,7 @@ test "the child who has missed the most is pointed out, with everyone's record" 
     tab = family.ann.open_tab("/groups/{family.id}")
     expect tab.texts(css(".spotlight h2, .spotlight h2 ~ p")) == [
       "Hare has missed the most",
-      "Hare missed 3 of 4 gatherings, and last came on Jan 20, 2027. A sibling they're kept apart from was at 2 of those missed.",
+      "Hare missed 3 of 4 gatherings, and last came on Jan 20, 2027. A sibling they were kept apart from was at 2 of those missed.",
     ]
     expect tab.texts(css(".left-out .name")) == ["Hare"]
     expect tab.texts(css(".record b")) == ["Hare", "Fox", "Wren", "Mole", "Otter"]
@@ -181,7 +181,7 @@ test "the dots are the ten latest gatherings, and each child who ties gets their
       Server.children.add(family.id, family.id_of("Birch"), "Mole", day("02-25"))
     )
     tab = family.ann.open_tab("/groups/{family.id}")
-    kept_away = "A sibling they're kept apart from was at 1 of those missed."
+    kept_away = "A sibling they were kept apart from was at 1 of those missed."
     expect tab.texts(css(".spotlight h2, .spotlight h2 ~ p")) == [
       "Fox and Hare have missed the most",
       "Fox missed 10 of 12 gatherings, and last came on Feb 12, 2027. {kept_away}",

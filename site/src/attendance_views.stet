@@ -33,7 +33,7 @@ fn story(child: Sibling) -> Text {
   if child.last_came is some(day) { text.add(", and last came on {locale.date(day)}") }
   text.add(".")
   if child.kept_away > 0 {
-    text.add(" A sibling they're kept apart from was at {child.kept_away} of those missed.")
+    text.add(" A sibling they were kept apart from was at {child.kept_away} of those missed.")
   }
 
   text
