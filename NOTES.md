@@ -63,6 +63,7 @@ None.
 - A plan goes once a visit on its day is logged with exactly its children, and a visit that's in the log can't be planned. Another visit on its day that has two of them, and was logged after the plan was made, ends it only from the next day. Until then the plan stays, and says whose visit is already logged. It names ten of those, and counts any more.
 - With no such visit, a plan goes 30 days after its day. It comes back if its visit is removed or corrected. One that's called off is shown as off until its day has passed. Nobody is mailed about a plan.
 - A child who leaves the group, by a move or a correction, is taken out of every standing plan for a day after today. It keeps its day, place and planner, even if it now matches another plan. If fewer than two would remain, it's called off instead, keeps its names, and says that a child has left. Plans for today or earlier stay as they are, and coming back restores nothing.
+- The drawing of a group is a ring for up to five children, and a grid with a square for each pair from six. No two of its circles have the same letters.
 - Everyone who sees a group can see its report. A period includes its first and last days, and is at first the 180 days that end today. One that's backwards, ends after today or is over 731 days is refused. A printout has the group's name, the period and today's date, and no menus or buttons.
 - The report lists every two children who were in the group together on any day of the period, even if they've since left. Most overdue days come first, and ties go by the order that the children were added.
 - Each of a pair's days, as it stood at its end, is the first of these that fits: not both in the group, kept apart, sharing a home, overdue, on time. It's overdue by the clock's rules, with that day's interval and the visits and moves dated up to it. So a clock runs on while a pair is kept apart or one of them is out of the group. Their longest run of overdue days is within the period, and the earliest wins a tie.
