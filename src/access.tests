@@ -2,6 +2,7 @@ import calls { Edit, Seen }
 import server/access_test { Customer }
 import server/scenarios { TestClient, anonymous }
 import server/two_worlds
+import ../share/period { Period }
 import ./account { joined, signed_in }
 import ./changes
 import ./examples { day }
@@ -12,6 +13,7 @@ import ./main { play }
 import ./pairs { ListedPair, Terms }
 import ./people { invited }
 import ./plans { PlanDetails }
+import ./report
 import ./visits { VisitDetails }
 import ./woodland { Woodland }
 import ./children
@@ -57,7 +59,7 @@ fn family_and_outsiders() -> (Woodland, List<TestClient>) {
   (copy family, [copy family.bo, dee, anonymous()])
 }
 
-// two_worlds can't make up these writes. For one of the group's people, each reply would depend on
+// two_worlds can't make up these calls. For one of the group's people, each reply would depend on
 // a secret below.
 fn pry(family: Woodland, outsiders: [TestClient]) {
   id = copy family.id
@@ -70,6 +72,11 @@ fn pry(family: Woodland, outsiders: [TestClient]) {
       Server.pairs.change(id, family.pair("Fox", "Hare"), Edit.of(together, together))
     )
     _ = outsider.post_call(Server.changes.correct_day(id, 0, Edit.of(day("03-01"), day("02-20"))))
+    _ = outsider.post_call(Server.report.of_group(id, Period {
+      first: day("01-01"),
+      last: day("03-01"),
+    }))
+
     _ = outsider.post_call(Server.plans.add(id, gathering(family, ["Wren", "Hare"])))
     _ = outsider.post_call(Server.visits.log(id, family.visit("02-20", ["Fox", "Otter"])))
   }
