@@ -1,7 +1,7 @@
 # Notes
 
 ## Open questions
-None.
+- Should someone be warned of a plan in a group that they may not see? The ticket gives a plan a line for every other plan, but nobody may tell anything about a group that they may not see, and that rule wins. So in the ticket's first case Cass and Ann see Riverside's line, and Bo gets no line, count or hint. If the two groups have different caseworkers, only an admin and the caregivers who are in both are warned, which includes the one who is booked twice.
 
 ## Rules that must always hold
 **Who may see and do what**
@@ -37,6 +37,8 @@ None.
 - A proposed gathering never includes a pair who must be kept apart, and leaves a child out for no other reason.
 - No planned gathering stands with a pair who must be kept apart, even if it was planned first.
 - A child who leaves the group is then in no standing plan for a day after today.
+- A warning that a caregiver is booked twice never stops a plan from being saved, and never changes one.
+- No warning rests on a plan that's off, ended by a visit or past.
 
 **The report**
 - Each day of a period counts exactly once for each listed pair, and never as overdue if they shared a home, were kept apart or weren't both in the group.
@@ -63,10 +65,15 @@ None.
 - A plan goes once a visit on its day is logged with exactly its children, and a visit that's in the log can't be planned. Another visit on its day that has two of them, and was logged after the plan was made, ends it only from the next day. Until then the plan stays, and says whose visit is already logged. It names ten of those, and counts any more.
 - With no such visit, a plan goes 30 days after its day. It comes back if its visit is removed or corrected. One that's called off is shown as off until its day has passed. Nobody is mailed about a plan.
 - A child who leaves the group, by a move or a correction, is taken out of every standing plan for a day after today. It keeps its day, place and planner, even if it now matches another plan. If fewer than two would remain, it's called off instead, keeps its names, and says that a child has left. Plans for today or earlier stay as they are, and coming back restores nothing.
+- A caregiver is expected at a plan if one of its children lives in their home now, even if their account is disabled or they haven't accepted their invitation yet. They're booked twice if they're expected at two standing plans with the same date as written, in one group or in two. A plan is past once its day has ended in its own group's time zone.
+- On the overview, such a plan has a line for each such caregiver and other plan, with that plan's group and any time and place. Only plans in groups that the reader may see are shown or counted. Lines go alphabetically by the caregiver's name, then by the group's, and then in the order that the plans were made. Five are shown, and the rest are counted.
+- The plan form shows the same lines for the day and children that are chosen, even if saving them would be refused for another reason. It shows none for a day that's past.
+- If more than three children tie for the most missed, the overview's card names them all, gives figures for the first three, and says how many more are under "Who came".
 - The drawing of a group is a ring for up to five children, and a grid with a square for each pair from six. No two of its circles have the same letters.
 - Everyone who sees a group can see its report. A period includes its first and last days, and is at first the 180 days that end today. One that's backwards, ends after today or is over 731 days is refused. A printout has the group's name, the period and today's date, and no menus or buttons.
 - The report lists every two children who were in the group together on any day of the period, even if they've since left. Most overdue days come first, and ties go by the order that the children were added.
 - Each of a pair's days, as it stood at its end, is the first of these that fits: not both in the group, kept apart, sharing a home, overdue, on time. It's overdue by the clock's rules, with that day's interval and the visits and moves dated up to it. So a clock runs on while a pair is kept apart or one of them is out of the group. Their longest run of overdue days is within the period, and the earliest wins a tie.
+- The report and its printout give each pair's interval on the period's first day, and then each day of the period on which it differed from the day before. That includes a return to an earlier interval, and days when the two shared a home, were kept apart or weren't both in the group.
 - Each day of the period on which a pair met is listed once, even if they shared a home or weren't both in the group. It's marked late if it would otherwise have been an overdue day, and marked if they were kept apart then, whether or not its visit is flagged.
 - For each child who was in the group during the period, the report counts the period's gatherings as the overview counts all of them. Who missed most is judged among those children, even if they've since left.
 
