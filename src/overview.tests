@@ -4,7 +4,7 @@ import ./examples { day }
 import ./main { play }
 import ./pairs { Terms }
 import ./visits
-import ./woodland { Woodland, in_four_homes, with_history }
+import ./woodland { Woodland, in_four_homes, in_three_homes, with_history }
 import ./children
 
 with scenarios
@@ -189,6 +189,33 @@ test "the dots are the ten latest gatherings, and each child who ties gets their
     ]
     expect tab.texts(css(".record.is-lit b")) == ["Fox", "Hare"]
     expect tab.texts(css(".dates span"))[1..] == List.filled_by(10, i => "Feb {i + 3}")
+  })
+}
+
+test "when more than three tie, the card says where the rest's figures are" with test_tabs {
+  play(() => {
+    var family = in_three_homes()
+    family.log("02-20", ["Fox", "Otter"])
+    family.add_child("Wren", "Cedar")
+    family.add_child("Mole", "Cedar")
+    tab = family.cass.open_tab("/groups/{family.id}")
+    stories: List<Text> = [
+      "Hare missed 1 of 1 gathering.",
+      "Wren missed 1 of 1 gathering.",
+      "Mole missed 1 of 1 gathering.",
+    ]
+    expect tab.texts(css(".spotlight h2 ~ p")) == stories
+
+    family.add_child("Stoat", "Cedar")
+    tab.reload()
+    expect tab.texts(css(".spotlight h2")) == ["Hare, Wren, Mole, and Stoat have missed the most"]
+    expect tab.texts(css(".spotlight h2 ~ p"))
+      == stories + [`Figures for 1 more are under "Who came".`]
+    expect tab.is_visible("Who came") and records(tab).has("Stoat: Missed 1 of 1")
+
+    family.add_child("Shrew", "Cedar")
+    tab.reload()
+    expect tab.is_visible(`Figures for 2 more are under "Who came".`)
   })
 }
 

@@ -82,9 +82,11 @@ pub fn Woodland.add_home(
 ) {
   home = @cass.send(Server.homes.add(@id, HomeDetails { name, caregiver_ids: @ids_of(caregivers) }))
   @ids[name] = home
-  for child in children {
-    @ids[child] = @cass.send(Server.children.add(@id, home, child, since))
-  }
+  for child in children { @add_child(child, name, since: since) }
+}
+
+pub fn Woodland.add_child(edit self, name: CodeName, home: Str, since: Day = day("01-01")) {
+  @ids[name] = @cass.send(Server.children.add(@id, @id_of(home), name, since))
 }
 
 pub fn Woodland.id_of(self, name: Str) -> Text { @ids.get(name) else panic("no such name") }

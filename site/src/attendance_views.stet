@@ -4,13 +4,18 @@ import locale
 import ../../src/attendance { Mark }
 import ../../src/overview { Sibling }
 
+const max_stories = 3
+
 pub view LeftOutCard(children: [Sibling]) {
   live left_out = children.filter(child => child.is_most_left_out)
 
   <div class="card stack spotlight" class.is-lit={not @left_out.is_empty()}>
     <p class="eyebrow"><Icon name={icons.user_round_search}/>"Who's being left out?"</p>
     <h2>{headline(children)}</h2>
-    for child in @left_out[..min(3, @left_out.size)] { <p>{story(child)}</p> }
+    for child in @left_out[..min(max_stories, @left_out.size)] { <p>{story(child)}</p> }
+    if @left_out.size > max_stories {
+      <p>"Figures for {@left_out.size - max_stories} more are under \"Who came\"."</p>
+    }
   </div>
 }
 
