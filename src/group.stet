@@ -274,6 +274,13 @@ pub fn Group.interval_on(self, a: Str, b: Str, day: time.Date) -> Interval {
   @own_interval_on(a, b, day) else @group_interval_on(day)
 }
 
+// The days on which a change to the group's interval, or to this pair's own, took effect.
+pub fn Group.interval_change_days(self, a: Str, b: Str) -> List<time.Date> {
+  @changes
+    .filter(it => it.was is :interval(_) or (it.was is :own_interval(pair, _) and pair.is_of(a, b)))
+    .map(it => it.since)
+}
+
 fn Group.own_interval_on(self, a: Str, b: Str, day: time.Date) -> Interval? {
   next = @changes.first_where(
     it => it.since > day and it.was is :own_interval(pair, _) and pair.is_of(a, b)

@@ -101,7 +101,11 @@ fn Diary.days_left(self, a: Int, b: Int, on: Int) -> Int {
     days_since = if woke_together or @met(a, b, day) { 0 } else { days_since + 1 }
   }
 
-  (@terms_of(a, b, day: on).interval else @value_on(:interval, on)) - days_since
+  @interval(a, b, on) - days_since
+}
+
+fn Diary.interval(self, a: Int, b: Int, day: Int) -> Int {
+  @terms_of(a, b, day: day).interval else @value_on(:interval, day)
 }
 
 // How many gatherings on these days they came to and missed, and how many they were kept from.
@@ -133,6 +137,7 @@ fn Diary.letter(self, a: Int, b: Int, day: Int) -> Text {
 // A meeting is its day, whether it was late, and whether they were kept apart.
 data PairPage {
   names: Text,
+  intervals: List<(Int, Int)>,  // Each has its first day and then its length.
   letters: Text,
   counts: List<Int>,
   longest: (Int, Int)?,
@@ -141,7 +146,12 @@ data PairPage {
 
 fn Diary.page_for(self, a: Int, b: Int, first: Int, last: Int) -> PairPage {
   var letters = "", meetings = List<(Int, Bool, Bool)>(), longest: (Int, Int)? = none, run = 0
+  var intervals = List<(Int, Int)>()
   for day in first..=last {
+    if day == first or @interval(a, b, day) != @interval(a, b, day - 1) {
+      intervals.push((day, @interval(a, b, day)))
+    }
+
     letter = @letter(a, b, day)
     letters.add(letter)
     run = if letter == "o" { run + 1 } else { 0 }
@@ -153,7 +163,7 @@ fn Diary.page_for(self, a: Int, b: Int, first: Int, last: Int) -> PairPage {
   }
 
   counts: List<Int> = "naho.".bytes.map(kind => letters.bytes.count(it => it == kind))
-  PairPage { names: "{names[a]} and {names[b]}", letters, counts, longest, meetings }
+  PairPage { names: "{names[a]} and {names[b]}", intervals, letters, counts, longest, meetings }
 }
 
 // Writes a day as woodland.tests takes it.
@@ -265,6 +275,7 @@ fn page_of(shown: PairRecord) -> PairPage {
   letters: [Str] = ["n", "a", "h", "o", "."]
   PairPage {
     names: shown.names,
+    intervals: shown.intervals.map(it => (number_of(it.since), Int(it.interval))),
     letters: shown.runs.map(run => letters[Int(run.standing)].repeat(run.days.size())).join(""),
     counts: [not_both_in_group, kept_apart, same_home, overdue, on_time],
     longest: shown.longest_overdue.map(run => (number_of(run.first), number_of(run.last))),

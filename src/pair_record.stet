@@ -4,7 +4,7 @@ part proofs/pair_record
 import time { Date }
 import ../share/period { Period }
 import ./clocks { Countdown }
-import ./group { Child, Group, Pair }
+import ./group { Child, Group, Interval, Pair }
 import ./visit { Visit }
 
 // A day is the first of these that fits.
@@ -24,9 +24,13 @@ pub data Run { standing: Standing, days: Period }
 // It's late if its day would otherwise have been overdue.
 pub data Meeting { key date: Date, is_late: Bool, was_kept_apart: Bool }
 
+// How often they should meet, from this day until the next such.
+pub data DatedInterval { key since: Date, interval: Interval }
+
 pub data PairRecord {
   key pair: Pair,
   names: Text,
+  intervals: List<DatedInterval>,
   counts: Counts,
   runs: List<Run>,
   longest_overdue: Period?,
@@ -58,6 +62,7 @@ pub fn PairRecord.new(
   PairRecord {
     pair: Pair { first_id: a.id, second_id: b.id },
     names: "{a.name} and {b.name}",
+    intervals: intervals_in(period, group, a.id, b.id),
     counts: counts_of(standings),
     longest_overdue: runs
       .filter(run => run.standing is :overdue)
@@ -165,6 +170,21 @@ fn meetings_in(period: Period, group: Group, a: Child, b: Child, met: [Date]) ->
   }
 
   meetings
+}
+
+fn intervals_in(period: Period, group: Group, a: Str, b: Str) -> List<DatedInterval> {
+  // Looking up a day's interval reads all of the changes, so it's done only where it may differ.
+  change_days = group.interval_change_days(a, b)
+  var intervals = List<DatedInterval>()
+  for day in period.days() {
+    if day != period.first and not change_days.has(day) { continue }
+    interval = group.interval_on(a, b, day)
+    if intervals.last()?.interval != interval {
+      intervals.push(DatedInterval { since: day, interval })
+    }
+  }
+
+  intervals
 }
 
 // The latest of these days that had come by `day`.

@@ -40,6 +40,20 @@ test "a day has its own interval, which is the pair's if they had one then" {
     == "15 on_time, 4 overdue, 12 on_time, 9 overdue, 11 on_time, 8 overdue"
 }
 
+test "an interval is listed from each day that it differs from the day before" {
+  var group = woodland()
+  group.set(:interval(10), day("01-01"))
+  group.set(:own_interval(pair("Fox", "Otter"), 1), day("01-02"))
+  group.set(:own_interval(pair("Hare", "Fox"), 10), day("01-10"))  // It's the group's anyway.
+  group.set(:interval(50), day("01-15"))                           // They have their own.
+  group.set(:own_interval(pair("Fox", "Hare"), 2), day("01-20"))   // It's replaced that day.
+  group.set(:own_interval(pair("Fox", "Hare"), none), day("01-20"))
+  group.set(:interval(10), day("02-28"))
+  group.set(:interval(3), day("03-01"))
+  expect record(group, []).intervals.map(it => (it.since, Int(it.interval)))
+    == [(day("01-01"), 10), (day("01-20"), 50), (day("02-28"), 10)]
+}
+
 test "two visits on one day are one meeting, which is late from the day after it was due" {
   visits = met_on(["01-31", "01-15"]) + [visit("01-31", ["Hare", "Otter", "Fox"])]
   found = record(woodland(), visits + met_on(["02-15", "03-01"]))

@@ -132,6 +132,37 @@ test "a new interval counts from its day, and leaves January as it was" with tes
   })
 }
 
+fn interval_lines(tab: BrowserTab) -> List<Text> {
+  tab.texts(css(".pair h3, .intervals")).chunks(2).map(card => card.join(": ")).sorted()
+}
+
+test "each pair has its interval on the first day, and each later one with its day" with test_tabs {
+  play(() => {
+    family = in_three_homes()
+    family.change_interval(7, "02-01")
+    family.change_terms("Fox", "Hare", Terms { is_apart: false, interval: 30 }, "02-15")
+    tab = open_report(family)
+    expect interval_lines(tab) == [
+      "Fox and Hare: Every 14 days, then every 7 days from Feb 1, 2027, then every 30 days from Feb 15, 2027",
+      "Fox and Otter: Every 14 days, then every 7 days from Feb 1, 2027",
+      "Hare and Otter: Every 14 days, then every 7 days from Feb 1, 2027",
+    ]
+    expect pair_lines(tab) == [
+      "Fox and Hare: 15 days on time, 44 days overdue",
+      "Fox and Otter: 15 days on time, 44 days overdue",
+      "Hare and Otter: 15 days on time, 44 days overdue",
+    ]
+
+    choose(tab, "2027-01-01", "2027-01-31")
+    expect tab.texts(css(".intervals")) == List.filled(3, Text("Every 14 days"))
+
+    family.change_terms("Hare", "Otter", Terms { is_apart: false, interval: 1 }, "02-20")
+    choose(tab, "2027-02-20", "2027-02-28")
+    expect interval_lines(tab)
+      == ["Fox and Hare: Every 30 days", "Fox and Otter: Every 7 days", "Hare and Otter: Every day"]
+  })
+}
+
 test "an order counts from its day, and then from its corrected day" with test_tabs {
   play(() => {
     family = in_three_homes()
@@ -247,6 +278,7 @@ test "a printout has the group's name, the period and today, and no menus or but
       == ["Woodland", "Report for Jan 1, 2027 to Feb 28, 2027", "59 days · Prepared on Mar 1, 2027"]
     expect tab.texts(css("a, button, input, nav, [role=tab]")).is_empty()
     expect pair_lines(tab).size == 3 and child_lines(tab).size == 3
+    expect tab.texts(css(".intervals")) == List.filled(3, Text("Every 14 days"))
   })
 }
 

@@ -1,7 +1,7 @@
 // Each pair's part of the report.
 import locale
 import ../../share/period { Period }
-import ../../src/pair_record { Counts, Meeting, PairRecord, Standing }
+import ../../src/pair_record { Counts, DatedInterval, Meeting, PairRecord, Standing }
 import ./period_strip { Strip, StripPatterns, Swatch }
 import ./wording
 
@@ -42,6 +42,8 @@ view PairCard(record: PairRecord, period: Period) {
     </dl>
     <Strip runs={record.runs} period={period}/>
     <dl class="facts">
+      <dt>"Should meet"</dt>
+      <dd class="intervals">{schedule(record.intervals, period)}</dd>
       <dt>"Longest overdue"</dt>
       <dd class="longest">
         if record.longest_overdue is some(run) {
@@ -57,6 +59,20 @@ view PairCard(record: PairRecord, period: Period) {
       </dd>
     </dl>
   </article>
+}
+
+// This is in days and never in weeks, to go with the counts.
+fn schedule(intervals: [DatedInterval], period: Period) -> Text {
+  parts = intervals.map(it => {
+    how_often: Text = if it.interval == 1 { "day" } else { "{it.interval} days" }
+    if it.since == period.first {
+      Text("Every {how_often}")
+    } else {
+      Text("then every {how_often} from {locale.date(it.since)}")
+    }
+  })
+
+  parts.join(", ")
 }
 
 view MeetingDay(meeting: Meeting) {
