@@ -79,6 +79,22 @@ pub fn groups(db: State, user: User) -> Map<Text, Group> {
   visible
 }
 
+// Of the groups that the user may see, those that name one of these people. For an admin, that's
+// far fewer to read than all of them.
+pub fn groups_naming(db: State, user: User, person_ids: Set<Text>) -> Map<Text, Group> {
+  var ids = Set<Text>()
+  for person_id in person_ids {
+    for id in db.groups.all_with_key(it => it.person, person_id).keys() { ids.add(id) }
+  }
+
+  var visible = Map<Text, Group>()
+  for id in ids {
+    if find_group(db, user, id) is some(group) { visible[id] = group }
+  }
+
+  visible
+}
+
 // A group's visits and plans are for exactly those who may see the group.
 pub fn reader_for(db: State, user: User, group_id: Str) -> Reader {
   claim succeeds == (find_group(db, user, group_id) is not none)

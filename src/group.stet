@@ -66,6 +66,13 @@ pub fn Group.is_in_care_of(self, user_id: Str) -> Bool {
   @homes.any(home => home.caregiver_ids.has(user_id) and @is_lived_in(home))
 }
 
+// Everyone in whose home one of these children lives now.
+pub fn Group.caregivers_of(self, child_ids: [Text]) -> Set<Text> {
+  children = @children.filter(child => child_ids.has(child.id))
+  homes = @homes.filter(home => children.any(child => child.stay.home_id == home.id))
+  Set.of(homes.flat_map(home => home.caregiver_ids))
+}
+
 // ## Children
 
 pub fn Child.stays(self) -> List<Stay> { @earlier + [@stay] }

@@ -19,6 +19,9 @@ pub data Plan {
 
 const days_to_ask_who_came = 30
 
+// It stands and isn't past, though today's may have been logged.
+pub fn Plan.is_ahead(self, today: time.Date) -> Bool { @status is :standing and @date >= today }
+
 // Until then it stays saved, even once it has been logged, since a visit can be taken back.
 pub fn Plan.has_expired(self, today: time.Date) -> Bool {
   if @status is not :standing { return @date < today }

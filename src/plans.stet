@@ -4,6 +4,7 @@ import time { Date }
 import server/backend { Now, Tx, User }
 import ./access
 import ./account
+import ./bookings { Warnings }
 import ./checks
 import ./group { Day, Group }
 import ./plan { Place, Plan, PlanStatus }
@@ -28,13 +29,18 @@ pub data ListedPlan {
   status: PlanStatus,
   already_logged: List<List<Text>>,  // Who was at each visit that will end it once today has.
   more_logged: Int,                  // How many such visits there are besides those.
+  warnings: Warnings,
   may_call_off: Bool,
 }
 
 export query list(user: User, db: State, now: Now, group_id: Text) -> List<ListedPlan> {
   group = access.group(db, user, group_id)
   (visits, today) = (access.visits(db, user, group_id), group.date_at(now))
-  current(db, user, group_id, visits, today).map(plan => {
+  shown = current(db, user, group_id, visits, today)
+  ahead = shown.filter(plan => plan.is_ahead(today))
+  expected = group.caregivers_of(ahead.flat_map(plan => plan.child_ids))
+  booked = bookings.find(db, user, now, expected, ahead.map(plan => plan.date))
+  shown.map(plan => {
     logged = plan.logged_so_far(visits, today)
     named = logged[..min(logged.size, max_visits_named)]
     ListedPlan {
@@ -45,6 +51,11 @@ export query list(user: User, db: State, now: Now, group_id: Text) -> List<Liste
       status: plan.status,
       already_logged: named.map(id => group.names_of(visits[id].child_ids)),
       more_logged: logged.size - named.size,
+      warnings: if plan.is_ahead(today) {
+        bookings.warnings(booked, group.caregivers_of(plan.child_ids), plan.date, plan.id)
+      } else {
+        Warnings {}
+      },
       may_call_off: access.may_call_off(user, group, plan),
     }
   })

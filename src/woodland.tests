@@ -50,6 +50,17 @@ pub fn in_three_homes() -> Woodland {
   family
 }
 
+// A second group of Cass's. Newt lives at Willow with Ann, Toad at Alder with Cy, and Vole at Reed.
+pub fn riverside(first: Woodland) -> Woodland {
+  id = first.cass.send(Server.groups.add(Details { name: "Riverside", interval: 14, zone: "UTC" }))
+  var family = Woodland { ..first, id }
+  family.ids["Cy"] = invited("Cy").1
+  family.add_home("Willow", ["Ann"], ["Newt"])
+  family.add_home("Alder", ["Cy"], ["Toad"])
+  family.add_home("Reed", [], ["Vole"])
+  family
+}
+
 // Each of these children has had a home of their own since January 1.
 pub fn of_children(names: [CodeName]) -> Woodland {
   var family = with_no_homes()
@@ -87,6 +98,13 @@ pub fn Woodland.add_home(
 
 pub fn Woodland.add_child(edit self, name: CodeName, home: Str, since: Day = day("01-01")) {
   @ids[name] = @cass.send(Server.children.add(@id, @id_of(home), name, since))
+}
+
+pub fn Woodland.set_caregivers(self, home: Str, caregivers: [Str]) {
+  listed = @cass.send(Server.homes.list(@id)).first_where(it => it.id == @id_of(home))
+    else panic("no such home")
+  wanted = HomeDetails { ..listed.details, caregiver_ids: @ids_of(caregivers) }
+  _ = @cass.send(Server.homes.change(@id, listed.id, Edit.of(listed.details, wanted)))
 }
 
 pub fn Woodland.id_of(self, name: Str) -> Text { @ids.get(name) else panic("no such name") }

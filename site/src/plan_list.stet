@@ -4,6 +4,7 @@ import widgets/dialog
 import ../../src/groups { Heading }
 import ../../src/plans { ListedPlan }
 import ../../src/visits { VisitDetails }
+import ./booking_warnings { BookingWarnings }
 import ./date_tile { DateTile }
 import ./visit_forms { LogVisitDialog }
 import ./wording
@@ -69,6 +70,7 @@ view PlanRow(group: Heading, plan: ListedPlan, on.log: VisitDetails) {
         </span>
       }
       if plan.more_logged > 0 { <small>"And {plan.more_logged} more, under Visits."</small> }
+      <BookingWarnings warnings={plan.warnings}/>
     </div>
     <span class="row">
       if @is_standing and @date <= group.today {
