@@ -15,7 +15,7 @@ import ./people { invited }
 import ./plans { PlanDetails }
 import ./report
 import ./visits { VisitDetails }
-import ./woodland { Woodland }
+import ./woodland { Woodland, riverside }
 import ./children
 
 // This fails if a user can see or change what's another's, or use what's only for staff. It finds
@@ -46,6 +46,7 @@ test "only staff can tell what a member's email address is" with scenarios {
 
     for outsider in [bo, anonymous()] {
       _ = outsider.post_call(Server.groups.add(woodland_details))
+      _ = outsider.post_call(Server.plans.warnings("no such group", day("03-06"), []))
     }
   })
 }
@@ -78,6 +79,7 @@ fn pry(family: Woodland, outsiders: [TestClient]) {
     }))
 
     _ = outsider.post_call(Server.plans.add(id, gathering(family, ["Wren", "Hare"])))
+    _ = outsider.post_call(Server.plans.warnings(id, day("03-06"), family.ids_of(["Wren", "Hare"])))
     _ = outsider.post_call(Server.visits.log(id, family.visit("02-20", ["Fox", "Otter"])))
   }
 }
@@ -131,6 +133,31 @@ test "nor can they tell whether a group exists" with scenarios {
       () => family.cass.post_call(Server.groups.add(Details { ..woodland_details, name: "Sky" })),
       () => family.cass.post_call(Server.groups.delete(family.id, "Woodland")),
     )
+
+    pry(family, outsiders)
+  })
+}
+
+// Bo and Dee may see Woodland, where Ann has a plan, but not Riverside, which is Ann's other group.
+test "a caregiver's other group can't be told from the warnings in this one" with scenarios {
+  set_time_limit(5m)
+  two_worlds.run(play, worlds => {
+    (family, (dee, dee_id)) = (Woodland(), invited("Dee", :caseworker))
+    other = riverside(family)
+    family.cass.send(Server.groups.hand_over(family.id, dee_id))
+    family.plan("03-06", ["Fox", "Otter"])
+    outsiders: List<TestClient> = [copy family.bo, dee]
+    _ = worlds.secretly(owner: other.cass, outsiders: outsiders, () => {
+      other.cass.post_call(Server.plans.add(other.id, gathering(other, ["Newt", "Toad"])))
+    })
+
+    everyone = other.ids_of(["Fox", "Otter", "Hare", "Newt", "Toad"])
+    maple = copy family.ann.send(Server.homes.list(family.id))[0]
+    for outsider in outsiders {
+      _ = outsider.post_call(Server.homes.remove(family.id, Seen.of(maple)))
+      _ = outsider.post_call(Server.plans.list(family.id))
+      _ = outsider.post_call(Server.plans.warnings(family.id, day("03-06"), everyone))
+    }
 
     pry(family, outsiders)
   })

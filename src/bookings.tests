@@ -11,6 +11,7 @@ import ./main { play }
 import ./people { invited }
 import ./plan { Place }
 import ./plans { PlanDetails }
+import ./races { is_saved, race }
 import ./woodland { Woodland, in_three_homes, riverside }
 
 with scenarios
@@ -18,10 +19,13 @@ with scenarios
 const at_the_zoo = "Ann is also expected at Riverside that day: 10 am at the zoo."
 const at_the_park = "Ann is also expected at Woodland that day: 2 pm at the park."
 
+fn details_of(family: Woodland, date: Str, names: [Str], place: Place) -> PlanDetails {
+  PlanDetails { date: day(date), place, child_ids: family.ids_of(names) }
+}
+
 // Has Cass plan it.
 fn book(family: Woodland, date: Str, names: [Str], place: Place) {
-  details = PlanDetails { date: day(date), place, child_ids: family.ids_of(names) }
-  family.cass.send(Server.plans.add(family.id, details))
+  family.cass.send(Server.plans.add(family.id, details_of(family, date, names, place)))
 }
 
 // Woodland and Riverside, each with a plan that Ann is expected at.
@@ -42,6 +46,13 @@ fn lines(reader: TestClient, family: Woodland) -> List<Text> {
   found = lines_in(tab)
   tab.close()
   found
+}
+
+// Its March 1 then ends six hours into the scene.
+fn move_to_tokyo(family: Woodland) {
+  saved = family.cass.send(Server.groups.heading(family.id)).details
+  in_tokyo = Edit.of(saved, Details { ..saved, zone: "Asia/Tokyo" })
+  _ = family.cass.send(Server.groups.change(family.id, in_tokyo))
 }
 
 fn call_off_first(family: Woodland) {
@@ -120,9 +131,7 @@ test "dates are compared as written, and a plan is past by its own group's time 
     with test_tabs {
   play(() => {
     (wood, river) = booked_twice(date: "03-01")
-    saved = wood.cass.send(Server.groups.heading(river.id)).details
-    in_tokyo = Edit.of(saved, Details { ..saved, zone: "Asia/Tokyo" })
-    _ = wood.cass.send(Server.groups.change(river.id, in_tokyo))
+    move_to_tokyo(river)
     wait(5h + 58m)
     tabs = [wood.id, river.id].map(id => wood.cass.open_tab("/groups/{id}"))
     expect tabs.flat_map(lines_in) == [at_the_zoo, at_the_park]
@@ -168,5 +177,98 @@ test "a caregiver in two homes has one line, and an invitee has one until they'r
     expect lines(wood.cass, wood) == [at_the_zoo.replace("Ann", "abe"), at_the_zoo]
     wood.cass.send(Server.people.withdraw(abe.id))
     expect lines(wood.cass, wood) == [at_the_zoo]
+  })
+}
+
+// ## The form
+
+fn open_form(reader: TestClient, family: Woodland) -> BrowserTab {
+  tab = reader.open_tab("/groups/{family.id}")
+  tab.click(css(".next-step button"))
+  tab
+}
+
+// Chooses this day and just these children, and returns what the form then says.
+fn choose(tab: BrowserTab, date: Str, names: [Str]) -> List<Text> {
+  tab.type("Day", "2027-{date}")
+  for name in tab.texts(css(".ticks label > span:last-child")) {
+    if tab.is_checked(name) != names.has(name) { tab.click(name) }
+  }
+
+  lines_in_form(tab)
+}
+
+fn lines_in_form(tab: BrowserTab) -> List<Text> { tab.texts(css("form .booked-twice li")) }
+
+test "the form warns of the chosen day and children, and the plan is saved as it was"
+    with test_tabs {
+  play(() => {
+    wood = in_three_homes()
+    river = riverside(wood)
+    book(river, "03-06", ["Newt", "Toad"], "10 am at the zoo")
+    expect choose(open_form(wood.bo, wood), "03-06", ["Fox", "Otter"]) == []
+
+    tab = open_form(each(wood.cass, wood.ann), wood)
+    tab.type("Time and place", "2 pm at the park")
+    expect choose(tab, "03-06", ["Fox", "Otter"]) == [at_the_zoo]
+    expect choose(tab, "03-07", ["Fox", "Otter"]) == []
+    expect choose(tab, "03-06", ["Hare", "Otter"]) == []
+    expect choose(tab, "03-06", ["Fox", "Otter"]) == [at_the_zoo]
+    tab.click("Save plan")
+    expect tab.count(css("form")) == 0
+    expect tab.texts(css(".plans .stack > b, .plans .stack > p"))
+      == ["Fox and Otter", "Saturday, Mar 6 · 2 pm at the park"]
+    expect lines_in(tab) == [at_the_zoo]
+    expect lines(wood.cass, river) == [at_the_park]
+  })
+}
+
+test "two children in one home give one line for each plan, by the group's name" with test_tabs {
+  play(() => {
+    var (wood, river) = booked_twice()
+    wood.add_child("Wren", "Maple")
+    tab = open_form(wood.cass, wood)
+    expect choose(tab, "03-06", ["Fox", "Wren", "Hare"]) == [at_the_zoo, at_the_park]
+
+    saved = wood.cass.send(Server.groups.heading(river.id)).details
+    renamed = Edit.of(saved, Details { ..saved, name: "Yew" })
+    _ = wood.cass.send(Server.groups.change(river.id, renamed))
+    expect becomes_true(15s, () => {
+      lines_in_form(tab) == [at_the_park, at_the_zoo.replace("Riverside", "Yew")]
+    })
+  })
+}
+
+test "the form has no line without a day or a child, or for a day that's past" with test_tabs {
+  play(() => {
+    (wood, river) = booked_twice(date: "03-01")
+    move_to_tokyo(river)
+    tab = open_form(wood.cass, river)
+    expect choose(tab, "03-01", []) == []
+    expect choose(tab, "03-01", ["Newt", "Vole"]) == [at_the_zoo, at_the_park]
+    tab.type("Day", "")
+    expect lines_in_form(tab) == []
+
+    // It's still March 1 in Woodland.
+    wait(7h)
+    expect choose(tab, "03-01", ["Newt", "Vole"]) == []
+  })
+}
+
+test "two plans that race for one caregiver's day are both saved, and each names the other" {
+  play(() => {
+    wood = in_three_homes()
+    river = riverside(wood)
+    replies = race([
+      wood.bo.new_call(Server.plans.add(wood.id, details_of(wood, "03-06", ["Fox", "Otter"], ""))),
+      wood.cass.new_call(
+        Server.plans.add(river.id, details_of(river, "03-06", ["Newt", "Toad"], ""))
+      ),
+    ])
+
+    expect replies.all(is_saved)
+    planned = [wood.id, river.id].flat_map(id => wood.ann.send(Server.plans.list(id)))
+    expect planned.map(plan => plan.warnings.shown.map(it => it.group))
+      == [["Riverside"], ["Woodland"]]
   })
 }

@@ -61,6 +61,21 @@ export query list(user: User, db: State, now: Now, group_id: Text) -> List<Liste
   })
 }
 
+// What a plan's warnings would be, if it were saved now.
+export query warnings(
+  user: User,
+  db: State,
+  now: Now,
+  group_id: Text,
+  date: Day,
+  child_ids: List<Text>,
+) -> Warnings {
+  group = access.group(db, user, group_id)
+  if date < group.date_at(now) { return Warnings {} }
+  expected = group.caregivers_of(child_ids)
+  bookings.warnings(bookings.find(db, user, now, expected, [date]), expected, date, none)
+}
+
 // The earliest comes first.
 pub fn current(
   db: State,

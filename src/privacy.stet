@@ -42,6 +42,7 @@ pub type GroupCall =
   | remove_visit(Seen<ListedVisit>)
   | mark_reviewed(Seen<ListedVisit>)
   | list_plans
+  | plan_warnings(date: Day, child_ids: List<Text>)
   | add_plan(PlanDetails)
   | call_off(id: Text)
   | overview
@@ -101,6 +102,7 @@ fn send(user: User, edit db: State, edit tx: Tx, now: Now, group_id: Text, call:
     :remove_visit(seen) => visits.remove(user, edit db, group_id, seen)
     :mark_reviewed(seen) => visits.mark_reviewed(user, edit db, group_id, seen)
     :list_plans => _ = plans.list(user, db, now, group_id)
+    :plan_warnings(date, child_ids) => _ = plans.warnings(user, db, now, group_id, date, child_ids)
     :add_plan(details) => plans.add(user, edit db, edit tx, group_id, details)
     :call_off(id) => plans.call_off(user, edit db, group_id, id)
     :overview => _ = overview.of_group(user, db, now, group_id)

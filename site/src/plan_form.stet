@@ -1,9 +1,11 @@
 // The form that turns a proposal into a plan.
 import editing { Draft }
 import widgets/toasts
+import ../../src/group { Day }
 import ../../src/children
 import ../../src/pairs
 import ../../src/plans { PlanDetails }
+import ./booking_warnings { BookingWarnings }
 import ./child_ticks { ChildTicks, clashes }
 import ./forms { FormButtons, FormDialog }
 import ./layout { Field }
@@ -39,7 +41,18 @@ pub view PlanDialog(group_id: Str, start: PlanDetails, on.close) {
       for names in clashes(@kept_apart else [], @ticked) {
         <p class="alert danger" role="alert">"{names} must be kept apart."</p>
       }
+      if @draft.date.value() is some(date) {
+        <DraftWarnings group_id={group_id} date={date} child_ids={@ticked}/>
+      }
       <FormButtons submit="Save plan" on.cancel={on.close()}/>
     </form>
   </FormDialog>
+}
+
+view DraftWarnings(group_id: Str, date: Day, child_ids: List<Text>) {
+  live found = Server.plans.warnings(group_id, date, child_ids)
+
+  <div role="status">
+    if @found is some(warnings) { <BookingWarnings warnings={warnings}/> }
+  </div>
 }
