@@ -146,15 +146,16 @@ test "a caregiver's other group can't be told from the warnings in this one" wit
     other = riverside(family)
     family.cass.send(Server.groups.hand_over(family.id, dee_id))
     family.plan("03-06", ["Fox", "Otter"])
-    outsiders: List<TestClient> = [copy family.bo, dee]
+    outsiders: List<TestClient> = [copy family.bo, copy dee]
     _ = worlds.secretly(owner: other.cass, outsiders: outsiders, () => {
       other.cass.post_call(Server.plans.add(other.id, gathering(other, ["Newt", "Toad"])))
     })
 
     everyone = other.ids_of(["Fox", "Otter", "Hare", "Newt", "Toad"])
-    maple = copy family.ann.send(Server.homes.list(family.id))[0]
+    _ = dee.send(Server.homes.add(family.id, HomeDetails { name: "Spare" }))
+    spare = copy dee.send(Server.homes.list(family.id))[3]
     for outsider in outsiders {
-      _ = outsider.post_call(Server.homes.remove(family.id, Seen.of(maple)))
+      _ = outsider.post_call(Server.homes.remove(family.id, Seen.of(spare)))
       _ = outsider.post_call(Server.plans.list(family.id))
       _ = outsider.post_call(Server.plans.warnings(family.id, day("03-06"), everyone))
     }
