@@ -67,7 +67,7 @@
 - A child who leaves the group, by a move or a correction, is taken out of every standing plan for a day after today. It keeps its day, place and planner, even if it now matches another plan. If fewer than two would remain, it's called off instead, keeps its names, and says that a child has left. Plans for today or earlier stay as they are, and coming back restores nothing.
 - A caregiver is expected at a plan if one of its children lives in their home now, even if their account is disabled or they haven't accepted their invitation yet. They're booked twice if they're expected at two standing plans with the same date as written, in one group or in two. A plan is past once its day has ended in its own group's time zone.
 - On the overview, such a plan has a line for each such caregiver and other plan, with that plan's group and any time and place. Only plans in groups that the reader may see are shown or counted. Lines go alphabetically by the caregiver's name, then by the group's, and then in the order that the plans were made. Five are shown, and the rest are counted.
-- The plan form shows the same lines for the day and children that are chosen, even if saving them would be refused for another reason. It shows none for a day that's past.
+- The plan form shows the same lines for the day and children that are chosen, even if saving them would be refused for another reason. It shows none for a day that's past, and says so if it couldn't check.
 - If more than three children tie for the most missed, the overview's card names them all, gives figures for the first three, and says how many more are under "Who came".
 - The drawing of a group is a ring for up to five children, and a grid with a square for each pair from six. No two of its circles have the same letters.
 - Everyone who sees a group can see its report. A period includes its first and last days, and is at first the 180 days that end today. One that's backwards, ends after today or is over 731 days is refused. A printout has the group's name, the period and today's date, and no menus or buttons.

@@ -11,6 +11,8 @@
 
 .short-form { max-width: 28rem }
 .form-dialog { width: 30rem }
+.draft-warnings:empty { position: absolute }
+.draft-warnings[aria-busy=true] { opacity: 0.5 }
 
 .welcome { display: grid; grid-template-columns: repeat(auto-fit, minmax(min(100%, 20rem), 1fr)); gap: 2rem 3rem; place-content: center; align-items: center; max-width: 58rem; min-height: 90dvh; margin: auto; padding: 1.5rem }
 .welcome > :first-child { font-size: 1.1rem }

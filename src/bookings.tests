@@ -255,6 +255,23 @@ test "the form has no line without a day or a child, or for a day that's past" w
   })
 }
 
+test "if the form can't be checked, it drops its old lines and says so, and can still be saved"
+    with test_tabs {
+  play(() => {
+    (wood, _) = booked_twice()
+    tab = open_form(wood.cass, wood)
+    expect choose(tab, "03-06", ["Fox", "Hare"]) == [at_the_zoo, at_the_park]
+    tab.set_network(:offline)
+    tab.type("Day", "2027-03-07")
+    wait(1m)
+    expect lines_in_form(tab) == []
+    expect tab.is_visible("We couldn't check whether a caregiver is booked twice.")
+    tab.set_network(:ok)
+    tab.click("Save plan")
+    expect becomes_true(15s, () => tab.count(css(".plans > li")) == 2)
+  })
+}
+
 test "two plans that race for one caregiver's day are both saved, and each names the other" {
   play(() => {
     wood = in_three_homes()

@@ -1,4 +1,5 @@
 // The form that turns a proposal into a plan.
+import calls
 import editing { Draft }
 import widgets/toasts
 import ../../src/group { Day }
@@ -52,7 +53,14 @@ pub view PlanDialog(group_id: Str, start: PlanDetails, on.close) {
 view DraftWarnings(group_id: Str, date: Day, child_ids: List<Text>) {
   live found = Server.plans.warnings(group_id, date, child_ids)
 
-  <div role="status">
-    if @found is some(warnings) { <BookingWarnings warnings={warnings}/> }
+  // Without this, the dialog would shrink and grow at each tick, and move the next box.
+  live shown = calls.keep_previous(@found)
+
+  <div class="draft-warnings" role="status" aria-busy={@shown.is_stale and @found.failure is none}>
+    if @found.failure is not none {
+      <small>"We couldn't check whether a caregiver is booked twice."</small>
+    } else if @shown.value is some(warnings) {
+      <BookingWarnings warnings={warnings}/>
+    }
   </div>
 }
