@@ -1,7 +1,8 @@
 #!/usr/bin/env python3
 """Gives the built server its largest group, with ten years of weekly visits, and restarts it.
 Then one person fills that group's log, which mustn't take down anyone's screens. Its longest report
-is read after many moves and changes. Last, a child leaves a full list of plans."""
+is read after many moves and changes. A child leaves a full list of plans. Last, ten full groups
+with the same caregivers put all of their plans on one day."""
 import contextlib
 import datetime
 import itertools
@@ -52,6 +53,7 @@ def wait_until_serving():
 @contextlib.contextmanager
 def server():
     settings = os.environ | {"ADMIN_EMAIL": ADMIN["email"], "ADMIN_PASSWORD": ADMIN["password"]}
+    settings["SMTP"] = "log"
     process = subprocess.Popen([os.environ["PROGRAM"]], env=settings, stderr=subprocess.DEVNULL)
     try:
         wait_until_serving()
@@ -115,6 +117,28 @@ def fill_plans(group, children):
     return today
 
 
+def invite_caregivers():
+    for number in range(40):
+        person = {"name": f"Carer {number}", "email": f"carer{number}@example.com"}
+        call("people/invite", role="caregiver", **person)
+    return [it["id"] for it in call("people/list") if it["role"] == "caregiver"]
+
+
+def add_crowded_group(name, caregivers, day):
+    """Each home has two of the caregivers, and each of 60 plans has all but two of 20 children."""
+    group = call("groups/add", details={"name": name, "interval": 7, "zone": "UTC"})
+    children = []
+    for number in range(20):
+        details = {"name": f"Home {number}", "caregiver_ids": caregivers[2 * number :][:2]}
+        home = call("homes/add", group_id=group, details=details)
+        child = {"home_id": home, "name": f"Child {number}", "since": "2010-01-01"}
+        children.append(call("children/add", group_id=group, **child))
+    for coming in itertools.islice(itertools.combinations(children, 18), 60):
+        plan = {"date": str(day), "child_ids": coming, "place": "\N{FOX FACE}" * 120}
+        call("plans/add", group_id=group, details=plan)
+    return group, children
+
+
 def timed(export, /, **arguments):
     start = time.monotonic()
     result = call(export, **arguments)
@@ -145,8 +169,16 @@ with server():
     pairs = timed("report/of_group", group_id=group, chosen=longest)["pairs"]
     counts = [(sum(it["counts"].values()), it["counts"]["kept_apart"]) for it in pairs]
     assert counts == [(731, 10)] * 190
+    assert [[it["interval"] for it in pair["intervals"]] for pair in pairs] == [[7, 1, 7]] * 190
 
     children = call("children/list", group_id=group)
     today = fill_plans(group, [child["id"] for child in children])
     timed("children/move", group_id=group, seen=children[0], home_id=None, since=str(today))
     assert [len(plan["children"]) for plan in timed("plans/list", group_id=group)] == [19] * 60
+
+    caregivers, day = invite_caregivers(), today + datetime.timedelta(days=2)
+    for number in range(10):
+        crowded, children = add_crowded_group(f"Crowded {number}", caregivers, day)
+    assert [len(it["warnings"]["shown"]) for it in timed("plans/list", group_id=crowded)] == [5] * 60
+    found = timed("plans/warnings", group_id=crowded, date=str(day), child_ids=children)
+    assert (len(found["shown"]), found["more"]) == (5, 10 * 60 * 36 - 5)
