@@ -82,17 +82,37 @@ pub fn groups(db: State, user: User) -> Map<Text, Group> {
 // Of the groups that the user may see, those that name one of these people. For an admin, that's
 // far fewer to read than all of them.
 pub fn groups_naming(db: State, user: User, person_ids: Set<Text>) -> Map<Text, Group> {
+  claim every id, found in result { find_group(db, user, id) == found }
+  claim every person_id in person_ids {
+    every id: Text {
+      if may_see(db, user, id) and is_caregiver_in(db, id, person_id) { result.has(id) }
+    }
+  }
+
   var ids = Set<Text>()
   for person_id in person_ids {
-    for id in db.groups.all_with_key(it => it.person, person_id).keys() { ids.add(id) }
+    invariant every done in person_ids {
+      _rest.has(done) or (every id: Text { ids.has(id) or not is_caregiver_in(db, id, done) })
+    }
+
+    ids.extend(db.groups.all_with_key(it => it.person, person_id).keys())
   }
 
   var visible = Map<Text, Group>()
   for id in ids {
+    invariant every done in ids {
+      _rest.has(done) or visible.get(done) == find_group(db, user, done)
+    }
+
     if find_group(db, user, id) is some(group) { visible[id] = group }
   }
 
   visible
+}
+
+pub spec fn is_caregiver_in(db: State, group_id: Str, person_id: Str) -> Bool {
+  db.saved_group(group_id) is some(saved)
+    and (any home in saved.homes { home.caregiver_ids.has(person_id) })
 }
 
 // A group's visits and plans are for exactly those who may see the group.

@@ -4,7 +4,7 @@ import time { Date }
 import extra/text_order
 import server/backend { User }
 import ./access
-import ./account
+import ./group { Group }
 import ./plan { Plan }
 import ./state { State }
 
@@ -26,17 +26,26 @@ pub fn find(
   caregiver_ids: Set<Text>,
   days: [Date],
 ) -> List<Booking> {
+  claim succeeds and every booking: Booking {
+    result.has(booking) == booking.is_wanted(db, user, now, caregiver_ids, days)
+  }
+
   var found = List<Booking>()
-  for group_id, group in access.groups_naming(db, user, caregiver_ids) {
-    for plan in coming_plans(db, user, group_id, group.date_at(now), days) {
-      for caregiver_id in group.caregivers_of(plan.child_ids) {
-        // Someone whose invitation was withdrawn has no account any more.
-        if not caregiver_ids.has(caregiver_id) or not db.names.has(caregiver_id) { continue }
-        caregiver = account.name_of(db, caregiver_id)
-        warning = Warning { caregiver, group: group.name, place: plan.place }
-        found.push(Booking { caregiver_id, group_id, plan_id: plan.id, date: plan.date, warning })
-      }
+  groups = access.groups_naming(db, user, caregiver_ids)
+  prove every booking: Booking {
+    if booking.is_known(db, user, now) {
+      access.is_caregiver_in(db, booking.group_id, booking.caregiver_id)
     }
+  }
+
+  for group_id, group in groups {
+    invariant every booking: Booking {
+      found.has(booking)
+        == (booking.is_wanted(db, user, now, caregiver_ids, days)
+          and not _rest.has(booking.group_id))
+    }
+
+    found.append(in_group(db, user, now, group_id, group, caregiver_ids, days))
   }
 
   // Ids sort by when they were made.
@@ -45,17 +54,108 @@ pub fn find(
   })
 }
 
+fn in_group(
+  db: State,
+  user: User,
+  now: Moment,
+  group_id: Str,
+  group: Group,
+  caregiver_ids: Set<Text>,
+  days: [Date],
+) -> List<Booking> {
+  proved require db.saved_group(group_id) == group and access.may_see(db, user, group_id)
+  claim succeeds and every booking: Booking {
+    result.has(booking)
+      == (booking.is_wanted(db, user, now, caregiver_ids, days) and booking.group_id == group_id)
+  }
+
+  plans = coming_plans(db, user, group_id, group.date_at(now), days)
+  plans.flat_map(plan => at_plan(db, group_id, group, plan, caregiver_ids))
+}
+
+fn at_plan(
+  db: State,
+  group_id: Str,
+  group: Group,
+  plan: Plan,
+  caregiver_ids: Set<Text>,
+) -> List<Booking> {
+  claim every booking: Booking {
+    result.has(booking)
+      == (booking.group_id == group_id
+        and booking.is_at(db, group, plan)
+        and caregiver_ids.has(booking.caregiver_id))
+  }
+
+  var found = List<Booking>()
+  expected = group.caregivers_of(plan.child_ids)
+  for caregiver_id in expected {
+    invariant every booking: Booking {
+      found.has(booking)
+        == (booking.group_id == group_id
+          and booking.is_at(db, group, plan)
+          and caregiver_ids.has(booking.caregiver_id)
+          and not _rest.has(booking.caregiver_id))
+    }
+
+    if not caregiver_ids.has(caregiver_id) { continue }
+
+    // Someone whose invitation was withdrawn has no account any more.
+    caregiver = db.names.get(caregiver_id) else continue
+    warning = Warning { caregiver, group: group.name, place: plan.place }
+    found.push(Booking { caregiver_id, group_id, plan_id: plan.id, date: plan.date, warning })
+  }
+
+  found
+}
+
 fn coming_plans(db: State, user: User, group_id: Str, today: Date, days: [Date]) -> List<Plan> {
+  claim succeeds == access.may_see(db, user, group_id)
+  claim if succeeds {
+    every plan: Plan {
+      result.has(plan)
+        == (db.saved_plans(group_id).has(plan)
+          and days.has(plan.date)
+          and is_to_come(db, group_id, plan, today))
+    }
+  }
+
   plans = access.plans(db, user, group_id).filter(it => it.is_ahead(today) and days.has(it.date))
 
   // No visit is dated after today, so a long log is read only if it could matter.
   if plans.all(plan => plan.date > today) { return plans }
   visits = access.visits(db, user, group_id)
-  plans.filter(plan => not plan.is_logged(visits, today))
+  prove every plan in plans {
+    plan.date > today or plan.is_logged(visits, today) != is_to_come(db, group_id, plan, today)
+  }
+
+  plans.filter(plan => plan.date > today or not plan.is_logged(visits, today))
 }
 
-// For a plan that expects these caregivers. It has no id until it's saved.
-pub fn warnings(bookings: [Booking], expected: Set<Text>, date: Date, plan_id: Str?) -> Warnings {
+// For a plan of this group's. It has no id until it's saved.
+pub fn warnings(
+  bookings: [Booking],
+  group: Group,
+  child_ids: [Text],
+  date: Date,
+  plan_id: Str?,
+) -> Warnings {
+  claim every warning in result.shown {
+    any it in bookings {
+      it.clashes_with(group, child_ids, date, plan_id) and it.warning == warning
+    }
+  }
+
+  claim result.more > 0
+    or (every it in bookings {
+      if it.clashes_with(group, child_ids, date, plan_id) { result.shown.has(it.warning) }
+    })
+
+  claim result.shown.size <= 5 and (result.more == 0 or result.shown.size == 5)
+  claim result.shown.size + result.more
+    == bookings.count(it => it.clashes_with(group, child_ids, date, plan_id))
+
+  expected = group.caregivers_of(child_ids)
   var found = Warnings {}
   for booking in bookings {
     if booking.date != date or booking.plan_id == plan_id { continue }
@@ -64,4 +164,88 @@ pub fn warnings(bookings: [Booking], expected: Set<Text>, date: Date, plan_id: S
   }
 
   found
+}
+
+// ## The rule, in the owner's words
+
+// Whether it's so, and the reader may know it.
+pub spec fn Booking.is_known(self, db: State, user: User, now: Moment) -> Bool {
+  access.may_see(db, user, @group_id)
+    and db.saved_group(@group_id) is some(group)
+    and (any plan in db.saved_plans(@group_id) {
+      @is_at(db, group, plan) and is_to_come(db, @group_id, plan, group.date_at(now))
+    })
+}
+
+spec fn Booking.is_wanted(
+  self,
+  db: State,
+  user: User,
+  now: Moment,
+  caregiver_ids: Set<Text>,
+  days: [Date],
+) -> Bool {
+  @is_known(db, user, now) and caregiver_ids.has(@caregiver_id) and days.has(@date)
+}
+
+spec fn Booking.is_at(self, db: State, group: Group, plan: Plan) -> Bool {
+  group.expects(plan.child_ids, @caregiver_id)
+    and @plan_id == plan.id
+    and @date == plan.date
+    and db.names.get(@caregiver_id) is some(name)
+    and @warning == Warning { caregiver: name, group: group.name, place: plan.place }
+}
+
+// Whether it isn't off, past or ended by a visit. Until its day ends, that takes exactly its
+// children.
+pub spec fn is_to_come(db: State, group_id: Str, plan: Plan, today: Date) -> Bool {
+  plan.status is :standing
+    and plan.date >= today
+    and not (any id: Text {
+      db.saved_visit(group_id, id) is some(visit)
+        and visit.date <= today
+        and visit.date == plan.date
+        and (every child_id: Text {
+          visit.child_ids.has(child_id) == plan.child_ids.has(child_id)
+        })
+    })
+}
+
+// Whether these are the warnings for a plan in this group, with these children on this day.
+pub spec fn Warnings.are_for(
+  self,
+  db: State,
+  user: User,
+  now: Moment,
+  group: Group,
+  child_ids: [Text],
+  date: Date,
+  plan_id: Str?,
+) -> Bool {
+  (every warning in @shown {
+    any booking: Booking {
+      booking.is_known(db, user, now)
+        and booking.clashes_with(group, child_ids, date, plan_id)
+        and booking.warning == warning
+    }
+  })
+    and (@more > 0
+      or (every booking: Booking {
+        if booking.is_known(db, user, now)
+            and booking.clashes_with(group, child_ids, date, plan_id) {
+          @shown.has(booking.warning)
+        }
+      }))
+    and @shown.size <= 5
+    and (@more == 0 or @shown.size == 5)
+}
+
+spec fn Booking.clashes_with(
+  self,
+  group: Group,
+  child_ids: [Text],
+  date: Date,
+  plan_id: Str?,
+) -> Bool {
+  @date == date and @plan_id != plan_id and group.expects(child_ids, @caregiver_id)
 }

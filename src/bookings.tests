@@ -4,9 +4,7 @@ import test_tabs { BrowserTab, css }
 import server/scenarios { TestClient, becomes_true, wait }
 import ./account { signed_in }
 import ./examples { day }
-import ./group { CodeName }
 import ./groups { Details }
-import ./homes { HomeDetails }
 import ./main { play }
 import ./people { invited }
 import ./plan { Place }

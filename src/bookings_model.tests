@@ -1,7 +1,6 @@
 // Runs random steps in two groups, on the real server and on a plain calendar, and compares each
 // person's warnings after each one. The calendar follows NOTES.md, and calls no code of the app's.
 import server/scenarios { TestClient, wait }
-import ./account { signed_in }
 import ./bookings { Warning, Warnings }
 import ./examples
 import ./main { play }

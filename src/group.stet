@@ -68,9 +68,18 @@ pub fn Group.is_in_care_of(self, user_id: Str) -> Bool {
 
 // Everyone in whose home one of these children lives now.
 pub fn Group.caregivers_of(self, child_ids: [Text]) -> Set<Text> {
+  claim every id: Text { result.has(id) == @expects(child_ids, id) }
+
   children = @children.filter(child => child_ids.has(child.id))
   homes = @homes.filter(home => children.any(child => child.stay.home_id == home.id))
   Set.of(homes.flat_map(home => home.caregiver_ids))
+}
+
+pub spec fn Group.expects(self, child_ids: [Text], caregiver_id: Str) -> Bool {
+  any home in @homes {
+    home.caregiver_ids.has(caregiver_id)
+      and (any child in @children { child_ids.has(child.id) and child.stay.home_id == home.id })
+  }
 }
 
 // ## Children
@@ -283,6 +292,15 @@ pub fn Group.interval_on(self, a: Str, b: Str, day: time.Date) -> Interval {
 
 // The days on which a change to the group's interval, or to this pair's own, took effect.
 pub fn Group.interval_change_days(self, a: Str, b: Str) -> List<time.Date> {
+  // On any other day, their interval is the day before's.
+  claim every day: time.Date {
+    every eve: time.Date {
+      if eve.day_number() + 1 == day.day_number() and not result.has(day) {
+        @interval_on(a, b, day) == @interval_on(a, b, eve)
+      }
+    }
+  }
+
   @changes
     .filter(it => it.was is :interval(_) or (it.was is :own_interval(pair, _) and pair.is_of(a, b)))
     .map(it => it.since)

@@ -49,6 +49,7 @@ pub fn PairRecord.new(
   claim result.pair == Pair { first_id: a.id, second_id: b.id }
   claim result.counts.are_of(days.map(day => standing_of(group, visits, a, b, day)))
   claim are_meetings_of(result.meetings, group, visits, a, b, period)
+  claim are_intervals_of(result.intervals, group, a.id, b.id, days)
 
   met = days_met(visits, a, b)
   partings = clocks.partings(a, b)
@@ -134,6 +135,24 @@ spec fn are_meetings_of(
     })
 }
 
+// Whether they're the first of these days and each later one whose interval is new, oldest first.
+spec fn are_intervals_of(
+  intervals: [DatedInterval],
+  group: Group,
+  a: Str,
+  b: Str,
+  days: [Date],
+) -> Bool {
+  (every it in intervals {
+    days.has(it.since) and it.interval == group.interval_on(a, b, it.since)
+  })
+    and (every at, day in days {
+      (any it in intervals { it.since == day })
+        == (at == 0 or group.interval_on(a, b, day) != group.interval_on(a, b, days[at - 1]))
+    })
+    and (every at in 1..intervals.size { intervals[at - 1].since < intervals[at].since })
+}
+
 // The oldest comes first, and no day is there twice.
 fn days_met(visits: [Visit], a: Child, b: Child) -> List<Date> {
   claim every day: Date { result.has(day) == met_on(visits, a, b, day) }
@@ -173,11 +192,19 @@ fn meetings_in(period: Period, group: Group, a: Child, b: Child, met: [Date]) ->
 }
 
 fn intervals_in(period: Period, group: Group, a: Str, b: Str) -> List<DatedInterval> {
+  claim are_intervals_of(result, group, a, b, period.days())
+
   // Looking up a day's interval reads all of the changes, so it's done only where it may differ.
   change_days = group.interval_change_days(a, b)
   var intervals = List<DatedInterval>()
-  for day in period.days() {
-    if day != period.first and not change_days.has(day) { continue }
+  days = period.days()
+  for at, day in days {
+    invariant are_intervals_of(intervals, group, a, b, days[..at])
+    invariant if at > 0 {
+      intervals.last()?.interval == group.interval_on(a, b, days[at - 1])
+    }
+
+    if at > 0 and not change_days.has(day) { continue }
     interval = group.interval_on(a, b, day)
     if intervals.last()?.interval != interval {
       intervals.push(DatedInterval { since: day, interval })

@@ -34,13 +34,28 @@ pub data ListedPlan {
 }
 
 export query list(user: User, db: State, now: Now, group_id: Text) -> List<ListedPlan> {
+  claim if succeeds {
+    every listed in result {
+      any plan in db.saved_plans(group_id) {
+        plan.id == listed.id and has_warnings(db, user, now, group_id, plan, listed.warnings)
+      }
+    }
+  }
+
+  claim if succeeds {
+    db.saved_group(group_id) is some(saved)
+      and (every plan in db.saved_plans(group_id) {
+        may_be_hidden(db, group_id, plan, saved.date_at(now))
+          or (any listed in result { listed.id == plan.id })
+      })
+  }
+
   group = access.group(db, user, group_id)
   (visits, today) = (access.visits(db, user, group_id), group.date_at(now))
   shown = current(db, user, group_id, visits, today)
-  ahead = shown.filter(plan => plan.is_ahead(today))
-  expected = group.caregivers_of(ahead.flat_map(plan => plan.child_ids))
-  booked = bookings.find(db, user, now, expected, ahead.map(plan => plan.date))
-  shown.map(plan => {
+  warned = warnings_for(db, user, now, group_id, group, shown)
+  List.filled_by(shown.size, at => {
+    plan = shown[at]
     logged = plan.logged_so_far(visits, today)
     named = logged[..min(logged.size, max_visits_named)]
     ListedPlan {
@@ -51,14 +66,77 @@ export query list(user: User, db: State, now: Now, group_id: Text) -> List<Liste
       status: plan.status,
       already_logged: named.map(id => group.names_of(visits[id].child_ids)),
       more_logged: logged.size - named.size,
-      warnings: if plan.is_ahead(today) {
-        bookings.warnings(booked, group.caregivers_of(plan.child_ids), plan.date, plan.id)
-      } else {
-        Warnings {}
-      },
+      warnings: warned[at],
       may_call_off: access.may_call_off(user, group, plan),
     }
   })
+}
+
+// The other groups are read once, for all of these plans.
+fn warnings_for(
+  db: State,
+  user: User,
+  now: Moment,
+  group_id: Str,
+  group: Group,
+  shown: [Plan],
+) -> List<Warnings> {
+  proved require db.saved_group(group_id) == group
+  proved require every plan in shown {
+    plan.is_ahead(group.date_at(now)) == bookings.is_to_come(db, group_id, plan, group.date_at(now))
+  }
+
+  claim succeeds
+    and result.size == shown.size
+    and (every at, plan in shown { has_warnings(db, user, now, group_id, plan, result[at]) })
+
+  today = group.date_at(now)
+  ahead = shown.filter(plan => plan.is_ahead(today))
+  child_ids = ahead.flat_map(plan => plan.child_ids)
+  days: List<Date> = ahead.map(plan => plan.date)
+  booked = bookings.find(db, user, now, group.caregivers_of(child_ids), days)
+  var found = List<Warnings>()
+  for at, plan in shown {
+    invariant found.size == at
+    invariant every done in 0..at {
+      has_warnings(db, user, now, group_id, shown[done], found[done])
+    }
+
+    if plan.is_ahead(today) {
+      prove ahead.has(plan) and days.has(plan.date)
+      proof expects_more(group, plan.child_ids, child_ids)
+      own = bookings.warnings(booked, group, plan.child_ids, plan.date, plan.id)
+      prove own.are_for(db, user, now, group, plan.child_ids, plan.date, plan.id)
+      found.push(own)
+    } else {
+      found.push(Warnings {})
+    }
+  }
+
+  found
+}
+
+proof fn expects_more(group: Group, fewer: [Text], more: [Text]) {
+  require every id in fewer { more.has(id) }
+  claim every id: Text {
+    if group.expects(fewer, id) { group.expects(more, id) }
+  }
+}
+
+spec fn has_warnings(
+  db: State,
+  user: User,
+  now: Moment,
+  group_id: Str,
+  plan: Plan,
+  found: Warnings,
+) -> Bool {
+  db.saved_group(group_id) is some(group)
+    and (if bookings.is_to_come(db, group_id, plan, group.date_at(now)) {
+      found.are_for(db, user, now, group, plan.child_ids, plan.date, plan.id)
+    } else {
+      found == Warnings {}
+    })
 }
 
 // What a plan's warnings would be, if it were saved now.
@@ -70,10 +148,19 @@ export query warnings(
   date: Day,
   child_ids: List<Text>,
 ) -> Warnings {
+  claim if succeeds {
+    db.saved_group(group_id) is some(saved)
+      and (if date < saved.date_at(now) {
+        result == Warnings {}
+      } else {
+        result.are_for(db, user, now, saved, child_ids, date, none)
+      })
+  }
+
   group = access.group(db, user, group_id)
   if date < group.date_at(now) { return Warnings {} }
-  expected = group.caregivers_of(child_ids)
-  bookings.warnings(bookings.find(db, user, now, expected, [date]), expected, date, none)
+  booked = bookings.find(db, user, now, group.caregivers_of(child_ids), [date])
+  bookings.warnings(booked, group, child_ids, date, none)
 }
 
 // The earliest comes first.
@@ -93,6 +180,12 @@ pub fn current(
   claim if succeeds {
     every plan in db.saved_plans(group_id) {
       result.has(plan) or may_be_hidden(db, group_id, plan, today)
+    }
+  }
+
+  claim if succeeds {
+    every plan in result {
+      plan.is_ahead(today) == bookings.is_to_come(db, group_id, plan, today)
     }
   }
 
@@ -116,6 +209,9 @@ spec fn may_be_hidden(db: State, group_id: Str, plan: Plan, today: Date) -> Bool
 }
 
 export mutation add(user: User, edit db: State, edit tx: Tx, group_id: Text, details: PlanDetails) {
+  // A warning never stops a plan from being saved, or changes it.
+  claim never uses bookings.find
+
   group = access.group(db, user, group_id)
   PlanDetails { date, place, child_ids } = details
   today = group.date_at(tx.now)

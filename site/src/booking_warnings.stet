@@ -19,11 +19,11 @@ fn sentence(warning: Warning) -> Text {
   "{start}: {place.strip_suffix(".") else place}."
 }
 
-expect ["", "  ", "the zoo ", "2 p.m."].map(place => {
-  sentence(Warning { caregiver: "Ann", group: "Sky", place })
-}) == [
-  "Ann is also expected at Sky that day.",
-  "Ann is also expected at Sky that day.",
-  "Ann is also expected at Sky that day: the zoo.",
-  "Ann is also expected at Sky that day: 2 p.m.",
-]
+test "a line ends with one full stop, whatever its place" {
+  for (place, ending) in [
+    ("", "."), ("  ", "."), ("the zoo ", ": the zoo."), ("2 p.m.", ": 2 p.m."),
+  ] {
+    expect sentence(Warning { caregiver: "Ann", group: "Sky", place })
+      == "Ann is also expected at Sky that day{ending}"
+  }
+}
