@@ -38,3 +38,35 @@ Each of these follows the rules as they're written, and could still hurt someone
 - **Size:** 20 children with 760 changes and about 15,000 visits. No query took over 1.2 s, though the log's reply was 99 MB with the longest notes. An admin's first screen took 0.07 s with 500 groups of 100 visits.
 - **The page:** forms left open over midnight or during someone else's change, a lost reply, losing access or being disabled with a screen open, a browser west of UTC, a long link as a plan's place on a phone, the printout, and random clicks.
 - **The proofs:** six slips in a scratch copy left every claim proved. A move forgot the earlier stays, a new interval wasn't dated, two changes to the interval weren't seen as one setting's, a plan took a child who had left, a double-booked plan was refused, and the count of someone's visits was wrong. The program has none of these slips.
+
+## January 9, 2027, a second review, at f04cad1
+
+This looked where the review above didn't, and found one more bug. The code is the same, so the two above are still open. The cases use the same family.
+
+### Bug
+It was seen in a scene, and again in Chromium with the built server.
+
+**1. Siblings who meet more often than weekly, and have met on a Saturday, are told to meet that same day.**
+- Input: Woodland should meet every 3 days. On Saturday, March 6, Ann logs that day's visit of all four children, and looks at the overview. Every running clock is due on March 9.
+- Right answer: a day after the visit, such as their due day, March 9. NOTES.md's "last Saturday on which its pair would be on time" can be read to allow today. But a second meeting on March 6 moves no clock, so it keeps nobody on time, and no owner would want a proposal that the app itself refuses.
+- What it did: the card says "Bring Fox and Otter together. Nobody is overdue, and they're due next. Meeting on Saturday, Mar 6 would keep them on time." That's the visit that has just been logged, so it reads as if nothing more were needed. "Plan this gathering" starts with March 6, and saving it is refused: "Those children's visit on that day is already in the log."
+- Every interval from 1 to 6 days gives March 6, and 7 rightly gives March 13.
+
+### For the owner to decide
+Each of these was seen, and breaks no written rule.
+
+1. **The page says that a clock stops, but it runs on.** The form for an order says "Their clock stops". Fox and Hare meet on January 10, and are kept apart from January 11 until March 1. On the day that the order is lifted they're "36 days overdue", though the report gives them 1 overdue day. The same goes for a child who comes back, of whom the Family tab said "Their clocks have stopped." NOTES.md wants the clock to run on, so should those words change?
+2. **Giving an order its right day under Change does nothing, and doesn't say so.** Cass keeps Fox and Hare apart, and leaves the day as today. She opens Change again, sets "Took effect on" four weeks earlier, and saves. The form closes as for any save, but the order keeps its day, so the report isn't mended. Only "Correct day", further down, does that.
+3. **Nobody is told that a group has lost its caseworker.** An admin disables Cass, and isn't asked to hand Woodland over. It still says "Caseworker: Cass", to Ann and on the admin's first screen, though only an admin can now review its flagged visits. A disabled caregiver is likewise listed at their home with no mark.
+4. **An invitation that never arrived looks like any other.** The mail relay refuses a mistyped address for good, and People goes on listing that person as invited.
+5. **An order that's lifted leaves a false reason on a plan.** Cass keeps the wrong pair apart, and lifts that at once. Their plan stays off, and until its day it tells every home "Called off, since two of them must be kept apart".
+6. **Calling off yesterday's plan leaves no trace.** The question says "The other homes will see that here", but the plan just goes, as it would if it had been logged.
+7. **A group whose name has two spaces in a row can't be deleted by the name that's shown.** The page shows one space, and typing that gets "That isn't this group's code name."
+
+### What was tried, and held
+- **Chromium with the built server:** double clicks on Mark reviewed and on People's buttons, repeated clicks on a slow network, Escape and Enter in the caregiver picker, Back with a form open and after signing out, and another person signing in under an open form. Also odd periods and page numbers in the address, accepting an invitation, a handover, and printing from dark mode.
+- **Two people on one record:** a child moved during an Edit or a Move, a home removed or its caregivers changed while it was in a form, and a visit corrected while its removal was being confirmed. Each save was refused, with a reason. A plan form that has been typed in keeps its day and ticks when the proposal changes.
+- **Accounts and mail:** two admins disabling or demoting each other at once, twelve times, always left one. A caseworker couldn't take over an admin's invitation. Refused and delayed addresses held up no other mail. An invitation that was sent while the relay was down arrived after a kill and restart.
+- **Privacy:** Bo's open screen received nothing when a group that he may not see was changed.
+- **The store:** a second server on the same data was refused, and so was a missing file under DATA_THERE. With its log cut short, the server started without the lost visits, and logged that the file was torn.
+- **Size:** a report of 20 children over 731 days, with 260 visits, was on screen in 2 s. Printing it to a PDF took 138 s and 102 MB, against 5 s for 12 children with weekly visits. No real family is likely to come near the first, so it isn't counted as a bug.
