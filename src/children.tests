@@ -1,8 +1,11 @@
 import test_tabs { css }
 import server/scenarios
+import ../share/period { Period }
 import ./caseload
 import ./examples { day }
 import ./main { play }
+import ./pair_record { Counts }
+import ./report
 import ./woodland { Woodland }
 
 with scenarios
@@ -92,5 +95,106 @@ test "the caseworker adds a child, corrects them, moves them and records that th
     tab.type("Moved to", "No home: left the group")
     tab.click("Record move")
     expect tab.texts(listing).join(" ").ends_with("Cedar Hare Left the group Mole")
+  })
+}
+
+// ## Edit and Move
+
+// Hare's pairs in the report for January 1 to March 1, with Fox, Wren and Otter in some order.
+fn hares_pairs(family: Woodland) -> List<Counts> {
+  period = Period { first: day("01-01"), last: day("03-01") }
+  pairs = family.cass.send(Server.report.of_group(family.id, period)).pairs
+  pairs.filter(pair => pair.names.ends_with("Hare")).map(pair => pair.counts)
+}
+
+fn expect_hares_days(family: Woodland, overdue: Int, not_in_group: Int) {
+  expect hares_pairs(family).map(it => (it.overdue, it.not_both_in_group))
+    == List.filled(3, (overdue, not_in_group))
+}
+
+test "Edit refuses no home, or another home from a later day, and the child's history stays" {
+  play(() => {
+    family = Woodland()
+    before = family.child("Hare")
+    for (home, since) in [
+      (none, "2026-12-20"),
+      (none, "2027-01-01"),
+      (none, "2027-02-28"),
+      (none, "2027-03-02"),
+      (some("Birch"), "2027-01-02"),
+      (some("Birch"), "2027-02-28"),
+    ] {
+      expect family.correct_stay("Hare", home, since) fails e and e.message.contains("use Move")
+      expect family.child("Hare") == before
+      expect_hares_days(family, 45, 0)
+    }
+  })
+}
+
+test "a leaving by Move keeps the days before it, unless it's dated the day they were listed" {
+  play(() => {
+    (family, since) = (Woodland(), each("02-28", "01-01"))
+    family.move("Hare", none, since)
+    if since == "02-28" {
+      expect_hares_days(family, 43, 2)
+    } else {
+      expect hares_pairs(family).is_empty()
+    }
+  })
+}
+
+test "Edit can change the home, or the day, or both if the day is earlier" {
+  play(() => {
+    family = Woodland()
+    (home, since, overdue, not_in_group, same_home) = each(
+      ("Birch", "2027-01-01", [45, 45, 0], 0, [0, 0, 60]),
+      ("Cedar", "2027-01-15", [31, 31, 31], 14, [0, 0, 0]),
+      ("Birch", "2026-12-20", [45, 45, 0], 0, [0, 0, 60]),
+    )
+    family.correct_stay("Hare", home, since)
+    saved = family.child("Hare").details
+    expect saved.home_id == family.id_of(home) and "{saved.since}" == since
+    expect hares_pairs(family).map(it => (it.overdue, it.not_both_in_group, it.same_home))
+      == List.filled_by(3, at => (overdue[at], not_in_group, same_home[at]))
+  })
+}
+
+test "a child who left comes back by Move, and by Edit only if the leaving was a mistake" {
+  play(() => {
+    family = Woodland()
+    family.move("Hare", none, "02-09")
+    expect family.correct_stay("Hare", "Cedar", "2027-02-28") fails e
+      and e.message.contains("use Move")
+    if each(true, false) {
+      family.move("Hare", "Cedar", "02-28")
+      expect_hares_days(family, 26, 19)
+    } else {
+      family.correct_stay("Hare", "Cedar", "2027-02-09")
+      expect_hares_days(family, 45, 0)
+    }
+  })
+}
+
+test "the Edit form has \"No home\" only for a child who has left, and says when to use Move"
+    with test_tabs {
+  play(() => {
+    family = Woodland()
+    tab = family.cass.open_tab("/groups/{family.id}/family")
+    tab.click("Edit Hare")
+    expect tab.texts(css("dialog option")) == ["Maple", "Birch", "Cedar"]
+    tab.type("Home", "Birch")
+    tab.type("Since", "2027-02-28")
+    tab.click("Save")
+    expect tab.has_text(css(".form-error"), "use Move")
+    tab.click("Cancel")
+
+    family.move("Hare", none, "02-09")
+    tab.reload()
+    tab.click("Edit Hare")
+    expect tab.texts(css("dialog option")) == ["Maple", "Birch", "Cedar", "No home: left the group"]
+    tab.type("Code name", "Leveret")
+    tab.type("Since", "2027-02-12")
+    tab.click("Save")
+    expect tab.texts(css(".departed b, .departed small")) == ["Leveret", "Since Feb 12, 2027"]
   })
 }

@@ -1,8 +1,9 @@
 // The family that the scenes share. A scene starts on Monday, March 1, 2027.
 import calls { Edit, Seen }
+import time
 import server/scenarios { TestClient }
 import ./changes
-import ./children { ListedChild }
+import ./children { ChildDetails, ListedChild }
 import ./examples { day }
 import ./group { CodeName, Day, Interval, Pair }
 import ./groups { Details }
@@ -119,6 +120,18 @@ pub fn Woodland.child(self, name: Str) -> ListedChild {
 pub fn Woodland.move(self, name: Str, home: Str?, since: Str) {
   home_id = home.map(it => @id_of(it))
   @cass.send(Server.children.move(@id, Seen.of(@child(name)), home_id, day(since)))
+}
+
+// Does what Edit does. The day has its year, as in "2026-12-20".
+pub fn Woodland.correct_stay(self, name: Str, home: Str?, since: Str) {
+  child = @child(name)
+  wanted = ChildDetails {
+    ..child.details,
+    home_id: home.map(it => @id_of(it)),
+    since: time.Date.parse(since) else panic("not a date"),
+  }
+
+  _ = @cass.send(Server.children.correct(@id, child.id, Edit.of(child.details, wanted)))
 }
 
 pub fn Woodland.pair(self, a: Str, b: Str) -> Pair {
