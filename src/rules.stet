@@ -270,6 +270,23 @@ fn is_expected(child_id: Str, plans: [Plan], today: time.Date) -> Bool {
   plans.any(plan => plan.status is :standing and plan.date > today and plan.child_ids.has(child_id))
 }
 
+// The report is worked out from the stays, so one that's lost takes its overdue days with it.
+fn are_stays_kept(before: State, after: State) -> Bool {
+  after.groups.all_changes(before.groups, (_, old_row, new_row) => {
+    (earlier, later) = (inside(old_row else return true), inside(new_row else return true))
+    earlier.children.all(child => {
+      later.children.any(it => it.id == child.id and keeps_stays(child, it))
+    })
+  })
+}
+
+// Short of a move, just the latest stay can be corrected, and not to say what a move would.
+fn keeps_stays(was: Child, now: Child) -> Bool {
+  if now.earlier != was.earlier { return now.earlier == was.earlier + [was.stay] }
+  now.stay.home_id == was.stay.home_id
+    or (now.stay.home_id is not none and now.stay.since <= was.stay.since)
+}
+
 // ## Invariants
 
 fn are_zones_known(before: State, after: State) -> Bool {

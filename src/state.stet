@@ -269,6 +269,12 @@ pub State is saved_state.Stored {
     )
     proved require leavers_are_out
 
+    history_stays = tx.keeps_rule(
+      "a child leaves or changes home only by a move, which keeps all their stays",
+      are_stays_kept(before, after),
+    )
+    proved require history_stays
+
     nothing_left = tx.keeps_rule(
       "a deleted group's visits and plans go with it",
       are_groups_deleted_whole(before, after),

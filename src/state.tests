@@ -105,6 +105,30 @@ test "a child can leave, but is never deleted" {
   expect group_refusal(it => { it.children[3].id = "new" }) == "a child is never deleted"
 }
 
+test "a child leaves or changes home only by a move, which keeps all their stays" {
+  var group = saved(), before = family()
+  group.children[3] = moved(group.children[3], "Birch", "02-01")
+  before.put_group("g", group)
+
+  hare = copy group.children[3]
+  (changed, is_allowed) = each(
+    (moved(hare, each(some("Maple"), none), "02-10"), true),
+    (Child { ..hare, stay: Stay { home_id: "Birch", since: day("02-10") } }, true),
+    (Child { ..hare, stay: Stay { home_id: "Maple", since: day(each("01-20", "02-01")) } }, true),
+    (Child { ..hare, stay: Stay { home_id: "Maple", since: day("02-02") } }, false),
+    (Child { ..hare, stay: Stay { home_id: none, since: day(each("01-20", "02-10")) } }, false),
+    (Child { ..moved(hare, "Maple", "02-10"), earlier: [hare.stay] }, false),
+    (Child { ..hare, earlier: [] }, false),
+  )
+  group.children[3] = changed
+  broken = refusal_from(before, "cass", :caseworker, db => db.put_group("g", group))
+  if is_allowed {
+    expect broken is none
+  } else {
+    expect broken == "a child leaves or changes home only by a move, which keeps all their stays"
+  }
+}
+
 test "a pair stays kept apart until a decision about that pair alone" {
   rule = "a pair stays kept apart until a decision about that pair alone"
   expect group_refusal(it => it.kept_apart.clear()) is none
