@@ -18,6 +18,7 @@
 **Groups**
 - A group's time zone is known, and every home that a child has lived in is listed.
 - A child is never deleted, and a move is never dated in the future.
+- Only Move takes a child out of the group.
 - A pair stays kept apart until the caseworker decides otherwise about that pair.
 - A change to the group's interval, a pair's own interval or a pair's keep-apart order has the day that it took effect. That's never in the future, or before that setting's previous change.
 
@@ -54,6 +55,7 @@
 - The Family tab lists the changes, the latest day first. The caseworker can correct the day of a setting's latest change, even if one of its pair has left.
 - Today's clocks, proposals, plans and the flagging of visits go by the present settings.
 - A child who leaves the group has no clocks and gives no caregiver access, but stays in old visits, and is still kept apart if they return.
+- Edit doesn't offer or accept "No home" for a child who has a home. It also refuses a different home and a later day in one save, even for a child who has left. Each refusal says to use Move.
 - A home can be removed only if no child has lived there. A group has up to 20 children, counting those who left.
 - One person can log up to 5,000 visits in a group.
 - A gathering is a day with at least one logged visit, however long ago it was. A child came if any of that day's visits has them, and otherwise missed it if they were in the group that day. That absence is of the kept-apart kind only if every visit that day had a sibling whom they were kept apart from on that day. All who tie for the most missed are named, unless that's everyone.
@@ -64,7 +66,7 @@
 - A plan is for a day within the next year, resets no clock and doesn't change the proposal. A group has up to 60 that stand, and one of those can't be planned again. One person has up to 180 in a group, counting those that are off or were logged in the last 30 days.
 - A plan goes once a visit on its day is logged with exactly its children, and a visit that's in the log can't be planned. Another visit on its day that has two of them, and was logged after the plan was made, ends it only from the next day. Until then the plan stays, and says whose visit is already logged. It names ten of those, and counts any more.
 - With no such visit, a plan goes 30 days after its day. It comes back if its visit is removed or corrected. One that's called off is shown as off until its day has passed. Nobody is mailed about a plan.
-- A child who leaves the group, by a move or a correction, is taken out of every standing plan for a day after today. It keeps its day, place and planner, even if it now matches another plan. If fewer than two would remain, it's called off instead, keeps its names, and says that a child has left. Plans for today or earlier stay as they are, and coming back restores nothing.
+- A child who leaves the group is taken out of every standing plan for a day after today. It keeps its day, place and planner, even if it now matches another plan. If fewer than two would remain, it's called off instead, keeps its names, and says that a child has left. Plans for today or earlier stay as they are, and coming back restores nothing.
 - A caregiver is expected at a plan if one of its children lives in their home now, even if their account is disabled or they haven't accepted their invitation yet. They're booked twice if they're expected at two standing plans with the same date as written, in one group or in two. A plan is past once its day has ended in its own group's time zone.
 - On the overview, such a plan has a line for each such caregiver and other plan, with that plan's group and any time and place. Only plans in groups that the reader may see are shown or counted. Lines go alphabetically by the caregiver's name, then by the group's, and then in the order that the plans were made. Five are shown, and the rest are counted.
 - The plan form shows the same lines for the day and children that are chosen, even if saving them would be refused for another reason. It shows none for a day that's past, and says so if it couldn't check.

@@ -54,15 +54,18 @@ export mutation correct(
   id: Text,
   details: Edit<ChildDetails>,
 ) -> ChildDetails {
-  group = access.group_to_manage(db, user, group_id)
+  var group = access.group_to_manage(db, user, group_id)
   at = position(group, id)
   ChildDetails { name, home_id, since } = details.over(listed(group.children[at]).details)
   child = Child { ..group.children[at], name, stay: Stay { home_id, since } }
-  save_child(user, edit db, group_id, group, at, child, group.date_at(tx.now))
+  check_not_a_move(group.children[at], child.stay)
+  check_child(group, child, group.date_at(tx.now))
+  group.children[at] = child
+  db.put_group(group_id, group)
   listed(child).details
 }
 
-// With no home, the child leaves the group. Another move brings them back.
+// With no home, the child leaves the group and its coming plans. Another move brings them back.
 export mutation move(
   user: User,
   edit db: State,
@@ -72,36 +75,35 @@ export mutation move(
   home_id: Text?,
   since: Day,
 ) {
-  group = access.group_to_manage(db, user, group_id)
+  var group = access.group_to_manage(db, user, group_id)
   at = position(group, seen.value.id)
   before = copy group.children[at]
   seen.check_unchanged(listed(before))
   if home_id == before.stay.home_id { fail calls.invalid("That's where {before.name} is already.") }
 
   child = Child { ..before, stay: Stay { home_id, since }, earlier: before.stays() }
-  save_child(user, edit db, group_id, group, at, child, group.date_at(tx.now))
-}
-
-// If they've just left the group, this takes them out of its coming plans too.
-fn save_child(
-  user: User,
-  edit db: State,
-  group_id: Str,
-  take group: Group,
-  at: Int,
-  child: Child,
-  today: time.Date,
-) {
+  today = group.date_at(tx.now)
   check_child(group, child, today)
-  is_leaving = child.has_left() and not group.children[at].has_left()
   group.children[at] = child
-  if is_leaving {
+  if child.has_left() {
     plans = access.plans(db, user, group_id).map(plan => plan.after_leaving(group, child.id, today))
     proof state.saving_plans(db, group_id, group, plans, user.id)
     db.put_plans(group_id, group, plans)
   }
 
   db.put_group(group_id, group)
+}
+
+// A correction rewrites the latest stay, so a move that was saved as one would wipe that stay out.
+fn check_not_a_move(before: Child, stay: Stay) {
+  if stay.home_id == before.stay.home_id { return }
+  if stay.home_id is none {
+    fail calls.invalid("To record that {before.name} has left the group, use Move.")
+  }
+
+  if stay.since > before.stay.since {
+    fail calls.invalid("To record that {before.name} went to that home on a later day, use Move.")
+  }
 }
 
 fn position(group: Group, id: Str) -> Int {

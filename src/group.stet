@@ -86,7 +86,8 @@ pub spec fn Group.expects(self, child_ids: [Text], caregiver_id: Str) -> Bool {
 
 pub fn Child.stays(self) -> List<Stay> { @earlier + [@stay] }
 
-// The day that they were first listed as living somewhere. A stay can be corrected to have no home.
+// The day that they were first listed as living somewhere. An earlier release could correct a first
+// stay to have no home.
 pub fn Child.listed_since(self) -> time.Date {
   spec stays = @earlier + [@stay]
   claim every at, stay in stays {

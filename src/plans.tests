@@ -3,7 +3,7 @@ import test_tabs { css }
 import server/scenarios { becomes_true, wait }
 import ./account { signed_in }
 import ./caseload
-import ./children { ChildDetails }
+import ./children
 import ./examples { day }
 import ./groups { Details }
 import ./main { play }
@@ -256,15 +256,7 @@ fn summaries(family: Woodland) -> List<Text> {
   planned(family).map(it => "{it.details.date.day}: {it.children.join(" ")}, {it.status.name}")
 }
 
-fn correct_home(family: Woodland, name: Str, home: Str?) {
-  child = family.child(name)
-  details = ChildDetails { ..child.details, home_id: home.map(it => family.id_of(it)) }
-  _ = family.cass.send(
-    Server.children.correct(family.id, child.id, Edit.of(child.details, details))
-  )
-}
-
-test "a child who leaves, by a move or a correction, is taken out of just the coming plans" {
+test "a child who leaves is taken out of just the coming plans" {
   play(() => {
     family = in_four_homes()
     family.plan("03-01", ["Fox", "Hare", "Otter"])
@@ -277,12 +269,7 @@ test "a child who leaves, by a move or a correction, is taken out of just the co
     wait(24h)
 
     // It's today that counts, and not the day that they left.
-    if each(true, false) {
-      family.move("Hare", none, "02-20")
-    } else {
-      correct_home(family, "Hare", none)
-    }
-
+    family.move("Hare", none, "02-20")
     expect summaries(family) == [
       "1: Fox Hare Otter, standing",
       "2: Fox Hare, standing",
@@ -299,7 +286,7 @@ test "a change of home leaves a plan alone, and it's off once a second of its th
     family = in_four_homes()
     family.plan("03-02", ["Fox", "Hare", "Wren"])
     family.move("Hare", "Oak", "03-01")
-    correct_home(family, "Wren", "Cedar")
+    family.correct_stay("Wren", "Cedar", "2026-08-13")
     expect summaries(family) == ["2: Fox Hare Wren, standing"]
     for name in ["Hare", "Wren"] { family.move(name, none, "03-01") }
     expect summaries(family) == ["2: Fox Wren, has_child_who_left"]

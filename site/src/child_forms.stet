@@ -54,10 +54,10 @@ pub view ChildEditor(group: Heading, child: ListedChild, all_homes: [ListedHome]
         "Home"
         <select aria-label="Home" value={edit @draft.home_id}>
           for home in all_homes { <option value={home.id}>{home.details.name}</option> }
-          <option value="">{no_home}</option>
+          if child.details.home_id is none { <option value="">{no_home}</option> }
         </select>
         <small>
-          "This is for a mistake. If they've moved, use Move, so that their clocks stay right."
+          "This is for a mistake. If they've moved or left, use Move, which keeps their history."
         </small>
       </label>
       <Field label="Since" type="date" value={edit @draft.since} required/>
