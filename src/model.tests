@@ -33,12 +33,14 @@ type Step =
   | remove_latest_visit
   | move(child: Who, to: Place?, day: DayNumber)
   | save_unchanged(child: Who)
+  | correct_stay(child: Who, to: Place?, day: DayNumber?)
   | set_terms(first: Who, second: Who, is_apart: Bool, interval: Interval?, day: DayNumber)
   | set_interval(interval: Interval, day: DayNumber)
   | correct_day(back: u8, day: DayNumber)
 
 type Steps = List<Step> where it.size <= 12
 
+data Lodging { place: Place?, day: Int }
 data Entry { day: Int, came: List<Int>, is_flagged: Bool }
 
 // An order's value is 1 while it's in force, and an own interval's is 0 while there's none.
@@ -48,9 +50,16 @@ data Decision { topic: Topic, day: Int, value: Int }
 // A child is their position in `names`, and a pair has the lower one first.
 type Diary {
   homes: List<List<Place?>>,  // Where each child went to bed on each day.
-  last_moves: List<Int> = [0, 0, 0, 0],
+  lodgings: List<List<Lodging>>,
   decisions: List<Decision> = [],
   entries: List<Entry> = [],
+}
+
+fn Diary.lodge(edit self, child: Int, lodgings: List<Lodging>) {
+  @lodgings[child] = lodgings
+  for day in 0..=today {
+    @homes[child][day] = lodgings.last_where(it => it.day <= day)?.place
+  }
 }
 
 fn Diary.value_on(self, topic: Topic, day: Int) -> Int {
@@ -95,13 +104,14 @@ fn Diary.met(self, a: Int, b: Int, day: Int) -> Bool {
 }
 
 fn Diary.days_left(self, a: Int, b: Int, on: Int) -> Int {
-  var days_since = 0
-  for day in 1..=on {
-    woke_together = @homes[a][day - 1] is not none and @homes[a][day - 1] == @homes[b][day - 1]
-    days_since = if woke_together or @met(a, b, day) { 0 } else { days_since + 1 }
+  var since = max(@lodgings[a][0].day, @lodgings[b][0].day)
+  for day in 0..=on {
+    woke_together =
+      day > 0 and @homes[a][day - 1] is not none and @homes[a][day - 1] == @homes[b][day - 1]
+    if woke_together or @met(a, b, day) { since = day }
   }
 
-  @interval(a, b, on) - days_since
+  @interval(a, b, on) - (on - since)
 }
 
 fn Diary.interval(self, a: Int, b: Int, day: Int) -> Int {
@@ -200,11 +210,22 @@ fn take_step(family: Woodland, edit diary: Diary, step: Step) {
     }
     :move(who, to, day) => {
       (child, home) = (Int(who), to.map(place => Str(places[Int(place)])))
-      is_valid = day >= diary.last_moves[child] and to != diary.homes[child][today]
+      is_valid = diary.lodgings[child].all(it => it.day <= day) and to != diary.homes[child][today]
       expect is_accepted(() => family.move(names[child], home, written(day))) == is_valid
-      if not is_valid { return }
-      diary.last_moves[child] = day
-      for later in day..=today { diary.homes[child][later] = to }
+      if is_valid {
+        diary.lodge(child, diary.lodgings[child] + [Lodging { place: to, day }])
+      }
+    }
+    :correct_stay(who, to, new_day) => {
+      (child, home) = (Int(who), to.map(place => Str(places[Int(place)])))
+      var kept = copy diary.lodgings[child]
+      was = kept.pop() else panic("each child has been listed")
+      day: Int = new_day else was.day
+      needs_move = (to is none and was.place is not none) or (to != was.place and day > was.day)
+      is_valid = not needs_move and kept.all(it => it.day <= day)
+      expect is_accepted(() => family.correct_stay(names[child], home, "2027-{written(day)}"))
+        == is_valid
+      if is_valid { diary.lodge(child, kept + [Lodging { place: to, day }]) }
     }
     :save_unchanged(who) => {
       child = family.child(names[Int(who)])
@@ -304,7 +325,11 @@ fn check_steps(steps: [Step], one_end: Int = 15, other_end: Int = 40) {
   play(() => {
     family = Woodland()
     first_homes: List<Place?> = [:maple, :maple, :birch, :cedar]
-    var diary = Diary { homes: first_homes.map(home => List.filled(today + 1, home)) }
+    var diary = Diary {
+      homes: first_homes.map(home => List.filled(today + 1, home)),
+      lodgings: first_homes.map(place => [Lodging { place, day: 0 }]),
+    }
+
     for step in steps {
       take_step(family, edit diary, step)
       compare(family, diary)
@@ -344,6 +369,21 @@ test "a child's earlier stays outlast more moves and a correction" {
     :log(25, :fox, :otter, :hare),
     :move(:wren, :birch, 30),
     :save_unchanged(:wren),
+  ])
+}
+
+test "Edit rewrites just the latest stay, and never records a move" {
+  check_steps([
+    :log(5, :fox, :hare, :hare),
+    :correct_stay(:hare, :cedar, 14),
+    :correct_stay(:hare, none, none),
+    :correct_stay(:hare, :birch, 15),
+    :correct_stay(:hare, :birch, 10),
+    :move(:hare, none, 39),
+    :correct_stay(:hare, none, 42),
+    :correct_stay(:hare, :maple, 43),
+    :correct_stay(:hare, :maple, 9),
+    :correct_stay(:hare, :maple, none),
   ])
 }
 
