@@ -2,6 +2,8 @@ import test_tabs { browser_only, css }
 import server/scenarios { becomes_true, kill, start, wait }
 import ./groups { Details }
 import ./main { play }
+import ./overview
+import ./pairs { Terms }
 import ./races { is_saved, race }
 import ./woodland { Woodland }
 
@@ -152,6 +154,82 @@ test "a kept-apart pair's visit has to be confirmed, and the caseworker reviews 
     ann.reload()
     expect ann.is_visible("Fox and Hare met, though kept apart (reviewed)")
     expect ann.count(css(".visits button")) == 0
+  })
+}
+
+const promise = "the visit will be flagged"
+
+// Ann logs Fox and Hare's visit, and Cass then keeps them apart from before it.
+fn with_order_after_visit() -> Woodland {
+  family = Woodland()
+  family.log("02-20", ["Fox", "Hare"])
+  family.change_terms("Fox", "Hare", Terms { is_apart: true }, "02-01")
+  family
+}
+
+test "a correction promises a flag only while its day or children differ from what's saved"
+    with test_tabs {
+  play(() => {
+    family = with_order_after_visit()
+    ann = family.ann.open_tab("/groups/{family.id}/visits")
+    ann.click("Correct Feb 20, 2027")
+    expect not ann.is_visible("They did meet") and not ann.has_text(css("dialog"), promise)
+    ann.type("Note", "Swimming")
+    ann.click("Save visit")
+    expect logged(family).map(it => (Text(it.details.note), it.contacts.size)) == [("Swimming", 0)]
+
+    ann.click("Correct Feb 20, 2027")
+    ann.type("Day of the visit", "2027-02-21")
+    expect ann.is_visible("They did meet") and ann.has_text(css("dialog"), promise)
+    ann.type("Day of the visit", "2027-02-20")
+    expect not ann.is_visible("They did meet")
+    ann.click("Wren")
+    expect ann.is_visible("They did meet")
+    ann.click("Wren")
+    ann.type("Day of the visit", "2027-02-21")
+    ann.click("They did meet")
+    ann.click("Save visit")
+    expect ann.is_visible("Fox and Hare met, though kept apart")
+    expect family.cass.send(Server.overview.of_group(family.id)).visits_to_review == 1
+
+    cass = family.cass.open_tab("/groups/{family.id}/visits")
+    cass.click("Correct Feb 21, 2027")
+    expect not cass.is_visible("They did meet")
+    if each(true, false) {
+      cass.click("Otter")
+    } else {
+      cass.type("Day of the visit", "2027-02-22")
+    }
+
+    expect cass.is_visible("They did meet")
+  })
+}
+
+test "a tick for an order that has just been lifted isn't saved as if it had flagged the visit"
+    with test_tabs {
+  play(() => {
+    family = with_order_after_visit()
+    ann = family.ann.open_tab("/groups/{family.id}/visits")
+    if each(true, false) {
+      ann.click("Correct Feb 20, 2027")
+    } else {
+      ann.click("Log a visit")
+      for name in ["Fox", "Hare"] { ann.click(name) }
+    }
+
+    ann.type("Day of the visit", "2027-02-21")
+    ann.click("They did meet")
+    ann.set_network(:late_request(5s))
+    ann.click("Save visit")
+    family.change_terms("Fox", "Hare", Terms { is_apart: false }, "03-01")
+    ann.set_network(:ok)
+    wait(1m)
+    expect logged(family).map(it => Int(it.details.date.day)) == [20]
+    expect ann.has_text(css(".form-error"), "wouldn't be flagged")
+
+    expect not ann.is_visible("They did meet")
+    ann.click("Save visit")
+    expect logged(family)[0].details.date.day == 21 and logged(family)[0].contacts.is_empty()
   })
 }
 
