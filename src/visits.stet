@@ -51,6 +51,10 @@ export mutation log(
   details: VisitDetails,
   confirms_contact: Bool = false,
 ) {
+  claim if succeeds and confirms_contact {
+    any id: Text { is_reported(db, group_id, id, details) }
+  }
+
   group = access.group(db, user, group_id)
   VisitDetails { date, child_ids, note } = details
   checks.has_come(date, group.date_at(tx.now))
@@ -74,6 +78,8 @@ export mutation correct(
   details: Edit<VisitDetails>,
   confirms_contact: Bool = false,
 ) -> VisitDetails {
+  claim if succeeds and confirms_contact { is_reported(db, group_id, id, result) }
+
   group = access.group(db, user, group_id)
   saved = access.visit_to_change(db, user, group_id, id)
   VisitDetails { date, child_ids, note } = details.over(details_of(saved))
@@ -90,6 +96,15 @@ export mutation correct(
 
   db.put_visit(group_id, id, visit)
   details_of(visit)
+}
+
+// What the form's tick promises: this visit is in the log, flagged, and awaits the caseworker.
+spec fn is_reported(db: State, group_id: Str, id: Str, details: VisitDetails) -> Bool {
+  db.saved_visit(group_id, id) is some(visit)
+    and visit.date == details.date
+    and visit.child_ids == details.child_ids
+    and not visit.contacts.is_empty()
+    and not visit.is_reviewed
 }
 
 export mutation remove(user: User, edit db: State, group_id: Text, seen: Seen<ListedVisit>) {

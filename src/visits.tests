@@ -294,6 +294,36 @@ test "the form saves any visit that the server would, and asks only what it must
   })
 }
 
+type Entry = day(is_later: Bool) | fox | wren | hare | note
+type Entries = List<Entry> where it.size <= 6
+
+test "whatever is entered in a correction, it's flagged just if the form said that it would be" (
+  entries: Entries,
+) with test_tabs {
+  set_time_limit(5m)
+  play(() => {
+    family = with_order_after_visit()
+    tab = family.ann.open_tab("/groups/{family.id}/visits")
+    tab.click("Correct Feb 20, 2027")
+    for entry in entries {
+      match entry {
+        :day(is_later) => tab.type("Day of the visit", "2027-02-{20 + Int(is_later)}")
+        :fox => tab.click("Fox")
+        :wren => tab.click("Wren")
+        :hare => tab.click("Hare")
+        :note => tab.type("Note", "Swimming")
+      }
+    }
+
+    is_promised = tab.has_text(css("dialog"), promise)
+    has_two = ["Fox", "Wren", "Hare"].count(name => tab.is_checked(name)) >= 2
+    if is_promised { tab.click("They did meet") }
+    tab.click("Save visit")
+    expect tab.is_visible("Save visit") == not has_two
+    expect logged(family).map(visit => visit.needs_review) == [is_promised]
+  })
+}
+
 test "no name in the ticks is broken on a phone" with test_tabs {
   browser_only()
   play(() => {
