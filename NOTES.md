@@ -30,6 +30,7 @@
 **Visits**
 - A visit has at least two of the group's children, and is never dated in the future.
 - A visit is flagged by who is kept apart when it's logged, or when its day or children are corrected. Only the caseworker marks it reviewed, and such a correction undoes that.
+- If a form says that a visit will be flagged, saving it with that tick flags it.
 - The same visit is never counted twice: no two in a group have the same day and the same children.
 
 **Gatherings**
@@ -57,6 +58,7 @@
 - A child who leaves the group has no clocks and gives no caregiver access, but stays in old visits, and is still kept apart if they return.
 - Edit doesn't offer or accept "No home" for a child who has a home. It also refuses a different home and a later day in one save, even for a child who has left. Each refusal says to use Move.
 - A home can be removed only if no child has lived there. A group has up to 20 children, counting those who left.
+- The form that corrects a visit shows the tick for a kept-apart pair only while its day or children differ from what's saved. A save with the tick is refused if the visit wouldn't be flagged, as when the order has just been lifted. It can then be saved without the tick.
 - One person can log up to 5,000 visits in a group.
 - A gathering is a day with at least one logged visit, however long ago it was. A child came if any of that day's visits has them, and otherwise missed it if they were in the group that day. That absence is of the kept-apart kind only if every visit that day had a sibling whom they were kept apart from on that day. All who tie for the most missed are named, unless that's everyone.
 - The counts, the dots and every tie that absences settle go by gatherings. The log, the clocks and the flags go by each visit.

@@ -198,11 +198,13 @@ fn take_step(family: Woodland, edit diary: Diary, step: Step) {
       came = [0, 1, 2, 3].filter(it => [first, second, third].any(who => Int(who) == it))
       details = family.visit(written(day), came.map(it => Str(names[it])))
       is_valid = came.size >= 2 and not diary.entries.any(it => it.day == day and it.came == came)
-      expect is_accepted(() => cass.send(Server.visits.log(id, details, confirms_contact: true)))
-        == is_valid
-      if is_valid {
-        diary.entries.push(Entry { day, came, is_flagged: diary.has_clash(came) })
+      is_flagged = diary.has_clash(came)
+      for is_ticked in [not is_flagged, is_flagged] {
+        logging = Server.visits.log(id, details, confirms_contact: is_ticked)
+        expect is_accepted(() => cass.send(logging)) == (is_valid and is_ticked == is_flagged)
       }
+
+      if is_valid { diary.entries.push(Entry { day, came, is_flagged }) }
     }
     :remove_latest_visit => if diary.entries.pop() is not none {
       latest = cass.send(Server.visits.list(id)).max_by(visit => visit.id) else panic("it's saved")

@@ -62,6 +62,7 @@ export mutation log(
   contacts = confirmed_contacts(group, child_ids, confirms_contact)
   visit = Visit { date, child_ids, note, logged_by: user.id, contacts }
   check_not_logged(db, group_id, visit)
+  if confirms_contact { check_flagged(visit) }
   if db.count_logged_by(group_id, user.id) >= max_visits_each {
     fail calls.invalid("You've logged as many visits for this group as one person can.")
   }
@@ -94,6 +95,7 @@ export mutation correct(
     visit.is_reviewed = false
   }
 
+  if confirms_contact { check_flagged(visit) }
   db.put_visit(group_id, id, visit)
   details_of(visit)
 }
@@ -136,6 +138,15 @@ fn confirmed_contacts(group: Group, child_ids: [Text], is_confirmed: Bool) -> Li
   }
 
   contacts
+}
+
+// Whoever ticks the box believes that they've reported it, but their form may be out of date.
+fn check_flagged(visit: Visit) {
+  if not visit.needs_review() {
+    fail calls.invalid(
+      "This visit wouldn't be flagged after all, so it wasn't saved. Save it without the tick."
+    )
+  }
 }
 
 // Each home's caregiver may well log the same afternoon.

@@ -39,16 +39,22 @@ pub view VisitEditor(group_id: Str, visit: ListedVisit, on.close) {
         on.close()
       }
     >
-      <VisitFields group_id={group_id} visit={edit @draft}/>
+      <VisitFields group_id={group_id} visit={edit @draft} saved={visit.details}/>
       <FormButtons submit="Save visit" on.cancel={on.close()}/>
     </form>
   </FormDialog>
 }
 
-view VisitFields(group_id: Str, edit visit: Draft<VisitDetails>) {
+view VisitFields(group_id: Str, edit visit: Draft<VisitDetails>, saved: read VisitDetails? = none) {
   live everyone = Server.children.list(group_id)
   live kept_apart = Server.pairs.kept_apart(group_id)
-  live contacts = clashes(@kept_apart else [], @visit.child_ids.value() else [])
+  live ticked: List<Text> = @visit.child_ids.value() else []
+
+  // A correction is flagged only if it changes the day or the children.
+  live is_as_saved = saved is some(it)
+    and @visit.date.value() == it.date
+    and @ticked.sorted() == it.child_ids.sorted()
+  live contacts: List<Text> = if @is_as_saved { [] } else { clashes(@kept_apart else [], @ticked) }
 
   <Field label="Day of the visit" type="date" value={edit @visit.date} required/>
   <ChildTicks legend="Who came?" offered={@everyone else []} ticked={edit @visit.child_ids}/>
