@@ -180,6 +180,38 @@ test "a demotion withdraws just the invitations that they could no longer send"
   })
 }
 
+test "a disabled invitation outlasts its sender, and holds its address until an admin acts"
+    with scenarios, test_tabs {
+  play(() => {
+    ((dee, dee_id), (cass, _)) = (invited("Dee", :caseworker), invited("Cass", :caseworker))
+    (old_code, _) = (invite_as(dee, "Xan", :caregiver), invite_as(dee, "Yul", :caregiver))
+    admin = signed_in("admin")
+    office = admin.open_tab("/people")
+    office.click("Disable xan@example.com")
+    office.click(each("Disable dee@example.com", "Make dee@example.com caregiver"))
+    expect office.is_visible("Withdrew Dee's invitation to yul@example.com.")
+    expect names_listed() == "Admin Dee Cass Xan"
+    expect office.texts(css(".list small"))[3] == "caregiver, invited, disabled"
+
+    expect accepts(invite_as(cass, "Yul", :caregiver))
+    expect cass.send(Server.people.invite("Xan", "xan@example.com", :caregiver)) fails e
+      and e.code == "taken"
+    expect not accepts(old_code)
+
+    office.click(each("Enable xan@example.com", "Delete xan@example.com"))
+    expect not accepts(old_code)
+    if each(true, false) {
+      _ = admin.send(Server.people.set_disabled(dee_id, false))
+      _ = admin.send(Server.people.set_role(dee_id, :caseworker))
+      expect not accepts(old_code)
+    }
+
+    new_code = invite_as(cass, "Xan", :caregiver)
+    expect not accepts(old_code) and accepts(new_code)
+    expect signed_in("Xan").send(Server.account.my_name()) == "Xan"
+  })
+}
+
 test "giving an invitation the role that it has doesn't make it yours" with scenarios {
   play(() => {
     ((eve, eve_id), admin) = (invited("Eve", :admin), signed_in("admin"))
