@@ -19,8 +19,8 @@ type Action = invite(Role) | set_role(Role) | disable | enable | withdraw | acce
 data Step { actor: Actor, does: Action, to: Who }
 type Steps = List<Step> where it.size <= 12
 
-// Who last sent an invitation or changed its role, and the code in its latest link.
-data Sent { sender: Text, code: Text }
+// An invitation's sender, the code in its latest link, and whether it has been disabled since.
+data Sent { sender: Text, code: Text, was_disabled: Bool = false }
 
 // Everyone's account by their address, as the first admin sees them.
 fn roster(admin: TestClient) -> Map<Text, Person> {
@@ -62,9 +62,10 @@ fn check_steps(steps: [Step]) {
       }
 
       after = roster(admin)
-      if before.get(address)?.role != after.get(address)?.role
-          and edit sent.get(address) is some(it) {
-        it.sender = sender
+      if edit sent.get(address) is some(it) and after.get(address) is some(person) {
+        if before.get(address)?.role != person.role { it.sender = sender }
+        if person.is_disabled { it.was_disabled = true }
+        if it.was_disabled { expect not accepts(it.code) }
       }
 
       check_lock_outs(step, before, after)
@@ -73,8 +74,8 @@ fn check_steps(steps: [Step]) {
   })
 }
 
-// An account goes just if it's an invitation that has lost its sender. Its link then fails, and
-// the reply names it.
+// An account goes just if it's an invitation that has lost its sender, and isn't disabled. Its link
+// then fails, and the reply names it.
 fn check_invitations(
   step: Step,
   reply: Reply,
@@ -85,7 +86,9 @@ fn check_invitations(
   for address, person in before {
     if step.does is :withdraw and address == address_of(step.to.name) { continue }
     role = after.get(address)?.role else person.role
-    is_lost = person.is_invited and not could_send(after[sent[address].sender], role)
+    is_lost = person.is_invited
+      and not person.is_disabled
+      and not could_send(after[sent[address].sender], role)
     expect after.has(address) == not is_lost
     expect reply.contains(address) == is_lost
     if is_lost { expect not accepts(sent[address].code) }
@@ -97,11 +100,12 @@ fn could_send(sender: Person, role: Role) -> Bool {
     and (sender.role is :admin or (sender.role is :caseworker and role is :caregiver))
 }
 
-// Whatever anyone but an admin does, each address that was shut out still is.
+// Each address that was shut out still is, unless an admin has enabled or deleted that very one.
 fn check_lock_outs(step: Step, before: Map<Text, Person>, after: Map<Text, Person>) {
-  if before.get(address_of(step.actor.name))?.role == Role.admin { return }
+  may_lift =
+    before.get(address_of(step.actor.name))?.role == Role.admin and step.does is :enable | :withdraw
   for address, person in before {
-    if not person.is_disabled { continue }
+    if not person.is_disabled or (may_lift and address == address_of(step.to.name)) { continue }
     expect after.get(address)?.is_disabled == true
     expect anonymous().send(Server.account.sign_in(address, "a-password")) fails _
   }
@@ -119,4 +123,14 @@ test "nothing that a caseworker does lets a disabled caregiver in, whoever disab
   actions: List<Action> = [:invite(:caregiver), :set_role(:caregiver), :disable, :enable, :withdraw]
   lock_out = Step { actor: each(Actor.admin, Actor.cass), does: :disable, to }
   check_steps([lock_out] + actions.map(does => Step { actor: :cass, does, to }))
+}
+
+test "nothing that's done to an invitation's sender lifts its lock-out" {
+  (to, sender) = each((Who.kit, Who.eve), (Who.lee, Who.cass))
+  check_steps([
+    Step { actor: :admin, does: :disable, to },
+    Step { actor: :admin, does: each(Action.disable, :set_role(each(Role.all))), to: sender },
+    Step { actor: :admin, does: :invite(:caregiver), to },
+    Step { actor: :admin, does: :enable, to: sender },
+  ])
 }
