@@ -49,7 +49,8 @@
 
 ## Other rules that a user would notice
 - Any caseworker may disable a caregiver, and withdraw or rename an invited one. Only an admin deletes an invitation that's disabled, since that frees its address. The list of people says who is disabled.
-- An invitation's sender is whoever last sent it or changed its role. Disabling someone withdraws all of their invitations that haven't been accepted, and lowering their role withdraws those that they could no longer send. Whoever made the change is told the addresses, and undoing it brings none back. Someone whose invitation is withdrawn is taken off their homes, and their address can be invited again. An invitation from before senders were recorded is left alone, until someone sends it again or changes its role.
+- An invitation's sender is whoever last sent it or changed its role. Disabling someone withdraws all of their invitations that haven't been accepted or disabled, and lowering their role withdraws those that they could no longer send. Whoever made the change is told the addresses, and undoing it brings none back. Someone whose invitation is withdrawn is taken off their homes, and their address can be invited again. An invitation from before senders were recorded is left alone, until someone sends it again or changes its role.
+- A disabled invitation stays, listed as disabled, when its sender's others are withdrawn, and isn't named among them. Its address can't be invited until an admin enables it or deletes it. Its old link never works again, so once it's enabled it has to be sent again. An admin who enables one that its sender could no longer send becomes its sender.
 - A clock counts from the pair's last visit, or from the move that separated them if that's later. With neither, it counts from the later of the days that the two were first listed as living somewhere.
 - A pair is "due soon" for three days, due when its days have run out, and overdue from the next day. Days end in the group's time zone. A new zone changes no saved date, so it's refused until the day of the latest visit, move or change has begun there.
 - A change takes effect today unless the caseworker gives another day, and of several to one setting on one day, the last counts. A group's first interval, and a setting from before changes had dates, count for all days before their first change. A save that leaves a setting as it was is no change to it, whatever day is given.

@@ -115,6 +115,7 @@ export mutation set_disabled(
   if not is_disabled {
     roles.check_at_least(staff.role, :admin)
     enable(staff, edit tx, id)
+    adopt_if_unsendable(staff, edit db, tx, id)
     return []
   }
 
@@ -129,18 +130,30 @@ pub fn enable(admin: Staff, edit tx: Tx, id: Str) {
 }
 
 // Withdraws each of this person's open invitations that they couldn't send now, and returns their
-// addresses.
+// addresses. One that's disabled stays, since withdrawing it would free its address.
 fn withdraw_unsendable(staff: Staff, edit db: State, edit tx: Tx, sender_id: Str) -> List<Text> {
   sender = tx.members.get(sender_id) else panic("their account has just been changed")
   var addresses = List<Text>()
   for id in db.senders.all().keys() {
     if db.senders.get(id) != sender_id { continue }
     invitee = tx.members.get(id) else panic("an invitee's row goes with their account")
-    if sender.disabled or sender.role < roles.with_rank(invitee.role).inviter().rank() {
+    if not invitee.disabled and not could_send(sender, invitee) {
       remove_invitee(staff, edit db, edit tx, id)
       addresses.push(invitee.name)
     }
   }
 
   addresses
+}
+
+// A disabled invitation can outlast its sender, so whoever enables that one answers for it.
+fn adopt_if_unsendable(admin: Staff, edit db: State, tx: Tx, id: Str) {
+  sender_id = db.senders.get(id) else return
+  sender = tx.members.get(sender_id) else panic("only an invitee's account is ever removed")
+  invitee = tx.members.get(id) else panic("an invitee's row goes with their account")
+  if not could_send(sender, invitee) { db.senders.put(id, admin.id) }
+}
+
+fn could_send(sender: members.Member, invitee: members.Member) -> Bool {
+  not sender.disabled and sender.role >= roles.with_rank(invitee.role).inviter().rank()
 }

@@ -212,6 +212,27 @@ test "a disabled invitation outlasts its sender, and holds its address until an 
   })
 }
 
+test "an invitation that's enabled without its sender opens nothing until it's sent again"
+    with scenarios {
+  play(() => {
+    ((eve, eve_id), (cass, _)) = (invited("Eve", :admin), invited("Cass", :caseworker))
+    (_, admin) = (invite_as(eve, "x", :admin), signed_in("admin"))
+    _ = admin.send(Server.people.set_disabled(id_of(admin, "x"), true))
+    _ = admin.send(Server.people.set_role(eve_id, :caregiver))
+    _ = admin.send(Server.people.set_disabled(id_of(admin, "x"), false))
+
+    wait(1h)
+    since = checkpoint()
+    anonymous().send(Server.reset.send_link("x@example.com"))
+    wait(1m)
+    expect since.outgoing_calls("MAIL x@example.com").is_empty()
+
+    // Cass couldn't withdraw an admin's invitation, which mustn't stop her from disabling Eve.
+    expect cass.send(Server.people.set_disabled(eve_id, true)).is_empty()
+    expect accepts(invite_as(admin, "x", :admin))
+  })
+}
+
 test "giving an invitation the role that it has doesn't make it yours" with scenarios {
   play(() => {
     ((eve, eve_id), admin) = (invited("Eve", :admin), signed_in("admin"))

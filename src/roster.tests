@@ -64,6 +64,12 @@ fn check_steps(steps: [Step]) {
       after = roster(admin)
       if edit sent.get(address) is some(it) and after.get(address) is some(person) {
         if before.get(address)?.role != person.role { it.sender = sender }
+        if is_saved(reply)
+            and step.does is :enable
+            and not could_send(after[it.sender], person.role) {
+          it.sender = sender
+        }
+
         if person.is_disabled { it.was_disabled = true }
         if it.was_disabled { expect not accepts(it.code) }
       }
@@ -132,5 +138,14 @@ test "nothing that's done to an invitation's sender lifts its lock-out" {
     Step { actor: :admin, does: each(Action.disable, :set_role(each(Role.all))), to: sender },
     Step { actor: :admin, does: :invite(:caregiver), to },
     Step { actor: :admin, does: :enable, to: sender },
+  ])
+}
+
+test "an invitation that has outlasted its sender belongs to the admin who enables it" {
+  check_steps([
+    Step { actor: :admin, does: :disable, to: :lee },
+    Step { actor: :admin, does: each(Action.disable, :set_role(:caregiver), :enable), to: :cass },
+    Step { actor: :eve, does: :enable, to: :lee },
+    Step { actor: :admin, does: :disable, to: each(Who.cass, Who.eve) },
   ])
 }

@@ -25,8 +25,8 @@ pub type VisitKey = (Text, Text)
 pub type State {
   // By user id. Show these to others, and not email addresses.
   pub names: store.Table<Text, UserName> = store.Table(),
-  // By an invitee's id until they accept: the id of whoever last sent it or changed its role. An
-  // invitation from before this table has no row.
+  // By an invitee's id until they accept: the id of whoever last sent it, changed its role or
+  // adopted it. An invitation from before this table has no row.
   pub senders: store.Table<Text, Text> = store.Table(),
   pub groups: store.Table<Text, Private<Group>, store.InMemory, GroupIndexes> = store.Table(),
   pub visits: store.Table<VisitKey, Private<Visit>, store.InMemory, VisitIndexes> = store.Table(),
