@@ -129,6 +129,19 @@ test "a plan that races the order to keep its pair apart never stands" {
   })
 }
 
+test "a plan that's logged as it's called off is never shown" {
+  play(() => {
+    family = Woodland()
+    family.plan("03-01", ["Fox", "Otter"])
+    replies = race([
+      family.ann.new_call(Server.plans.call_off(family.id, planned(family)[0].id)),
+      family.bo.new_call(Server.visits.log(family.id, family.visit("03-01", ["Fox", "Otter"]))),
+    ])
+
+    expect replies.all(is_saved) and planned(family).is_empty()
+  })
+}
+
 test "only its planner or the caseworker can call a plan off" {
   play(() => {
     family = Woodland()
@@ -462,5 +475,65 @@ test "a note that's being typed stays when another home logs the gathering first
     expect bo.value("Note") == "Otter was upset at the end"
     bo.click("Save visit")
     expect bo.has_text(css("form"), "That visit is already in the log")
+  })
+}
+
+test "a gathering that was logged isn't shown as off after an order, until its visit is removed"
+    with test_tabs {
+  play(() => {
+    family = Woodland()
+    family.plan("03-01", ["Fox", "Otter"])
+    tab = family.ann.open_tab("/groups/{family.id}")
+    tab.click("Log who came")
+    tab.click("Save visit")
+    family.keep_apart("Fox", "Otter")
+    tab.reload()
+    expect tab.count(css(".plans")) == 0
+
+    tab.click("Visits")
+    tab.click("Remove Mar 1, 2027")
+    tab.click("Remove visit")
+    tab.click("Overview")
+    expect tab.texts(css(".plans .status")) == ["Called off, since two of them must be kept apart"]
+  })
+}
+
+test "a gathering that's logged while its planner is calling it off isn't shown" with test_tabs {
+  play(() => {
+    family = Woodland()
+    family.plan("03-01", ["Fox", "Otter"])
+    tab = family.ann.open_tab("/groups/{family.id}")
+    tab.click("Call off Monday, Mar 1")
+    family.bo.send(Server.visits.log(family.id, family.visit("03-01", ["Fox", "Otter"])))
+    wait(each(0s, 15s))
+    tab.click("Call it off")
+    expect tab.count(css(".plans")) == 0 and planned(family).is_empty()
+  })
+}
+
+test "a plan that's off is hidden by a visit with exactly its children, and by no other"
+    with test_tabs {
+  play(() => {
+    family = Woodland()
+    family.plan("03-01", ["Fox", "Otter"])
+    tab = family.ann.open_tab("/groups/{family.id}")
+    tab.click("Call off Monday, Mar 1")
+    tab.click("Call it off")
+    family.bo.send(Server.visits.log(family.id, family.visit("03-01", ["Fox", "Otter", "Hare"])))
+    tab.reload()
+    expect tab.texts(css(".plans .status")) == ["Called off"]
+
+    family.bo.send(Server.visits.log(family.id, family.visit("03-01", ["Otter", "Fox"])))
+    tab.reload()
+    expect tab.count(css(".plans")) == 0
+
+    visit = copy family.bo.send(Server.visits.list(family.id))[0]
+    corrected =
+      each(family.visit("02-28", ["Fox", "Otter"]), family.visit("03-01", ["Fox", "Wren"]))
+    _ = family.bo.send(
+      Server.visits.correct(family.id, visit.id, Edit.of(visit.details, corrected))
+    )
+    tab.reload()
+    expect tab.texts(css(".plans .status")) == ["Called off"]
   })
 }
