@@ -50,6 +50,13 @@ export query list(user: User, db: State, now: Now, group_id: Text) -> List<Liste
       })
   }
 
+  // Nobody is told that a gathering that took place is still to come, or was called off.
+  claim if succeeds {
+    every listed in result {
+      not is_in_log(db, group_id, listed.details.date, listed.details.child_ids)
+    }
+  }
+
   group = access.group(db, user, group_id)
   (visits, today) = (access.visits(db, user, group_id), group.date_at(now))
   shown = current(db, user, group_id, visits, today)
@@ -174,7 +181,9 @@ pub fn current(
   proved require every id: Text { visits.get(id) == db.saved_visit(group_id, id) }
   claim succeeds == access.may_see(db, user, group_id)
   claim if succeeds {
-    every plan in result { db.saved_plans(group_id).has(plan) }
+    every plan in result {
+      db.saved_plans(group_id).has(plan) and not is_in_log(db, group_id, plan.date, plan.child_ids)
+    }
   }
 
   claim if succeeds {
@@ -196,16 +205,22 @@ pub fn current(
 
 // Until its day ends, it takes a visit with exactly its children.
 spec fn may_be_hidden(db: State, group_id: Str, plan: Plan, today: Date) -> Bool {
+  if is_in_log(db, group_id, plan.date, plan.child_ids) { return true }
   if plan.status is not :standing { return plan.date < today }
   today.day_number() - plan.date.day_number() > 30
-    or (any id: Text {
-      db.saved_visit(group_id, id) is some(visit)
-        and visit.date == plan.date
-        and (plan.date < today
-          or (every child_id: Text {
-            visit.child_ids.has(child_id) == plan.child_ids.has(child_id)
-          }))
-    })
+    or (plan.date < today
+      and (any id: Text {
+        db.saved_visit(group_id, id) is some(visit) and visit.date == plan.date
+      }))
+}
+
+// Whether the log has a visit on this day with exactly these children.
+spec fn is_in_log(db: State, group_id: Str, date: Date, child_ids: [Text]) -> Bool {
+  any id: Text {
+    db.saved_visit(group_id, id) is some(visit)
+      and visit.date == date
+      and (every child_id: Text { visit.child_ids.has(child_id) == child_ids.has(child_id) })
+  }
 }
 
 export mutation add(user: User, edit db: State, edit tx: Tx, group_id: Text, details: PlanDetails) {
