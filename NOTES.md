@@ -67,8 +67,8 @@
 - If two siblings could each join a proposal but are kept apart from each other, the one who has missed more gets the place.
 - A proposal suggests the last Saturday on which its pair would be on time, or else their due day, or the coming Saturday if they're overdue.
 - A plan is for a day within the next year, resets no clock and doesn't change the proposal. A group has up to 60 that stand, and one of those can't be planned again. One person has up to 180 in a group, counting those that are off or were logged in the last 30 days.
-- A plan goes once a visit on its day is logged with exactly its children, and a visit that's in the log can't be planned. Another visit on its day that has two of them, and was logged after the plan was made, ends it only from the next day. Until then the plan stays, and says whose visit is already logged. It names ten of those, and counts any more.
-- With no such visit, a plan goes 30 days after its day. It comes back if its visit is removed or corrected. One that's called off is shown as off until its day has passed. Nobody is mailed about a plan.
+- No plan, standing or off, is shown while the log has a visit on its day with exactly its children, whichever came first. A visit that's in the log can't be planned. Another visit on its day that has two of them, and was logged after the plan was made, ends a standing plan only from the next day, and never hides one that's off. Until then the plan stays, and says whose visit is already logged. It names ten of those, and counts any more.
+- With no such visit, a plan goes 30 days after its day. If its visit is removed or corrected, it comes back as it would otherwise be, standing or off. One that's called off is otherwise shown as off until its day has passed. Nobody is mailed about a plan.
 - A child who leaves the group is taken out of every standing plan for a day after today. It keeps its day, place and planner, even if it now matches another plan. If fewer than two would remain, it's called off instead, keeps its names, and says that a child has left. Plans for today or earlier stay as they are, and coming back restores nothing.
 - A caregiver is expected at a plan if one of its children lives in their home now, even if their account is disabled or they haven't accepted their invitation yet. They're booked twice if they're expected at two standing plans with the same date as written, in one group or in two. A plan is past once its day has ended in its own group's time zone.
 - On the overview, such a plan has a line for each such caregiver and other plan, with that plan's group and any time and place. Only plans in groups that the reader may see are shown or counted. Lines go alphabetically by the caregiver's name, then by the group's, and then in the order that the plans were made. Five are shown, and the rest are counted.

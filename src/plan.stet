@@ -28,11 +28,13 @@ pub fn Plan.has_expired(self, today: time.Date) -> Bool {
   today.day_number() - @date.day_number() > days_to_ask_who_came
 }
 
-// Until its day ends, a visit with other children may have been an earlier one.
+// Until its day ends, a visit with other children may have been an earlier one. Nor is such a visit
+// ever taken for a plan that's off.
 pub fn Plan.is_logged(self, visits: Map<Text, Visit>, today: time.Date) -> Bool {
-  @status is :standing and visits.any((visit_id, visit) => {
+  any_two_will_do = @status is :standing and @date < today
+  visits.any((visit_id, visit) => {
     visit.date == @date
-      and (visit.had_just(@child_ids) or (@date < today and @may_have_been(visit_id, visit)))
+      and (visit.had_just(@child_ids) or (any_two_will_do and @may_have_been(visit_id, visit)))
   })
 }
 

@@ -505,8 +505,10 @@ test "a gathering that's logged while its planner is calling it off isn't shown"
     tab = family.ann.open_tab("/groups/{family.id}")
     tab.click("Call off Monday, Mar 1")
     family.bo.send(Server.visits.log(family.id, family.visit("03-01", ["Fox", "Otter"])))
-    wait(each(0s, 15s))
-    tab.click("Call it off")
+
+    // Once her page hears of the visit, the question goes with the plan's row.
+    if each(true, false) { tab.click("Call it off") } else { wait(15s) }
+    expect not tab.is_visible("Call it off")
     expect tab.count(css(".plans")) == 0 and planned(family).is_empty()
   })
 }
