@@ -1,6 +1,7 @@
 import test_tabs { css }
 import server/scenarios { wait }
 import ./examples { day }
+import ./group { Interval }
 import ./main { play }
 import ./woodland { Woodland, with_history }
 import ./children
@@ -73,5 +74,31 @@ test "its pair is said to meet only at a plan that stands, is to come and has th
     tab = family.bo.open_tab("/groups/{family.id}")
     expect tab.texts(css(".proposal h2, .next-step .status"))
       == ["Bring Wren and Hare together", "They meet on Sunday, Mar 7"]
+  })
+}
+
+test "siblings who have just met are proposed a later day, and that can be planned" with test_tabs {
+  play(() => {
+    (met_on, interval, suggested): (Str?, Interval, Str) = each(
+      (some("03-06"), 1, "Sunday, Mar 7"),
+      (some("03-06"), 3, "Tuesday, Mar 9"),
+      (some("03-06"), 6, "Friday, Mar 12"),
+      (some("03-06"), 7, "Saturday, Mar 13"),
+      (some("03-06"), 14, "Saturday, Mar 20"),
+      (some("03-05"), 3, "Saturday, Mar 6"),
+      (none, 3, "Saturday, Mar 6"),
+    )
+    family = Woodland()
+    wait(24h * 5)
+    family.change_interval(interval, "03-06")
+    if met_on is some(date) { family.log(date, ["Fox", "Wren", "Otter", "Hare"]) }
+    tab = family.ann.open_tab("/groups/{family.id}")
+    outcome = if met_on is none { "catch up every overdue pair" } else { "keep them on time" }
+    expect tab.has_text(css(".proposal"), "Meeting on {suggested} would {outcome}.")
+
+    tab.click("Plan this gathering")
+    tab.click("Save plan")
+    expect tab.texts(css(".plans .stack > *"))
+      == ["Fox, Wren, Otter, and Hare", suggested, "Planned by Ann"]
   })
 }
