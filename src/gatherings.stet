@@ -61,6 +61,18 @@ fn shown_proposal(group: Group, visits: [Visit], today: Date) -> ShownProposal? 
     shown.date.day_number() <= timing.due.day_number()
   }
 
+  // Meeting as it says would move its pair's clock, whatever else is in the log by then.
+  claim if result is some(shown) and chosen is some(found) {
+    every log: [Visit] {
+      if any visit in log {
+        visit.date == shown.date and visit.child_ids == shown.child_ids
+      } {
+        clocks.reading(group, log, found.around.first, found.around.second) is :running(after)
+          and after.due_day_number() > found.around.due_order()
+      }
+    }
+  }
+
   Proposal { around, child_ids } = try proposal.propose(group, visits)
   :running(countdown) = around.reading else panic("a proposal is built around a running clock")
   overdue = clocks.all(group, visits).filter(clock => clock.reading.is_overdue(today))

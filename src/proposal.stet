@@ -168,6 +168,20 @@ pub fn suggested_day(countdown: Countdown, today: Date) -> Date {
   claim today.day_number() <= day
   claim if today.day_number() <= due { day <= due } else { day < today.day_number() + 7 }
 
+  // A meeting on that day would count, and it's a Saturday whenever one would do.
+  claim countdown.since.day_number() < day
+  claim if today.day_number() <= due {
+    every other: Date {
+      if other.weekday() == 6
+          and other.day_number() > countdown.since.day_number()
+          and today.day_number() <= other.day_number() <= due {
+        result.weekday() == 6 and other.day_number() <= day
+      }
+    }
+  }
+
+  claim result.weekday() == 6 or day == due
+
   days_left = countdown.days_left(today)
   to_saturday = (6 - today.weekday()).floor_mod(7)
   wait = if days_left < 0 {
