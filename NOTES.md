@@ -37,6 +37,7 @@
 - No day counts as two gatherings, and a child who was at a visit never counts as missing that day.
 - A proposed gathering is built around the most overdue pair.
 - A proposed gathering never includes a pair who must be kept apart, and leaves a child out for no other reason.
+- Meeting on a proposal's suggested day would move its pair's clock.
 - No planned gathering stands with a pair who must be kept apart, even if it was planned first.
 - A child who leaves the group is then in no standing plan for a day after today.
 - A warning that a caregiver is booked twice never stops a plan from being saved, and never changes one.
@@ -65,7 +66,7 @@
 - The counts, the dots and every tie that absences settle go by gatherings. The log, the clocks and the flags go by each visit.
 - The most overdue pair is the one that has been due for the most days, and a tie goes to the pair who have missed more. If nobody is overdue, the proposal is built around the pair who are due next.
 - If two siblings could each join a proposal but are kept apart from each other, the one who has missed more gets the place.
-- A proposal suggests the last Saturday on which its pair would be on time, or else their due day, or the coming Saturday if they're overdue.
+- For a pair who aren't overdue, a proposal suggests the last Saturday that's after the day their clock counts from, isn't past, and keeps them on time. With none, it suggests their due day. For an overdue pair it suggests the coming Saturday, which may be today.
 - A plan is for a day within the next year, resets no clock and doesn't change the proposal. A group has up to 60 that stand, and one of those can't be planned again. One person has up to 180 in a group, counting those that are off or were logged in the last 30 days.
 - No plan, standing or off, is shown while the log has a visit on its day with exactly its children, whichever came first. A visit that's in the log can't be planned. Another visit on its day that has two of them, and was logged after the plan was made, ends a standing plan only from the next day, and never hides one that's off. Until then the plan stays, and says whose visit is already logged. It names ten of those, and counts any more.
 - With no such visit, a plan goes 30 days after its day. If its visit is removed or corrected, it comes back as it would otherwise be, standing or off. One that's called off is otherwise shown as off until its day has passed. Nobody is mailed about a plan.

@@ -39,7 +39,10 @@ fn shown_proposal(group: Group, visits: [Visit], today: Date) -> ShownProposal? 
   spec chosen = proposal.propose(group, visits)
   claim (result is none) == (chosen is none)
   claim if result is some(shown) and chosen is some(found) {
-    shown.child_ids == found.child_ids and shown.around.is_true_to(found.around, today)
+    shown.child_ids == found.child_ids
+      and shown.around.is_true_to(found.around, today)
+      and found.around.reading is :running(countdown)
+      and shown.date == proposal.suggested_day(countdown, today)
   }
 
   // The names that are shown are those of the children who would come.

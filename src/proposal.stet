@@ -158,8 +158,9 @@ spec fn is_in_or_kept_away(group: Group, ids: [Text], child_id: Text) -> Bool {
   ids.has(child_id) or (any id in ids { group.keeps_apart(id, child_id) })
 }
 
-// Suggests the last Saturday on which a pair would still be on time. If there's none, it's the day
-// that they're due, or the coming Saturday if that has passed.
+// Suggests the last Saturday that's after the day a pair's clock counts from, and on which they'd
+// still be on time. If there's none, it's the day that they're due, or the coming Saturday if that
+// has passed.
 pub fn suggested_day(countdown: Countdown, today: Date) -> Date {
   spec day = result.day_number()
   spec due = countdown.since.day_number() + countdown.interval
@@ -184,12 +185,13 @@ pub fn suggested_day(countdown: Countdown, today: Date) -> Date {
 
   days_left = countdown.days_left(today)
   to_saturday = (6 - today.weekday()).floor_mod(7)
+  saturday_to_due = (days_left - to_saturday).floor_mod(7)
   wait = if days_left < 0 {
     to_saturday
-  } else if days_left < to_saturday {
-    days_left
+  } else if saturday_to_due <= days_left and saturday_to_due < countdown.interval {
+    days_left - saturday_to_due
   } else {
-    days_left - (days_left - to_saturday) % 7
+    days_left
   }
 
   today.plus_days(wait) else panic("that's within about a year of today")
