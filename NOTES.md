@@ -1,7 +1,7 @@
 # Notes
 
 ## Open questions
-- Should someone be warned of a plan in a group that they may not see? The ticket gives a plan a line for every other plan, but nobody may tell anything about a group that they may not see, and that rule wins. So in the ticket's first case Cass and Ann see Riverside's line, and Bo gets no line, count or hint. If the two groups have different caseworkers, only an admin and the caregivers who are in both are warned, which includes the one who is booked twice.
+There are none.
 
 ## Rules that must always hold
 **Who may see and do what**
@@ -89,5 +89,6 @@
 - A kept-apart pair who are listed in one home are saved, and the group shows a warning until one of them moves.
 - A caregiver sees all of their group: every code name and home, the other caregivers' names, who is kept apart, the visits with their notes, and the plans. The app has no field for why a pair is kept apart.
 - A flag goes by the orders in force when its visit is saved, whatever their days. So a visit from before an order is flagged if it's logged after it, and a flag is lost if its visit's day is corrected after the order is lifted.
+- Nobody is warned of a plan in a group that they may not see: no line, count or hint.
 - Older plans stay as they are. If an earlier release saved a child's leaving, a plan still stands with them until it's called off. If another of its children leaves, the first isn't counted among the two who must remain.
 - Staff have no limits on groups, homes or moves, though enough of those would take down an admin's first screen.

@@ -1,5 +1,7 @@
 # Reviews
 
+These describe the code as it was at each commit. Their three bugs have since been fixed, as have the first review's cases 1 and 4. The owner has kept today's answers to the other cases.
+
 ## January 9, 2027, at ab5084e
 
 Two bugs were found. Neither makes a clock, a proposal or a report wrong, or shows a group to an outsider.
