@@ -1,8 +1,8 @@
 #!/usr/bin/env python3
 """Gives the built server its largest group, with ten years of weekly visits, and restarts it.
 Then one person fills that group's log, which mustn't take down anyone's screens. Its longest report
-is read after many moves and changes. A child leaves a full list of plans. Last, ten full groups
-with the same caregivers put all of their plans on one day."""
+is read after many moves and changes. A child leaves a full list of plans, and a visit and a child
+are corrected. Last, ten full groups with the same caregivers put all of their plans on one day."""
 import contextlib
 import datetime
 import itertools
@@ -175,6 +175,13 @@ with server():
     today = fill_plans(group, [child["id"] for child in children])
     timed("children/move", group_id=group, seen=children[0], home_id=None, since=str(today))
     assert [len(plan["children"]) for plan in timed("plans/list", group_id=group)] == [19] * 60
+
+    visit = call("visits/list", group_id=group)[0]
+    change = {"was": visit["details"], "now": visit["details"] | {"date": str(today)}}
+    timed("visits/correct", group_id=group, id=visit["id"], details=change)
+    child = children[1]
+    change = {"was": child["details"], "now": child["details"] | {"since": str(today)}}
+    timed("children/correct", group_id=group, id=child["id"], details=change)
 
     caregivers, day = invite_caregivers(), today + datetime.timedelta(days=2)
     for number in range(10):
