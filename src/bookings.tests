@@ -178,6 +178,19 @@ test "a caregiver in two homes has one line, and an invitee has one until they'r
   })
 }
 
+test "a caregiver who is disabled is still named, as a planner and in the warnings" with test_tabs {
+  play(() => {
+    family = Woodland()
+    family.plan("03-06", ["Fox", "Otter"])
+    family.plan("03-06", ["Wren", "Hare"])
+    _ = family.cass.send(Server.people.set_disabled(family.id_of("Ann"), true))
+    tab = family.bo.open_tab("/groups/{family.id}")
+    expect tab.texts(css(".plans small")) == ["Planned by Ann", "Planned by Ann"]
+    expect [1, 2].map(row => tab.texts(css(".plans > li:nth-child({row}) .booked-twice li")))
+      == [[at_the_park], [at_the_park]]
+  })
+}
+
 // ## The form
 
 fn open_form(reader: TestClient, family: Woodland) -> BrowserTab {

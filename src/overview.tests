@@ -219,6 +219,27 @@ test "when more than three tie, the card says where the rest's figures are" with
   })
 }
 
+test "a child who comes back has missed nothing while away, though their clocks ran on"
+    with test_tabs {
+  play(() => {
+    family = Woodland()
+    family.log("01-20", ["Fox", "Wren", "Otter", "Hare"])
+    family.move("Hare", none, "02-01")
+    family.move("Hare", "Cedar", "02-20")
+    for date in ["02-10", "02-20"] { family.log(date, ["Fox", "Wren", "Otter"]) }
+    tab = family.ann.open_tab("/groups/{family.id}")
+    expect clock_rows(tab)[..3].map(row => row.split_text(" | ").list()[..2].join(": ")) == [
+      "Fox and Hare: 26 days overdue",
+      "Wren and Hare: 26 days overdue",
+      "Otter and Hare: 26 days overdue",
+    ]
+    expect tab.texts(css(".record:first-child .mark"))
+      == ["Jan 20: Came", "Feb 10: Not in the group then", "Feb 20: Missed"]
+    expect tab.texts(css(".spotlight h2 ~ p"))
+      == ["Hare missed 1 of 2 gatherings, and last came on Jan 20, 2027."]
+  })
+}
+
 // ## Several visits on one day
 
 fn records(tab: BrowserTab) -> List<Text> {
@@ -292,6 +313,22 @@ test "children whose names start alike get circles that differ" with test_tabs {
     family = woodland.of_children(["Hare", "Fox", "Hedgehog", "Heron"])
     expect family.ann.open_tab("/groups/{family.id}").texts(css(".initial"))
       == ["Ha", "F", "He", "Hr"]
+  })
+}
+
+test "five children get a ring and six a grid, not counting one who has left" with test_tabs {
+  play(() => {
+    var family = Woodland()
+    (lines, squares) = (css(".ties line"), css(".pair-grid .square"))
+    family.add_child("Mole", "Cedar")
+    tab = family.ann.open_tab("/groups/{family.id}")
+    expect (tab.count(lines), tab.count(squares)) == (10, 0)
+    family.add_child("Vole", "Cedar")
+    tab.reload()
+    expect (tab.count(lines), tab.count(squares)) == (0, 15)
+    family.move("Vole", none, "03-01")
+    tab.reload()
+    expect (tab.count(lines), tab.count(squares)) == (10, 0)
   })
 }
 

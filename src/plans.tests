@@ -451,6 +451,25 @@ test "a plan for today can be logged, and one that's off says why and has no but
   })
 }
 
+test "a plan stays off once its order is lifted, keeps its first reason, and can be made again"
+    with test_tabs {
+  play(() => {
+    family = Woodland()
+    for date in ["03-06", "03-07"] { family.plan(date, ["Fox", "Otter"]) }
+    family.ann.send(Server.plans.call_off(family.id, planned(family)[1].id))
+    family.keep_apart("Fox", "Otter")
+    family.change_terms("Fox", "Otter", Terms { is_apart: false }, "03-01")
+    family.plan("03-06", ["Fox", "Otter"])
+    tab = family.ann.open_tab("/groups/{family.id}")
+    expect tab.texts(css(".plans .stack > *")).chunks(3).map(row => row.join(" | ")) == [
+      "Fox and Otter | Saturday, Mar 6 · 2 pm at the park | Called off, since two of them must be kept apart",
+      "Fox and Otter | Saturday, Mar 6 · 2 pm at the park | Planned by Ann",
+      "Fox and Otter | Sunday, Mar 7 · 2 pm at the park | Called off",
+    ]
+    expect tab.count(css(".booked-twice")) == 0
+  })
+}
+
 test "the form offers no child who has left, and warns of no pair who may meet" with test_tabs {
   play(() => {
     family = Woodland()

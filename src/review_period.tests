@@ -163,6 +163,27 @@ test "each pair has its interval on the first day, and each later one with its d
   })
 }
 
+test "blanking a pair's own interval gives them the group's, from today only" with test_tabs {
+  play(() => {
+    family = Woodland()
+    family.change_terms("Fox", "Otter", Terms { is_apart: false, interval: 7 }, "02-01")
+    family.log("02-20", ["Fox", "Otter"])
+    tab = family.cass.open_tab("/groups/{family.id}")
+    expect tab.has_text(css(".clocks tr", showing: "Fox and Otter"), "2 days overdue")
+    tab.click("Family")
+    tab.click("Change Fox and Otter")
+    tab.type("Days between their visits", "")
+    tab.click("Save")
+    tab.click("Overview")
+    expect tab.has_text(css(".clocks tr", showing: "Fox and Otter"), "Due in 5 days")
+
+    report = open_report(family, first: "02-01", last: "03-01")
+    expect pair_lines(report).has("Fox and Otter: 9 days on time, 20 days overdue")
+    expect interval_lines(report)
+      .has("Fox and Otter: Every 7 days, then every 14 days from Mar 1, 2027")
+  })
+}
+
 test "an order counts from its day, and then from its corrected day" with test_tabs {
   play(() => {
     family = in_three_homes()

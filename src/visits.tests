@@ -157,6 +157,82 @@ test "a kept-apart pair's visit has to be confirmed, and the caseworker reviews 
   })
 }
 
+test "the tick has to be given again when another kept-apart pair is added" with test_tabs {
+  play(() => {
+    family = Woodland()
+    for name in ["Fox", "Wren"] { family.keep_apart(name, "Hare") }
+    ann = family.ann.open_tab("/groups/{family.id}/visits")
+    ann.click("Log a visit")
+    for label in ["Fox", "Hare", "They did meet", "Wren"] { ann.click(label) }
+    expect not ann.is_checked("They did meet")
+    ann.click("Save visit")
+    expect ann.has_text(css("form"), "If they did meet, confirm that.")
+      and logged(family).is_empty()
+
+    ann.click("They did meet")
+    ann.click("Save visit")
+    expect ann.texts(css(".visits .status"))
+      == ["Fox and Hare met, though kept apart", "Wren and Hare met, though kept apart"]
+    ann.click("Overview")
+    expect ann.is_visible("1 flagged visit awaiting review")
+  })
+}
+
+test "the tick goes with its pair, and a note has up to 500 characters" with test_tabs {
+  play(() => {
+    family = Woodland()
+    family.keep_apart("Fox", "Hare")
+    ann = family.ann.open_tab("/groups/{family.id}/visits")
+    ann.click("Log a visit")
+    for label in ["Fox", "Hare", "They did meet", "Hare", "Otter"] { ann.click(label) }
+    expect not ann.is_visible("They did meet")
+    ann.type("Note", "é".repeat(501))
+    ann.click("Save visit")
+    expect ann.is_visible("Keep the note to 500 characters.") and logged(family).is_empty()
+
+    ann.type("Note", "é".repeat(500))
+    ann.click("Save visit")
+    [visit] = logged(family) else panic("there's one")
+    expect visit.children == ["Fox", "Otter"] and visit.details.note == "é".repeat(500)
+    expect visit.contacts.is_empty()
+  })
+}
+
+test "a review outlasts a new note but not a new day, and a flag outlasts its order until then"
+    with test_tabs {
+  play(() => {
+    family = Woodland()
+    family.change_terms("Fox", "Hare", Terms { is_apart: true }, "02-01")
+    contact = family.visit("02-20", ["Fox", "Hare"])
+    family.ann.send(Server.visits.log(family.id, contact, confirms_contact: true))
+    cass = family.cass.open_tab("/groups/{family.id}/visits")
+    flags = css(".visits .status")
+    cass.click("Mark reviewed")
+    cass.click("Correct Feb 20, 2027")
+    cass.type("Note", "By chance")
+    cass.click("Save visit")
+    expect cass.is_visible("By chance")
+    expect cass.texts(flags) == ["Fox and Hare met, though kept apart (reviewed)"]
+
+    cass.click("Correct Feb 20, 2027")
+    cass.type("Day of the visit", "2027-02-21")
+    cass.click("They did meet")
+    cass.click("Save visit")
+    expect logged(family).map(visit => visit.needs_review) == [true]
+    family.change_terms("Fox", "Hare", Terms { is_apart: false }, "03-01")
+    cass.reload()
+    expect cass.texts(flags) == ["Fox and Hare met, though kept apart"]
+
+    cass.click("Correct Feb 21, 2027")
+    cass.type("Day of the visit", "2027-02-22")
+    expect not cass.is_visible("They did meet")
+    cass.click("Save visit")
+    expect cass.count(flags) == 0
+    cass.click("Report")
+    expect cass.texts(css(".meetings span")) == ["Feb 22, 2027 (while kept apart)"]
+  })
+}
+
 const promise = "the visit will be flagged"
 
 // Ann logs Fox and Hare's visit, and Cass then keeps them apart from before it.
