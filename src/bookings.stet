@@ -6,6 +6,7 @@ import server/backend { User }
 import ./access
 import ./group { Group }
 import ./plan { Plan }
+import ./shown_plans { is_to_come }
 import ./state { State }
 
 const max_shown = 5
@@ -69,7 +70,7 @@ fn in_group(
       == (booking.is_wanted(db, user, now, caregiver_ids, days) and booking.group_id == group_id)
   }
 
-  plans = coming_plans(db, user, group_id, group.date_at(now), days)
+  plans = shown_plans.to_come_on(db, user, group_id, group.date_at(now), days)
   plans.flat_map(plan => at_plan(db, group_id, group, plan, caregiver_ids))
 }
 
@@ -107,29 +108,6 @@ fn at_plan(
   }
 
   found
-}
-
-fn coming_plans(db: State, user: User, group_id: Str, today: Date, days: [Date]) -> List<Plan> {
-  claim succeeds == access.may_see(db, user, group_id)
-  claim if succeeds {
-    every plan: Plan {
-      result.has(plan)
-        == (db.saved_plans(group_id).has(plan)
-          and days.has(plan.date)
-          and is_to_come(db, group_id, plan, today))
-    }
-  }
-
-  plans = access.plans(db, user, group_id).filter(it => it.is_ahead(today) and days.has(it.date))
-
-  // No visit is dated after today, so a long log is read only if it could matter.
-  if plans.all(plan => plan.date > today) { return plans }
-  visits = access.visits(db, user, group_id)
-  prove every plan in plans {
-    plan.date > today or plan.is_logged(visits, today) != is_to_come(db, group_id, plan, today)
-  }
-
-  plans.filter(plan => plan.date > today or not plan.is_logged(visits, today))
 }
 
 // For a plan of this group's. It has no id until it's saved.
@@ -194,21 +172,6 @@ spec fn Booking.is_at(self, db: State, group: Group, plan: Plan) -> Bool {
     and @date == plan.date
     and db.names.get(@caregiver_id) is some(name)
     and @warning == Warning { caregiver: name, group: group.name, place: plan.place }
-}
-
-// Whether it isn't off, past or ended by a visit. Until its day ends, that takes exactly its
-// children.
-pub spec fn is_to_come(db: State, group_id: Str, plan: Plan, today: Date) -> Bool {
-  plan.status is :standing
-    and plan.date >= today
-    and not (any id: Text {
-      db.saved_visit(group_id, id) is some(visit)
-        and visit.date <= today
-        and visit.date == plan.date
-        and (every child_id: Text {
-          visit.child_ids.has(child_id) == plan.child_ids.has(child_id)
-        })
-    })
 }
 
 // Whether these are the warnings for a plan in this group, with these children on this day.

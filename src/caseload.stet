@@ -5,7 +5,7 @@ import ./access
 import ./account
 import ./group { Group }
 import ./overview { Overview }
-import ./plans
+import ./shown_plans
 import ./state { State }
 
 pub data GroupCard {
@@ -57,12 +57,12 @@ fn card_for(db: State, user: User, id: Str, group: Group, now: Moment) -> GroupC
 
   today = group.date_at(now)
   visits = access.visits(db, user, id)
-  planned = plans.current(db, user, id, visits, today)
+  planned = shown_plans.in_group(db, user, id, visits, today)
   GroupCard {
     id,
     name: group.name,
     caseworker: account.name_of(db, group.caseworker_id),
     overview: Overview(group, visits.values(), today),
-    next_plan: planned.first_where(plan => plan.status is :standing and plan.date >= today)?.date,
+    next_plan: planned.first_where(plan => shown_plans.is_ahead(plan, today))?.date,
   }
 }

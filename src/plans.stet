@@ -8,8 +8,8 @@ import ./bookings { Warnings }
 import ./checks
 import ./group { Day, Group }
 import ./plan { Place, Plan, PlanStatus }
+import ./shown_plans { is_in_log, may_be_hidden }
 import ./state { State }
-import ./visit { Visit }
 
 // A group's plans are saved as one row, so there have to be limits. The first allows one a week.
 // The second counts those that are off or logged too, so that they crowd out nobody else's.
@@ -59,11 +59,11 @@ export query list(user: User, db: State, now: Now, group_id: Text) -> List<Liste
 
   group = access.group(db, user, group_id)
   (visits, today) = (access.visits(db, user, group_id), group.date_at(now))
-  shown = current(db, user, group_id, visits, today)
+  shown = shown_plans.in_group(db, user, group_id, visits, today)
   warned = warnings_for(db, user, now, group_id, group, shown)
   List.filled_by(shown.size, at => {
     plan = shown[at]
-    logged = plan.logged_so_far(visits, today)
+    logged = shown_plans.visits_that_will_end(plan, visits, today)
     named = logged[..min(logged.size, max_visits_named)]
     ListedPlan {
       id: plan.id,
@@ -90,7 +90,8 @@ fn warnings_for(
 ) -> List<Warnings> {
   proved require db.saved_group(group_id) == group
   proved require every plan in shown {
-    plan.is_ahead(group.date_at(now)) == bookings.is_to_come(db, group_id, plan, group.date_at(now))
+    shown_plans.is_ahead(plan, group.date_at(now))
+      == shown_plans.is_to_come(db, group_id, plan, group.date_at(now))
   }
 
   claim succeeds
@@ -98,7 +99,7 @@ fn warnings_for(
     and (every at, plan in shown { has_warnings(db, user, now, group_id, plan, result[at]) })
 
   today = group.date_at(now)
-  ahead = shown.filter(plan => plan.is_ahead(today))
+  ahead = shown.filter(plan => shown_plans.is_ahead(plan, today))
   child_ids = ahead.flat_map(plan => plan.child_ids)
   days: List<Date> = ahead.map(plan => plan.date)
   booked = bookings.find(db, user, now, group.caregivers_of(child_ids), days)
@@ -109,7 +110,7 @@ fn warnings_for(
       has_warnings(db, user, now, group_id, shown[done], found[done])
     }
 
-    if plan.is_ahead(today) {
+    if shown_plans.is_ahead(plan, today) {
       prove ahead.has(plan) and days.has(plan.date)
       proof expects_more(group, plan.child_ids, child_ids)
       own = bookings.warnings(booked, group, plan.child_ids, plan.date, plan.id)
@@ -139,7 +140,7 @@ spec fn has_warnings(
   found: Warnings,
 ) -> Bool {
   db.saved_group(group_id) is some(group)
-    and (if bookings.is_to_come(db, group_id, plan, group.date_at(now)) {
+    and (if shown_plans.is_to_come(db, group_id, plan, group.date_at(now)) {
       found.are_for(db, user, now, group, plan.child_ids, plan.date, plan.id)
     } else {
       found == Warnings {}
@@ -170,59 +171,6 @@ export query warnings(
   bookings.warnings(booked, group, child_ids, date, none)
 }
 
-// The earliest comes first.
-pub fn current(
-  db: State,
-  user: User,
-  group_id: Str,
-  visits: Map<Text, Visit>,
-  today: Date,
-) -> List<Plan> {
-  proved require every id: Text { visits.get(id) == db.saved_visit(group_id, id) }
-  claim succeeds == access.may_see(db, user, group_id)
-  claim if succeeds {
-    every plan in result {
-      db.saved_plans(group_id).has(plan) and not is_in_log(db, group_id, plan.date, plan.child_ids)
-    }
-  }
-
-  claim if succeeds {
-    every plan in db.saved_plans(group_id) {
-      result.has(plan) or may_be_hidden(db, group_id, plan, today)
-    }
-  }
-
-  claim if succeeds {
-    every plan in result {
-      plan.is_ahead(today) == bookings.is_to_come(db, group_id, plan, today)
-    }
-  }
-
-  access.plans(db, user, group_id)
-    .filter(plan => not plan.has_expired(today) and not plan.is_logged(visits, today))
-    .sorted_by(plan => plan.date)
-}
-
-// Until its day ends, it takes a visit with exactly its children.
-spec fn may_be_hidden(db: State, group_id: Str, plan: Plan, today: Date) -> Bool {
-  if is_in_log(db, group_id, plan.date, plan.child_ids) { return true }
-  if plan.status is not :standing { return plan.date < today }
-  today.day_number() - plan.date.day_number() > 30
-    or (plan.date < today
-      and (any id: Text {
-        db.saved_visit(group_id, id) is some(visit) and visit.date == plan.date
-      }))
-}
-
-// Whether the log has a visit on this day with exactly these children.
-spec fn is_in_log(db: State, group_id: Str, date: Date, child_ids: [Text]) -> Bool {
-  any id: Text {
-    db.saved_visit(group_id, id) is some(visit)
-      and visit.date == date
-      and (every child_id: Text { visit.child_ids.has(child_id) == child_ids.has(child_id) })
-  }
-}
-
 export mutation add(user: User, edit db: State, edit tx: Tx, group_id: Text, details: PlanDetails) {
   // A warning never stops a plan from being saved, or changes it.
   claim never uses bookings.find
@@ -235,12 +183,12 @@ export mutation add(user: User, edit db: State, edit tx: Tx, group_id: Text, det
 
   plan = Plan { id: tx.new_id(), date, place, child_ids, planned_by: user.id }
   visits = access.visits(db, user, group_id)
-  if plan.is_logged(visits, today) {
+  if shown_plans.is_ended_by_a_visit(plan, visits, today) {
     fail calls.invalid("Those children's visit on that day is already in the log.")
   }
 
-  check_room(current(db, user, group_id, visits, today), details)
-  var plans = access.plans(db, user, group_id).filter(it => not it.has_expired(today))
+  check_room(shown_plans.in_group(db, user, group_id, visits, today), details)
+  var plans = access.plans(db, user, group_id).filter(it => not shown_plans.has_expired(it, today))
   check_own_room(plans, user.id)
   plans.push(plan)
   proof state.saving_plans(db, group_id, group, plans, user.id)
