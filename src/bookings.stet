@@ -17,7 +17,73 @@ pub data Warning { caregiver: Text, group: Text, place: Text }
 pub data Warnings { shown: List<Warning> = [], more: Int = 0 }
 
 // One caregiver who is expected at one plan.
-pub data Booking { caregiver_id: Text, group_id: Text, plan_id: Text, date: Date, warning: Warning }
+data Booking { caregiver_id: Text, group_id: Text, plan_id: Text, date: Date, warning: Warning }
+
+// The warnings for each of a group's plans. The other groups are read once, for all of them.
+pub fn warnings_for_plans(
+  db: State,
+  user: User,
+  now: Moment,
+  group_id: Str,
+  group: Group,
+  shown: [Plan],
+) -> List<Warnings> {
+  proved require db.saved_group(group_id) == group
+  proved require every plan in shown {
+    shown_plans.is_ahead(plan, group.date_at(now))
+      == is_to_come(db, group_id, plan, group.date_at(now))
+  }
+
+  claim succeeds
+    and result.size == shown.size
+    and (every at, plan in shown { has_warnings(db, user, now, group_id, plan, result[at]) })
+
+  today = group.date_at(now)
+  ahead = shown.filter(plan => shown_plans.is_ahead(plan, today))
+  child_ids = ahead.flat_map(plan => plan.child_ids)
+  days: List<Date> = ahead.map(plan => plan.date)
+  booked = find(db, user, now, group.caregivers_of(child_ids), days)
+  var found = List<Warnings>()
+  for at, plan in shown {
+    invariant found.size == at
+    invariant every done in 0..at {
+      has_warnings(db, user, now, group_id, shown[done], found[done])
+    }
+
+    if shown_plans.is_ahead(plan, today) {
+      prove ahead.has(plan) and days.has(plan.date)
+      proof expects_more(group, plan.child_ids, child_ids)
+      own = warnings(booked, group, plan.child_ids, plan.date, plan.id)
+      prove own.are_for(db, user, now, group, plan.child_ids, plan.date, plan.id)
+      found.push(own)
+    } else {
+      found.push(Warnings {})
+    }
+  }
+
+  found
+}
+
+proof fn expects_more(group: Group, fewer: [Text], more: [Text]) {
+  require every id in fewer { more.has(id) }
+  claim every id: Text {
+    if group.expects(fewer, id) { group.expects(more, id) }
+  }
+}
+
+// What a plan's warnings would be, if it were saved now.
+pub fn warnings_for_draft(
+  db: State,
+  user: User,
+  now: Moment,
+  group: Group,
+  date: Date,
+  child_ids: [Text],
+) -> Warnings {
+  if date < group.date_at(now) { return Warnings {} }
+  booked = find(db, user, now, group.caregivers_of(child_ids), [date])
+  warnings(booked, group, child_ids, date, none)
+}
 
 // What these caregivers are expected at on these days, in the order that warnings are shown.
 pub fn find(
@@ -111,7 +177,7 @@ fn at_plan(
 }
 
 // For a plan of this group's. It has no id until it's saved.
-pub fn warnings(
+fn warnings(
   bookings: [Booking],
   group: Group,
   child_ids: [Text],
@@ -147,7 +213,7 @@ pub fn warnings(
 // ## The rule, in the owner's words
 
 // Whether it's so, and the reader may know it.
-pub spec fn Booking.is_known(self, db: State, user: User, now: Moment) -> Bool {
+spec fn Booking.is_known(self, db: State, user: User, now: Moment) -> Bool {
   access.may_see(db, user, @group_id)
     and db.saved_group(@group_id) is some(group)
     and (any plan in db.saved_plans(@group_id) {
@@ -172,6 +238,23 @@ spec fn Booking.is_at(self, db: State, group: Group, plan: Plan) -> Bool {
     and @date == plan.date
     and db.names.get(@caregiver_id) is some(name)
     and @warning == Warning { caregiver: name, group: group.name, place: plan.place }
+}
+
+// Whether these are the warnings for a saved plan. One that isn't still to come has none.
+pub spec fn has_warnings(
+  db: State,
+  user: User,
+  now: Moment,
+  group_id: Str,
+  plan: Plan,
+  found: Warnings,
+) -> Bool {
+  db.saved_group(group_id) is some(group)
+    and (if is_to_come(db, group_id, plan, group.date_at(now)) {
+      found.are_for(db, user, now, group, plan.child_ids, plan.date, plan.id)
+    } else {
+      found == Warnings {}
+    })
 }
 
 // Whether these are the warnings for a plan in this group, with these children on this day.

@@ -4,7 +4,7 @@ import time { Date }
 import server/backend { Now, Tx, User }
 import ./access
 import ./account
-import ./bookings { Warnings }
+import ./bookings { Warnings, has_warnings }
 import ./checks
 import ./group { Day, Group }
 import ./plan { Place, Plan, PlanStatus }
@@ -60,7 +60,7 @@ export query list(user: User, db: State, now: Now, group_id: Text) -> List<Liste
   group = access.group(db, user, group_id)
   (visits, today) = (access.visits(db, user, group_id), group.date_at(now))
   shown = shown_plans.in_group(db, user, group_id, visits, today)
-  warned = warnings_for(db, user, now, group_id, group, shown)
+  warned = bookings.warnings_for_plans(db, user, now, group_id, group, shown)
   List.filled_by(shown.size, at => {
     plan = shown[at]
     logged = shown_plans.visits_that_will_end(plan, visits, today)
@@ -77,74 +77,6 @@ export query list(user: User, db: State, now: Now, group_id: Text) -> List<Liste
       may_call_off: access.may_call_off(user, group, plan),
     }
   })
-}
-
-// The other groups are read once, for all of these plans.
-fn warnings_for(
-  db: State,
-  user: User,
-  now: Moment,
-  group_id: Str,
-  group: Group,
-  shown: [Plan],
-) -> List<Warnings> {
-  proved require db.saved_group(group_id) == group
-  proved require every plan in shown {
-    shown_plans.is_ahead(plan, group.date_at(now))
-      == shown_plans.is_to_come(db, group_id, plan, group.date_at(now))
-  }
-
-  claim succeeds
-    and result.size == shown.size
-    and (every at, plan in shown { has_warnings(db, user, now, group_id, plan, result[at]) })
-
-  today = group.date_at(now)
-  ahead = shown.filter(plan => shown_plans.is_ahead(plan, today))
-  child_ids = ahead.flat_map(plan => plan.child_ids)
-  days: List<Date> = ahead.map(plan => plan.date)
-  booked = bookings.find(db, user, now, group.caregivers_of(child_ids), days)
-  var found = List<Warnings>()
-  for at, plan in shown {
-    invariant found.size == at
-    invariant every done in 0..at {
-      has_warnings(db, user, now, group_id, shown[done], found[done])
-    }
-
-    if shown_plans.is_ahead(plan, today) {
-      prove ahead.has(plan) and days.has(plan.date)
-      proof expects_more(group, plan.child_ids, child_ids)
-      own = bookings.warnings(booked, group, plan.child_ids, plan.date, plan.id)
-      prove own.are_for(db, user, now, group, plan.child_ids, plan.date, plan.id)
-      found.push(own)
-    } else {
-      found.push(Warnings {})
-    }
-  }
-
-  found
-}
-
-proof fn expects_more(group: Group, fewer: [Text], more: [Text]) {
-  require every id in fewer { more.has(id) }
-  claim every id: Text {
-    if group.expects(fewer, id) { group.expects(more, id) }
-  }
-}
-
-spec fn has_warnings(
-  db: State,
-  user: User,
-  now: Moment,
-  group_id: Str,
-  plan: Plan,
-  found: Warnings,
-) -> Bool {
-  db.saved_group(group_id) is some(group)
-    and (if shown_plans.is_to_come(db, group_id, plan, group.date_at(now)) {
-      found.are_for(db, user, now, group, plan.child_ids, plan.date, plan.id)
-    } else {
-      found == Warnings {}
-    })
 }
 
 // What a plan's warnings would be, if it were saved now.
@@ -165,10 +97,7 @@ export query warnings(
       })
   }
 
-  group = access.group(db, user, group_id)
-  if date < group.date_at(now) { return Warnings {} }
-  booked = bookings.find(db, user, now, group.caregivers_of(child_ids), [date])
-  bookings.warnings(booked, group, child_ids, date, none)
+  bookings.warnings_for_draft(db, user, now, access.group(db, user, group_id), date, child_ids)
 }
 
 export mutation add(user: User, edit db: State, edit tx: Tx, group_id: Text, details: PlanDetails) {
