@@ -1,20 +1,14 @@
-// Planning a gathering, so that every home knows of it, and calling one off.
+// The calls that list a group's plans, plan a gathering and call one off.
 import calls
-import time { Date }
 import server/backend { Now, Tx, User }
 import ./access
 import ./account
 import ./bookings { Warnings, has_warnings }
-import ./checks
 import ./group { Day, Group }
 import ./plan { Place, Plan, PlanStatus }
+import ./plan_checks { check_children, check_day, check_not_logged, check_own_room, check_room }
 import ./shown_plans { is_in_log, may_be_hidden }
 import ./state { State }
-
-// A group's plans are saved as one row, so there have to be limits. The first allows one a week.
-// The second counts those that are off or logged too, so that they crowd out nobody else's.
-const max_standing = 60
-const max_per_planner = 180
 
 // One person can log thousands of visits for one day, and each plan would repeat them all.
 const max_visits_named = 10
@@ -112,11 +106,8 @@ export mutation add(user: User, edit db: State, edit tx: Tx, group_id: Text, det
 
   plan = Plan { id: tx.new_id(), date, place, child_ids, planned_by: user.id }
   visits = access.visits(db, user, group_id)
-  if shown_plans.is_ended_by_a_visit(plan, visits, today) {
-    fail calls.invalid("Those children's visit on that day is already in the log.")
-  }
-
-  check_room(shown_plans.in_group(db, user, group_id, visits, today), details)
+  check_not_logged(plan, visits, today)
+  check_room(shown_plans.in_group(db, user, group_id, visits, today), date, child_ids)
   var plans = access.plans(db, user, group_id).filter(it => not shown_plans.has_expired(it, today))
   check_own_room(plans, user.id)
   plans.push(plan)
@@ -136,44 +127,4 @@ export mutation call_off(user: User, edit db: State, group_id: Text, id: Text) {
   if plans[at].status is :standing { plans[at].status = :called_off }
   proof state.saving_plans(db, group_id, group, plans, user.id)
   db.put_plans(group_id, group, plans)
-}
-
-fn check_day(date: Date, today: Date) {
-  if date < today {
-    fail calls.invalid("That day has passed. If they met, log it as a visit.")
-  }
-
-  if date.day_number() - today.day_number() > 366 {
-    fail calls.invalid("Choose a day within the next year.")
-  }
-}
-
-fn check_children(group: Group, child_ids: [Text]) {
-  checks.are_siblings(group, child_ids)
-  if group.kept_apart.first_where(pair => pair.is_among(child_ids)) is some(pair) {
-    fail calls.invalid("{group.name_pair(pair)} must be kept apart. Leave one of them out.")
-  }
-
-  if group.children.first_where(child => child.has_left() and child_ids.has(child.id))
-      is some(child) {
-    fail calls.invalid("{child.name} has left the group.")
-  }
-}
-
-fn check_room(shown: [Plan], details: PlanDetails) {
-  standing = shown.filter(plan => plan.status is :standing)
-  same_day = standing.filter(plan => plan.date == details.date)
-  if same_day.any(plan => plan.child_ids.sorted() == details.child_ids.sorted()) {
-    fail calls.invalid("That gathering is already planned.")
-  }
-
-  if standing.size >= max_standing {
-    fail calls.invalid("A group can have up to {max_standing} plans at once.")
-  }
-}
-
-fn check_own_room(saved: [Plan], user_id: Str) {
-  if saved.count(plan => plan.planned_by == user_id) >= max_per_planner {
-    fail calls.invalid("You've made too many plans for this group. Ask someone else to add this.")
-  }
 }
