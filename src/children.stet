@@ -6,6 +6,7 @@ import ./access
 import ./checks
 import ./group { Child, CodeName, Day, Group, Stay }
 import ./homes
+import ./plan_saving
 import ./state { State }
 
 // The pairs grow with the square of this, and 20 children already make 190.
@@ -86,9 +87,7 @@ export mutation move(
   check_child(group, child, today)
   group.children[at] = child
   if child.has_left() {
-    plans = access.plans(db, user, group_id).map(plan => plan.after_leaving(group, child.id, today))
-    proof state.saving_plans(db, group_id, group, plans, user.id)
-    db.put_plans(group_id, group, plans)
+    plan_saving.take_out_child(edit db, user, group_id, group, child.id, today)
   }
 
   db.put_group(group_id, group)

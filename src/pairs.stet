@@ -5,6 +5,7 @@ import server/backend { Tx, User }
 import ./access
 import ./changes
 import ./group { Day, Group, Interval, Pair }
+import ./plan_saving
 import ./state { State }
 
 // With no interval of their own, a pair has the group's.
@@ -59,11 +60,7 @@ export mutation change(
   today = group.date_at(tx.now)
   changes.make(edit group, :order(pair, wanted.is_apart), since, today)
   changes.make(edit group, :own_interval(pair, wanted.interval), since, today)
-
-  // Saving the plans again calls off any that has a pair who are now kept apart.
-  plans = access.plans(db, user, group_id)
-  proof state.saving_plans(db, group_id, group, plans, user.id)
-  db.put_plans(group_id, group, plans)
+  plan_saving.call_off_kept_apart(edit db, user, group_id, group)
   db.put_group(group_id, group)
   wanted
 }

@@ -17,8 +17,8 @@ pub data Plan {
   status: PlanStatus = :standing,
 }
 
-// Calls it off if it has a pair who must be kept apart.
-pub fn Plan.made_safe(self, group: Group) -> Plan {
+// What becomes of it under the group's orders. It's called off if it has a kept-apart pair.
+pub fn Plan.after_orders(self, group: Group) -> Plan {
   if @status is :standing and group.kept_apart.any(pair => pair.is_among(@child_ids)) {
     return Plan { ..self, status: :has_pair_kept_apart }
   }

@@ -4,9 +4,10 @@ import server/backend { Now, Tx, User }
 import ./access
 import ./account
 import ./bookings { Warnings, has_warnings }
-import ./group { Day, Group }
+import ./group { Day }
 import ./plan { Place, Plan, PlanStatus }
 import ./plan_checks { check_children, check_day, check_not_logged, check_own_room, check_room }
+import ./plan_saving
 import ./shown_plans { is_in_log, may_be_hidden }
 import ./state { State }
 
@@ -111,8 +112,7 @@ export mutation add(user: User, edit db: State, edit tx: Tx, group_id: Text, det
   var plans = access.plans(db, user, group_id).filter(it => not shown_plans.has_expired(it, today))
   check_own_room(plans, user.id)
   plans.push(plan)
-  proof state.saving_plans(db, group_id, group, plans, user.id)
-  db.put_plans(group_id, group, plans)
+  plan_saving.save_under_orders(edit db, group_id, group, plans)
 }
 
 export mutation call_off(user: User, edit db: State, group_id: Text, id: Text) {
@@ -125,6 +125,5 @@ export mutation call_off(user: User, edit db: State, group_id: Text, id: Text) {
   }
 
   if plans[at].status is :standing { plans[at].status = :called_off }
-  proof state.saving_plans(db, group_id, group, plans, user.id)
-  db.put_plans(group_id, group, plans)
+  plan_saving.save_under_orders(edit db, group_id, group, plans)
 }

@@ -248,7 +248,7 @@ fn are_all_safe(plans_row: Private<List<Plan>>?, group_row: Private<Group>?) -> 
   plans_in(plans_row).all(plan => is_safe(plan, group.kept_apart))
 }
 
-fn is_safe(plan: Plan, kept_apart: [Pair]) -> Bool {
+pub fn is_safe(plan: Plan, kept_apart: [Pair]) -> Bool {
   plan.status is not :standing or not kept_apart.any(pair => has_both(plan.child_ids, pair))
 }
 

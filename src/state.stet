@@ -1,7 +1,6 @@
 // What the server saves, and the rules that it follows. Rows are held in memory, and each change is
 // synced to a log on disk before the reply is sent.
 part rules
-part proofs/state
 
 import time
 import tzdata
@@ -94,24 +93,14 @@ pub fn State.put_visit(edit self, group_id: Str, id: Str, take visit: Visit) {
   @visits.put((group_id, id), row_for(group_id, visit))
 }
 
-pub fn State.put_plans(edit self, group_id: Str, group: Group, plans: [Plan]) {
-  @plans.put(group_id, row_for(group_id, all_made_safe(group, plans)))
+pub fn State.put_plans(edit self, group_id: Str, take plans: List<Plan>) {
+  @plans.put(group_id, row_for(group_id, plans))
 }
 
 fn row_for<T: Copy + Owned>(group_id: Str, take value: T) -> Private<T> {
   claim result.owner == group_id and identical(inside(result), old value)
 
   Private(group_id, value)
-}
-
-fn all_made_safe(group: Group, plans: [Plan]) -> List<Plan> {
-  claim every plan in result { is_safe(plan, group.kept_apart) }
-  claim every plan in plans { result.has(plan) or not is_safe(plan, group.kept_apart) }
-  claim every plan in result {
-    any it in plans { it.id == plan.id and it.planned_by == plan.planned_by }
-  }
-
-  plans.map(plan => plan.made_safe(group))
 }
 
 // What's saved under an id, whoever is asking. These are never compiled, and only claims use them.

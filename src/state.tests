@@ -25,7 +25,7 @@ fn family() -> State {
   db.add_visit("g", "v", visit("02-01", ["Fox", "Otter"]))
   db.add_visit("g", "flagged", flagged())
   db.add_visit("g", "reviewed", reviewed())
-  db.put_plans("g", saved(), [plan_for(["Fox", "Otter"])])
+  db.put_plans("g", [plan_for(["Fox", "Otter"])])
   db
 }
 
@@ -41,9 +41,6 @@ fn refusal_from(before: State, user_id: Str, role: Role, make_edit: fn(edit Stat
   saved_state.run_rules(before, after, edit tx)
   tx.broken_rule.map(broken => "{broken.text()}")
 }
-
-// Unlike `put_plans`, this saves them just as they are.
-fn force_plans(edit db: State, plans: List<Plan>) { db.plans.put("g", Private("g", plans)) }
 
 test "only staff can set someone else's name" {
   expect refusal("ann", :caregiver, db => db.names.put("ann", "Ann")) is none
@@ -369,9 +366,9 @@ test "nobody plans a gathering in someone else's name" {
   rule = "nobody plans a gathering in someone else's name"
   anns = plan_for(["Fox", "Otter"])
   bos = Plan { ..anns, id: "new", planned_by: "bo" }
-  expect refusal("bo", :caregiver, db => force_plans(edit db, [anns, bos])) is none
-  expect refusal("ann", :caregiver, db => force_plans(edit db, [anns, bos])) == rule
-  expect refusal("cass", :caseworker, db => force_plans(edit db, [Plan { ..bos, id: anns.id }]))
+  expect refusal("bo", :caregiver, db => db.put_plans("g", [anns, bos])) is none
+  expect refusal("ann", :caregiver, db => db.put_plans("g", [anns, bos])) == rule
+  expect refusal("cass", :caseworker, db => db.put_plans("g", [Plan { ..bos, id: anns.id }]))
     == rule
 }
 
@@ -386,17 +383,17 @@ test "only its planner or the caseworker calls off a plan, changes it or removes
     [Plan { ..anns, date: day("03-07") }],
     [],
   )
-  expect refusal("ann", :caregiver, db => force_plans(edit db, changed)) is none
-  expect refusal("cass", :caseworker, db => force_plans(edit db, changed)) is none
-  expect refusal("bo", :caregiver, db => force_plans(edit db, changed)) == left_alone
+  expect refusal("ann", :caregiver, db => db.put_plans("g", changed)) is none
+  expect refusal("cass", :caseworker, db => db.put_plans("g", changed)) is none
+  expect refusal("bo", :caregiver, db => db.put_plans("g", changed)) == left_alone
   expect refusal("bo", :caregiver, db => db.plans.remove("g")) == left_alone
 }
 
 // Returns whether Bo may clear out a plan of Ann's on March 1, though a visit was on February 1.
 fn may_clear_out(date: Str, status: PlanStatus) -> Bool {
   var before = family()
-  force_plans(edit before, [Plan { ..plan_for(["Fox", "Otter"]), date: day(date), status }])
-  broken = refusal_from(before, "bo", :caregiver, db => force_plans(edit db, []))
+  before.put_plans("g", [Plan { ..plan_for(["Fox", "Otter"]), date: day(date), status }])
+  broken = refusal_from(before, "bo", :caregiver, db => db.put_plans("g", []))
   expect broken is none or broken == left_alone
   broken is none
 }
@@ -413,7 +410,7 @@ test "no plan stands with a kept-apart pair, whichever was saved first" {
   rule = "no planned gathering stands with a pair who must be kept apart"
   apart = Group { ..saved(), kept_apart: [pair("Otter", "Fox")] }
   expect refusal("cass", :caseworker, db => db.put_group("g", apart)) == rule
-  expect refusal("ann", :caregiver, db => force_plans(edit db, [plan_for(["Hare", "Wren", "Fox"])]))
+  expect refusal("ann", :caregiver, db => db.put_plans("g", [plan_for(["Hare", "Wren", "Fox"])]))
     == rule
 }
 
@@ -431,7 +428,7 @@ test "a child who leaves is in no standing plan for a day after today" {
   )
   broken = refusal("cass", :caseworker, db => {
     db.put_group("g", group)
-    force_plans(edit db, [allowed])
+    db.put_plans("g", [allowed])
   })
 
   expect broken is none
