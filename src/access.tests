@@ -3,7 +3,7 @@ import server/access_test { Customer }
 import server/scenarios { TestClient, anonymous }
 import server/two_worlds
 import ../share/period { Period }
-import ./account { joined, signed_in }
+import ./account { signed_in }
 import ./changes
 import ./examples { day }
 import ./group { CodeName }
@@ -180,7 +180,7 @@ const not_for_caregivers = """
 // This is called for two caseloads, on one server. If the test can't make an export work, it
 // prints a line to add here, and a release waits for that.
 fn set_up_users(name: Str) -> Customer {
-  ((caregiver, caregiver_id), signed_out) = (invited(name), joined("old-{name}"))
+  ((caregiver, caregiver_id), (signed_out, _)) = (invited(name), invited("old-{name}"))
   expect signed_out.post("/_calls/sign_out", "").status() == 204
   (admin, (clerk, _)) = (signed_in("admin"), invited("clerk-{name}", :caseworker))
   (leaver, leaver_id) = invited("left-{name}")

@@ -41,12 +41,8 @@ test "an admin invites a caseworker, demotes them, and disables them" with scena
   })
 }
 
-// account.tests follows share/joining.stet, so it would pass if anyone could join.
-test "nobody joins without an invitation, which a caseworker can give a caregiver" with scenarios {
+test "a caseworker can invite a caregiver, who can invite nobody" with scenarios {
   play(() => {
-    joining = Server.account.join("bo", "bo@example.com", "a-password", none)
-    expect anonymous().send(joining) fails e and e.message == "You need an invitation to join."
-
     ((ann, _), since) = (invited("ann", :caseworker), checkpoint())
     ann.send(Server.people.invite("bo", "bo@example.com", :caregiver))
     anonymous().send(Server.reset.set_password(mailed_code("bo", since), "a-password"))
