@@ -3,20 +3,20 @@ import server/access_test { Customer }
 import server/scenarios { TestClient, anonymous }
 import server/two_worlds
 import ../share/period { Period }
-import ./account { signed_in }
 import ./changes
 import ./examples { day }
 import ./group { CodeName }
 import ./groups { Details }
+import ./helpers { invited, signed_in }
 import ./homes { HomeDetails }
 import ./main { play }
 import ./pairs { ListedPair, Terms }
-import ./people { invited }
 import ./plans { PlanDetails }
 import ./report
 import ./visits { VisitDetails }
 import ./woodland { Woodland, riverside }
 import ./children
+import ./people
 
 // This fails if a user can see or change what's another's, or use what's only for staff. It finds
 // each export by itself.

@@ -2,15 +2,14 @@
 import calls { Edit }
 import test_tabs { BrowserTab, css }
 import server/scenarios { TestClient, becomes_true, wait }
-import ./account { signed_in }
 import ./examples { day }
 import ./groups { Details }
+import ./helpers { invited, is_saved, race, signed_in }
 import ./main { play }
-import ./people { invited }
 import ./plan { Place }
 import ./plans { PlanDetails }
-import ./races { is_saved, race }
 import ./woodland { Woodland, in_three_homes, riverside }
+import ./people
 
 with scenarios
 

@@ -1,9 +1,9 @@
 import test_tabs { BrowserTab, css }
 import server/scenarios
 import ./examples { day }
+import ./helpers { is_saved, race }
 import ./main { play }
 import ./pairs { Terms }
-import ./races { is_saved, race }
 import ./woodland { Woodland }
 
 with scenarios

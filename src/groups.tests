@@ -1,12 +1,12 @@
 import test_tabs { css }
 import server/scenarios { becomes_true, wait }
-import ./account { signed_in }
 import ./caseload
 import ./children
 import ./examples { day }
+import ./helpers { invited, signed_in }
 import ./main { play }
-import ./people { invited }
 import ./woodland { Woodland, with_history }
+import ./people
 
 with scenarios
 

@@ -1,26 +1,12 @@
 import test_tabs { css, open_tab }
 import server/scenarios { TestClient, anonymous, checkpoint, wait }
-import ./account { address_of, mailed_code, signed_in }
 import ./caseload
+import ./helpers { accepts, id_of, invite_as, invited, is_saved, mailed_code, race, signed_in }
 import ./main { play }
 import ./people
-import ./races { is_saved, race }
 import ./reset
 import ./roles { Role }
 import ./woodland { Woodland }
-
-// Returns someone whom the admin has invited, and their account's id.
-pub fn invited(name: Str, role: Role = :caregiver) -> (TestClient, Text) {
-  (admin, since) = (signed_in("admin"), checkpoint())
-  admin.send(Server.people.invite(name, address_of(name), role))
-  anonymous().send(Server.reset.set_password(mailed_code(name, since), "a-password"))
-  (signed_in(name), id_of(admin, name))
-}
-
-fn id_of(staff: TestClient, name: Str) -> Text {
-  everyone = staff.send(Server.people.list())
-  copy (everyone.first_where(it => it.name == name) else panic("not listed")).id
-}
 
 test "an admin invites a caseworker, demotes them, and disables them" with scenarios, test_tabs {
   play(() => {
@@ -112,22 +98,6 @@ test "a caseworker can't free a disabled invitee's address, to invite them again
 }
 
 // ## An invitation's sender
-
-// Returns the code in the link that they're mailed.
-pub fn invite_as(sender: TestClient, name: Str, role: Role) -> Text {
-  since = checkpoint()
-  sender.send(Server.people.invite(name, address_of(name), role))
-  mailed_code(name, since)
-}
-
-pub fn accepts(code: Str) -> Bool {
-  anonymous().send(Server.reset.set_password(code, "a-password")) catch e {
-    expect e.code == "bad-link"
-    return false
-  }
-
-  true
-}
 
 fn names_listed() -> Text {
   signed_in("admin").send(Server.people.list()).map(person => person.name).join(" ")

@@ -35,7 +35,10 @@ fn all_after_orders(group: Group, plans: [Plan]) -> List<Plan> {
   claim every plan in result { state.is_safe(plan, group.kept_apart) }
 
   // Nothing else changes, so whoever saves these does nothing more to other people's plans.
-  claim every plan in plans { result.has(plan) or not state.is_safe(plan, group.kept_apart) }
+  claim every plan in plans {
+    result.has(plan) or not state.is_safe(plan, group.kept_apart)
+  }
+
   claim every plan in result {
     any it in plans { it.id == plan.id and it.planned_by == plan.planned_by }
   }

@@ -1,14 +1,13 @@
 import calls { Edit, Seen }
 import test_tabs { css }
 import server/scenarios { becomes_true, wait }
-import ./account { signed_in }
 import ./caseload
 import ./children
 import ./examples { day }
 import ./groups { Details }
+import ./helpers { is_saved, race, signed_in }
 import ./main { play }
 import ./pairs { Terms }
-import ./races { is_saved, race }
 import ./visits
 import ./woodland { Woodland, in_four_homes, with_history }
 

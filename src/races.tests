@@ -1,12 +1,11 @@
 // Races between writes. These use the smallest family that will do, and the admin makes every call.
 import calls { Edit, Seen }
-import tasks
-import server/scenarios { Call, Reply, wait }
-import ./account { signed_in }
+import server/scenarios
 import ./caseload
 import ./children
 import ./examples { day }
 import ./groups { Details }
+import ./helpers { is_saved, race, signed_in }
 import ./homes
 import ./main { play }
 import ./visits
@@ -21,18 +20,6 @@ fn small_family() -> Woodland {
   family.add_home("Maple", [], ["Fox", "Hare"])
   family
 }
-
-// Makes the calls together, and returns their replies. stet samples only a few orders of a scene,
-// so each call also gets a turn at starting ahead of the others.
-pub fn race(racers: [Call]) -> List<Reply> {
-  (leader, head_start) = (each(0..racers.size), each(0ms, 1ms, 10ms))
-  simulate(only: [], () => tasks.map_index(racers.size, i => {
-    if i != leader { wait(head_start) }
-    racers[i].send()
-  }))
-}
-
-pub fn is_saved(reply: Reply) -> Bool { reply.status() is 200 | 204 }
 
 test "a visit that races a correction to the same day and children is counted once" {
   play(() => {

@@ -2,9 +2,9 @@ import calls
 import server/scenarios
 import ./examples { child, day, moved, pair, visit, woodland }
 import ./group { Day, Interval }
+import ./helpers { invited }
 import ./main { play }
 import ./overview { Overview }
-import ./people { invited }
 import ./woodland as scenes { in_three_homes }
 
 with scenarios

@@ -1,12 +1,12 @@
 // Has staff take random steps with each other's accounts, and looks for harm after each one. It
 // doesn't say which steps are allowed, so it catches any way around a rule.
 import server/scenarios { Reply, TestClient, anonymous, checkpoint }
-import ./account { address_of, mailed_code, signed_in }
+import ./helpers { accepts, address_of, invited, is_saved, mailed_code, signed_in }
 import ./main { play }
-import ./people { Person, accepts, invited }
-import ./races { is_saved }
+import ./people { Person }
 import ./roles { Role }
 import ./reset
+import ./account
 
 with scenarios
 

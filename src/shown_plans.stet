@@ -32,7 +32,9 @@ pub fn in_group(
   }
 
   claim if succeeds {
-    every plan in result { is_ahead(plan, today) == is_to_come(db, group_id, plan, today) }
+    every plan in result {
+      is_ahead(plan, today) == is_to_come(db, group_id, plan, today)
+    }
   }
 
   access.plans(db, user, group_id)

@@ -1,10 +1,10 @@
 import test_tabs { browser_only, css }
 import server/scenarios { becomes_true, kill, start, wait }
 import ./groups { Details }
+import ./helpers { is_saved, race }
 import ./main { play }
 import ./overview
 import ./pairs { Terms }
-import ./races { is_saved, race }
 import ./woodland { Woodland }
 
 with scenarios

@@ -7,9 +7,9 @@ import ./children { ChildDetails, ListedChild }
 import ./examples { day }
 import ./group { CodeName, Day, Interval, Pair }
 import ./groups { Details }
+import ./helpers { invited }
 import ./homes { HomeDetails }
 import ./pairs { Terms }
-import ./people { invited }
 import ./plans { PlanDetails }
 import ./visits { VisitDetails }
 

@@ -1,4 +1,4 @@
-// The report's tab, read back in the owner's cases.
+// The report's screen, read back in the owner's cases. report.tests has the reply behind it.
 import test_tabs { BrowserTab, browser_only, css }
 import server/scenarios { becomes_true, wait }
 import ./group { CodeName }
