@@ -78,14 +78,10 @@ fn pry(family: Woodland, outsiders: [TestClient]) {
       last: day("03-01"),
     }))
 
-    _ = outsider.post_call(Server.plans.add(id, gathering(family, ["Wren", "Hare"])))
+    _ = outsider.post_call(Server.plans.add(id, family.plan_details("03-06", ["Wren", "Hare"])))
     _ = outsider.post_call(Server.plans.warnings(id, day("03-06"), family.ids_of(["Wren", "Hare"])))
     _ = outsider.post_call(Server.visits.log(id, family.visit("02-20", ["Fox", "Otter"])))
   }
-}
-
-fn gathering(family: Woodland, names: [Str]) -> PlanDetails {
-  PlanDetails { date: day("03-06"), child_ids: family.ids_of(names) }
 }
 
 test "a former caregiver or another caseworker can't tell who came to a visit" with scenarios {
@@ -114,7 +110,8 @@ test "nor can they tell that a pair is kept apart, a child has moved or a gather
       family.keep_apart("Fox", "Hare")
       family.move("Wren", none, "02-15")
       family.move("Wren", "Cedar", "02-20")
-      family.ann.post_call(Server.plans.add(family.id, gathering(family, ["Wren", "Hare"])))
+      details = family.plan_details("03-06", ["Wren", "Hare"])
+      family.ann.post_call(Server.plans.add(family.id, details))
     })
 
     pry(family, outsiders)
@@ -148,7 +145,8 @@ test "a caregiver's other group can't be told from the warnings in this one" wit
     family.plan("03-06", ["Fox", "Otter"])
     outsiders: List<TestClient> = [copy family.bo, copy dee]
     _ = worlds.secretly(owner: other.cass, outsiders: outsiders, () => {
-      other.cass.post_call(Server.plans.add(other.id, gathering(other, ["Newt", "Toad"])))
+      details = other.plan_details("03-06", ["Newt", "Toad"])
+      other.cass.post_call(Server.plans.add(other.id, details))
     })
 
     everyone = other.ids_of(["Fox", "Otter", "Hare", "Newt", "Toad"])

@@ -2,7 +2,6 @@
 import calls { Edit }
 import test_tabs { BrowserTab, css }
 import server/scenarios { TestClient, becomes_true, wait }
-import ./examples { day }
 import ./groups { Details }
 import ./helpers { invited, is_saved, race, signed_in }
 import ./main { play }
@@ -16,13 +15,9 @@ with scenarios
 const at_the_zoo = "Ann is also expected at Riverside that day: 10 am at the zoo."
 const at_the_park = "Ann is also expected at Woodland that day: 2 pm at the park."
 
-fn details_of(family: Woodland, date: Str, names: [Str], place: Place) -> PlanDetails {
-  PlanDetails { date: day(date), place, child_ids: family.ids_of(names) }
-}
-
 // Has Cass plan it.
 fn book(family: Woodland, date: Str, names: [Str], place: Place) {
-  family.cass.send(Server.plans.add(family.id, details_of(family, date, names, place)))
+  family.cass.send(Server.plans.add(family.id, family.plan_details(date, names, place: place)))
 }
 
 // Woodland and Riverside, each with a plan that Ann is expected at.
@@ -43,13 +38,6 @@ fn lines(reader: TestClient, family: Woodland) -> List<Text> {
   found = lines_in(tab)
   tab.close()
   found
-}
-
-// Its March 1 then ends six hours into the scene.
-fn move_to_tokyo(family: Woodland) {
-  saved = family.cass.send(Server.groups.heading(family.id)).details
-  in_tokyo = Edit.of(saved, Details { ..saved, zone: "Asia/Tokyo" })
-  _ = family.cass.send(Server.groups.change(family.id, in_tokyo))
 }
 
 fn call_off_first(family: Woodland) {
@@ -128,7 +116,7 @@ test "dates are compared as written, and a plan is past by its own group's time 
     with test_tabs {
   play(() => {
     (wood, river) = booked_twice(date: "03-01")
-    move_to_tokyo(river)
+    river.change_zone("Asia/Tokyo")  // Its March 1 then ends six hours into the scene.
     wait(5h + 58m)
     tabs = [wood.id, river.id].map(id => wood.cass.open_tab("/groups/{id}"))
     expect tabs.flat_map(lines_in) == [at_the_zoo, at_the_park]
@@ -240,9 +228,7 @@ test "two children in one home give one line for each plan, by the group's name"
     tab = open_form(wood.cass, wood)
     expect choose(tab, "03-06", ["Fox", "Wren", "Hare"]) == [at_the_zoo, at_the_park]
 
-    saved = wood.cass.send(Server.groups.heading(river.id)).details
-    renamed = Edit.of(saved, Details { ..saved, name: "Yew" })
-    _ = wood.cass.send(Server.groups.change(river.id, renamed))
+    _ = river.change_details(it => { it.name = "Yew" })
     expect becomes_true(15s, () => {
       lines_in_form(tab) == [at_the_park, at_the_zoo.replace("Riverside", "Yew")]
     })
@@ -252,7 +238,7 @@ test "two children in one home give one line for each plan, by the group's name"
 test "the form has no line without a day or a child, or for a day that's past" with test_tabs {
   play(() => {
     (wood, river) = booked_twice(date: "03-01")
-    move_to_tokyo(river)
+    river.change_zone("Asia/Tokyo")  // Its March 1 then ends six hours into the scene.
     tab = open_form(wood.cass, river)
     expect choose(tab, "03-01", []) == []
     expect choose(tab, "03-01", ["Newt", "Vole"]) == [at_the_zoo, at_the_park]
@@ -287,9 +273,11 @@ test "two plans that race for one caregiver's day are both saved, and each names
     wood = in_three_homes()
     river = riverside(wood)
     replies = race([
-      wood.bo.new_call(Server.plans.add(wood.id, details_of(wood, "03-06", ["Fox", "Otter"], ""))),
+      wood.bo.new_call(
+        Server.plans.add(wood.id, wood.plan_details("03-06", ["Fox", "Otter"], place: ""))
+      ),
       wood.cass.new_call(
-        Server.plans.add(river.id, details_of(river, "03-06", ["Newt", "Toad"], ""))
+        Server.plans.add(river.id, river.plan_details("03-06", ["Newt", "Toad"], place: ""))
       ),
     ])
 

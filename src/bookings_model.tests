@@ -90,12 +90,9 @@ fn take_step(families: [Woodland], edit calendar: Calendar, step: Step) {
       day = calendar.today + Int(is_tomorrow)
       entry = Entry { side, day, children: children_of(side, without.map(it => Int(it))) }
       if calendar.plans.has(entry) or calendar.visits.has(entry) { return }
-      cass.send(Server.plans.add(families[side].id, PlanDetails {
-        date: examples.day(written(day)),
-        place: Place.of("{calendar.plans.size}") else panic("that fits"),
-        child_ids: families[side].ids_of(names_of(entry)),
-      }))
-
+      place = Place.of("{calendar.plans.size}") else panic("that fits")
+      details = families[side].plan_details(written(day), names_of(entry), place: place)
+      cass.send(Server.plans.add(families[side].id, details))
       calendar.plans.push(entry)
     }
     :call_off(back) => if not calendar.plans.is_empty() {

@@ -16,29 +16,30 @@ const too_late = "That day hasn't come yet. Enter today or an earlier day."
 test "a change's day has come, and isn't before that setting's previous change" {
   play(() => {
     family = Woodland()
-    expect family.change_terms("Fox", "Hare", apart, "03-02") fails e and e.message == too_late
-    family.change_terms("Fox", "Hare", apart, "02-10")
-    expect family.change_terms("Hare", "Fox", together, "02-09") fails e and e.message == too_early
+    expect family.keep_apart("Fox", "Hare", since: "03-02") fails e and e.message == too_late
+    family.keep_apart("Fox", "Hare", since: "02-10")
+    expect family.lift_order("Hare", "Fox", since: "02-09") fails e and e.message == too_early
     expect family.ann.send(Server.pairs.kept_apart(family.id)).size == 1
-    family.change_terms("Hare", "Fox", together, "02-10")
+    family.lift_order("Hare", "Fox", since: "02-10")
 
-    expect family.change_interval(7, "03-02") fails e and e.message == too_late
-    family.change_interval(7, "02-01")
-    expect family.change_interval(10, "01-31") fails e and e.message == too_early
+    expect family.change_interval(7, since: "03-02") fails e and e.message == too_late
+    family.change_interval(7, since: "02-01")
+    expect family.change_interval(10, since: "01-31") fails e and e.message == too_early
   })
 }
 
 test "each setting has its own previous change, and one that's left as it was has no new one" {
   play(() => {
     family = Woodland()
-    family.change_terms("Fox", "Hare", apart, "02-20")
-    family.change_terms("Fox", "Otter", apart, "02-15")
-    family.change_terms("Fox", "Hare", Terms { is_apart: true, interval: 7 }, "02-10")
-    family.change_interval(14, "03-01")
-    family.change_interval(30, "02-05")
+    family.keep_apart("Fox", "Hare", since: "02-20")
+    family.keep_apart("Fox", "Otter", since: "02-15")
+    family.change_own_interval("Fox", "Hare", 7, since: "02-10")
+    family.change_interval(14, since: "03-01")
+    family.change_interval(30, since: "02-05")
 
     // This changes both of their settings, and is too early for one.
-    expect family.change_terms("Fox", "Hare", together, "02-15") fails e and e.message == too_early
+    expect family.change_terms("Fox", "Hare", it => { it = together }, since: "02-15") fails e
+      and e.message == too_early
   })
 }
 
@@ -77,10 +78,11 @@ test "the Family tab lists the changes, and offers the caseworker each setting's
     family = Woodland()
     expect not family.cass.open_tab("/groups/{family.id}/family").is_visible("Changes")
     family.keep_apart("Hare", "Fox")
-    family.change_interval(7, "02-01")
-    family.change_interval(30, "02-01")
-    family.change_terms("Wren", "Otter", Terms { is_apart: true, interval: 10 }, "01-10")
-    family.change_terms("Otter", "Wren", together, "02-10")
+    family.change_interval(7, since: "02-01")
+    family.change_interval(30, since: "02-01")
+    both = Terms { is_apart: true, interval: 10 }
+    family.change_terms("Wren", "Otter", it => { it = both }, since: "01-10")
+    family.change_terms("Otter", "Wren", it => { it = together }, since: "02-10")
     family.move("Hare", none, "03-01")
     expected: List<Text> = [
       "Mar 1, 2027 | Fox and Hare | Kept apart | Correct day",
@@ -100,8 +102,8 @@ test "the Family tab lists the changes, and offers the caseworker each setting's
 test "the caseworker corrects a change's day, within the same limits" with test_tabs {
   play(() => {
     family = Woodland()
-    family.change_terms("Fox", "Hare", apart, "01-10")
-    family.change_terms("Fox", "Hare", together, "02-10")
+    family.keep_apart("Fox", "Hare", since: "01-10")
+    family.lift_order("Fox", "Hare", since: "02-10")
     tab = family.cass.open_tab("/groups/{family.id}/family")
     tab.click("Correct day for Fox and Hare: No longer kept apart")
     for (typed, refusal) in [("2027-03-02", too_late), ("2027-01-09", too_early)] {
@@ -123,8 +125,8 @@ test "only a setting's latest change is corrected, by the caseworker, from a fre
   play(() => {
     family = Woodland()
     Woodland { id, cass, ann, .. } = family
-    family.change_interval(7, "01-10")
-    family.change_interval(30, "02-10")
+    family.change_interval(7, since: "01-10")
+    family.change_interval(30, since: "02-10")
     expect family.correct_day(0, "01-05") fails e and e.message.contains("Only its latest change")
 
     sooner = Edit.of(day("02-10"), day("02-01"))
@@ -141,7 +143,7 @@ test "a correction that races the setting's next change never puts them out of o
   play(() => {
     family = Woodland()
     Woodland { id, cass, .. } = family
-    family.change_terms("Fox", "Hare", apart, "02-01")
+    family.keep_apart("Fox", "Hare", since: "02-01")
     lifting = Edit.of(apart, together)
     [corrected, lifted] = race([
       cass.new_call(Server.changes.correct_day(id, 0, Edit.of(day("02-01"), day("02-20")))),

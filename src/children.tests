@@ -118,11 +118,11 @@ test "Edit refuses no home, or another home from a later day, and the child's hi
     before = family.child("Hare")
     for (home, since) in [
       (none, "2026-12-20"),
-      (none, "2027-01-01"),
-      (none, "2027-02-28"),
-      (none, "2027-03-02"),
-      (some("Birch"), "2027-01-02"),
-      (some("Birch"), "2027-02-28"),
+      (none, "01-01"),
+      (none, "02-28"),
+      (none, "03-02"),
+      (some("Birch"), "01-02"),
+      (some("Birch"), "02-28"),
     ] {
       expect family.correct_stay("Hare", home, since) fails e and e.message.contains("use Move")
       expect family.child("Hare") == before
@@ -147,13 +147,13 @@ test "Edit can change the home, or the day, or both if the day is earlier" {
   play(() => {
     family = Woodland()
     (home, since, overdue, not_in_group, same_home) = each(
-      ("Birch", "2027-01-01", [45, 45, 0], 0, [0, 0, 60]),
-      ("Cedar", "2027-01-15", [31, 31, 31], 14, [0, 0, 0]),
+      ("Birch", "01-01", [45, 45, 0], 0, [0, 0, 60]),
+      ("Cedar", "01-15", [31, 31, 31], 14, [0, 0, 0]),
       ("Birch", "2026-12-20", [45, 45, 0], 0, [0, 0, 60]),
     )
     family.correct_stay("Hare", home, since)
     saved = family.child("Hare").details
-    expect saved.home_id == family.id_of(home) and "{saved.since}" == since
+    expect saved.home_id == family.id_of(home) and saved.since == day(since)
     expect hares_pairs(family).map(it => (it.overdue, it.not_both_in_group, it.same_home))
       == List.filled_by(3, at => (overdue[at], not_in_group, same_home[at]))
   })
@@ -163,13 +163,12 @@ test "a child who left comes back by Move, and by Edit only if the leaving was a
   play(() => {
     family = Woodland()
     family.move("Hare", none, "02-09")
-    expect family.correct_stay("Hare", "Cedar", "2027-02-28") fails e
-      and e.message.contains("use Move")
+    expect family.correct_stay("Hare", "Cedar", "02-28") fails e and e.message.contains("use Move")
     if each(true, false) {
       family.move("Hare", "Cedar", "02-28")
       expect_hares_days(family, 26, 19)
     } else {
-      family.correct_stay("Hare", "Cedar", "2027-02-09")
+      family.correct_stay("Hare", "Cedar", "02-09")
       expect_hares_days(family, 45, 0)
     }
   })

@@ -3,9 +3,9 @@ import time
 import ./group { Child, CodeName, Day, Group, Home, Pair, Stay }
 import ./visit { Visit }
 
-// Reads a day in 2027, such as "02-14".
-pub fn day(month_and_day: Str) -> Day {
-  time.Date.parse("2027-{month_and_day}") else panic("not a date")
+// Reads a day such as "2026-12-20", or one in 2027 such as "02-14".
+pub fn day(written: Str) -> Day {
+  time.Date.parse(written) else time.Date.parse("2027-{written}") else panic("not a date")
 }
 
 // This is the family of woodland.tests, with each name for an id.

@@ -1,22 +1,18 @@
 import test_tabs { css }
 import server/scenarios { wait }
-import ./examples { day }
 import ./group { Interval }
 import ./main { play }
 import ./woodland { Woodland, with_history }
-import ./children
 import ./plans
 
 with scenarios
 
 test "the proposal says whom it's for, who would come, and who can't" with test_tabs {
   play(() => {
-    family = with_history()
+    var family = with_history()
 
     // Mole is overdue with Fox, Wren and Hare, but wouldn't meet Fox.
-    _ = family.cass.send(
-      Server.children.add(family.id, family.id_of("Birch"), "Mole", day("02-01"))
-    )
+    family.add_child("Mole", "Birch", since: "02-01")
     tab = family.bo.open_tab("/groups/{family.id}")
     expect tab.texts(css(".guests b")) == ["Wren", "Otter", "Hare", "Mole"]
     expect tab.texts(css(".proposal h2, .proposal h2 ~ p")) == [
@@ -90,7 +86,7 @@ test "siblings who have just met are proposed a later day, and that can be plann
     )
     family = Woodland()
     wait(24h * 5)
-    family.change_interval(interval, "03-06")
+    family.change_interval(interval, since: "03-06")
     if met_on is some(date) { family.log(date, ["Fox", "Wren", "Otter", "Hare"]) }
     tab = family.ann.open_tab("/groups/{family.id}")
     outcome = if met_on is none { "catch up every overdue pair" } else { "keep them on time" }

@@ -2,7 +2,6 @@ import test_tabs { css }
 import server/scenarios { becomes_true, wait }
 import ./caseload
 import ./children
-import ./examples { day }
 import ./helpers { invited, signed_in }
 import ./main { play }
 import ./woodland { Woodland, with_history }
@@ -62,7 +61,7 @@ test "a new time zone never leaves a child's move in the future, where it blocks
   play(() => {
     family = Woodland()
     family.move("Hare", "Birch", "03-01")
-    _ = family.cass.post_call(Server.groups.change(family.id, to_zone("Pacific/Honolulu")))
+    family.change_zone("Pacific/Honolulu") catch e { expect e.kind is :invalid }
     today = family.cass.send(Server.groups.heading(family.id)).today
     family.cass.send(Server.children.move(family.id, Seen.of(family.child("Hare")), none, today))
   })
@@ -77,27 +76,21 @@ test "the zone can move west once the day of the latest visit, move or change ha
       else => family.keep_apart("Fox", "Hare")
     }
 
-    to_hawaii = Server.groups.change(family.id, to_zone("Pacific/Honolulu"))
-    expect family.cass.send(to_hawaii) fails e and e.message.contains("hasn't begun there")
+    expect family.change_zone("Pacific/Honolulu") fails e
+      and e.message.contains("hasn't begun there")
     wait(1h)
-    expect family.cass.send(to_hawaii).zone == "Pacific/Honolulu"
+    family.change_zone("Pacific/Honolulu")
   })
 }
 
 test "a new zone also waits for the day of an interval that's saved with it" {
   play(() => {
-    Woodland { id, cass, .. } = Woodland()
-    saved = cass.send(Server.groups.heading(id)).details
-    both = Edit.of(saved, Details { ..saved, interval: 7, zone: "Pacific/Honolulu" })
-    expect cass.send(Server.groups.change(id, both)) fails e
+    family = Woodland()
+    both = Details { name: "Woodland", interval: 7, zone: "Pacific/Honolulu" }
+    expect family.change_details(it => { it = both }) fails e
       and e.message.contains("hasn't begun there")
-    expect cass.send(Server.groups.change(id, both, since: day("02-28"))).interval == 7
+    expect family.change_details(it => { it = both }, since: "02-28").interval == 7
   })
-}
-
-fn to_zone(zone: Str) -> Edit<Details> {
-  saved = Details { name: "Woodland", interval: 14, zone: "UTC" }
-  Edit.of(saved, Details { ..saved, zone })
 }
 
 test "a group that's handed over is the new caseworker's alone" with test_tabs {

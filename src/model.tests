@@ -225,8 +225,7 @@ fn take_step(family: Woodland, edit diary: Diary, step: Step) {
       day: Int = new_day else was.day
       needs_move = (to is none and was.place is not none) or (to != was.place and day > was.day)
       is_valid = not needs_move and kept.all(it => it.day <= day)
-      expect is_accepted(() => family.correct_stay(names[child], home, "2027-{written(day)}"))
-        == is_valid
+      expect is_accepted(() => family.correct_stay(names[child], home, written(day))) == is_valid
       if is_valid { diary.lodge(child, kept + [Lodging { place: to, day }]) }
     }
     :save_unchanged(who) => {
@@ -249,7 +248,7 @@ fn take_step(family: Woodland, edit diary: Diary, step: Step) {
     }
     :set_interval(interval, day) => {
       is_valid = diary.decide([Decision { topic: :interval, day, value: interval }])
-      expect is_accepted(() => family.change_interval(interval, written(day))) == is_valid
+      expect is_accepted(() => family.change_interval(interval, since: written(day))) == is_valid
     }
     :correct_day(back, day) => if not diary.decisions.is_empty() {
       at = diary.decisions.size - 1 - Int(back) % diary.decisions.size

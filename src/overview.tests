@@ -1,11 +1,8 @@
 import test_tabs { BrowserTab, css }
 import server/scenarios { becomes_true, wait }
-import ./examples { day }
 import ./main { play }
-import ./pairs { Terms }
 import ./visits
 import ./woodland { Woodland, in_four_homes, in_three_homes, with_history }
-import ./children
 
 with scenarios
 
@@ -77,10 +74,8 @@ test "an open screen follows a move, and the turn of the day" with test_tabs {
 
 test "the child who has missed the most is pointed out, with everyone's record" with test_tabs {
   play(() => {
-    family = with_history()
-    _ = family.cass.send(
-      Server.children.add(family.id, family.id_of("Birch"), "Mole", day("02-25"))
-    )
+    var family = with_history()
+    family.add_child("Mole", "Birch", since: "02-25")
     tab = family.ann.open_tab("/groups/{family.id}")
     expect tab.texts(css(".spotlight h2, .spotlight h2 ~ p")) == [
       "Hare has missed the most",
@@ -168,18 +163,16 @@ test "a pair is on track, due soon for three days, due, and overdue the day afte
 test "the dots are the ten latest gatherings, and each child who ties gets their story"
     with test_tabs {
   play(() => {
-    family = Woodland()
+    var family = Woodland()
     family.log("02-01", ["Fox", "Wren", "Otter", "Hare"])
     family.log("02-02", ["Wren", "Otter"])
     family.log("02-03", ["Wren", "Hare"])
     for number in 4..=11 { family.log("02-{number.zero_pad(2)}", ["Wren", "Otter"]) }
     family.log("02-12", ["Fox", "Otter"])
-    family.change_terms("Fox", "Hare", Terms { is_apart: true }, "01-01")
+    family.keep_apart("Fox", "Hare", since: "01-01")
 
     // Mole came after all of those.
-    _ = family.cass.send(
-      Server.children.add(family.id, family.id_of("Birch"), "Mole", day("02-25"))
-    )
+    family.add_child("Mole", "Birch", since: "02-25")
     tab = family.ann.open_tab("/groups/{family.id}")
     kept_away = "A sibling they were kept apart from was at 1 of those missed."
     expect tab.texts(css(".spotlight h2, .spotlight h2 ~ p")) == [
@@ -289,7 +282,7 @@ test "a child was kept away only if every visit that day had someone they can't 
     with test_tabs {
   play(() => {
     family = in_four_homes()
-    family.change_terms("Fox", "Hare", Terms { is_apart: true }, "01-01")
+    family.keep_apart("Fox", "Hare", since: "01-01")
     family.log("02-27", ["Fox", "Otter"])
     family.log("02-27", ["Otter", "Wren"])
     family.log("02-28", ["Fox", "Wren"])

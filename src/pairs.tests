@@ -32,8 +32,10 @@ test "a pair is the same pair whichever child is named first" {
     family.keep_apart("Hare", "Fox")
 
     // A screen from before they were kept apart can't undo that.
-    expect family.set_terms("Fox", "Hare", Terms { is_apart: false, interval: 7 }) fails e
-      and e.code == "changed_elsewhere"
+    stale = Edit.of(Terms { is_apart: false }, Terms { is_apart: false, interval: 7 })
+    expect family.cass.send(
+      Server.pairs.change(family.id, family.pair("Fox", "Hare"), stale)
+    ) fails e and e.code == "changed_elsewhere"
 
     lifted = Edit.of(Terms { is_apart: true }, Terms { is_apart: false })
     lifting = Server.pairs.change(family.id, family.pair("Fox", "Hare"), lifted)

@@ -4,7 +4,6 @@ import server/scenarios { becomes_true, wait }
 import ./caseload
 import ./children
 import ./examples { day }
-import ./groups { Details }
 import ./helpers { is_saved, race, signed_in }
 import ./main { play }
 import ./pairs { Terms }
@@ -18,6 +17,8 @@ fn planned(family: Woodland) -> List<ListedPlan> { family.bo.send(Server.plans.l
 fn days_planned(family: Woodland) -> List<Int> {
   signed_in("Bo").send(Server.plans.list(family.id)).map(plan => Int(plan.details.date.day))
 }
+
+fn in_days(days: Int) -> Text { "{day("03-01").plus_days(days) else panic("that's a date")}" }
 
 test "a plan is refused for a past day, a kept-apart pair, a child who left, or a second time" {
   play(() => {
@@ -37,20 +38,22 @@ test "a plan is refused for a past day, a kept-apart pair, a child who left, or 
 test "a plan is within a year, there's room for 60, and one that's off can be made again" {
   play(() => {
     family = Woodland()
-    expect plan_in(family, 367) fails e and e.message == "Choose a day within the next year."
-    plan_in(family, 366)
+    expect family.plan(in_days(367), ["Fox", "Otter"]) fails e
+      and e.message == "Choose a day within the next year."
+    family.plan(in_days(366), ["Fox", "Otter"])
     family.ann.send(Server.plans.call_off(family.id, planned(family)[0].id))
-    for days in 307..=366 { plan_in(family, days) }
-    expect plan_in(family, 1) fails e and e.message == "A group can have up to 60 plans at once."
+    for days in 307..=366 { family.plan(in_days(days), ["Fox", "Otter"]) }
+    expect family.plan(in_days(1), ["Fox", "Otter"]) fails e
+      and e.message == "A group can have up to 60 plans at once."
   })
 }
 
 test "a year's plans can be made again after an order has called them all off" {
   play(() => {
     family = Woodland()
-    for week in 1..=52 { plan_in(family, 7 * week) }
+    for week in 1..=52 { family.plan(in_days(7 * week), ["Fox", "Otter"]) }
     family.keep_apart("Fox", "Otter")
-    for week in 1..=52 { plan_in(family, 7 * week, names: ["Wren", "Otter"]) }
+    for week in 1..=52 { family.plan(in_days(7 * week), ["Wren", "Otter"]) }
     expect planned(family).count(plan => plan.status is :standing) == 52
   })
 }
@@ -58,10 +61,11 @@ test "a year's plans can be made again after an order has called them all off" {
 test "however a plan came to an end, it leaves its room to the next" {
   play(() => {
     family = Woodland()
-    plan_in(family, 0, names: ["Fox", "Hare"])
+    family.plan(in_days(0), ["Fox", "Hare"])
     calling_off = Server.plans.call_off(family.id, planned(family)[0].id)
-    for days in 1..60 { plan_in(family, days) }
-    expect plan_in(family, 60) fails e and e.message.contains("up to 60 plans")
+    for days in 1..60 { family.plan(in_days(days), ["Fox", "Otter"]) }
+    expect family.plan(in_days(60), ["Fox", "Otter"]) fails e
+      and e.message.contains("up to 60 plans")
 
     match each("planner", "caseworker", "order", "visit") {
       "planner" => family.ann.send(calling_off)
@@ -70,8 +74,9 @@ test "however a plan came to an end, it leaves its room to the next" {
       else => family.log("03-01", ["Fox", "Hare"])
     }
 
-    plan_in(family, 60)
-    expect plan_in(family, 61) fails e and e.message.contains("up to 60 plans")
+    family.plan(in_days(60), ["Fox", "Otter"])
+    expect family.plan(in_days(61), ["Fox", "Otter"]) fails e
+      and e.message.contains("up to 60 plans")
   })
 }
 
@@ -79,22 +84,16 @@ test "someone who keeps planning and calling off uses up only their own room" {
   play(() => {
     family = Woodland()
     for _ in 1..=3 {
-      for days in 1..=60 { plan_in(family, days) }
+      for days in 1..=60 { family.plan(in_days(days), ["Fox", "Otter"]) }
       family.keep_apart("Fox", "Otter")
-      lifted = Edit.of(Terms { is_apart: true }, Terms { is_apart: false })
-      _ = family.cass.send(Server.pairs.change(family.id, family.pair("Fox", "Otter"), lifted))
+      family.lift_order("Fox", "Otter")
     }
 
-    expect plan_in(family, 1) fails e and e.message.contains("too many plans")
-    details = PlanDetails { date: day("03-02"), child_ids: family.ids_of(["Fox", "Otter"]) }
+    expect family.plan(in_days(1), ["Fox", "Otter"]) fails e
+      and e.message.contains("too many plans")
+    details = family.plan_details("03-02", ["Fox", "Otter"])
     family.bo.send(Server.plans.add(family.id, details))
   })
-}
-
-fn plan_in(family: Woodland, days: Int, names: [Str] = ["Fox", "Otter"]) {
-  date = day("03-01").plus_days(days) else panic("that's a date")
-  details = PlanDetails { date, child_ids: family.ids_of(names) }
-  family.ann.send(Server.plans.add(family.id, details))
 }
 
 test "keeping a pair apart calls off just the plans that have them both" {
@@ -112,7 +111,7 @@ test "a plan that races the order to keep its pair apart never stands" {
     family = Woodland()
     Woodland { id, cass, ann, .. } = family
     terms = Edit.of(Terms { is_apart: false }, Terms { is_apart: true })
-    details = PlanDetails { date: day("03-06"), child_ids: family.ids_of(["Fox", "Hare"]) }
+    details = family.plan_details("03-06", ["Fox", "Hare"])
     [order, plan] = race([
       cass.new_call(Server.pairs.change(id, family.pair("Fox", "Hare"), terms)),
       ann.new_call(Server.plans.add(id, details)),
@@ -165,7 +164,7 @@ test "anyone's next plan clears out those that are over, and no others" {
     wait(24h * 27)
     expect days_planned(family) == [1, 3, 4]
     wait(24h)
-    details = PlanDetails { date: day("04-10"), child_ids: family.ids_of(["Wren", "Otter"]) }
+    details = family.plan_details("04-10", ["Wren", "Otter"])
     signed_in("Bo").send(Server.plans.add(family.id, details))
     expect days_planned(family) == [3, 4, 10]
   })
@@ -177,7 +176,7 @@ test "a plan comes back if its visit is removed, even if someone has planned ano
     Woodland { id, bo, .. } = family
     family.plan("03-01", ["Fox", "Otter"])
     bo.send(Server.visits.log(id, family.visit("03-01", ["Fox", "Otter"])))
-    details = PlanDetails { date: day("03-09"), child_ids: family.ids_of(["Fox", "Otter"]) }
+    details = family.plan_details("03-09", ["Fox", "Otter"])
     bo.send(Server.plans.add(id, details))
     bo.send(Server.visits.remove(id, Seen.of(bo.send(Server.visits.list(id))[0])))
     expect days_planned(family) == [1, 9]
@@ -248,9 +247,7 @@ test "on its day only its own children's visit ends a plan, and afterwards any t
 test "a plan that a smaller visit leaves standing goes at midnight in the group's zone" {
   play(() => {
     family = Woodland()
-    details = family.cass.send(Server.groups.heading(family.id)).details
-    in_tokyo = Edit.of(details, Details { ..details, zone: "Asia/Tokyo" })
-    _ = family.cass.send(Server.groups.change(family.id, in_tokyo))
+    family.change_zone("Asia/Tokyo")
     family.plan("03-01", ["Fox", "Hare", "Otter"])
     family.log("03-01", ["Fox", "Hare"])
     wait(5h + 58m)
@@ -311,7 +308,7 @@ test "a plan that races a child's leaving never stands with them" {
   play(() => {
     family = Woodland()
     Woodland { id, cass, ann, .. } = family
-    details = PlanDetails { date: day("03-06"), child_ids: family.ids_of(["Fox", "Otter", "Hare"]) }
+    details = family.plan_details("03-06", ["Fox", "Otter", "Hare"])
     [move, plan] = race([
       cass.new_call(Server.children.move(id, Seen.of(family.child("Hare")), none, day("03-01"))),
       ann.new_call(Server.plans.add(id, details)),
@@ -457,7 +454,7 @@ test "a plan stays off once its order is lifted, keeps its first reason, and can
     for date in ["03-06", "03-07"] { family.plan(date, ["Fox", "Otter"]) }
     family.ann.send(Server.plans.call_off(family.id, planned(family)[1].id))
     family.keep_apart("Fox", "Otter")
-    family.change_terms("Fox", "Otter", Terms { is_apart: false }, "03-01")
+    family.lift_order("Fox", "Otter", since: "03-01")
     family.plan("03-06", ["Fox", "Otter"])
     tab = family.ann.open_tab("/groups/{family.id}")
     expect tab.texts(css(".plans .stack > *")).chunks(3).map(row => row.join(" | ")) == [

@@ -3,13 +3,9 @@ import test_tabs { BrowserTab, browser_only, css }
 import server/scenarios { becomes_true, wait }
 import ./group { CodeName }
 import ./main { play }
-import ./pairs { Terms }
 import ./woodland { Woodland, in_three_homes }
 
 with scenarios
-
-const apart = Terms { is_apart: true }
-const together = Terms { is_apart: false }
 
 fn open_report(family: Woodland, first: Str = "01-01", last: Str = "02-28") -> BrowserTab {
   family.cass.open_tab("/groups/{family.id}/report?first=2027-{first}&last=2027-{last}")
@@ -89,8 +85,8 @@ test "a backdated order marks a meeting and an absence, and flags no visit" with
     family = in_three_homes()
     family.log("01-20", ["Fox", "Hare"])
     for date in ["01-25", "02-15"] { family.log(date, ["Fox", "Otter"]) }
-    family.change_terms("Fox", "Hare", apart, "01-10")
-    family.change_terms("Fox", "Hare", together, "02-10")
+    family.keep_apart("Fox", "Hare", since: "01-10")
+    family.lift_order("Fox", "Hare", since: "02-10")
     tab = open_report(family)
     expect pair_lines(tab)[1] == "Fox and Hare: 9 days on time, 19 days overdue, 31 days kept apart"
     expect tab.texts(css(".meetings"))[1] == "Jan 20, 2027 (while kept apart)"
@@ -115,8 +111,8 @@ test "a new interval counts from its day, and leaves January as it was" with tes
     ]
     expect pair_lines(open_report(family, last: "01-31")) == january
 
-    family.change_interval(7, "02-01")
-    family.change_terms("Fox", "Hare", Terms { is_apart: false, interval: 30 }, "02-15")
+    family.change_interval(7, since: "02-01")
+    family.change_own_interval("Fox", "Hare", 30, since: "02-15")
     tab = open_report(family)
     expect pair_lines(tab) == [
       "Fox and Otter: 31 days on time, 28 days overdue",
@@ -139,8 +135,8 @@ fn interval_lines(tab: BrowserTab) -> List<Text> {
 test "each pair has its interval on the first day, and each later one with its day" with test_tabs {
   play(() => {
     family = in_three_homes()
-    family.change_interval(7, "02-01")
-    family.change_terms("Fox", "Hare", Terms { is_apart: false, interval: 30 }, "02-15")
+    family.change_interval(7, since: "02-01")
+    family.change_own_interval("Fox", "Hare", 30, since: "02-15")
     tab = open_report(family)
     expect interval_lines(tab) == [
       "Fox and Hare: Every 14 days, then every 7 days from Feb 1, 2027, then every 30 days from Feb 15, 2027",
@@ -156,7 +152,7 @@ test "each pair has its interval on the first day, and each later one with its d
     choose(tab, "2027-01-01", "2027-01-31")
     expect tab.texts(css(".intervals")) == List.filled(3, Text("Every 14 days"))
 
-    family.change_terms("Hare", "Otter", Terms { is_apart: false, interval: 1 }, "02-20")
+    family.change_own_interval("Hare", "Otter", 1, since: "02-20")
     choose(tab, "2027-02-20", "2027-02-28")
     expect interval_lines(tab)
       == ["Fox and Hare: Every 30 days", "Fox and Otter: Every 7 days", "Hare and Otter: Every day"]
@@ -166,7 +162,7 @@ test "each pair has its interval on the first day, and each later one with its d
 test "blanking a pair's own interval gives them the group's, from today only" with test_tabs {
   play(() => {
     family = Woodland()
-    family.change_terms("Fox", "Otter", Terms { is_apart: false, interval: 7 }, "02-01")
+    family.change_own_interval("Fox", "Otter", 7, since: "02-01")
     family.log("02-20", ["Fox", "Otter"])
     tab = family.cass.open_tab("/groups/{family.id}")
     expect tab.has_text(css(".clocks tr", showing: "Fox and Otter"), "2 days overdue")
@@ -187,9 +183,9 @@ test "blanking a pair's own interval gives them the group's, from today only" wi
 test "an order counts from its day, and then from its corrected day" with test_tabs {
   play(() => {
     family = in_three_homes()
-    expect family.change_terms("Fox", "Hare", apart, "03-02") fails e and e.kind is :invalid
-    family.change_terms("Fox", "Hare", apart, "02-10")
-    expect family.change_terms("Fox", "Hare", together, "02-09") fails e and e.kind is :invalid
+    expect family.keep_apart("Fox", "Hare", since: "03-02") fails e and e.kind is :invalid
+    family.keep_apart("Fox", "Hare", since: "02-10")
+    expect family.lift_order("Fox", "Hare", since: "02-09") fails e and e.kind is :invalid
     tab = open_report(family)
     expect pair_lines(tab)[2]
       == "Fox and Hare: 15 days on time, 25 days overdue, 19 days kept apart"
@@ -265,9 +261,9 @@ test "a pair's strip puts each run of days in its place" with test_tabs {
     family = in_three_homes()
     family.move("Hare", "Maple", "01-21")
     family.move("Hare", none, "02-05")
-    family.change_terms("Fox", "Otter", apart, "01-01")
+    family.keep_apart("Fox", "Otter", since: "01-01")
     family.move("Hare", "Cedar", "02-10")
-    family.change_terms("Fox", "Hare", apart, "02-10")
+    family.keep_apart("Fox", "Hare", since: "02-10")
     tab = open_report(family, last: "02-19")
     expect pair_lines(tab)[1].starts_with("Fox and Hare")
     strip = ".pair:nth-of-type(2) .bands"

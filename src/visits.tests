@@ -1,10 +1,8 @@
 import test_tabs { browser_only, css }
 import server/scenarios { becomes_true, kill, start, wait }
-import ./groups { Details }
 import ./helpers { is_saved, race }
 import ./main { play }
 import ./overview
-import ./pairs { Terms }
 import ./woodland { Woodland }
 
 with scenarios
@@ -26,9 +24,7 @@ test "a visit needs two of the group's children, and a day that has come" {
 test "a day begins where the children live" {
   play(() => {
     family = Woodland()
-    seen = family.cass.send(Server.groups.heading(family.id)).details
-    to_hawaii = Edit.of(seen, Details { ..seen, zone: "Pacific/Honolulu" })
-    _ = family.cass.send(Server.groups.change(family.id, to_hawaii))
+    family.change_zone("Pacific/Honolulu")
     expect family.log("03-01", ["Fox", "Otter"]) fails e and e.message.contains("hasn't come yet")
     wait(1h)
     family.log("03-01", ["Fox", "Otter"])
@@ -202,7 +198,7 @@ test "a review outlasts a new note but not a new day, and a flag outlasts its or
     with test_tabs {
   play(() => {
     family = Woodland()
-    family.change_terms("Fox", "Hare", Terms { is_apart: true }, "02-01")
+    family.keep_apart("Fox", "Hare", since: "02-01")
     contact = family.visit("02-20", ["Fox", "Hare"])
     family.ann.send(Server.visits.log(family.id, contact, confirms_contact: true))
     cass = family.cass.open_tab("/groups/{family.id}/visits")
@@ -219,7 +215,7 @@ test "a review outlasts a new note but not a new day, and a flag outlasts its or
     cass.click("They did meet")
     cass.click("Save visit")
     expect logged(family).map(visit => visit.needs_review) == [true]
-    family.change_terms("Fox", "Hare", Terms { is_apart: false }, "03-01")
+    family.lift_order("Fox", "Hare", since: "03-01")
     cass.reload()
     expect cass.texts(flags) == ["Fox and Hare met, though kept apart"]
 
@@ -239,7 +235,7 @@ const promise = "the visit will be flagged"
 fn with_order_after_visit() -> Woodland {
   family = Woodland()
   family.log("02-20", ["Fox", "Hare"])
-  family.change_terms("Fox", "Hare", Terms { is_apart: true }, "02-01")
+  family.keep_apart("Fox", "Hare", since: "02-01")
   family
 }
 
@@ -297,7 +293,7 @@ test "a tick for an order that has just been lifted isn't saved as if it had fla
     ann.click("They did meet")
     ann.set_network(:late_request(5s))
     ann.click("Save visit")
-    family.change_terms("Fox", "Hare", Terms { is_apart: false }, "03-01")
+    family.lift_order("Fox", "Hare", since: "03-01")
     ann.set_network(:ok)
     wait(1m)
     expect logged(family).map(it => Int(it.details.date.day)) == [20]

@@ -1,15 +1,16 @@
-// The family that the scenes share. A scene starts on Monday, March 1, 2027.
+// The family that the scenes share. A scene starts on Monday, March 1, 2027. Each helper takes a
+// day as `examples.day` reads it, and one that changes something starts from what's saved.
 import calls { Edit, Seen }
-import time
 import server/scenarios { TestClient }
 import ./changes
 import ./children { ChildDetails, ListedChild }
 import ./examples { day }
-import ./group { CodeName, Day, Interval, Pair }
+import ./group { CodeName, Interval, Pair }
 import ./groups { Details }
 import ./helpers { invited }
 import ./homes { HomeDetails }
 import ./pairs { Terms }
+import ./plan { Place }
 import ./plans { PlanDetails }
 import ./visits { VisitDetails }
 
@@ -31,10 +32,22 @@ pub fn Woodland.new() -> Woodland {
   family
 }
 
+// Fox and Hare are kept apart, Wren and Otter should meet weekly, and Hare has come only once.
+pub fn with_history() -> Woodland {
+  family = Woodland()
+  family.keep_apart("Fox", "Hare", since: "01-01")
+  family.change_own_interval("Wren", "Otter", 7)
+  family.log("02-24", ["Fox", "Wren", "Otter"])
+  family.log("01-20", ["Otter", "Hare"])
+  family.log("02-10", ["Wren", "Otter"])
+  family.log("02-27", ["Fox", "Otter"])
+  family
+}
+
 // Here each child has had a home of their own for 200 days. Ann has Fox, and Bo has Otter.
 pub fn in_four_homes() -> Woodland {
   var family = with_no_homes()
-  since = day("03-01").plus_days(-200) else panic("that's a date")
+  since = "2026-08-13"
   family.add_home("Maple", ["Ann"], ["Fox"], since: since)
   family.add_home("Cedar", [], ["Hare"], since: since)
   family.add_home("Birch", ["Bo"], ["Otter"], since: since)
@@ -90,15 +103,15 @@ pub fn Woodland.add_home(
   name: CodeName,
   caregivers: [Str],
   children: [CodeName],
-  since: Day = day("01-01"),
+  since: Str = "01-01",
 ) {
   home = @cass.send(Server.homes.add(@id, HomeDetails { name, caregiver_ids: @ids_of(caregivers) }))
   @ids[name] = home
   for child in children { @add_child(child, name, since: since) }
 }
 
-pub fn Woodland.add_child(edit self, name: CodeName, home: Str, since: Day = day("01-01")) {
-  @ids[name] = @cass.send(Server.children.add(@id, @id_of(home), name, since))
+pub fn Woodland.add_child(edit self, name: CodeName, home: Str, since: Str = "01-01") {
+  @ids[name] = @cass.send(Server.children.add(@id, @id_of(home), name, day(since)))
 }
 
 pub fn Woodland.set_caregivers(self, home: Str, caregivers: [Str]) {
@@ -122,15 +135,10 @@ pub fn Woodland.move(self, name: Str, home: Str?, since: Str) {
   @cass.send(Server.children.move(@id, Seen.of(@child(name)), home_id, day(since)))
 }
 
-// Does what Edit does. The day has its year, as in "2026-12-20".
+// Does what Edit does.
 pub fn Woodland.correct_stay(self, name: Str, home: Str?, since: Str) {
   child = @child(name)
-  wanted = ChildDetails {
-    ..child.details,
-    home_id: home.map(it => @id_of(it)),
-    since: time.Date.parse(since) else panic("not a date"),
-  }
-
+  wanted = ChildDetails { ..child.details, home_id: home.map(it => @id_of(it)), since: day(since) }
   _ = @cass.send(Server.children.correct(@id, child.id, Edit.of(child.details, wanted)))
 }
 
@@ -138,25 +146,43 @@ pub fn Woodland.pair(self, a: Str, b: Str) -> Pair {
   Pair { first_id: @id_of(a), second_id: @id_of(b) }
 }
 
-pub fn Woodland.set_terms(self, a: Str, b: Str, terms: Terms) {
-  _ = @cass.send(Server.pairs.change(@id, @pair(a, b), Edit.of(Terms { is_apart: false }, terms)))
+pub fn Woodland.keep_apart(self, a: Str, b: Str, since: Str? = none) {
+  @change_terms(a, b, it => { it.is_apart = true }, since: since)
 }
 
-pub fn Woodland.keep_apart(self, a: Str, b: Str) { @set_terms(a, b, Terms { is_apart: true }) }
+pub fn Woodland.lift_order(self, a: Str, b: Str, since: Str? = none) {
+  @change_terms(a, b, it => { it.is_apart = false }, since: since)
+}
 
-// Unlike `set_terms`, this starts from what's saved.
-pub fn Woodland.change_terms(self, a: Str, b: Str, terms: Terms, since: Str) {
+pub fn Woodland.change_own_interval(self, a: Str, b: Str, interval: Interval, since: Str? = none) {
+  @change_terms(a, b, it => { it.interval = interval }, since: since)
+}
+
+// With no day, the call leaves it out, and the change is from today.
+pub fn Woodland.change_terms(self, a: Str, b: Str, change: fn(edit Terms), since: Str? = none) {
   listed = @cass.send(Server.pairs.list(@id)).first_where(it => it.pair.is_of(@id_of(a), @id_of(b)))
     else panic("no such pair")
-  _ = @cass.send(
-    Server.pairs.change(@id, @pair(a, b), Edit.of(listed.terms, terms), since: day(since))
-  )
+  var wanted = copy listed.terms
+  change(edit wanted)
+  terms = Edit.of(listed.terms, wanted)
+  _ = @cass.send(Server.pairs.change(@id, @pair(a, b), terms, since: since.map(day)))
 }
 
-pub fn Woodland.change_interval(self, interval: Interval, since: Str) {
+pub fn Woodland.change_interval(self, interval: Interval, since: Str? = none) {
+  _ = @change_details(it => { it.interval = interval }, since: since)
+}
+
+pub fn Woodland.change_zone(self, zone: Str) {
+  saved = @change_details(it => { it.zone = zone })
+  expect saved.zone == zone
+}
+
+// Returns the details as they were saved.
+pub fn Woodland.change_details(self, change: fn(edit Details), since: Str? = none) -> Details {
   saved = @cass.send(Server.groups.heading(@id)).details
-  change = Edit.of(saved, Details { ..saved, interval })
-  _ = @cass.send(Server.groups.change(@id, change, since: day(since)))
+  var wanted = copy saved
+  change(edit wanted)
+  @cass.send(Server.groups.change(@id, Edit.of(saved, wanted), since: since.map(day)))
 }
 
 // Corrects the day of the change that was saved at this position.
@@ -175,20 +201,16 @@ pub fn Woodland.log(self, date: Str, names: [Str]) {
   @ann.send(Server.visits.log(@id, @visit(date, names)))
 }
 
-// Fox and Hare are kept apart, Wren and Otter should meet weekly, and Hare has come only once.
-pub fn with_history() -> Woodland {
-  family = Woodland()
-  family.change_terms("Fox", "Hare", Terms { is_apart: true }, "01-01")
-  family.set_terms("Wren", "Otter", Terms { is_apart: false, interval: 7 })
-  family.log("02-24", ["Fox", "Wren", "Otter"])
-  family.log("01-20", ["Otter", "Hare"])
-  family.log("02-10", ["Wren", "Otter"])
-  family.log("02-27", ["Fox", "Otter"])
-  family
+pub fn Woodland.plan_details(
+  self,
+  date: Str,
+  names: [Str],
+  place: Place = "2 pm at the park",
+) -> PlanDetails {
+  PlanDetails { date: day(date), place, child_ids: @ids_of(names) }
 }
 
 // Has Ann plan a gathering.
 pub fn Woodland.plan(self, date: Str, names: [Str]) {
-  details = PlanDetails { date: day(date), place: "2 pm at the park", child_ids: @ids_of(names) }
-  @ann.send(Server.plans.add(@id, details))
+  @ann.send(Server.plans.add(@id, @plan_details(date, names)))
 }
