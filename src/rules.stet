@@ -1,6 +1,13 @@
-// What each of the rules in state.stet tests. They don't use access.stet, so that a slip in either
-// is caught by the other.
+// What each of the rules in state.stet tests, in the same order. They don't use access.stet, so
+// that a slip in either is caught by the other.
 part of state
+
+// ## Accounts
+
+fn are_names_set_by_owner_or_staff(before: State, after: State, tx: Tx) -> Bool {
+  after.names.all_changes(before.names, (member_id, _, _) => member_id == tx.user_id)
+    or tx.role >= Role.caseworker.rank()
+}
 
 // An invitation's row changes when it's sent, accepted or withdrawn. The last leaves no invitee.
 fn are_senders_entitled(before: State, after: State, tx: Tx) -> Bool {
@@ -12,109 +19,14 @@ fn are_senders_entitled(before: State, after: State, tx: Tx) -> Bool {
   })
 }
 
+// ## Groups
+
 fn are_groups_changed_by_caseworker(before: State, after: State, tx: Tx) -> Bool {
   after.groups.all_changes(before.groups, (_, old_row, new_row) => {
     match (old_row, new_row) {
       (some(row), _) | (none, some(row)) => is_managed_by(inside(row), tx)
       (none, none) => true
     }
-  })
-}
-
-// Old visits and the list of who is kept apart go on naming a child who has left.
-fn are_children_kept(before: State, after: State) -> Bool {
-  after.groups.all_changes(before.groups, (_, old_row, new_row) => {
-    (earlier, later) = (inside(old_row else return true), inside(new_row else return true))
-    keeps_children(earlier.children, later.children)
-  })
-}
-
-fn keeps_children(earlier: [Child], later: [Child]) -> Bool {
-  earlier.all(child => later.any(it => it.id == child.id))
-}
-
-// So it can't be lost by the way, as when a child moves or leaves, or the group is handed over.
-fn are_pairs_still_kept_apart(before: State, after: State) -> Bool {
-  after.groups.all_changes(before.groups, (_, old_row, new_row) => {
-    (earlier, later) = (inside(old_row else return true), inside(new_row else return true))
-    lifted = earlier.kept_apart.filter(pair => not later.kept_apart.has(pair))
-    first = lifted.first() else return true
-    lifted.all(pair => pair.is_of(first.first_id, first.second_id))
-      and later == Group {
-        ..earlier,
-        kept_apart: later.kept_apart,
-        paces: later.paces,
-        changes: later.changes,
-      }
-  })
-}
-
-fn are_moves_in_the_past(before: State, after: State, now: Moment) -> Bool {
-  after.groups.all_changes(before.groups, (_, old_row, new_row) => {
-    group = inside(new_row else return true)
-    earlier: List<Child> = if old_row is some(row) { inside(row).children } else { [] }
-    group.children.all(child => earlier.has(child) or child.stay.since <= group.date_at(now))
-  })
-}
-
-fn are_changes_in_the_past(before: State, after: State, now: Moment) -> Bool {
-  after.groups.all_changes(before.groups, (_, old_row, new_row) => {
-    group = inside(new_row else return true)
-    earlier: List<Change> = if old_row is some(row) { inside(row).changes } else { [] }
-    group.changes.all(change => earlier.has(change) or change.since <= group.date_at(now))
-  })
-}
-
-// A proof starts from any rows at all, so this excuses a group that was wrong already.
-fn are_changes_in_order(before: State, after: State) -> Bool {
-  after.groups.all_changes(before.groups, (_, old_row, new_row) => {
-    is_in_order(inside(new_row else return true).changes)
-      or (old_row is some(row) and not is_in_order(inside(row).changes))
-  })
-}
-
-fn is_in_order(changes: [Change]) -> Bool {
-  for at, change in changes {
-    if changes[..at].any(it => it.since > change.since and it.was.is_like(change.was)) {
-      return false
-    }
-  }
-
-  true
-}
-
-fn are_groups_deleted_whole(before: State, after: State) -> Bool {
-  after.groups.all_changes(before.groups, (id, _, new_row) => {
-    new_row is not none or (after.visits.count_under(id) == 0 and not after.plans.has(id))
-  })
-}
-
-fn are_visits_changed_by_their_people(before: State, after: State, tx: Tx) -> Bool {
-  after.visits.all_changes(before.visits, (key, old_row, _) => {
-    group = inside(before.groups.get(key.0) else return false)
-    if is_managed_by(group, tx) { return true }
-    if not group.is_in_care_of(tx.user_id) { return false }
-    visit = inside(old_row else return true)
-    visit.logged_by == tx.user_id and visit.contacts.is_empty()
-  })
-}
-
-fn are_visits_in_own_name(before: State, after: State, tx: Tx) -> Bool {
-  after.visits.all_new_values(before.visits, row => inside(row).logged_by, id => id == tx.user_id)
-}
-
-// A log that's over the limit already can still be corrected.
-fn are_visits_within_limit(before: State, after: State, tx: Tx) -> Bool {
-  after.visits.all_changes(before.visits, (key, old_row, _) => {
-    old_row is not none or after.count_logged_by(key.0, tx.user_id) <= max_visits_each
-  })
-}
-
-fn are_visits_in_the_past(before: State, after: State, now: Moment) -> Bool {
-  after.visits.all_changes(before.visits, (key, old_row, new_row) => {
-    date = inside(new_row else return true).date
-    if old_row is some(row) and inside(row).date == date { return true }
-    date <= inside(before.groups.get(key.0) else return false).date_at(now)
   })
 }
 
@@ -147,6 +59,109 @@ fn has_visit_after(db: State, group_id: Str, day: time.Date) -> Bool {
   false
 }
 
+// ## Children
+
+// Old visits and the list of who is kept apart go on naming a child who has left. The report is
+// worked out from the stays, so one that's lost takes its overdue days with it.
+fn are_stays_kept(before: State, after: State) -> Bool {
+  after.groups.all_changes(before.groups, (_, old_row, new_row) => {
+    (earlier, later) = (inside(old_row else return true), inside(new_row else return true))
+    earlier.children.all(child => {
+      later.children.any(it => it.id == child.id and keeps_stays(child, it))
+    })
+  })
+}
+
+// Short of a move, just the latest stay can be corrected, and not to say what a move would.
+fn keeps_stays(was: Child, now: Child) -> Bool {
+  if now.earlier != was.earlier { return now.earlier == was.earlier + [was.stay] }
+  now.stay.home_id == was.stay.home_id
+    or (now.stay.home_id is not none and now.stay.since <= was.stay.since)
+}
+
+fn are_moves_in_the_past(before: State, after: State, now: Moment) -> Bool {
+  after.groups.all_changes(before.groups, (_, old_row, new_row) => {
+    group = inside(new_row else return true)
+    earlier: List<Child> = if old_row is some(row) { inside(row).children } else { [] }
+    group.children.all(child => earlier.has(child) or child.stay.since <= group.date_at(now))
+  })
+}
+
+// ## Settings and their changes
+
+// So it can't be lost by the way, as when a child moves or leaves, or the group is handed over.
+fn are_pairs_still_kept_apart(before: State, after: State) -> Bool {
+  after.groups.all_changes(before.groups, (_, old_row, new_row) => {
+    (earlier, later) = (inside(old_row else return true), inside(new_row else return true))
+    lifted = earlier.kept_apart.filter(pair => not later.kept_apart.has(pair))
+    first = lifted.first() else return true
+    lifted.all(pair => pair.is_of(first.first_id, first.second_id))
+      and later == Group {
+        ..earlier,
+        kept_apart: later.kept_apart,
+        paces: later.paces,
+        changes: later.changes,
+      }
+  })
+}
+
+fn are_changes_in_the_past(before: State, after: State, now: Moment) -> Bool {
+  after.groups.all_changes(before.groups, (_, old_row, new_row) => {
+    group = inside(new_row else return true)
+    earlier: List<Change> = if old_row is some(row) { inside(row).changes } else { [] }
+    group.changes.all(change => earlier.has(change) or change.since <= group.date_at(now))
+  })
+}
+
+// A proof starts from any rows at all, so this excuses a group that was wrong already.
+fn are_changes_in_order(before: State, after: State) -> Bool {
+  after.groups.all_changes(before.groups, (_, old_row, new_row) => {
+    is_in_order(inside(new_row else return true).changes)
+      or (old_row is some(row) and not is_in_order(inside(row).changes))
+  })
+}
+
+fn is_in_order(changes: [Change]) -> Bool {
+  for at, change in changes {
+    if changes[..at].any(it => it.since > change.since and it.was.is_like(change.was)) {
+      return false
+    }
+  }
+
+  true
+}
+
+// ## Visits
+
+fn are_visits_changed_by_their_people(before: State, after: State, tx: Tx) -> Bool {
+  after.visits.all_changes(before.visits, (key, old_row, _) => {
+    group = inside(before.groups.get(key.0) else return false)
+    if is_managed_by(group, tx) { return true }
+    if not group.is_in_care_of(tx.user_id) { return false }
+    visit = inside(old_row else return true)
+    visit.logged_by == tx.user_id and visit.contacts.is_empty()
+  })
+}
+
+fn are_visits_in_own_name(before: State, after: State, tx: Tx) -> Bool {
+  after.visits.all_new_values(before.visits, row => inside(row).logged_by, id => id == tx.user_id)
+}
+
+// A log that's over the limit already can still be corrected.
+fn are_visits_within_limit(before: State, after: State, tx: Tx) -> Bool {
+  after.visits.all_changes(before.visits, (key, old_row, _) => {
+    old_row is not none or after.count_logged_by(key.0, tx.user_id) <= max_visits_each
+  })
+}
+
+fn are_visits_in_the_past(before: State, after: State, now: Moment) -> Bool {
+  after.visits.all_changes(before.visits, (key, old_row, new_row) => {
+    date = inside(new_row else return true).date
+    if old_row is some(row) and inside(row).date == date { return true }
+    date <= inside(before.groups.get(key.0) else return false).date_at(now)
+  })
+}
+
 fn are_visits_between_siblings(before: State, after: State) -> Bool {
   after.visits.all_changes(before.visits, (key, old_row, new_row) => {
     ids = inside(new_row else return true).child_ids
@@ -155,6 +170,8 @@ fn are_visits_between_siblings(before: State, after: State) -> Bool {
     ids.any(id => id != ids[0]) and ids.all(id => group.child(id) is not none)
   })
 }
+
+// ## Flags
 
 // The flags are set when a visit is logged or becomes another occasion, and never change otherwise.
 fn are_visits_flagged_truly(before: State, after: State) -> Bool {
@@ -188,6 +205,8 @@ fn is_same_occasion(a: Visit, b: Visit) -> Bool {
     and a.child_ids.all(id => b.child_ids.has(id))
     and b.child_ids.all(id => a.child_ids.has(id))
 }
+
+// ## Plans
 
 fn are_plans_changed_by_their_people(before: State, after: State, tx: Tx) -> Bool {
   after.plans.all_changes(before.plans, (group_id, _, _) => {
@@ -231,8 +250,6 @@ fn is_over(plan: Plan, today: time.Date) -> Bool {
   today.day_number() - plan.date.day_number() > 30
 }
 
-fn plans_in(row: Private<List<Plan>>?) -> List<Plan> { inside(row else return []) }
-
 // This could be broken by saving a plan, or by keeping another pair apart.
 fn are_plans_safe(before: State, after: State) -> Bool {
   after.plans.all_changes(before.plans, (id, _, row) => are_all_safe(row, after.groups.get(id)))
@@ -252,8 +269,6 @@ pub fn is_safe(plan: Plan, kept_apart: [Pair]) -> Bool {
   plan.status is not :standing or not kept_apart.any(pair => has_both(plan.child_ids, pair))
 }
 
-fn has_both(ids: [Text], pair: Pair) -> Bool { ids.has(pair.first_id) and ids.has(pair.second_id) }
-
 // This is about the save in which they leave, since a plan for that day keeps them.
 fn are_leavers_out_of_plans(before: State, after: State, now: Moment) -> Bool {
   after.groups.all_changes(before.groups, (id, old_row, new_row) => {
@@ -270,21 +285,12 @@ fn is_expected(child_id: Str, plans: [Plan], today: time.Date) -> Bool {
   plans.any(plan => plan.status is :standing and plan.date > today and plan.child_ids.has(child_id))
 }
 
-// The report is worked out from the stays, so one that's lost takes its overdue days with it.
-fn are_stays_kept(before: State, after: State) -> Bool {
-  after.groups.all_changes(before.groups, (_, old_row, new_row) => {
-    (earlier, later) = (inside(old_row else return true), inside(new_row else return true))
-    earlier.children.all(child => {
-      later.children.any(it => it.id == child.id and keeps_stays(child, it))
-    })
-  })
-}
+// ## Deleting a group
 
-// Short of a move, just the latest stay can be corrected, and not to say what a move would.
-fn keeps_stays(was: Child, now: Child) -> Bool {
-  if now.earlier != was.earlier { return now.earlier == was.earlier + [was.stay] }
-  now.stay.home_id == was.stay.home_id
-    or (now.stay.home_id is not none and now.stay.since <= was.stay.since)
+fn are_groups_deleted_whole(before: State, after: State) -> Bool {
+  after.groups.all_changes(before.groups, (id, _, new_row) => {
+    new_row is not none or (after.visits.count_under(id) == 0 and not after.plans.has(id))
+  })
 }
 
 // ## Invariants
@@ -341,3 +347,7 @@ fn is_managed_by(group: Group, tx: Tx) -> Bool {
   tx.role >= Role.admin.rank()
     or (tx.role >= Role.caseworker.rank() and group.caseworker_id == tx.user_id)
 }
+
+fn has_both(ids: [Text], pair: Pair) -> Bool { ids.has(pair.first_id) and ids.has(pair.second_id) }
+
+fn plans_in(row: Private<List<Plan>>?) -> List<Plan> { inside(row else return []) }

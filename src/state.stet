@@ -134,136 +134,18 @@ pub State is saved_state.Stored {
   // This runs after every change. If a rule is broken, nothing is saved.
   fn rules(before: State, after: State, edit tx: Tx) {
     // A new table needs a rule too.
-    State { names, senders: _, groups: _, visits: _, plans: _ } = after
+    State { names: _, senders: _, groups: _, visits: _, plans: _ } = after
 
-    only_own_name = names.all_changes(before.names, (member_id, _, _) => member_id == tx.user_id)
-    tx.guard_rule(
-      "only staff can set someone else's name",
-      only_own_name or tx.role >= Role.caseworker.rank(),
-    )
+    account_rules(before, after, edit tx)
+    group_rules(before, after, edit tx)
+    child_rules(before, after, edit tx)
+    setting_rules(before, after, edit tx)
+    visit_rules(before, after, edit tx)
+    flag_rules(before, after, edit tx)
+    plan_rules(before, after, edit tx)
 
-    tx.guard_rule(
-      "nobody joins by an invitation whose sender is disabled, or could no longer send it",
-      are_senders_entitled(before, after, tx),
-    )
-
-    by_caseworker = tx.keeps_rule(
-      "only its caseworker can change a group",
-      are_groups_changed_by_caseworker(before, after, tx),
-    )
-    proved require by_caseworker
-
-    children_stay = tx.keeps_rule("a child is never deleted", are_children_kept(before, after))
-    proved require children_stay
-
-    orders_stay = tx.keeps_rule(
-      "a pair stays kept apart until a decision about that pair alone",
-      are_pairs_still_kept_apart(before, after),
-    )
-    proved require orders_stay
-
-    moves_in_the_past = tx.keeps_rule(
-      "a move is never dated in the future",
-      are_moves_in_the_past(before, after, tx.now),
-    )
-    proved require moves_in_the_past
-
-    changes_in_the_past = tx.keeps_rule(
-      "a change is never dated in the future",
-      are_changes_in_the_past(before, after, tx.now),
-    )
-    proved require changes_in_the_past
-
-    changes_in_order = tx.keeps_rule(
-      "a change is never dated before that setting's previous one",
-      are_changes_in_order(before, after),
-    )
-    proved require changes_in_order
-
-    by_their_people = tx.keeps_rule(
-      "only a group's people log its visits, and a caregiver changes only their own unflagged ones",
-      are_visits_changed_by_their_people(before, after, tx),
-    )
-    proved require by_their_people
-
-    in_own_name = tx.keeps_rule(
-      "nobody logs a visit in someone else's name",
-      are_visits_in_own_name(before, after, tx),
-    )
-    proved require in_own_name
-
-    within_limit = tx.keeps_rule(
-      "nobody logs more than their limit of visits in one group",
-      are_visits_within_limit(before, after, tx),
-    )
-    proved require within_limit
-
-    in_the_past = tx.keeps_rule(
-      "a visit is never dated in the future",
-      are_visits_in_the_past(before, after, tx.now),
-    )
-    proved require in_the_past
-
-    zone_keeps_the_past = tx.keeps_rule(
-      "a new time zone puts no visit, move or change in the future",
-      are_days_past_in_new_zones(before, after, tx.now),
-    )
-    proved require zone_keeps_the_past
-
-    between_siblings = tx.keeps_rule(
-      "a visit has at least two of the group's children, and no others",
-      are_visits_between_siblings(before, after),
-    )
-    proved require between_siblings
-
-    flagged_truly = tx.keeps_rule(
-      "a visit is flagged with just the kept-apart pairs who were at it",
-      are_visits_flagged_truly(before, after),
-    )
-    proved require flagged_truly
-
-    reviewed_by_caseworker = tx.keeps_rule(
-      "only the caseworker marks a visit reviewed, and a new day or new children undo that",
-      are_visits_reviewed_by_caseworker(before, after, tx),
-    )
-    proved require reviewed_by_caseworker
-
-    planned_by_their_people = tx.keeps_rule(
-      "only a group's people change its plans",
-      are_plans_changed_by_their_people(before, after, tx),
-    )
-    proved require planned_by_their_people
-
-    planned_in_own_name = tx.keeps_rule(
-      "nobody plans a gathering in someone else's name",
-      are_plans_in_own_name(before, after, tx),
-    )
-    proved require planned_in_own_name
-
-    called_off_by_planner = tx.keeps_rule(
-      "only its planner or the caseworker calls off a plan, changes it or removes it early",
-      are_others_plans_left_alone(before, after, tx),
-    )
-    proved require called_off_by_planner
-
-    plans_are_safe = tx.keeps_rule(
-      "no planned gathering stands with a pair who must be kept apart",
-      are_plans_safe(before, after),
-    )
-    proved require plans_are_safe
-
-    leavers_are_out = tx.keeps_rule(
-      "a child who leaves is in no standing plan for a day after today",
-      are_leavers_out_of_plans(before, after, tx.now),
-    )
-    proved require leavers_are_out
-
-    history_stays = tx.keeps_rule(
-      "a child leaves or changes home only by a move, which keeps all their stays",
-      are_stays_kept(before, after),
-    )
-    proved require history_stays
-
+    // A `proved require` has to stay in this function. Only then are its helpers' lines proved of
+    // each change, and not of any two States, where they'd fail.
     nothing_left = tx.keeps_rule(
       "a deleted group's visits and plans go with it",
       are_groups_deleted_whole(before, after),
@@ -293,4 +175,144 @@ pub State is saved_state.Stored {
     // A proof doesn't know that a new id is new.
     checks.guard_rule("no two of a group's children have one id", are_ids_distinct(before, after))
   }
+}
+
+// ## The rules, by subject
+
+fn account_rules(before: State, after: State, edit tx: Tx) {
+  tx.guard_rule(
+    "only staff can set someone else's name",
+    are_names_set_by_owner_or_staff(before, after, tx),
+  )
+
+  tx.guard_rule(
+    "nobody joins by an invitation whose sender is disabled, or could no longer send it",
+    are_senders_entitled(before, after, tx),
+  )
+}
+
+fn group_rules(before: State, after: State, edit tx: Tx) {
+  by_caseworker = tx.keeps_rule(
+    "only its caseworker can change a group",
+    are_groups_changed_by_caseworker(before, after, tx),
+  )
+  proved require by_caseworker
+
+  zone_keeps_the_past = tx.keeps_rule(
+    "a new time zone puts no visit, move or change in the future",
+    are_days_past_in_new_zones(before, after, tx.now),
+  )
+  proved require zone_keeps_the_past
+}
+
+fn child_rules(before: State, after: State, edit tx: Tx) {
+  history_stays = tx.keeps_rule(
+    "a child is never deleted, and leaves or changes home only by a move that keeps their stays",
+    are_stays_kept(before, after),
+  )
+  proved require history_stays
+
+  moves_in_the_past = tx.keeps_rule(
+    "a move is never dated in the future",
+    are_moves_in_the_past(before, after, tx.now),
+  )
+  proved require moves_in_the_past
+}
+
+fn setting_rules(before: State, after: State, edit tx: Tx) {
+  orders_stay = tx.keeps_rule(
+    "a pair stays kept apart until a decision about that pair alone",
+    are_pairs_still_kept_apart(before, after),
+  )
+  proved require orders_stay
+
+  changes_in_the_past = tx.keeps_rule(
+    "a change is never dated in the future",
+    are_changes_in_the_past(before, after, tx.now),
+  )
+  proved require changes_in_the_past
+
+  changes_in_order = tx.keeps_rule(
+    "a change is never dated before that setting's previous one",
+    are_changes_in_order(before, after),
+  )
+  proved require changes_in_order
+}
+
+fn visit_rules(before: State, after: State, edit tx: Tx) {
+  by_their_people = tx.keeps_rule(
+    "only a group's people log its visits, and a caregiver changes only their own unflagged ones",
+    are_visits_changed_by_their_people(before, after, tx),
+  )
+  proved require by_their_people
+
+  in_own_name = tx.keeps_rule(
+    "nobody logs a visit in someone else's name",
+    are_visits_in_own_name(before, after, tx),
+  )
+  proved require in_own_name
+
+  within_limit = tx.keeps_rule(
+    "nobody logs more than their limit of visits in one group",
+    are_visits_within_limit(before, after, tx),
+  )
+  proved require within_limit
+
+  in_the_past = tx.keeps_rule(
+    "a visit is never dated in the future",
+    are_visits_in_the_past(before, after, tx.now),
+  )
+  proved require in_the_past
+
+  between_siblings = tx.keeps_rule(
+    "a visit has at least two of the group's children, and no others",
+    are_visits_between_siblings(before, after),
+  )
+  proved require between_siblings
+}
+
+fn flag_rules(before: State, after: State, edit tx: Tx) {
+  flagged_truly = tx.keeps_rule(
+    "a visit is flagged with just the kept-apart pairs who were at it",
+    are_visits_flagged_truly(before, after),
+  )
+  proved require flagged_truly
+
+  reviewed_by_caseworker = tx.keeps_rule(
+    "only the caseworker marks a visit reviewed, and a new day or new children undo that",
+    are_visits_reviewed_by_caseworker(before, after, tx),
+  )
+  proved require reviewed_by_caseworker
+}
+
+fn plan_rules(before: State, after: State, edit tx: Tx) {
+  planned_by_their_people = tx.keeps_rule(
+    "only a group's people change its plans",
+    are_plans_changed_by_their_people(before, after, tx),
+  )
+  proved require planned_by_their_people
+
+  planned_in_own_name = tx.keeps_rule(
+    "nobody plans a gathering in someone else's name",
+    are_plans_in_own_name(before, after, tx),
+  )
+  proved require planned_in_own_name
+
+  called_off_by_planner = tx.keeps_rule(
+    "only its planner or the caseworker calls off a plan, changes it or removes it early",
+    are_others_plans_left_alone(before, after, tx),
+  )
+  proved require called_off_by_planner
+
+  plans_are_safe = tx.keeps_rule(
+    "no planned gathering stands with a pair who must be kept apart",
+    are_plans_safe(before, after),
+  )
+  proved require plans_are_safe
+
+  leavers_are_out = tx.keeps_rule(
+    "a child who leaves is in no standing plan for a day after today",
+    are_leavers_out_of_plans(before, after, tx.now),
+  )
+  proved require leavers_are_out
 }

@@ -42,6 +42,15 @@ fn refusal_from(before: State, user_id: Str, role: Role, make_edit: fn(edit Stat
   tx.broken_rule.map(broken => "{broken.text()}")
 }
 
+// Returns the rule that stops the caseworker from saving the group with this change, if any does.
+fn group_refusal(change: fn(edit Group)) -> Text? {
+  var group = saved()
+  change(edit group)
+  refusal("cass", :caseworker, db => db.put_group("g", group))
+}
+
+// ## Accounts
+
 test "only staff can set someone else's name" {
   expect refusal("ann", :caregiver, db => db.names.put("ann", "Ann")) is none
   expect refusal("bo", :caseworker, db => db.names.put("ann", "Ann")) is none
@@ -89,17 +98,39 @@ test "only its caseworker or an admin can add, change or remove a group" {
   expect refusal("dee", :caseworker, db => db.put_group("g", taken_over)) == rule
 }
 
-// Returns the rule that stops the caseworker from saving the group with this change, if any does.
-fn group_refusal(change: fn(edit Group)) -> Text? {
-  var group = saved()
-  change(edit group)
-  refusal("cass", :caseworker, db => db.put_group("g", group))
+test "a new time zone puts no visit, move or change in the future" {
+  var before = family(), group = saved()
+  dated_today = each("nothing", "visit", "move", "change")
+  if dated_today == "visit" {
+    before.add_visit("g", "new", visit("03-01", ["Fox", "Otter"]))
+  }
+
+  if dated_today == "move" {
+    group.children[3] = moved(group.children[3], "Birch", "03-01")
+  }
+
+  if dated_today == "change" { group.set(:interval(7), day("03-01")) }
+  before.put_group("g", group)
+
+  zone = each("Asia/Tokyo", "America/Chicago")
+  broken =
+    refusal_from(before, "cass", :caseworker, db => db.put_group("g", Group { ..group, zone }))
+  if dated_today == "nothing" or zone == "Asia/Tokyo" {
+    expect broken is none
+  } else {
+    expect broken == "a new time zone puts no visit, move or change in the future"
+  }
 }
+
+// ## Children
+
+const stays_kept =
+  "a child is never deleted, and leaves or changes home only by a move that keeps their stays"
 
 test "a child can leave, but is never deleted" {
   expect group_refusal(it => { it.children[3] = moved(it.children[3], none, "03-01") }) is none
-  expect group_refusal(it => { _ = it.children.remove(each(0, 3)) }) == "a child is never deleted"
-  expect group_refusal(it => { it.children[3].id = "new" }) == "a child is never deleted"
+  expect group_refusal(it => { _ = it.children.remove(each(0, 3)) }) == stays_kept
+  expect group_refusal(it => { it.children[3].id = "new" }) == stays_kept
 }
 
 test "a child leaves or changes home only by a move, which keeps all their stays" {
@@ -119,12 +150,15 @@ test "a child leaves or changes home only by a move, which keeps all their stays
   )
   group.children[3] = changed
   broken = refusal_from(before, "cass", :caseworker, db => db.put_group("g", group))
-  if is_allowed {
-    expect broken is none
-  } else {
-    expect broken == "a child leaves or changes home only by a move, which keeps all their stays"
-  }
+  if is_allowed { expect broken is none } else { expect broken == stays_kept }
 }
+
+test "a move is never dated in the future" {
+  expect group_refusal(it => { it.children[3] = moved(it.children[3], "Birch", "03-02") })
+    == "a move is never dated in the future"
+}
+
+// ## Settings and their changes
 
 test "a pair stays kept apart until a decision about that pair alone" {
   rule = "a pair stays kept apart until a decision about that pair alone"
@@ -147,11 +181,6 @@ test "a pair stays kept apart until a decision about that pair alone" {
   })
 
   expect refusal_from(before, "cass", :caseworker, db => db.put_group("g", woodland())) == rule
-}
-
-test "a move is never dated in the future" {
-  expect group_refusal(it => { it.children[3] = moved(it.children[3], "Birch", "03-02") })
-    == "a move is never dated in the future"
 }
 
 test "a change is never dated in the future" {
@@ -181,54 +210,6 @@ test "a change is never dated before that setting's previous one" {
     expect broken is none
   } else {
     expect broken == "a change is never dated before that setting's previous one"
-  }
-}
-
-test "a group's time zone is known" {
-  expect group_refusal(it => { it.zone = "Asia/Tokyo" }) is none
-  expect group_refusal(it => { it.zone = "Chicago" }) == "a group's time zone is known"
-}
-
-test "every home that a child lives in, or once did, is listed" {
-  rule = "every home that a child has lived in is listed"
-  expect group_refusal(it => it.children.push(child("Mole", "Birch"))) is none
-  expect group_refusal(it => it.children.push(child("Mole", "Oak"))) == rule
-  expect group_refusal(it => { _ = it.homes.pop() }) == rule
-
-  without_former_home = group_refusal(it => {
-    it.children[3] = moved(it.children[3], "Birch", "03-01")
-    _ = it.homes.pop()
-  })
-
-  expect without_former_home == rule
-}
-
-test "no two of a group's children have one id" {
-  expect group_refusal(it => it.children.push(child("Fox", "Birch")))
-    == "no two of a group's children have one id"
-}
-
-test "a row belongs to the group in its key" {
-  rule = "a row belongs to the group in its key"
-  stray_visit = Private("h", visit("02-01", ["Fox", "Otter"]))
-  expect refusal("cass", :caseworker, db => db.groups.put("g", Private("h", saved()))) == rule
-  expect refusal("cass", :caseworker, db => db.visits.put(("g", "v"), stray_visit)) == rule
-  expect refusal("cass", :caseworker, db => db.plans.put("g", Private("h", List<Plan>()))) == rule
-}
-
-test "a deleted group leaves neither a visit nor a plan behind" {
-  left_behind = each("nothing", "visit", "plans")
-  broken = refusal("cass", :caseworker, db => {
-    db.groups.remove("g")
-    for id in ["flagged", "reviewed"] { db.visits.remove(("g", id)) }
-    if left_behind != "visit" { db.visits.remove(("g", "v")) }
-    if left_behind != "plans" { db.plans.remove("g") }
-  })
-
-  if left_behind == "nothing" {
-    expect broken is none
-  } else {
-    expect broken == "a deleted group's visits and plans go with it"
   }
 }
 
@@ -283,30 +264,6 @@ test "a visit is never dated in the future" {
     == "a visit is never dated in the future"
 }
 
-test "a new time zone puts no visit, move or change in the future" {
-  var before = family(), group = saved()
-  dated_today = each("nothing", "visit", "move", "change")
-  if dated_today == "visit" {
-    before.add_visit("g", "new", visit("03-01", ["Fox", "Otter"]))
-  }
-
-  if dated_today == "move" {
-    group.children[3] = moved(group.children[3], "Birch", "03-01")
-  }
-
-  if dated_today == "change" { group.set(:interval(7), day("03-01")) }
-  before.put_group("g", group)
-
-  zone = each("Asia/Tokyo", "America/Chicago")
-  broken =
-    refusal_from(before, "cass", :caseworker, db => db.put_group("g", Group { ..group, zone }))
-  if dated_today == "nothing" or zone == "Asia/Tokyo" {
-    expect broken is none
-  } else {
-    expect broken == "a new time zone puts no visit, move or change in the future"
-  }
-}
-
 test "a visit is between two or more of the group's children" {
   wrong = each(
     visit("03-01", []),
@@ -316,6 +273,8 @@ test "a visit is between two or more of the group's children" {
   expect refusal("ann", :caregiver, db => db.put_visit("g", each("new", "v"), wrong))
     == "a visit has at least two of the group's children, and no others"
 }
+
+// ## Flags
 
 const flagged_truly = "a visit is flagged with just the kept-apart pairs who were at it"
 
@@ -417,9 +376,15 @@ test "no plan stands with a kept-apart pair, whichever was saved first" {
 test "a child who leaves is in no standing plan for a day after today" {
   rule = "a child who leaves is in no standing plan for a day after today"
   expect group_refusal(it => { it.children[2] = moved(it.children[2], none, "03-01") }) == rule
-  expect group_refusal(it => { it.children[2].stay.home_id = none }) == rule
 
-  var group = saved()
+  // With no move, a rule on children refuses it first, but this one would too.
+  var group = saved(), after = family()
+  group.children[2].stay.home_id = none
+  after.put_group("g", group)
+  expect refusal("cass", :caseworker, db => db.put_group("g", group)) == stays_kept
+  expect not are_leavers_out_of_plans(family(), after, day("03-01").start_of_day())
+
+  group = saved()
   group.children[2] = moved(group.children[2], none, "03-01")
   allowed = each(
     plan_for(["Fox", "Wren"]),
@@ -432,4 +397,56 @@ test "a child who leaves is in no standing plan for a day after today" {
   })
 
   expect broken is none
+}
+
+// ## Deleting a group
+
+test "a deleted group leaves neither a visit nor a plan behind" {
+  left_behind = each("nothing", "visit", "plans")
+  broken = refusal("cass", :caseworker, db => {
+    db.groups.remove("g")
+    for id in ["flagged", "reviewed"] { db.visits.remove(("g", id)) }
+    if left_behind != "visit" { db.visits.remove(("g", "v")) }
+    if left_behind != "plans" { db.plans.remove("g") }
+  })
+
+  if left_behind == "nothing" {
+    expect broken is none
+  } else {
+    expect broken == "a deleted group's visits and plans go with it"
+  }
+}
+
+// ## Invariants
+
+test "a group's time zone is known" {
+  expect group_refusal(it => { it.zone = "Asia/Tokyo" }) is none
+  expect group_refusal(it => { it.zone = "Chicago" }) == "a group's time zone is known"
+}
+
+test "every home that a child lives in, or once did, is listed" {
+  rule = "every home that a child has lived in is listed"
+  expect group_refusal(it => it.children.push(child("Mole", "Birch"))) is none
+  expect group_refusal(it => it.children.push(child("Mole", "Oak"))) == rule
+  expect group_refusal(it => { _ = it.homes.pop() }) == rule
+
+  without_former_home = group_refusal(it => {
+    it.children[3] = moved(it.children[3], "Birch", "03-01")
+    _ = it.homes.pop()
+  })
+
+  expect without_former_home == rule
+}
+
+test "a row belongs to the group in its key" {
+  rule = "a row belongs to the group in its key"
+  stray_visit = Private("h", visit("02-01", ["Fox", "Otter"]))
+  expect refusal("cass", :caseworker, db => db.groups.put("g", Private("h", saved()))) == rule
+  expect refusal("cass", :caseworker, db => db.visits.put(("g", "v"), stray_visit)) == rule
+  expect refusal("cass", :caseworker, db => db.plans.put("g", Private("h", List<Plan>()))) == rule
+}
+
+test "no two of a group's children have one id" {
+  expect group_refusal(it => it.children.push(child("Fox", "Birch")))
+    == "no two of a group's children have one id"
 }
