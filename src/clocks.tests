@@ -1,8 +1,8 @@
 import ./examples { child, day, moved, pair, visit, woodland }
 import ./group { Pace }
 
-// Says how each clock stands on March 1.
-fn standings(group: Group, visits: [Visit]) -> List<Text> {
+// Says what each clock reads on March 1.
+fn readings(group: Group, visits: [Visit]) -> List<Text> {
   all(group, visits)
     .map(clock => "{clock.first.name} {clock.second.name}: {describe(clock.reading)}")
 }
@@ -24,7 +24,7 @@ test "each pair counts from the latest visit that both attended, whenever that w
     visit("02-10", ["Fox", "Wren", "Otter"]),
     visit("02-15", ["Wren", "Hare"]),
   ]
-  expect standings(group, visits) == [
+  expect readings(group, visits) == [
     "Fox Wren: at home",
     "Fox Otter: 10 from visit",
     "Fox Hare: apart",
@@ -72,5 +72,5 @@ test "a child who has left has no clocks" {
     group.children[at] = moved(group.children[at], none, "02-01")
   }
 
-  expect standings(group, []) == ["Wren Otter: -45 from listing"]
+  expect readings(group, []) == ["Wren Otter: -45 from listing"]
 }

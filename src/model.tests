@@ -298,7 +298,7 @@ fn page_of(shown: PairRecord) -> PairPage {
   PairPage {
     names: shown.names,
     intervals: shown.intervals.map(it => (number_of(it.since), Int(it.interval))),
-    letters: shown.runs.map(run => letters[Int(run.standing)].repeat(run.days.size())).join(""),
+    letters: shown.runs.map(run => letters[Int(run.kind)].repeat(run.days.size())).join(""),
     counts: [not_both_in_group, kept_apart, same_home, overdue, on_time],
     longest: shown.longest_overdue.map(run => (number_of(run.first), number_of(run.last))),
     meetings: shown.meetings.map(it => (number_of(it.date), it.is_late, it.was_kept_apart)),

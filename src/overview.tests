@@ -151,9 +151,10 @@ test "a pair is on track, due soon for three days, due, and overdue the day afte
     family.log("02-18", ["Wren", "Hare"])
     family.log("02-19", ["Otter", "Hare"])
     tab = family.bo.open_tab("/groups/{family.id}")
-    expect tab.texts(css(".standing.is-overdue")) == ["1 day overdue"]
-    expect tab.texts(css(".standing.is-due_soon")) == ["Due today", "Due tomorrow", "Due in 3 days"]
-    expect tab.texts(css(".standing.is-on_track")) == ["Due in 4 days"]
+    expect tab.texts(css(".clock-cell.is-overdue")) == ["1 day overdue"]
+    expect tab.texts(css(".clock-cell.is-due_soon"))
+      == ["Due today", "Due tomorrow", "Due in 3 days"]
+    expect tab.texts(css(".clock-cell.is-on_track")) == ["Due in 4 days"]
     expect tab.texts(css(".tie-label")) == ["1d late", "today", "in 1d", "in 3d", "in 4d"]
     expect tab.attribute(css(".ties"), "aria-label") == "A line for each pair. Overdue: 1 of 6."
     expect tab.attribute(css(".is-overdue .used"), "stroke-dasharray") == "100 100"

@@ -1,6 +1,7 @@
-// How each day of a period stood for one pair.
+// What kind of day each day of a period was for one pair.
 part proofs/pair_record
 
+import json { Json }
 import time { Date }
 import ../share/period { Period }
 import ./clocks { Countdown }
@@ -8,7 +9,7 @@ import ./group { Child, Group, Interval, Pair }
 import ./visit { Visit }
 
 // A day is the first of these that fits.
-pub type Standing = not_both_in_group | kept_apart | same_home | overdue | on_time
+pub type DayKind = not_both_in_group | kept_apart | same_home | overdue | on_time
 
 pub data Counts {
   not_both_in_group: Int,
@@ -18,8 +19,11 @@ pub data Counts {
   on_time: Int,
 }
 
-// Days in a row that stood alike.
-pub data Run { standing: Standing, days: Period }
+// Days in a row of one kind.
+pub data Run { kind: DayKind, days: Period }
+
+// A reply has always spelled it this way, and a page that's open during a deploy expects it.
+pub Run is Json { kind as "standing" }
 
 // It's late if its day would otherwise have been overdue.
 pub data Meeting { key date: Date, is_late: Bool, was_kept_apart: Bool }
@@ -47,42 +51,40 @@ pub fn PairRecord.new(
 ) -> PairRecord {
   spec days = period.days()
   claim result.pair == Pair { first_id: a.id, second_id: b.id }
-  claim result.counts.are_of(days.map(day => standing_of(group, visits, a, b, day)))
+  claim result.counts.are_of(days.map(day => kind_by_rule(group, visits, a, b, day)))
   claim are_meetings_of(result.meetings, group, visits, a, b, period)
   claim are_intervals_of(result.intervals, group, a.id, b.id, days)
 
   met = days_met(visits, a, b)
   partings = clocks.partings(a, b)
-  standings = period.days().map(day => standing(group, a, b, latest(met, day), partings, day))
-  prove every at, day in days { standings[at] == standing_of(group, visits, a, b, day) } by {
+  kinds = period.days().map(day => kind_of_day(group, a, b, latest(met, day), partings, day))
+  prove every at, day in days { kinds[at] == kind_by_rule(group, visits, a, b, day) } by {
     follows_the_rule(group, visits, a, b, latest(met, day), day)
   }
 
-  prove standings == days.map(day => standing_of(group, visits, a, b, day))
-  runs = runs_of(period.days(), standings)
+  prove kinds == days.map(day => kind_by_rule(group, visits, a, b, day))
+  runs = runs_of(period.days(), kinds)
   PairRecord {
     pair: Pair { first_id: a.id, second_id: b.id },
     names: "{a.name} and {b.name}",
     intervals: intervals_in(period, group, a.id, b.id),
-    counts: counts_of(standings),
-    longest_overdue: runs
-      .filter(run => run.standing is :overdue)
-      .min_by(run => -run.days.size())?.days,
+    counts: counts_of(kinds),
+    longest_overdue: runs.filter(run => run.kind is :overdue).min_by(run => -run.days.size())?.days,
     runs,
     meetings: meetings_in(period, group, a, b, met),
   }
 }
 
-spec fn Counts.are_of(self, standings: [Standing]) -> Bool {
-  @not_both_in_group == standings.count(it => it == :not_both_in_group)
-    and @kept_apart == standings.count(it => it == :kept_apart)
-    and @same_home == standings.count(it => it == :same_home)
-    and @overdue == standings.count(it => it == :overdue)
-    and @on_time == standings.count(it => it == :on_time)
+spec fn Counts.are_of(self, kinds: [DayKind]) -> Bool {
+  @not_both_in_group == kinds.count(it => it == :not_both_in_group)
+    and @kept_apart == kinds.count(it => it == :kept_apart)
+    and @same_home == kinds.count(it => it == :same_home)
+    and @overdue == kinds.count(it => it == :overdue)
+    and @on_time == kinds.count(it => it == :on_time)
 }
 
 // The rule for one day, in the owner's words. It shares none of the code that starts a clock.
-pub spec fn standing_of(group: Group, visits: [Visit], a: Child, b: Child, day: Date) -> Standing {
+pub spec fn kind_by_rule(group: Group, visits: [Visit], a: Child, b: Child, day: Date) -> DayKind {
   if not a.was_in_group(day) or not b.was_in_group(day) { return :not_both_in_group }
   if group.kept_apart_on(a.id, b.id, day) { return :kept_apart }
   if a.home_on(day) == b.home_on(day) { return :same_home }
@@ -183,7 +185,7 @@ fn meetings_in(period: Period, group: Group, a: Child, b: Child, met: [Date]) ->
     previous = if at == 0 { none } else { some(met[at - 1]) }
     meetings.push(Meeting {
       date: day,
-      is_late: standing(group, a, b, previous, partings, day) is :overdue,
+      is_late: kind_of_day(group, a, b, previous, partings, day) is :overdue,
       was_kept_apart: group.kept_apart_on(a.id, b.id, day),
     })
   }
@@ -226,14 +228,14 @@ fn latest(oldest_first: [Date], day: Date) -> Date? {
   if count == 0 { none } else { oldest_first[count - 1] }
 }
 
-fn standing(
+fn kind_of_day(
   group: Group,
   a: Child,
   b: Child,
   last_met: Date?,
   partings: [Date],
   day: Date,
-) -> Standing {
+) -> DayKind {
   (some(home_id), some(other_id)) = (a.home_on(day), b.home_on(day)) else return :not_both_in_group
   if group.kept_apart_on(a.id, b.id, day) { return :kept_apart }
   if home_id == other_id { return :same_home }
@@ -242,31 +244,31 @@ fn standing(
   if countdown.days_left(day) < 0 { :overdue } else { :on_time }
 }
 
-fn counts_of(standings: [Standing]) -> Counts {
-  claim result.are_of(standings)
+fn counts_of(kinds: [DayKind]) -> Counts {
+  claim result.are_of(kinds)
   claim result.not_both_in_group
       + result.kept_apart
       + result.same_home
       + result.overdue
       + result.on_time
-    == standings.size
+    == kinds.size
 
   Counts {
-    not_both_in_group: standings.count(it => it is :not_both_in_group),
-    kept_apart: standings.count(it => it is :kept_apart),
-    same_home: standings.count(it => it is :same_home),
-    overdue: standings.count(it => it is :overdue),
-    on_time: standings.count(it => it is :on_time),
+    not_both_in_group: kinds.count(it => it is :not_both_in_group),
+    kept_apart: kinds.count(it => it is :kept_apart),
+    same_home: kinds.count(it => it is :same_home),
+    overdue: kinds.count(it => it is :overdue),
+    on_time: kinds.count(it => it is :on_time),
   }
 }
 
-fn runs_of(days: [Date], standings: [Standing]) -> List<Run> {
+fn runs_of(days: [Date], kinds: [DayKind]) -> List<Run> {
   var runs = List<Run>()
   for at, day in days {
-    if runs.last()?.standing == standings[at] {
+    if runs.last()?.kind == kinds[at] {
       runs[runs.size - 1].days.last = day
     } else {
-      runs.push(Run { standing: standings[at], days: Period { first: day, last: day } })
+      runs.push(Run { kind: kinds[at], days: Period { first: day, last: day } })
     }
   }
 
@@ -315,7 +317,7 @@ pub proof fn today_agrees_with_the_clock(
   require every stay in b.stays() { stay.since <= today }
 
   // Only two who haven't left have a clock.
-  claim (standing_of(group, visits, a, b, today) is :overdue)
+  claim (kind_by_rule(group, visits, a, b, today) is :overdue)
     == (not a.has_left()
       and not b.has_left()
       and clocks.reading(group, visits, a, b).is_overdue(today))
@@ -331,7 +333,7 @@ pub proof fn later_visits_change_nothing(
 ) {
   require every visit in before { visit.date > day or after.has(visit) }
   require every visit in after { visit.date > day or before.has(visit) }
-  claim standing_of(group, after, a, b, day) == standing_of(group, before, a, b, day)
+  claim kind_by_rule(group, after, a, b, day) == kind_by_rule(group, before, a, b, day)
 
   prove every earlier: Date {
     earlier > day or met_on(after, a, b, earlier) == met_on(before, a, b, earlier)
@@ -354,10 +356,10 @@ pub proof fn a_later_move_changes_nothing(
   day: Date,
 ) {
   require moved.id == child.id, moved.earlier == child.stays(), moved.stay.since > day
-  claim standing_of(group, visits, moved, other, day)
-    == standing_of(group, visits, child, other, day)
-  claim standing_of(group, visits, other, moved, day)
-    == standing_of(group, visits, other, child, day)
+  claim kind_by_rule(group, visits, moved, other, day)
+    == kind_by_rule(group, visits, child, other, day)
+  claim kind_by_rule(group, visits, other, moved, day)
+    == kind_by_rule(group, visits, other, child, day)
 
   prove moved.home_on(day) == child.home_on(day)
 

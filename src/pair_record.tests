@@ -9,7 +9,7 @@ fn record(group: Group, visits: [Visit]) -> PairRecord {
 fn met_on(dates: [Str]) -> List<Visit> { dates.map(date => visit(date, ["Fox", "Hare"])) }
 
 fn strip(found: PairRecord) -> Text {
-  found.runs.map(run => "{run.days.size()} {run.standing.name}").join(", ")
+  found.runs.map(run => "{run.days.size()} {run.kind.name}").join(", ")
 }
 
 fn late_days(found: PairRecord) -> List<Date> {

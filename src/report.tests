@@ -54,6 +54,14 @@ test "a caregiver gets the caseworker's report, and an outsider learns nothing" 
   })
 }
 
+test "a reply names a run's kind of day as earlier releases did" {
+  play(() => {
+    family = in_three_homes()
+    reply = family.cass.post_call(Server.report.of_group(family.id, none))
+    expect reply.contains(`"standing":"overdue"`)
+  })
+}
+
 test "two who were never in the group together are each listed, but not as a pair" {
   var mole = child("Mole", "Birch")
   mole.stay.since = day("02-01")

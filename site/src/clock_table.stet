@@ -10,7 +10,7 @@ data ClockRow {
   id: Text,
   names: Text,
   status: Status,
-  standing: Text,
+  clock_text: Text,
   due: time.Date?,
   last_together: Text,
   schedule: Text,
@@ -24,7 +24,7 @@ fn row_for(clock: ShownClock) -> ClockRow {
     id: "{clock.pair.first_id} {clock.pair.second_id}",
     names: clock.names,
     status: clock.status,
-    standing: wording.standing(clock),
+    clock_text: wording.clock_text(clock),
     due: clock.timing?.due,
     last_together: clock.timing.map(last_together) else "",
     schedule: clock.timing.map(timing => wording.how_often(timing.interval)) else "",
@@ -46,7 +46,7 @@ pub view ClockTable(clocks: [ShownClock]) {
   live rows = clocks.map(row_for)
   live columns = [
     data_table.column("names", "Pair"),
-    data_table.column("standing", "Clock", sortable: false, cell_class: "card-top"),
+    data_table.column("clock_text", "Clock", sortable: false, cell_class: "card-top"),
     data_table.column("due", "Next due"),
     data_table.column("last_together", "Last together", sortable: false),
     data_table.column("schedule", "Should meet", sortable: false, cell_class: "wide-only"),
@@ -57,7 +57,7 @@ pub view ClockTable(clocks: [ShownClock]) {
     view cell(row, field) {
       match field {
         "names" => <b>{row.names}</b>
-        "standing" => <Standing row={row}/>
+        "clock_text" => <ClockCell row={row}/>
         "due" => if row.due is some(due) { {locale.date(due)} }
         else => "{@table.cell_text(row, field)}"
       }
@@ -67,8 +67,8 @@ pub view ClockTable(clocks: [ShownClock]) {
 }
 
 // The dial fills as a pair's days run out.
-view Standing(row: ClockRow) {
-  <span class="standing is-{row.status.name}">
+view ClockCell(row: ClockRow) {
+  <span class="clock-cell is-{row.status.name}">
     <svg viewBox="0 0 20 20" width="20" aria-hidden="true">
       <circle class="rim" cx="10" cy="10" r="9"/>
       <circle
@@ -80,6 +80,6 @@ view Standing(row: ClockRow) {
         stroke-dasharray="{row.percent_used} 100"
       />
     </svg>
-    {row.standing}
+    {row.clock_text}
   </span>
 }

@@ -16,12 +16,12 @@ pub view GroupTile(group: GroupCard) {
         <small class="muted">
           "{@children.size.with_noun("child", "children")} · {group.caseworker}"
         </small>
-        <StandingBadge clocks={group.overview.clocks}/>
+        <OverdueBadge clocks={group.overview.clocks}/>
       </div>
       <Ties overview={group.overview} is_small={true}/>
     </div>
     if group.overview.clocks.first() is some(clock) and clock.timing is not none {
-      <p><Icon name={icons.clock}/>"{clock.names}: {wording.standing(clock)}"</p>
+      <p><Icon name={icons.clock}/>"{clock.names}: {wording.clock_text(clock)}"</p>
     }
     if @children.any(child => child.is_most_left_out) {
       <p class="left-out">
@@ -40,7 +40,7 @@ pub view GroupTile(group: GroupCard) {
   </li>
 }
 
-view StandingBadge(clocks: [ShownClock]) {
+view OverdueBadge(clocks: [ShownClock]) {
   overdue = clocks.count(clock => clock.status is :overdue)
 
   if clocks.is_empty() {

@@ -15,16 +15,16 @@ import ../../src/plans
 view OverviewScreen(id: Text) at "/groups/{id}" in GroupLayout {
   live group = await Server.groups.heading(id)
   live planned = await Server.plans.list(id)
-  live standing = await Server.overview.of_group(id)
+  live overview = await Server.overview.of_group(id)
   live proposal = await Server.gatherings.proposed(id)
 
-  if @standing.visits_to_review > 0 {
+  if @overview.visits_to_review > 0 {
     <p class="alert danger">
-      <a href="/groups/{id}/visits">{wording.to_review(@standing.visits_to_review)}</a>
+      <a href="/groups/{id}/visits">{wording.to_review(@overview.visits_to_review)}</a>
     </p>
   }
   <PlanList group={@group} planned={@planned}/>
-  if @standing.clocks.is_empty() {
+  if @overview.clocks.is_empty() {
     <div class="empty">
       <Icon name={icons.clock}/>
       <p>"The clocks start once two children are listed."</p>
@@ -32,9 +32,9 @@ view OverviewScreen(id: Text) at "/groups/{id}" in GroupLayout {
     </div>
   } else {
     <div class="columns summary">
-      <div class="card stack"><Ties overview={@standing}/></div>
+      <div class="card stack"><Ties overview={@overview}/></div>
       <div class="stack">
-        <LeftOutCard children={@standing.children}/>
+        <LeftOutCard children={@overview.children}/>
         <ProposalCard group={@group} proposal={@proposal} planned={@planned}/>
       </div>
     </div>
@@ -43,10 +43,10 @@ view OverviewScreen(id: Text) at "/groups/{id}" in GroupLayout {
         <h2>"Every pair's clock"</h2>
         <p>"A visit resets a clock only if both of them were there."</p>
       </hgroup>
-      <ClockTable clocks={@standing.clocks}/>
+      <ClockTable clocks={@overview.clocks}/>
     </section>
-    if @standing.children.any(child => child.gatherings > 0) {
-      <AttendanceSection children={@standing.children}/>
+    if @overview.children.any(child => child.gatherings > 0) {
+      <AttendanceSection children={@overview.children}/>
     }
   }
 }

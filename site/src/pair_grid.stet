@@ -29,7 +29,7 @@ pub view PairGrid(overview: Overview, is_small: Bool = false) {
             <Square
               status={clock.status}
               days_late={if @has_room { clock.timing.map(it => -it.days_left) } else { none }}
-              data-tip="{clock.names}: {wording.standing(clock)}"
+              data-tip="{clock.names}: {wording.clock_text(clock)}"
             />
           }
         }

@@ -1,12 +1,12 @@
 // Each pair's part of the report.
 import locale
 import ../../share/period { Period }
-import ../../src/pair_record { Counts, DatedInterval, Meeting, PairRecord, Standing }
+import ../../src/pair_record { Counts, DatedInterval, Meeting, PairRecord, DayKind }
 import ./period_strip { Strip, StripPatterns, Swatch }
 import ./wording
 
-fn count_of(counts: Counts, standing: Standing) -> Int {
-  match standing {
+fn count_of(counts: Counts, kind: DayKind) -> Int {
+  match kind {
     :not_both_in_group => counts.not_both_in_group
     :kept_apart => counts.kept_apart
     :same_home => counts.same_home
@@ -33,10 +33,10 @@ view PairCard(record: PairRecord, period: Period) {
   <article class="card stack pair">
     <h3>{record.names}</h3>
     <dl class="counts">
-      for standing in Standing.all.reversed() {
+      for kind in DayKind.all.reversed() {
         <div>
-          <dt><Swatch standing={standing}/>{wording.kind_of_day(standing)}</dt>
-          <dd>{wording.days(count_of(record.counts, standing))}</dd>
+          <dt><Swatch kind={kind}/>{wording.kind_of_day(kind)}</dt>
+          <dd>{wording.days(count_of(record.counts, kind))}</dd>
         </div>
       }
     </dl>

@@ -3,7 +3,7 @@
 import locale
 import time { Date }
 import ../../share/period { Period }
-import ../../src/pair_record { Run, Standing }
+import ../../src/pair_record { Run, DayKind }
 import ./wording
 
 // The patterns that the strips and swatches refer to. Draw this once on a screen.
@@ -27,7 +27,7 @@ pub view StripPatterns() {
 }
 
 // How far down the strip each kind starts, as a percentage.
-table top(standing: Standing) -> Int {
+table top(kind: DayKind) -> Int {
   :overdue or :kept_apart => 0
   :same_home              => 30
   :on_time                => 60
@@ -42,23 +42,23 @@ fn offset(period: Period, day: Date) -> Text {
   share_of(period, time.days_between(period.first, day))
 }
 
-view Band(standing: Standing, x: Str = "0", width: Str = "100%", ...rect) {
+view Band(kind: DayKind, x: Str = "0", width: Str = "100%", ...rect) {
   <rect
-    class="band {standing.name}"
+    class="band {kind.name}"
     x={x}
-    y="{top(standing)}%"
+    y="{top(kind)}%"
     width={width}
-    height="{100 - top(standing)}%"
+    height="{100 - top(kind)}%"
     ...
   />
 }
 
-pub view Swatch(standing: Standing) {
-  <svg class="swatch" aria-hidden="true"><Band standing={standing}/></svg>
+pub view Swatch(kind: DayKind) {
+  <svg class="swatch" aria-hidden="true"><Band kind={kind}/></svg>
 }
 
 fn describe(run: Run) -> Text {
-  "{wording.kind_of_day(run.standing)}: {wording.span(run.days)}"
+  "{wording.kind_of_day(run.kind)}: {wording.span(run.days)}"
 }
 
 pub view Strip(runs: [Run], period: Period) {
@@ -66,7 +66,7 @@ pub view Strip(runs: [Run], period: Period) {
     <svg class="bands" role="img" aria-label={runs.map(describe).join(". ")}>
       for run in runs key run.days.first {
         <Band
-          standing={run.standing}
+          kind={run.kind}
           x={offset(period, run.days.first)}
           width={share_of(period, run.days.size())}
           data-tip={describe(run)}

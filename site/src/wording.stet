@@ -3,7 +3,7 @@ import locale
 import time
 import ../../share/period { Period }
 import ../../src/overview { ShownClock, Status }
-import ../../src/pair_record { Standing }
+import ../../src/pair_record { DayKind }
 
 pub fn days(count: Int) -> Text { count.with_noun("day", "days") }
 
@@ -33,7 +33,7 @@ pub table status_label(status: Status) -> Str {
   :kept_apart => "Kept apart"
 }
 
-pub table kind_of_day(standing: Standing) -> Str {
+pub table kind_of_day(kind: DayKind) -> Str {
   :not_both_in_group => "Not both in the group"
   :kept_apart        => "Kept apart"
   :same_home         => "Sharing a home"
@@ -41,7 +41,7 @@ pub table kind_of_day(standing: Standing) -> Str {
   :on_time           => "On time"
 }
 
-pub fn standing(clock: ShownClock) -> Text {
+pub fn clock_text(clock: ShownClock) -> Text {
   timing = clock.timing else return status_label(clock.status)
   match timing.days_left {
     0 => "Due today"

@@ -19,8 +19,8 @@ proof fn follows_the_rule(
   day: Date,
 ) {
   require is_last_meeting(visits, a, b, day, last_met)
-  claim standing(group, a, b, last_met, clocks.partings(a, b), day)
-    == standing_of(group, visits, a, b, day)
+  claim kind_of_day(group, a, b, last_met, clocks.partings(a, b), day)
+    == kind_by_rule(group, visits, a, b, day)
 
   if a.home_on(day) != b.home_on(day) {
     last_parted = clocks.partings(a, b).filter(it => it <= day).max()
