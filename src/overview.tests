@@ -30,7 +30,7 @@ test "the drawing joins each pair by its own kind of line" with test_tabs {
   play(() => {
     family = with_history()
     tab = family.bo.open_tab("/groups/{family.id}")
-    expect tab.texts(css(".tie-label")) == ["45d late", "26d late", "in 2d", "in 12d"]
+    expect tab.texts(css(".line-label")) == ["45d late", "26d late", "in 2d", "in 12d"]
     joined = ["same_home", "kept_apart", "due_soon", "on_track"].map(status => {
       "{child_at_end(tab, status, 1)} {child_at_end(tab, status, 2)}"
     })
@@ -40,7 +40,7 @@ test "the drawing joins each pair by its own kind of line" with test_tabs {
 }
 
 fn child_at_end(tab: BrowserTab, status: Str, end: Int) -> Text {
-  line = css(".ties line.is-{status}")
+  line = css(".pair-ring line.is-{status}")
   (x, y) = (tab.attribute(line, "x{end}") else "", tab.attribute(line, "y{end}") else "")
   tab.texts(css("[transform='translate({x} {y})'] .name")).join("")
 }
@@ -155,8 +155,9 @@ test "a pair is on track, due soon for three days, due, and overdue the day afte
     expect tab.texts(css(".clock-cell.is-due_soon"))
       == ["Due today", "Due tomorrow", "Due in 3 days"]
     expect tab.texts(css(".clock-cell.is-on_track")) == ["Due in 4 days"]
-    expect tab.texts(css(".tie-label")) == ["1d late", "today", "in 1d", "in 3d", "in 4d"]
-    expect tab.attribute(css(".ties"), "aria-label") == "A line for each pair. Overdue: 1 of 6."
+    expect tab.texts(css(".line-label")) == ["1d late", "today", "in 1d", "in 3d", "in 4d"]
+    expect tab.attribute(css(".pair-ring"), "aria-label")
+      == "A line for each pair. Overdue: 1 of 6."
     expect tab.attribute(css(".is-overdue .used"), "stroke-dasharray") == "100 100"
   })
 }
@@ -313,7 +314,7 @@ test "children whose names start alike get circles that differ" with test_tabs {
 test "five children get a ring and six a grid, not counting one who has left" with test_tabs {
   play(() => {
     var family = Woodland()
-    (lines, squares) = (css(".ties line"), css(".pair-grid .square"))
+    (lines, squares) = (css(".pair-ring line"), css(".pair-grid .square"))
     family.add_child("Mole", "Cedar")
     tab = family.ann.open_tab("/groups/{family.id}")
     expect (tab.count(lines), tab.count(squares)) == (10, 0)
@@ -344,7 +345,7 @@ test "eight children get a square for each pair in place of the lines" with test
     family.move("Hedgehog", "Wren's home", "02-01")
     family.keep_apart("Wren", "Heron")
     tab = family.ann.open_tab("/groups/{family.id}")
-    expect tab.count(css(".tie")) == 0 and tab.count(css(".pair-grid .square")) == 28
+    expect tab.count(css(".pair-line")) == 0 and tab.count(css(".pair-grid .square")) == 28
     expect tab.texts(css(".initial")) == ["F", "Ha", "He", "Hr", "O", "G", "W", "M"]
     expect tab.texts(css(".left-out .name")) == ["Hedgehog", "Great Spotted Woodpecker", "Mole"]
     expect tab.attribute(css(".pair-grid"), "aria-label")

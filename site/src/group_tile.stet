@@ -3,7 +3,7 @@ import icons { Icon }
 import ../../src/caseload { GroupCard }
 import ../../src/overview { ShownClock }
 import ./attendance_views
-import ./ties { Ties }
+import ./group_drawing { GroupDrawing }
 import ./wording
 
 pub view GroupTile(group: GroupCard) {
@@ -18,7 +18,7 @@ pub view GroupTile(group: GroupCard) {
         </small>
         <OverdueBadge clocks={group.overview.clocks}/>
       </div>
-      <Ties overview={group.overview} is_small={true}/>
+      <GroupDrawing overview={group.overview} is_small={true}/>
     </div>
     if group.overview.clocks.first() is some(clock) and clock.timing is not none {
       <p><Icon name={icons.clock}/>"{clock.names}: {wording.clock_text(clock)}"</p>

@@ -3,10 +3,10 @@ import icons { Icon }
 import ../../src/overview
 import ./attendance_views { AttendanceSection, LeftOutCard }
 import ./clock_table { ClockTable }
+import ./group_drawing { GroupDrawing }
 import ./group_layout { GroupLayout }
 import ./plan_list { PlanList }
 import ./proposal_card { ProposalCard }
-import ./ties { Ties }
 import ./wording
 import ../../src/gatherings
 import ../../src/groups
@@ -32,7 +32,7 @@ view OverviewScreen(id: Text) at "/groups/{id}" in GroupLayout {
     </div>
   } else {
     <div class="columns summary">
-      <div class="card stack"><Ties overview={@overview}/></div>
+      <div class="card stack"><GroupDrawing overview={@overview}/></div>
       <div class="stack">
         <LeftOutCard children={@overview.children}/>
         <ProposalCard group={@group} proposal={@proposal} planned={@planned}/>

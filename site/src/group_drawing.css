@@ -1,15 +1,15 @@
-.ties { display: block; width: 100%; max-height: 26rem; margin: auto; overflow: visible }
+.pair-ring { display: block; width: 100%; max-height: 26rem; margin: auto; overflow: visible }
 text { text-anchor: middle; dominant-baseline: central }
 
 /* Each kind of line has its own weight or dashes, so that color isn't the only sign. */
-.tie { stroke: var(--clock); stroke-width: 2; stroke-linecap: round }
-.tie.is-overdue { stroke-width: 4; stroke-dasharray: 7 9 }
-.tie.is-due_soon { stroke-width: 4 }
-.tie.is-same_home { stroke-width: 8; opacity: 0.35 }
-.tie.is-kept_apart { stroke-dasharray: 0.1 6 }
+.pair-line { stroke: var(--clock); stroke-width: 2; stroke-linecap: round }
+.pair-line.is-overdue { stroke-width: 4; stroke-dasharray: 7 9 }
+.pair-line.is-due_soon { stroke-width: 4 }
+.pair-line.is-same_home { stroke-width: 8; opacity: 0.35 }
+.pair-line.is-kept_apart { stroke-dasharray: 0.1 6 }
 
-.tie-label rect { fill: color-mix(in oklab, var(--clock) 10%, var(--card)); stroke: var(--clock) }
-.tie-label text { fill: var(--foreground); font-size: 12.5px; font-weight: 600 }
+.line-label rect { fill: color-mix(in oklab, var(--clock) 10%, var(--card)); stroke: var(--clock) }
+.line-label text { fill: var(--foreground); font-size: 12.5px; font-weight: 600 }
 
 .face circle { fill: var(--primary); stroke: var(--card); stroke-width: 4 }
 .left-out circle { fill: var(--left-out) }
@@ -22,7 +22,7 @@ text { text-anchor: middle; dominant-baseline: central }
 .thumbnail { flex: none; width: 8.5rem; margin: -0.6rem }
 .thumbnail :is(.name, .place) { display: none }
 .thumbnail .face { scale: 1.8 }
-.thumbnail .tie { stroke-width: 7 }
+.thumbnail .pair-line { stroke-width: 7 }
 .thumbnail .is-overdue { stroke-dasharray: 12 16 }
 .thumbnail .is-kept_apart { stroke-dasharray: 0.1 16 }
 

@@ -21,12 +21,12 @@ fn place_of(children: [Sibling], id: Str) -> Point? {
   place(try children.find_where(child => child.id == id), children.size)
 }
 
-pub view Ties(overview: Overview, is_small: Bool = false) {
+pub view GroupDrawing(overview: Overview, is_small: Bool = false) {
   if overview.children.size > most_children_in_a_ring {
     <PairGrid overview={overview} is_small={is_small}/>
   } else {
     <Ring overview={overview} is_small={is_small}/>
-    if not is_small { <TiesKey/> }
+    if not is_small { <RingKey/> }
   }
 }
 
@@ -36,18 +36,18 @@ view Ring(overview: Overview, is_small: Bool) {
   live overdue = overview.clocks.count(clock => clock.status is :overdue)
 
   <svg
-    class="ties"
+    class="pair-ring"
     class.thumbnail={is_small}
     viewBox="-240 -190 480 380"
     role="img"
     aria-label="A line for each pair. Overdue: {@overdue} of {overview.clocks.size}."
   >
     for clock in overview.clocks.reversed() key clock.pair {
-      <Tie children={overview.children} clock={clock}/>
+      <PairLine children={overview.children} clock={clock}/>
     }
     if not is_small {
       for clock in overview.clocks key clock.pair {
-        <TieLabel children={overview.children} clock={clock}/>
+        <LineLabel children={overview.children} clock={clock}/>
       }
     }
     for at, child in overview.children {
@@ -56,14 +56,14 @@ view Ring(overview: Overview, is_small: Bool) {
   </svg>
 }
 
-view Tie(children: [Sibling], clock: ShownClock) {
+view PairLine(children: [Sibling], clock: ShownClock) {
   from = place_of(children, clock.pair.first_id) else return
   to = place_of(children, clock.pair.second_id) else return
 
-  <line class="tie is-{clock.status.name}" x1={from.x} y1={from.y} x2={to.x} y2={to.y}/>
+  <line class="pair-line is-{clock.status.name}" x1={from.x} y1={from.y} x2={to.x} y2={to.y}/>
 }
 
-view TieLabel(children: [Sibling], clock: ShownClock) {
+view LineLabel(children: [Sibling], clock: ShownClock) {
   from = place_of(children, clock.pair.first_id) else return
   to = place_of(children, clock.pair.second_id) else return
   timing = clock.timing else return
@@ -72,7 +72,7 @@ view TieLabel(children: [Sibling], clock: ShownClock) {
   along = if children.size == 4 and from.x == -to.x and from.y == -to.y { 0.3 } else { 0.5 }
   (x, y) = (from.x + (to.x - from.x) * along, from.y + (to.y - from.y) * along)
 
-  <g class="tie-label is-{clock.status.name}">
+  <g class="line-label is-{clock.status.name}">
     <rect x={x - 31.0} y={y - 11.0} width="62" height="22" rx="11"/>
     <text x={x} y={y}>
       if timing.days_left < 0 {
@@ -107,12 +107,12 @@ fn shortened(name: Str) -> Text {
   if name.char_count() > 16 { "{first_letters(name, 15)}…" } else { name }
 }
 
-view TiesKey() {
+view RingKey() {
   <ul class="key">
     for status in Status.all {
       <li>
         <svg viewBox="0 0 28 10" width="28" aria-hidden="true">
-          <line class="tie is-{status.name}" x1="4" y1="5" x2="24" y2="5"/>
+          <line class="pair-line is-{status.name}" x1="4" y1="5" x2="24" y2="5"/>
         </svg>
         {wording.status_label(status)}
       </li>
