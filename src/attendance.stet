@@ -3,10 +3,11 @@ import time { Date }
 import ./group { Child, Group }
 import ./visit { Visit }
 
-// A day with at least one logged visit. Two homes may well tick one afternoon differently.
-pub data Gathering { date: Date, visits: List<Visit> }
+// A day with at least one logged visit, unlike a gathering that's only proposed or planned. Two
+// homes may well tick one afternoon differently.
+pub data HeldGathering { date: Date, visits: List<Visit> }
 
-pub fn gatherings(visits: [Visit]) -> List<Gathering> {
+pub fn held_gatherings(visits: [Visit]) -> List<HeldGathering> {
   // The oldest comes first, and no day is there twice.
   claim every at in 1..result.size { result[at - 1].date < result[at].date }
 
@@ -20,7 +21,7 @@ pub fn gatherings(visits: [Visit]) -> List<Gathering> {
       and (every visit in gathering.visits { visits.has(visit) and visit.date == gathering.date })
   }
 
-  var held = List<Gathering>()
+  var held = List<HeldGathering>()
   oldest_first = visits.sorted_by(it => it.date)
   for at, visit in oldest_first {
     invariant every i in 1..held.size { held[i - 1].date < held[i].date }
@@ -32,7 +33,7 @@ pub fn gatherings(visits: [Visit]) -> List<Gathering> {
     if held.last()?.date == visit.date {
       held[held.size - 1].visits.push(visit)
     } else {
-      held.push(Gathering { date: visit.date, visits: [visit] })
+      held.push(HeldGathering { date: visit.date, visits: [visit] })
     }
   }
 
@@ -44,7 +45,7 @@ pub fn gatherings(visits: [Visit]) -> List<Gathering> {
 // good.
 pub type Mark = came | missed | kept_away | not_in_group
 
-pub fn mark(group: Group, child: Child, gathering: Gathering) -> Mark {
+pub fn mark(group: Group, child: Child, gathering: HeldGathering) -> Mark {
   if gathering.had(child) { return :came }
   if not child.was_in_group(gathering.date) { return :not_in_group }
   could_join_none = gathering.visits.all(
@@ -53,9 +54,11 @@ pub fn mark(group: Group, child: Child, gathering: Gathering) -> Mark {
   if could_join_none { :kept_away } else { :missed }
 }
 
-fn Gathering.had(self, child: Child) -> Bool { @visits.any(visit => visit.child_ids.has(child.id)) }
+fn HeldGathering.had(self, child: Child) -> Bool {
+  @visits.any(visit => visit.child_ids.has(child.id))
+}
 
-pub fn missed(held: [Gathering], child: Child) -> Size {
+pub fn missed(held: [HeldGathering], child: Child) -> Size {
   claim result == held.count(gathering => {
     child.was_in_group(gathering.date)
       and (every visit in gathering.visits { not visit.child_ids.has(child.id) })
@@ -65,7 +68,7 @@ pub fn missed(held: [Gathering], child: Child) -> Size {
 }
 
 // Those who have missed the most gatherings. If all have missed as many, nobody is singled out.
-pub fn most_left_out(everyone: [Child], held: [Gathering]) -> List<Child> {
+pub fn most_left_out(everyone: [Child], held: [HeldGathering]) -> List<Child> {
   claim every child in result { everyone.has(child) }
   claim every child in everyone {
     result.has(child)
@@ -82,7 +85,7 @@ pub fn most_left_out(everyone: [Child], held: [Gathering]) -> List<Child> {
 // A child who was at a visit never counts as missing that day.
 pub proof fn coming_counts(group: Group, visits: [Visit], child: Child, visit: Visit) {
   require visits.has(visit), visit.child_ids.has(child.id)
-  claim every gathering in gatherings(visits) {
+  claim every gathering in held_gatherings(visits) {
     if gathering.date == visit.date { mark(group, child, gathering) is :came }
   }
 }

@@ -3,7 +3,7 @@ import ./overview { Overview }
 import ./proposal
 
 fn named(group: Group, visits: [Visit]) -> Text {
-  most_left_out(group.current_children(), gatherings(visits)).map(it => it.id).join(" ")
+  most_left_out(group.current_children(), held_gatherings(visits)).map(it => it.id).join(" ")
 }
 
 test "whoever has missed the most is named, and so is anyone who ties with them" {
@@ -24,7 +24,7 @@ test "a child misses only the gatherings from while they were in the group" {
   mole.stay.since = day("01-10")
   mole = moved(moved(mole, none, "02-01"), "Cedar", "02-20")
   marks = ["01-09", "01-10", "01-31", "02-01", "02-20"].map(
-    date => mark(woodland(), mole, gatherings([visit(date, ["Fox", "Otter"])])[0])
+    date => mark(woodland(), mole, held_gatherings([visit(date, ["Fox", "Otter"])])[0])
   )
   expect marks == [:not_in_group, :missed, :missed, :not_in_group, :missed]
 }
@@ -32,7 +32,7 @@ test "a child misses only the gatherings from while they were in the group" {
 test "an absence counts even if a sibling whom they're kept apart from was there" {
   group = Group { ..woodland(), kept_apart: [pair("Fox", "Hare")] }
   without_hare = visit("02-01", ["Fox", "Wren", "Otter"])
-  expect mark(group, child("Hare", "Cedar"), gatherings([without_hare])[0]) is :kept_away
+  expect mark(group, child("Hare", "Cedar"), held_gatherings([without_hare])[0]) is :kept_away
   expect named(group, [without_hare]) == "Hare"
 }
 
@@ -46,7 +46,7 @@ test "an absence is of the kept-apart kind by that day's orders" {
 
   group.set(:order(pair("Hare", "Wren"), true), day("01-15"))
   marks = ["01-09", "01-10", "01-19", "01-20", "02-01", "02-09", "02-10"].map(
-    date => mark(group, child("Hare", "Cedar"), gatherings([visit(date, ["Fox", "Otter"])])[0])
+    date => mark(group, child("Hare", "Cedar"), held_gatherings([visit(date, ["Fox", "Otter"])])[0])
   )
   expect marks == [:kept_away, :missed, :missed, :kept_away, :kept_away, :kept_away, :missed]
 }

@@ -2,7 +2,7 @@
 import time { Date }
 import server/backend { Now, User }
 import ./access
-import ./attendance { Gathering, Mark }
+import ./attendance { HeldGathering, Mark }
 import ./clocks { Countdown, PairClock, Reading, Start }
 import ./group { Child, Group, Pair }
 import ./state { State }
@@ -59,7 +59,7 @@ pub spec fn is_of_saved_group(
 
 pub fn Overview.new(group: Group, visits: [Visit], today: Date) -> Overview {
   spec everyone = group.current_children()
-  spec days = attendance.gatherings(visits)
+  spec days = attendance.held_gatherings(visits)
 
   // Each child is listed with their own count, and just those who have missed the most are marked.
   claim result.children.size == everyone.size
@@ -76,7 +76,7 @@ pub fn Overview.new(group: Group, visits: [Visit], today: Date) -> Overview {
   claim result.visits_to_review
     == visits.count(visit => visit.contacts.size > 0 and not visit.is_reviewed)
 
-  held = attendance.gatherings(visits)
+  held = attendance.held_gatherings(visits)
   left_out = attendance.most_left_out(group.current_children(), held)
   children = group.current_children().map(child => sibling(group, held, child, left_out.has(child)))
   Overview {
@@ -120,7 +120,7 @@ fn absences(children: [Sibling], clock: PairClock) -> Int {
   })
 }
 
-fn sibling(group: Group, held: [Gathering], child: Child, is_most_left_out: Bool) -> Sibling {
+fn sibling(group: Group, held: [HeldGathering], child: Child, is_most_left_out: Bool) -> Sibling {
   home = group.homes.first_where(it => it.id == child.stay.home_id)
     else panic("a home that a child lives in can't be removed")
   marks: List<(Date, Mark)> =

@@ -1,6 +1,6 @@
 // The gathering that would do the most good next.
 import time { Date }
-import ./attendance { Gathering }
+import ./attendance { HeldGathering }
 import ./clocks { Countdown, PairClock }
 import ./group { Child, Group }
 import ./visit { Visit }
@@ -9,7 +9,7 @@ pub data Proposal { around: PairClock, child_ids: List<Text> }
 
 pub fn propose(group: Group, visits: [Visit]) -> Proposal? {
   spec every_clock = clocks.all(group, visits)
-  spec days = attendance.gatherings(visits)
+  spec days = attendance.held_gatherings(visits)
   claim (result is none) == (every clock in every_clock { clock.reading is not :running(_) })
 
   // It's built around the pair whose visit is due soonest, and has them both.
@@ -57,7 +57,7 @@ pub fn propose(group: Group, visits: [Visit]) -> Proposal? {
     }
   }
 
-  held = attendance.gatherings(visits)
+  held = attendance.held_gatherings(visits)
   running = clocks.all(group, visits).filter(clock => clock.reading is :running(_))
   around = try running.min_by(clock => {
     first_missed = attendance.missed(held, clock.first)
@@ -70,13 +70,13 @@ pub fn propose(group: Group, visits: [Visit]) -> Proposal? {
   Proposal { around, child_ids }
 }
 
-spec fn absences(held: [Gathering], clock: PairClock) -> Int {
+spec fn absences(held: [HeldGathering], clock: PairClock) -> Int {
   attendance.missed(held, clock.first) + attendance.missed(held, clock.second)
 }
 
 // Starts with two children, and adds every sibling who can join them. If two of those are kept
 // apart from each other, the place goes to the one who has missed more.
-pub fn gather(group: Group, held: [Gathering], a: Text, b: Text) -> List<Text> {
+pub fn gather(group: Group, held: [HeldGathering], a: Text, b: Text) -> List<Text> {
   proved require not group.keeps_apart(a, b)
   claim result.has(a) and result.has(b)
   claim has_no_pair_kept_apart(group, result)
@@ -125,7 +125,7 @@ pub spec fn is_current_child(group: Group, id: Text) -> Bool {
 
 spec fn gives_way_fairly(
   group: Group,
-  held: [Gathering],
+  held: [HeldGathering],
   a: Text,
   b: Text,
   ids: [Text],
@@ -139,7 +139,7 @@ spec fn gives_way_fairly(
 
 spec fn comes_before(
   group: Group,
-  held: [Gathering],
+  held: [HeldGathering],
   a: Text,
   b: Text,
   id: Text,

@@ -3,7 +3,7 @@ import time { Date }
 import server/backend { Now, User }
 import ../share/period { Period }
 import ./access
-import ./attendance { Gathering }
+import ./attendance { HeldGathering }
 import ./group { Child, Group }
 import ./pair_record { PairRecord }
 import ./state { State }
@@ -52,7 +52,7 @@ pub fn Report.new(group: Group, visits: [Visit], period: Period) -> Report {
   }
 
   records = pairs_in(group, period).map(((a, b)) => PairRecord(group, visits, a, b, period))
-  held = attendance.gatherings(visits).filter(gathering => period.has(gathering.date))
+  held = attendance.held_gatherings(visits).filter(gathering => period.has(gathering.date))
   Report {
     period,
     pairs: records.sorted_by(it => -it.counts.overdue),
@@ -100,7 +100,7 @@ fn were_both_in_group(a: Child, b: Child, period: Period) -> Bool {
   period.days().any(day => a.was_in_group(day) and b.was_in_group(day))
 }
 
-fn child_records(group: Group, held: [Gathering], period: Period) -> List<ChildRecord> {
+fn child_records(group: Group, held: [HeldGathering], period: Period) -> List<ChildRecord> {
   children = group.children.filter(child => period.days().any(day => child.was_in_group(day)))
   left_out = attendance.most_left_out(children, held)
   children.map(child => {

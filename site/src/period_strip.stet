@@ -57,9 +57,7 @@ pub view Swatch(kind: DayKind) {
   <svg class="swatch" aria-hidden="true"><Band kind={kind}/></svg>
 }
 
-fn describe(run: Run) -> Text {
-  "{wording.kind_of_day(run.kind)}: {wording.span(run.days)}"
-}
+fn describe(run: Run) -> Text { "{wording.kind_of_day(run.kind)}: {wording.span(run.days)}" }
 
 pub view Strip(runs: [Run], period: Period) {
   <div class="period-strip">

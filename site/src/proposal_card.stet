@@ -2,9 +2,9 @@
 import avatar { Avatar }
 import icons { Icon }
 import locale
-import ../../src/gatherings { ShownProposal }
 import ../../src/groups { Heading }
 import ../../src/plans { ListedPlan, PlanDetails }
+import ../../src/proposal_reply { ShownProposal }
 import ./plan_form { PlanDialog }
 import ./wording
 
