@@ -31,7 +31,7 @@ Each subject starts with the rules that must always hold. Its other rules are th
 - Every home that a child has lived in is listed, so only one that none has lived in can be removed.
 
 **Other rules**
-- A child who leaves the group stays in old visits, and is still kept apart if they return.
+- A child who leaves the group stays in old visits, and is still kept apart if they return. Edit offers "No home" only for such a child.
 - A group has up to 20 children, counting those who left. Staff have no limits on groups, homes or moves, though enough of those would take down an admin's first screen.
 
 ## Settings and their changes
@@ -86,6 +86,9 @@ Each subject starts with the rules that must always hold. Its other rules are th
 - It never includes a pair who must be kept apart, and leaves a child out for no other reason.
 - Meeting on its suggested day would move its pair's clock.
 
+**Other rules**
+- The Saturday that it suggests may be today.
+
 ## Plans
 **Must always hold**
 - Nobody plans a gathering in someone else's name. Only whoever planned it, or the caseworker, calls it off.
@@ -96,7 +99,7 @@ Each subject starts with the rules that must always hold. Its other rules are th
 - A plan is for a day within the next year, resets no clock and doesn't change the proposal. Nobody is mailed about it.
 - A gathering can't be planned if a plan for it stands, or if its visit is in the log. A group has up to 60 plans that stand. One person has up to 180 in a group, counting those that are off or were logged in the last 30 days.
 - A standing plan is shown until 30 days after its day, and one that's off until its day has passed. A day ends in the plan's own group's time zone.
-- A visit on a plan's day with exactly its children hides it at once, whichever came first. Another visit on its day that has two of them, and was logged after the plan was made, hides a standing plan from the next day, and never one that's off. Until then the plan names ten such visits, and counts any more. If the visit is removed or corrected, the plan comes back as it would otherwise be.
+- A visit on a plan's day with exactly its children ends it at once, whichever came first, and it's then not shown. Another visit on its day that has two of them, and was logged after the plan was made, ends a standing plan from the next day, and never one that's off. Until then the plan names ten such visits, and counts any more. If the visit is removed or corrected, the plan comes back as it would otherwise be.
 - A plan that a leaving child is taken out of keeps its day, place and planner, even if it now matches another plan. If fewer than two who are still in the group would remain, it's called off instead, keeps its names, and says that a child has left. Plans for today or earlier keep the child, and coming back restores nothing.
 
 ## Warnings that a caregiver is booked twice
